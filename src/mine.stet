@@ -1,0 +1,90 @@
+// The map that the cooperative supplies: its fans, tunnels, exits, gas limits and crews.
+import json { Json }
+import time
+
+// Reports are split at spaces, so whatever they name has to be one word.
+pub type Word = Text where is_word(it), "must be one word"
+pub type Name = Text where not it.is_blank(), "can't be blank"
+pub type Period = time.NanoDuration where it.duration() > 0s, "must be longer than zero"
+
+// `fans` blow straight into the tunnel, and `air_from` lists the tunnels whose air flows on into
+// it.
+pub data Tunnel { name: Word, clearing: Period, fans: List<Text> = [], air_from: List<Text> = [] }
+
+pub data Gas { name: Word, min: F64? = none, max: F64? = none }
+pub data Miner { tag: Word, name: Name }
+pub data Crew { name: Name, shift: Period? = none, members: List<Miner> }
+
+pub data Mine {
+  name: Name,
+  // A fan that hasn't reported for this long is silent.
+  fan_silence: Period,
+  // How long someone may stay below, unless their crew has a shift of its own.
+  shift: Period,
+  fans: List<Word>,
+  exits: List<Word>,
+  tunnels: List<Tunnel>,
+  gases: List<Gas>,
+  crews: List<Crew>,
+}
+
+Mine is Json
+
+pub data InvalidMap { reason: Text }
+
+fn is_word(text: Str) -> Bool {
+  not text.is_empty() and not text.chars.any(char => char.is_space() or char.is_unsafe_to_print())
+}
+
+// An unknown field is refused, since a misspelled "air_from" would hide a dependency.
+pub fn Mine.parse(contents: [u8]) -> Mine {
+  mine = json.decode_strict<Mine>(contents) catch e { fail InvalidMap { reason: "{e}" } }
+  mine.check_names()
+  for tunnel in mine.tunnels { mine.check_sources(tunnel) }
+  for gas in mine.gases { gas.check_limits() }
+  if mine.exits.is_empty() { fail InvalidMap { reason: "the mine has no exit" } }
+  mine
+}
+
+pub fn Mine.has_tunnel(self, name: Str) -> Bool { @tunnels.any(tunnel => tunnel.name == name) }
+
+// Every place that has a checkpoint: the exits, and then the tunnels, in the map's order.
+pub fn Mine.places(self) -> List<Text> {
+  @exits.map(exit => "{exit}") + @tunnels.map(tunnel => "{tunnel.name}")
+}
+
+fn Mine.check_names(self) {
+  check_unique("place", @places())
+  check_unique("fan", @fans)
+  check_unique("gas", @gases.map(gas => gas.name))
+  check_unique("crew", @crews.map(crew => crew.name))
+  check_unique("tag", @crews.flat_map(crew => crew.members.map(miner => miner.tag)))
+}
+
+fn check_unique(kind: Str, names: [Text]) {
+  var seen = Set<Text>()
+  for name in names {
+    if seen.has(name) {
+      fail InvalidMap { reason: "the {kind} {name} is listed twice" }
+    }
+
+    seen.add(name)
+  }
+}
+
+fn Mine.check_sources(self, tunnel: Tunnel) {
+  if tunnel.fans.first_where(fan => not @fans.any(known => known == fan)) is some(unknown) {
+    fail InvalidMap { reason: "{tunnel.name} names the fan {unknown}, which isn't listed" }
+  }
+
+  if tunnel.air_from.first_where(source => not @has_tunnel(source)) is some(unknown) {
+    fail InvalidMap { reason: "{tunnel.name} takes air from {unknown}, which isn't a tunnel" }
+  }
+}
+
+fn Gas.check_limits(self) {
+  if @min is none and @max is none { fail InvalidMap { reason: "{@name} needs a min or a max" } }
+  if @min is some(low) and @max is some(high) and low > high {
+    fail InvalidMap { reason: "the min of {@name} is above its max" }
+  }
+}

@@ -1,0 +1,34 @@
+import ./samples { sample_map, sample_mine }
+
+// Why the sample map is refused once `from` has been changed to `to`.
+fn refusal(from: Str, to: Str) -> Text {
+  _ = Mine.parse(sample_map.replace(from, to)) catch e { return e.reason }
+  "accepted"
+}
+
+test "places are in the map's order, exits first" {
+  expect sample_mine().places() == ["portal", "adit", "north", "stope", "east"]
+}
+
+test "a slip in the airflow is refused" {
+  expect refusal(`["adit"]`, `["audit"]`) == "north takes air from audit, which isn't a tunnel"
+  expect refusal(`["booster"]`, `["boost"]`) == "stope names the fan boost, which isn't listed"
+  expect refusal("air_from", "airfrom").contains("airfrom")
+}
+
+test "a name can't stand for two things" {
+  expect refusal(`"tag": "3"`, `"tag": "1"`) == "the tag 1 is listed twice"
+  expect refusal("portal", "adit") == "the place adit is listed twice"
+  expect refusal(`"main", "booster"`, `"main", "main"`) == "the fan main is listed twice"
+  expect refusal("o2", "co") == "the gas co is listed twice"
+  expect refusal("Puma", "Condor") == "the crew Condor is listed twice"
+}
+
+test "names, periods and limits have to be usable" {
+  expect refusal("portal", "main gate").contains("must be one word")
+  expect refusal("Rosa", " ").contains("can't be blank")
+  expect refusal("3m", each("0s", "-3m")).contains("must be longer than zero")
+  expect refusal(`, "max": 30`, "") == "co needs a min or a max"
+  expect refusal("23.5", "2.35") == "the min of o2 is above its max"
+  expect refusal(`"portal"`, "") == "the mine has no exit"
+}
