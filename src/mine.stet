@@ -1,4 +1,5 @@
 // The map that the cooperative supplies: its fans, tunnels, exits, gas limits and crews.
+import graph
 import json { Json }
 import time
 
@@ -30,6 +31,9 @@ pub data Mine {
 
 Mine is Json
 
+// All that one tunnel's air depends on. `tunnels` includes the tunnel itself.
+pub data Upstream { fans: Set<Text>, tunnels: Set<Text> }
+
 pub data InvalidMap { reason: Text }
 
 fn is_word(text: Str) -> Bool {
@@ -51,6 +55,39 @@ pub fn Mine.has_tunnel(self, name: Str) -> Bool { @tunnels.any(tunnel => tunnel.
 // Every place that has a checkpoint: the exits, and then the tunnels, in the map's order.
 pub fn Mine.places(self) -> List<Text> {
   @exits.map(exit => "{exit}") + @tunnels.map(tunnel => "{tunnel.name}")
+}
+
+pub fn Mine.upstream(self, name: Text) -> Upstream {
+  // Nothing upstream is missed, however long the route, and even if the air goes round in a loop.
+  claim result.tunnels.has(name)
+  claim every reached in result.tunnels {
+    @air_from(reached).all(source => result.tunnels.has(source))
+  }
+
+  claim every tunnel in @tunnels {
+    if result.tunnels.has(tunnel.name) { tunnel.fans.all(fan => result.fans.has(fan)) }
+  }
+
+  tunnels = graph.reachable([name], reached => @air_from(reached))
+  Upstream { fans: @fans_blowing_into(tunnels), tunnels }
+}
+
+fn Mine.air_from(self, name: Text) -> List<Text> {
+  tunnel = @tunnels.first_where(listed => listed.name == name) else return []
+  tunnel.air_from
+}
+
+fn Mine.fans_blowing_into(self, names: Set<Text>) -> Set<Text> {
+  claim every tunnel in @tunnels {
+    if names.has(tunnel.name) { tunnel.fans.all(fan => result.has(fan)) }
+  }
+
+  var fans = Set<Text>()
+  for tunnel in @tunnels {
+    if names.has(tunnel.name) { fans.extend(tunnel.fans) }
+  }
+
+  fans
 }
 
 fn Mine.check_names(self) {
@@ -79,6 +116,11 @@ fn Mine.check_sources(self, tunnel: Tunnel) {
 
   if tunnel.air_from.first_where(source => not @has_tunnel(source)) is some(unknown) {
     fail InvalidMap { reason: "{tunnel.name} takes air from {unknown}, which isn't a tunnel" }
+  }
+
+  // No stopped fan could ever close such a tunnel, so the map has probably left out an airway.
+  if @upstream(tunnel.name).fans.is_empty() {
+    fail InvalidMap { reason: "no fan's air reaches {tunnel.name}" }
   }
 }
 

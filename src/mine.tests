@@ -13,6 +13,7 @@ test "places are in the map's order, exits first" {
 test "a slip in the airflow is refused" {
   expect refusal(`["adit"]`, `["audit"]`) == "north takes air from audit, which isn't a tunnel"
   expect refusal(`["booster"]`, `["boost"]`) == "stope names the fan boost, which isn't listed"
+  expect refusal(`["adit"]`, "[]") == "no fan's air reaches north"
   expect refusal("air_from", "airfrom").contains("airfrom")
 }
 
@@ -31,4 +32,37 @@ test "names, periods and limits have to be usable" {
   expect refusal(`, "max": 30`, "") == "co needs a min or a max"
   expect refusal("23.5", "2.35") == "the min of o2 is above its max"
   expect refusal(`"portal"`, "") == "the mine has no exit"
+}
+
+test "a tunnel depends on all that's upstream, and on nothing else" {
+  expect sample_mine().upstream("stope")
+    == Upstream { fans: Set.of(["main", "booster"]), tunnels: Set.of(["adit", "north", "stope"]) }
+  expect sample_mine().upstream("north")
+    == Upstream { fans: Set.of(["main"]), tunnels: Set.of(["adit", "north"]) }
+}
+
+type Junction = Int where 0 <= it < 6
+
+test "on any map, even with loops, upstream is where the air can come from" (
+  airways: List<(Junction, Junction)>,
+  origin: Junction,
+) {
+  var mine = sample_mine()
+  mine.tunnels =
+    List.filled_by(6, at => Tunnel { name: "t{at}", clearing: mine.shift, fans: ["f{at}"] })
+  for (from, to) in airways { mine.tunnels[to].air_from.push("t{from}") }
+
+  // The model lets smoke drift downstream from the origin.
+  var has_smoke = List.filled_by(6, at => at == origin)
+  for _ in 0..6 {
+    for (from, to) in airways {
+      if has_smoke[from] { has_smoke[to] = true }
+    }
+  }
+
+  for at in 0..6 {
+    upstream = mine.upstream("t{at}")
+    expect upstream.tunnels.has("t{origin}") == has_smoke[at]
+    expect upstream.fans.has("f{origin}") == has_smoke[at]
+  }
 }
