@@ -25,3 +25,6 @@ pub const sample_map = `
 pub fn sample_mine() -> Mine {
   Mine.parse(sample_map) catch e { panic("{e.reason}") }
 }
+
+// A time on the day of the tests, counted from the start of the shift at 06:00 UTC.
+pub fn at(elapsed: Duration) -> Moment { Moment.from_seconds(1_799_388_000) + elapsed }

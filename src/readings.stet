@@ -1,0 +1,75 @@
+// The latest word from each fan and gas sensor, and whether that gives a tunnel good air.
+import time
+import ./mine { Upstream }
+
+pub data FanReport { at: Moment, is_running: Bool }
+pub type FanStatus = running | stopped | silent
+
+pub data Sensor { tunnel: Text, gas: Text }
+pub data GasReading { at: Moment, is_safe: Bool, value: Text }
+
+pub type Readings {
+  pub readonly fan_silence: time.Milliseconds,
+  pub readonly fans: Map<Text, FanReport> = Map(),
+  pub readonly gases: Map<Sensor, GasReading> = Map(),
+}
+
+pub fn Readings.new(fan_silence: Duration) -> Readings { Readings { fan_silence } }
+
+pub fn Readings.fan_status(self, fan: Text, now: Moment) -> FanStatus {
+  report = @fans.get(fan) else return :silent
+  if not report.is_running { return :stopped }
+  if 0s <= now - report.at < @fan_silence { :running } else { :silent }
+}
+
+pub fn Readings.is_ventilated(self, upstream: Upstream, now: Moment) -> Bool {
+  // Every fan upstream has lately said that it's running, so silence is as bad as a stop, and no
+  // reading upstream is bad.
+  claim result
+    == ((every fan in upstream.fans {
+      @fans.get(fan) is some(report) and report.is_running and 0s <= now - report.at < @fan_silence
+    })
+      and (every sensor, reading in @gases {
+        reading.is_safe or not upstream.tunnels.has(sensor.tunnel)
+      }))
+
+  upstream.fans.all(fan => @fan_status(fan, now) is :running)
+    and @gases.all((sensor, reading) => reading.is_safe or not upstream.tunnels.has(sensor.tunnel))
+}
+
+// Reports can arrive out of order. A stop always counts, and only a later report ends it.
+pub fn Readings.report_fan(edit self, fan: Text, report: FanReport) {
+  claim if not report.is_running { @fans.get(fan) is some(kept) and not kept.is_running }
+  claim if (old @fans).get(fan) is some(was) and not was.is_running and report.at <= was.at {
+    @fans.get(fan) == some(was)
+  }
+
+  if @fans.get(fan) is some(latest) and report.at <= latest.at {
+    if report.is_running or not latest.is_running { return }
+  }
+
+  @fans[fan] = report
+}
+
+// As with a fan, a bad reading always counts, and only a later safe one ends it.
+pub fn Readings.report_gas(edit self, sensor: Sensor, reading: GasReading) {
+  claim if not reading.is_safe { @gases.get(sensor) is some(kept) and not kept.is_safe }
+  claim every other, was in old @gases {
+    if not was.is_safe and (other != sensor or reading.at <= was.at) {
+      @gases.get(other) == some(was)
+    }
+  }
+
+  if @gases.get(sensor) is some(latest) and reading.at <= latest.at {
+    if reading.is_safe or not latest.is_safe { return }
+  }
+
+  @gases[sensor] = reading
+}
+
+// Once the clock has been set back, the age of a report is unknown. So every fan has to report
+// again, and bad air stays bad until a reading that's later by the new clock.
+pub fn Readings.set_back(edit self, now: Moment) {
+  @fans.clear()
+  for _, edit reading in @gases { reading.at = min(reading.at, now) }
+}
