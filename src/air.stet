@@ -1,0 +1,144 @@
+// Which tunnels are closed, clearing or open. There are no ports here, so the caller moves the
+// clock.
+import time
+import ./mine { Mine, Name, Upstream }
+import ./readings { FanReport, GasReading, Readings, Sensor }
+
+pub data Inspection { inspector: Name, at: Moment }
+
+// A tunnel is clearing from when its air returns until it passes an inspection.
+pub type State = closed | clearing(since: Moment) | open(Inspection)
+
+// A tunnel on the map, and its state.
+pub data Working { name: Text, period: time.Milliseconds, upstream: Upstream, state: State }
+
+pub type Refusal = no_air | still_clearing(left: Duration) | already_open
+
+pub type Air {
+  pub readonly now: Moment,
+  pub readonly readings: Readings,
+  pub readonly workings: List<Working>,
+}
+  // A tunnel is closed exactly when a fan upstream is stopped or silent, or the air upstream is
+  // bad.
+  claim every working in @workings {
+    (working.state is :closed) == not @readings.is_ventilated(working.upstream, @now)
+  }
+
+  // Nothing but an inspection opens a tunnel, and no clearing period gets a head start.
+  claim every pub method except [pass_inspection] {
+    @workings.size == old @workings.size and every index in 0..@workings.size {
+      gains_nothing((old @workings)[index], @workings[index], @now)
+    }
+  }
+
+spec fn gains_nothing(before: Working, after: Working, now: Moment) -> Bool {
+  identical(after, Working { ..before, state: after.state })
+    and (after.state == before.state or after.state is :closed or after.state == :clearing(now))
+}
+
+// No fan has reported yet, so every tunnel starts closed.
+pub fn Air.new(mine: Mine, now: Moment) -> Air {
+  claim every working in result.workings { working.state is not :open(_) }
+
+  readings = Readings.new(mine.fan_silence.duration())
+  var workings = mine.tunnels.map(tunnel => Working {
+    name: tunnel.name,
+    period: tunnel.clearing.duration(),
+    upstream: mine.upstream(tunnel.name),
+    state: :closed,
+  })
+
+  settle(edit workings, readings, now)
+  Air { now, readings, workings }
+}
+
+// Closes the tunnels that have lost their air, and starts the timers of those that have it back.
+fn settle(edit workings: List<Working>, readings: Readings, now: Moment) {
+  claim workings.size == old workings.size
+  claim every index in 0..workings.size {
+    gains_nothing((old workings)[index], workings[index], now)
+  }
+
+  claim every working in workings {
+    (working.state is :closed) == not readings.is_ventilated(working.upstream, now)
+  }
+
+  for edit working in workings {
+    if not readings.is_ventilated(working.upstream, now) {
+      working.state = :closed
+    } else if working.state is :closed {
+      working.state = :clearing(now)
+    }
+  }
+}
+
+pub fn Air.set_clock(edit self, now: Moment) {
+  claim @now == now
+
+  // However far the clock jumps, a timer or an inspection lasts only if there was no break.
+  claim every moment: Moment {
+    every index, working in @workings {
+      if old @now <= moment <= now
+          and (old @workings)[index].state is not :closed
+          and working.state is not :closed {
+        @readings.is_ventilated(working.upstream, moment)
+      }
+    }
+  }
+
+  if now < @now { @readings.set_back(now) }
+  @now = now
+  settle(edit @workings, @readings, now)
+}
+
+pub fn Air.report_fan(edit self, fan: Text, report: FanReport) {
+  @readings.report_fan(fan, report)
+  settle(edit @workings, @readings, @now)
+}
+
+pub fn Air.report_gas(edit self, sensor: Sensor, reading: GasReading) {
+  @readings.report_gas(sensor, reading)
+  settle(edit @workings, @readings, @now)
+}
+
+// Why an inspection can't open this tunnel now, or none if it can.
+pub fn Working.refusal(self, now: Moment) -> Refusal? {
+  match @state {
+    :closed => :no_air
+    :clearing(since) if now - since < @period => :still_clearing(@period - (now - since))
+    :clearing(_) => none
+    :open(_) => :already_open
+  }
+}
+
+pub fn Air.pass_inspection(edit self, index: Size, inspector: Name) {
+  require index < @workings.size
+
+  // It's accepted exactly when the full period has run, and it opens that tunnel alone.
+  claim succeeds
+    == ((old @workings)[index].state is :clearing(since)
+      and @now - since >= (old @workings)[index].period)
+  claim @workings.size == old @workings.size
+  claim if succeeds {
+    @workings[index].state == :open(Inspection { inspector, at: @now })
+  }
+
+  claim every other in 0..@workings.size {
+    other == index or identical(@workings[other], (old @workings)[other])
+  }
+
+  claim if fails { identical(self, old self) }
+
+  if @workings[index].refusal(@now) is some(refusal) { fail refusal }
+  @workings[index].state = :open(Inspection { inspector, at: @now })
+}
+
+// The inspector found something wrong, so the tunnel needs its full period and an inspection again.
+pub fn Air.fail_inspection(edit self, index: Size) {
+  require index < @workings.size
+
+  claim @workings[index].state is :closed or @workings[index].state == :clearing(@now)
+
+  if @workings[index].state is not :closed { @workings[index].state = :clearing(@now) }
+}
