@@ -50,6 +50,8 @@ pub fn Mine.parse(contents: [u8]) -> Mine {
   mine
 }
 
+pub fn Mine.has_fan(self, name: Str) -> Bool { @fans.any(fan => fan == name) }
+pub fn Mine.has_exit(self, name: Str) -> Bool { @exits.any(exit => exit == name) }
 pub fn Mine.has_tunnel(self, name: Str) -> Bool { @tunnels.any(tunnel => tunnel.name == name) }
 
 // Every place that has a checkpoint: the exits, and then the tunnels, in the map's order.
@@ -90,6 +92,12 @@ fn Mine.fans_blowing_into(self, names: Set<Text>) -> Set<Text> {
   fans
 }
 
+// A meter that's faulty or over its range gives a word or a negative number, and neither is safe.
+pub fn Gas.is_safe(self, reading: Str) -> Bool {
+  value = reading.to_float() else return false
+  value >= (@min else 0.0) and value <= (@max else F64.max_value())
+}
+
 fn Mine.check_names(self) {
   check_unique("place", @places())
   check_unique("fan", @fans)
@@ -110,7 +118,7 @@ fn check_unique(kind: Str, names: [Text]) {
 }
 
 fn Mine.check_sources(self, tunnel: Tunnel) {
-  if tunnel.fans.first_where(fan => not @fans.any(known => known == fan)) is some(unknown) {
+  if tunnel.fans.first_where(fan => not @has_fan(fan)) is some(unknown) {
     fail InvalidMap { reason: "{tunnel.name} names the fan {unknown}, which isn't listed" }
   }
 

@@ -34,6 +34,14 @@ test "names, periods and limits have to be usable" {
   expect refusal(`"portal"`, "") == "the mine has no exit"
 }
 
+test "a reading is safe only if it's a number within the gas's limits" {
+  mine = sample_mine()
+  expect mine.gases[0].is_safe(each("0", "30"))
+  expect not mine.gases[0].is_safe(each("30.1", "-999", "OVER", "NaN", "inf", "1,5"))
+  expect mine.gases[1].is_safe(each("19.5", "23.5"))
+  expect not mine.gases[1].is_safe(each("19.4", "23.6"))
+}
+
 test "a tunnel depends on all that's upstream, and on nothing else" {
   expect sample_mine().upstream("stope")
     == Upstream { fans: Set.of(["main", "booster"]), tunnels: Set.of(["adit", "north", "stope"]) }

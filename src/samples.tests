@@ -1,7 +1,9 @@
 // The mine that the tests share.
 //
 //     main fan -> adit -> north -> stope <- booster fan        east fan -> east
+import ./board { Board }
 import ./mine { Mine }
+import ./report { Report }
 
 pub const sample_map = `
   {
@@ -28,3 +30,21 @@ pub fn sample_mine() -> Mine {
 
 // A time on the day of the tests, counted from the start of the shift at 06:00 UTC.
 pub fn at(elapsed: Duration) -> Moment { Moment.from_seconds(1_799_388_000) + elapsed }
+
+// A line from the equipment, without its newline.
+pub fn dated(when: Duration, words: Str) -> Text { "{at(when)} {words}" }
+
+// Gives the board reports at the time that they're made.
+pub fn hear(edit board: Board, when: Duration, reports: [Str]) {
+  for words in reports { board.apply(Report.parse(dated(when, words)), at(when)) }
+}
+
+// Every fan has run since the shift began, `minutes` ago.
+pub fn ventilated_board(minutes: Int) -> Board {
+  var board = Board.new(sample_mine(), at(0s))
+  for beat in 0..=minutes * 2 {
+    hear(edit board, 30s * beat, ["fan main running", "fan booster running", "fan east running"])
+  }
+
+  board
+}

@@ -1,0 +1,91 @@
+// All that the board knows, and how each report changes it. There are no ports here, so the caller
+// says what the computer's clock reads.
+import ./air { Air }
+import ./mine { Mine }
+import ./readings { FanReport, GasReading, Sensor }
+import ./report { Refused, Report }
+import ./roll { Roll }
+
+// Clocks that are kept in step still differ a little, and are nudged back now and then.
+const clock_tolerance = 5s
+
+pub type Board { pub readonly mine: Mine, pub readonly roll: Roll, pub readonly air: Air }
+  // Neither a report nor the passing of time opens a tunnel.
+  claim every pub method { opens_nothing(old @air, @air) }
+
+spec fn opens_nothing(before: Air, after: Air) -> Bool {
+  after.workings.size == before.workings.size and every index, working in after.workings {
+    working.state is not :open(_) or working.state == before.workings[index].state
+  }
+}
+
+pub fn Board.new(take mine: Mine, clock: Moment) -> Board {
+  air = Air.new(mine, clock)
+  Board { mine, roll: Roll.new(), air }
+}
+
+pub fn Board.now(self) -> Moment { @air.now }
+
+// The board's time stands still through a small step back, which would otherwise close the mine.
+fn Board.time_by(self, clock: Moment) -> Moment {
+  if @now() - clock > clock_tolerance { clock } else { max(clock, @now()) }
+}
+
+pub fn Board.tick(edit self, clock: Moment) {
+  claim identical(@roll, old @roll)
+  claim 0s <= @now() - clock <= 5s
+
+  @air.set_clock(@time_by(clock))
+}
+
+// The board's time moves only as far as the report's. So after a restart, the reports that were
+// waiting show whether each fan kept running, just as if the board had been watching.
+pub fn Board.apply(edit self, report: Report, clock: Moment) {
+  // A report removes nobody but the person whom it shows leaving by one of the mine's exits.
+  claim every tag, _ in old @roll.below {
+    @roll.below.has(tag)
+      or (report.event is :exit(leaver, exit) and leaver == tag and @mine.has_exit(exit))
+  }
+
+  // Bad news is acted on, whatever its date.
+  claim if report.event is :sighting(tag, _) { @roll.below.has(tag) }
+  claim if report.event is :fan(fan, false) and @mine.has_fan(fan) {
+    every working in @air.workings {
+      working.state is :closed or not working.upstream.fans.has(fan)
+    }
+  }
+
+  now = @time_by(clock)
+  is_postdated = report.at - now > clock_tolerance
+  at = min(report.at, now)
+  if now < @now() { @air.set_clock(now) }
+  if at > @now() and not is_postdated { @air.set_clock(at) }
+
+  match report.event {
+    :sighting(tag, place) => @roll.record_sighting(tag, place, at, now)
+    :exit(tag, exit) => {
+      if not @mine.has_exit(exit) { fail not_on_map("exit", exit) }
+      if is_postdated { fail postdated() }
+      @roll.record_exit(tag, at) catch e { fail Refused { reason: e.message } }
+    }
+    :fan(fan, is_running) => {
+      if not @mine.has_fan(fan) { fail not_on_map("fan", fan) }
+      if is_postdated and is_running { fail postdated() }
+      @air.report_fan(fan, FanReport { at, is_running })
+    }
+    :gas(tunnel, gas, value) => {
+      if not @mine.has_tunnel(tunnel) { fail not_on_map("tunnel", tunnel) }
+      limits =
+        @mine.gases.first_where(listed => listed.name == gas) else fail not_on_map("gas", gas)
+      is_safe = limits.is_safe(value)
+      if is_postdated and is_safe { fail postdated() }
+      @air.report_gas(Sensor { tunnel, gas }, GasReading { at, is_safe, value })
+    }
+  }
+}
+
+fn not_on_map(kind: Str, name: Str) -> Refused {
+  Refused { reason: "the map has no {kind} {name}" }
+}
+
+fn postdated() -> Refused { Refused { reason: "it's dated in the future" } }

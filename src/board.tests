@@ -1,0 +1,86 @@
+import ./samples { at, dated, hear, ventilated_board }
+
+fn Board.closed(self) -> Text {
+  @air.workings.filter(working => working.state is :closed).map(working => working.name).join(" ")
+}
+
+// Why the line is refused at the start of the shift.
+fn Board.answer(edit self, line: [u8]) -> Text {
+  @apply(Report.parse(line), at(0s)) catch e { return e.reason }
+  "accepted"
+}
+
+test "tags are followed in, through the mine and out" {
+  var board = ventilated_board(0)
+  hear(edit board, 1m, ["tag 1 at portal", "tag 2 at portal", "tag 99 at old-shaft"])
+  hear(edit board, 9m, ["tag 1 at north", "tag 2 out portal"])
+  expect Set.of(board.roll.below.keys()) == Set.of(["1", "99"])
+  expect board.roll.below["1"].place == "north"
+}
+
+test "a stop, a fault or bad air closes what's downstream" {
+  (words, closed) = each(
+    ("fan main stopped", "adit north stope"),
+    ("fan booster fault", "stope"),
+    ("air north co 31", "north stope"),
+    ("air east o2 ERR", "east"),
+    ("air adit co 30", ""),
+  )
+  var board = ventilated_board(0)
+  hear(edit board, 1s, [words])
+  expect board.closed() == closed
+}
+
+test "a line that makes no sense is refused, with the reason" {
+  var board = ventilated_board(0)
+  hear(edit board, 0s, ["tag 1 at north"])
+  expect board.answer([0xff]) == "it isn't text"
+  expect board.answer("06:00 tag 1 out portal") == "it doesn't begin with a date and time"
+  expect board.answer(dated(0s, "tag 1 out")) == "it isn't a tag, fan or air report"
+  expect board.answer(dated(0s, "tag 1 out north")) == "the map has no exit north"
+  expect board.answer(dated(0s, "tag 2 out portal")) == "that tag isn't on the underground list"
+  expect board.answer(dated(-1s, "tag 1 out portal")) == "that tag was seen below after this exit"
+  expect board.answer(dated(0s, "fan west running")) == "the map has no fan west"
+  expect board.answer(dated(0s, "air west co 1")) == "the map has no tunnel west"
+  expect board.answer(dated(0s, "air adit radon 1")) == "the map has no gas radon"
+  expect board.roll.below.has("1")
+}
+
+test "good news from the future is refused, and bad news is taken as of now" {
+  later = each(6s, 24h * 365)
+  var board = ventilated_board(0)
+  for words in ["tag 1 at north", "fan east stopped", "air stope co 99"] {
+    expect board.answer(dated(later, words)) == "accepted"
+  }
+
+  for words in ["tag 1 out portal", "fan east running", "air stope co 1"] {
+    expect board.answer(dated(later, words)) == "it's dated in the future"
+  }
+
+  expect board.now() == at(0s) and board.roll.below["1"].entered == at(0s)
+  expect board.closed() == "stope east"
+  expect board.answer(dated(5s, "tag 1 out portal")) == "accepted"
+}
+
+test "a nudge of the clock closes nothing, but setting it back does" {
+  var board = ventilated_board(1)
+  board.tick(at(55s))
+  expect board.closed() == "" and board.now() == at(1m)
+  hear(edit board, 54s, ["fan east running"])
+  expect board.closed() == "adit north stope"
+}
+
+test "reports that turn up after a fan was found silent don't mend the break" {
+  var board = ventilated_board(0)
+  board.tick(at(70s))
+  board.apply(Report.parse(dated(30s, "fan main running")), at(71s))
+  expect board.air.workings[0].state == :clearing(at(70s))
+}
+
+test "no line can crash the board" (line: List<u8>, words: Text, when: Duration) {
+  var board = ventilated_board(0)
+  _ = board.answer(line)
+  for start in ["", "tag 1 at ", "fan main ", "air adit co "] {
+    _ = board.answer(dated(when, start + words))
+  }
+}

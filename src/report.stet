@@ -1,0 +1,29 @@
+// One line from the equipment, as in "2027-01-08T06:00:00Z fan main running".
+import time
+
+pub type Event =
+  | sighting(tag: Text, place: Text)
+  | exit(tag: Text, exit: Text)
+  | fan(name: Text, is_running: Bool)
+  | gas(tunnel: Text, gas: Text, value: Text)
+
+pub data Report { at: Moment, event: Event }
+
+// Why a report, or something that the attendant entered, wasn't taken.
+pub data Refused { reason: Text }
+
+pub fn Report.parse(line: [u8]) -> Report {
+  text = line.utf8() else fail Refused { reason: "it isn't text" }
+  words = text.words().list()
+  stamp = words.first() else fail Refused { reason: "it's blank" }
+  at = time.parse(stamp) else fail Refused { reason: "it doesn't begin with a date and time" }
+  event: Event = match words[1..] {
+    ["tag", tag, "at", place] => :sighting(tag, place)
+    ["tag", tag, "out", exit] => :exit(tag, exit)
+    ["fan", name, status] => :fan(name, status == "running")
+    ["air", tunnel, gas, value] => :gas(tunnel, gas, value)
+    else => fail Refused { reason: "it isn't a tag, fan or air report" }
+  }
+
+  Report { at, event }
+}
