@@ -1,0 +1,101 @@
+// Who is below, by name and crew, in order of last known place.
+import unicode
+import zone { Zone }
+import ./air { Working }
+import ./board { Board }
+import ./mine { Mine }
+import ./roll { Presence }
+import ./wording
+
+// Who carries a tag. A tag that isn't on the map has no crew.
+pub data Holder { name: Text, crew: Text?, shift: Duration }
+
+pub data Person { tag: Text, holder: Holder, presence: Presence, is_overdue: Bool }
+
+pub fn holder_of(mine: Mine, tag: Str) -> Holder {
+  for crew in mine.crews {
+    miner = crew.members.first_where(member => member.tag == tag) else continue
+    return Holder {
+      name: miner.name,
+      crew: crew.name,
+      shift: (crew.shift else mine.shift).duration(),
+    }
+  }
+
+  Holder { name: "Unknown tag {tag}", crew: none, shift: mine.shift.duration() }
+}
+
+// A place that isn't on the map comes last.
+fn rank(places: [Text], place: Text) -> Size { places.find(place) else places.size }
+
+pub fn people(board: Board) -> List<Person> {
+  // Everyone below is listed, which leaves no room for a repeat.
+  claim result.size == board.roll.below.size
+  claim every tag, presence in board.roll.below {
+    result.any(person => person.tag == tag and person.presence == presence)
+  }
+
+  claim every person in result {
+    person.is_overdue or board.now() - person.presence.entered <= person.holder.shift
+  }
+
+  below = board.roll.below.map((tag, presence) => {
+    holder = holder_of(board.mine, tag)
+    is_overdue = presence.is_overdue(holder.shift, board.now())
+    Person { tag, holder, presence, is_overdue }
+  })
+
+  by_place(below, board.mine.places())
+}
+
+fn by_place(below: [Person], places: [Text]) -> List<Person> {
+  claim is_permutation(result, below)
+  claim every index in 1..result.size {
+    rank(places, result[index - 1].presence.place) <= rank(places, result[index].presence.place)
+  }
+
+  below
+    .sorted_by(person => (person.presence.place[..], person.holder.name[..]))
+    .sorted_by(person => rank(places, person.presence.place))
+}
+
+pub fn Person.due(self) -> Moment { @presence.entered + @holder.shift }
+
+// The tunnel where they were last seen, if it isn't open.
+pub fn Person.unsafe_working(self, board: Board) -> read Working? {
+  board.air.workings.first_where(working => {
+    working.name == @presence.place and working.state is not :open(_)
+  })
+}
+
+// The page that a rescue team would be handed.
+pub fn page(board: Board, local: Zone) -> Text {
+  below = people(board)
+  var rows: List<List<Text>> = [["Last place", "Name", "Tag", "Crew", "Seen", "Due out"]]
+  for person in below {
+    var row: List<Text> = [
+      person.presence.place,
+      person.holder.name,
+      person.tag,
+      person.holder.crew else "-",
+      local.format("%d %b %H:%M", person.presence.seen),
+      local.format("%d %b %H:%M", person.due()),
+    ]
+    if person.is_overdue { row.push("OVERDUE") }
+    rows.push(row)
+  }
+
+  var tunnels: List<List<Text>> = [["Tunnel", "State", "Detail"]]
+  for working in board.air.workings {
+    state = wording.describe(board.air, working, local)
+    tunnels.push([working.name, state.stage.title, state.detail])
+  }
+
+  """
+    Roll call for {board.mine.name}, {local.format("%Y-%m-%d %H:%M:%S %Z", board.now())}
+    {below.size} below, {below.count(person => person.is_overdue)} overdue
+
+    {unicode.format_table(rows, [])}
+    {unicode.format_table(tunnels, [])}
+    """
+}

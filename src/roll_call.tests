@@ -1,0 +1,67 @@
+import ./samples { at, hear, ventilated_board }
+
+test "the page lists people in the map's order of places, and then the tunnels" {
+  var board = ventilated_board(0)
+  hear(edit board, 0s, ["tag 3 at east", "tag 99 at dump", "tag 1 at portal", "tag 2 at north"])
+  hear(edit board, 5h, [
+    "tag 1 at north", "fan main running", "fan east stopped", "air north co 80",
+  ])
+  expect page(board, Zone.new_utc()) == """
+    Roll call for Test mine, 2027-01-08 11:00:00 UTC
+    4 below, 1 overdue
+
+    Last place  Name            Tag  Crew    Seen          Due out
+    north       Juan            2    Condor  08 Jan 06:00  08 Jan 14:00
+    north       Rosa            1    Condor  08 Jan 11:00  08 Jan 14:00
+    east        Inés            3    Puma    08 Jan 06:00  08 Jan 10:00  OVERDUE
+    dump        Unknown tag 99  99   -       08 Jan 06:00  08 Jan 14:00
+
+    Tunnel  State     Detail
+    adit    CLEARING  2:00 to go
+    north   CLOSED    co 80 at north
+    stope   CLOSED    co 80 at north, fan booster silent
+    east    CLOSED    fan east stopped
+
+    """
+}
+
+test "each crew is overdue after its own shift, and stays on the list" {
+  (elapsed, overdue) = each((4h, ""), (4h + 1s, "3"), (8h + 1s, "3 1 99"), (24h * 900, "3 1 99"))
+  var board = ventilated_board(0)
+  hear(edit board, 0s, ["tag 1 at adit", "tag 3 at adit", "tag 99 at adit"])
+  board.tick(at(elapsed))
+  expect people(board).filter(person => person.is_overdue).map(person => person.tag).join(" ")
+    == overdue
+}
+
+type Choice = Int where 0 <= it < 6
+
+test "the roll call agrees with a tag board of hooks" (moves: List<(Choice, Choice?)>) {
+  places = ["portal", "adit", "north", "stope", "east", "dump"]
+  var board = ventilated_board(0), hooks = List<Choice?>.filled(6, none)
+  for second, (tag, place) in moves {
+    words = if place is some(index) {
+      "tag {tag} at {places[index]}"
+    } else {
+      "tag {tag} out portal"
+    }
+
+    if place is none and hooks[tag] is none {
+      expect hear(edit board, 1s * second, [words]) fails _
+    } else {
+      hear(edit board, 1s * second, [words])
+    }
+
+    hooks[tag] = place
+  }
+
+  var expected = List<Text>()
+  for index, place in places {
+    // By name: Inés, Juan, Rosa, and then the unknown tags.
+    for tag in [3, 2, 1, 0, 4, 5] {
+      if hooks[tag] == index { expected.push("{place} {tag}") }
+    }
+  }
+
+  expect people(board).map(person => "{person.presence.place} {person.tag}") == expected
+}
