@@ -1,5 +1,6 @@
 stet 55 sha384:26ddffcae810c9e652173bd82c143449b901fbec22662ef3d37be99e9c436ea6b13803723d2f2c6d0cbd96cded67af8a
 
-// The board works only in the folder that its command line names.
+// The board works in the folder that its command line names, and reads the time zone.
 limits src/main.stet
   may edit $1
+  may read /etc/localtime, /usr/share/zoneinfo

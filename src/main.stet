@@ -6,7 +6,9 @@ import io
 import screen_io { ScreenIo }
 import system
 import terminal
+import zone
 import extra/term_ui as ui
+import ./board { Board }
 import ./mine { Mine }
 import ./view
 
@@ -19,11 +21,16 @@ Options is cli.Cli { folder as "FOLDER" }
 // How long the program has to finish after a signal such as SIGTERM.
 const time_to_stop = 5s
 
+const tick = 250ms
+
+type App { board: Board, desk: view.Desk }
+
 // Takes over the terminal, runs the view until it ends, and then puts the terminal back.
-fn run_on_screen(edit mine: Mine) -> ui.Ending {
+fn run_on_screen(edit app: App) -> ui.Ending {
   (ending, received) = terminal.full_screen(time_to_stop, screen => with ScreenIo = screen.io() {
-    ui.run(edit mine, (edit draft, edit provider) => with ui.View = edit provider {
-      view.show(draft)
+    ui.run(edit app, (edit draft, edit provider) => with ui.View = edit provider {
+      if ui.every("tick", tick) { draft.board.tick(Clock.now()) }
+      view.show(edit draft.desk, draft.board)
     })
   })
 
@@ -37,8 +44,10 @@ fn report(problem: Str) -> u8 { io.report(1, "mineboard: {system.unquoted_line(p
 fn main() -> u8 {
   options = cli.read<Options>("mineboard") catch e { return cli.report(e) }
   contents = io.read("{options.folder.path()}/mine.json") catch e { return report(e.unquoted()) }
-  var mine = Mine.parse(contents) catch e { return report("mine.json: {e.reason}") }
-  ending = run_on_screen(edit mine) catch e { return report("can't use the terminal: {e}") }
+  mine = Mine.parse(contents) catch e { return report("mine.json: {e.reason}") }
+  local = zone.local(system.time_zone()) catch e { return report("{e}") }
+  var app = App { board: Board.new(mine, Clock.now()), desk: view.Desk { local } }
+  ending = run_on_screen(edit app) catch e { return report("can't use the terminal: {e}") }
   match ending {
     :quit => 0
     :interrupted => 130  // as a shell reports Ctrl-C

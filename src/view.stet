@@ -1,10 +1,154 @@
-// What the screen shows, and what each key does.
+// The screen and its keys: alarms at the top, and then the fans, the tunnels and the people below.
+import zone { Zone }
 import extra/term_ui as ui
-import ./mine { Mine }
+import extra/tui { Run, Style }
+import ./board { Board }
+import ./readings { FanStatus }
+import ./roll_call { Person }
+import ./wording { Stage }
 
-pub fn show(mine: Mine) {
-  ui.label(mine.name)
-  ui.panel("Tunnels", height: :fill, () => for tunnel in mine.tunnels { ui.label(tunnel.name) })
+// A person is selected by tag, since the rows change places as people move about the mine.
+pub data Desk { local: Zone, tunnel: Size = 0, tag: Text? = none }
+
+const plain = Style {}
+const danger = Style { color: :red, bold: true }
+const alarm = Style { color: :red, bold: true, reverse: true }
+
+// From this many columns, the two lists are side by side.
+const wide_screen = 150
+
+const tunnel_columns = [
+  ui.TableColumn { title: "Tunnel", width: :weighted(1) },
+  ui.TableColumn { title: "State", width: :fixed(8) },
+  ui.TableColumn { title: "In", width: :fixed(3) },
+  ui.TableColumn { title: "Detail", width: :weighted(3) },
+]
+
+const person_columns = [
+  ui.TableColumn { title: "Last place", width: :weighted(4) },
+  ui.TableColumn { title: "Name", width: :weighted(5) },
+  ui.TableColumn { title: "Tag", width: :weighted(2) },
+  ui.TableColumn { title: "Crew", width: :weighted(3) },
+  ui.TableColumn { title: "Seen", width: :fixed(5) },
+  ui.TableColumn { title: "Due out", width: :fixed(13) },
+]
+
+table stage_style(stage: Stage) -> Style {
+  :closed   => danger
+  :clearing => Style { color: :yellow }
+  :ready    => Style { color: :cyan, bold: true }
+  :open     => Style { color: :green }
+}
+
+table fan_style(status: FanStatus) -> Style {
+  :running            => Style { color: :green }
+  :stopped or :silent => alarm
+}
+
+// This runs several times for each key or timer, so it changes things only inside a handler.
+pub fn show(edit desk: Desk, board: Board) {
+  people = roll_call.people(board)
+  heading(board, people.size, desk.local)
+  for line in alarms(board, people) { ui.label(" {line} ", style: alarm) }
+  fan_line(board)
+  ui.with_size((columns, rows) => if columns >= wide_screen {
+    ui.row(height: :fill, () => {
+      tunnel_panel(edit desk, board, people, :fill)
+      people_panel(edit desk, board, people)
+    })
+  } else {
+    // The border and the headings take three rows.
+    tunnel_panel(edit desk, board, people, :fixed(min(board.air.workings.size + 3, rows / 2)))
+    people_panel(edit desk, board, people)
+  })
+
   if ui.is_pressed(:char('q'), help: "quit") { ui.quit() }
   ui.key_help()
+}
+
+fn heading(board: Board, below: Size, local: Zone) {
+  ui.row(gap: 3, () => {
+    ui.label(board.mine.name, style: Style { bold: true }, width: :fill)
+    ui.label("{below} below", style: Style { bold: true })
+    ui.label(local.format("%a %d %b %H:%M:%S", board.now()))
+  })
+}
+
+fn alarms(board: Board, people: [Person]) -> List<Text> {
+  var overdue = Map<Text, Int>(), exposed = Map<Text, Int>()
+  for person in people {
+    if person.is_overdue {
+      overdue.increment(person.holder.crew else person.holder.name)
+    }
+
+    if person.unsafe_working(board) is some(working) { exposed.increment(working.name) }
+  }
+
+  var lines = List<Text>()
+  if not exposed.is_empty() { lines.push("IN A SHUT TUNNEL: {tally(exposed)}") }
+  if not overdue.is_empty() { lines.push("OVERDUE: {tally(overdue)}") }
+  lines
+}
+
+fn tally(counts: Map<Text, Int>) -> Text {
+  counts.map((name, count) => "{name} ({count})").join(", ")
+}
+
+// Fans in trouble come first, in case the line is too short for them all.
+fn fan_line(board: Board) {
+  fans = board.mine.fans.map(fan => ("{fan}", board.air.readings.fan_status(fan, board.now())))
+  var runs: List<Run> = [Run { text: "Fans:" }]
+  for (fan, status) in fans.sorted_by(pair => pair.1 is :running) {
+    runs.push(Run { text: " " })
+    runs.push(Run { text: " {fan} {status.name} ", style: fan_style(status) })
+  }
+
+  ui.styled_text(runs, wraps: false)
+}
+
+fn tunnel_panel(edit desk: Desk, board: Board, people: [Person], height: ui.Length) {
+  workings = board.air.workings
+  open_count = workings.count(working => working.state is :open(_))
+  ui.panel("Tunnels: {open_count} of {workings.size} open", width: :fill, height: height, () => {
+    desk.tunnel = ui.table_list(
+      "tunnels",
+      tunnel_columns,
+      workings.size,
+      desk.tunnel,
+      (row, column) => {
+        working = workings[row]
+        description = wording.describe(board.air, working, desk.local)
+        match column {
+          0 => ui.label(working.name)
+          1 => ui.label(description.stage.title, style: stage_style(description.stage))
+          2 => ui.label("{people.count(person => person.presence.place == working.name)}")
+          else => ui.label(description.detail)
+        }
+      },
+    )
+  })
+}
+
+fn people_panel(edit desk: Desk, board: Board, people: [Person]) {
+  ui.panel("Underground: {people.size}", width: :fill, height: :fill, () => {
+    previous = people.find_where(person => person.tag == desk.tag) else 0
+    selected = ui.table_list("people", person_columns, people.size, previous, (row, column) => {
+      person_cell(people[row], column, board, desk.local)
+    })
+
+    desk.tag = people.get(selected)?.tag
+  })
+}
+
+fn person_cell(person: Person, column: Size, board: Board, local: Zone) {
+  match column {
+    0 if person.unsafe_working(board) is none => ui.label(person.presence.place)
+    0 => ui.label(person.presence.place, style: danger)
+    1 => ui.label(person.holder.name, style: if person.is_overdue { danger } else { plain })
+    2 => ui.label(person.tag)
+    3 => ui.label(person.holder.crew else "-")
+    4 => ui.label(local.format("%H:%M", person.presence.seen))
+    _ if person.is_overdue => ui.label(local.format("%H:%M OVERDUE", person.due()), style: danger)
+    else => ui.label(local.format("%H:%M", person.due()))
+  }
 }

@@ -1,0 +1,64 @@
+// A Session runs the view with no terminal.
+import extra/tui { Frame }
+import ./samples { at, hear, ventilated_board }
+
+const down = "\x1b[B"
+
+type Attendant {
+  board: Board,
+  desk: Desk = Desk { local: Zone.new_utc() },
+  session: ui.Session = ui.Session.new((80, 24)),
+}
+
+fn Attendant.press(edit self, keys: Str) -> Frame {
+  @session.send_keys(keys)
+  @session.render((edit provider) => with ui.View = edit provider { show(edit @desk, @board) })
+}
+
+// Two minutes into the shift, with Rosa and Juan in the north tunnel and Inés in the east.
+fn on_duty() -> Attendant {
+  var board = ventilated_board(2)
+  hear(edit board, 2m, ["tag 1 at north", "tag 2 at north", "tag 3 at east"])
+  Attendant { board }
+}
+
+// Whether some line has these words, however they're spaced.
+fn has_line(frame: Frame, words: Str) -> Bool {
+  frame.text().lines().any(line => line.words().list().join(" ").contains(words))
+}
+
+test "the screen shows the fans, the tunnels and the people" {
+  var attendant = on_duty()
+  attendant.session.resize(each((80, 24), (160, 12)))
+  hear(edit attendant.board, 2m, ["fan booster stopped"])
+  frame = attendant.press("")
+  expect has_line(frame, "Test mine 3 below Fri 08 Jan 06:02:00")
+  expect has_line(frame, "IN A SHUT TUNNEL: north (2), east (1)")
+  expect has_line(frame, "Fans: booster stopped main running east running")
+  expect has_line(frame, "adit INSPECT 0 ventilated, shut until inspected")
+  expect has_line(frame, "north CLEARING 2 1:00 to go")
+  expect has_line(frame, "stope CLOSED 0 fan booster stopped")
+  expect has_line(frame, "east Inés 3 Puma 06:02 10:02")
+  expect not has_line(frame, "OVERDUE")
+}
+
+test "overdue crews are named at the top" {
+  var attendant = on_duty()
+  attendant.board.tick(at(9h))
+  frame = attendant.press("")
+  expect has_line(frame, "OVERDUE: Condor (2), Puma (1)")
+  expect has_line(frame, "east Inés 3 Puma 06:02 10:02 OVERDUE")
+}
+
+test "the selection follows a person who moves" {
+  var attendant = on_duty()
+  expect ui.highlighted_text(attendant.press("\t{down}")).contains("Rosa")
+  hear(edit attendant.board, 2m, ["tag 1 at portal"])
+  expect ui.highlighted_text(attendant.press("")).contains("Rosa")
+}
+
+test "a screen of any size can be drawn" (columns: u8, rows: u8) {
+  var attendant = on_duty()
+  attendant.session.resize((Int(columns), Int(rows)))
+  _ = attendant.press("")
+}
