@@ -8,12 +8,11 @@ import system
 import terminal
 import zone
 import extra/term_ui as ui
-import ./board { Board }
-import ./mine { Mine }
+import ./station { Station }
 import ./view
 
 // Shows who is underground, who is overdue, and which tunnels have lost their air. FOLDER holds the
-// map, mine.json.
+// map, mine.json, and the equipment's reports.log.
 data Options { folder: cli.File }
 
 Options is cli.Cli { folder as "FOLDER" }
@@ -23,14 +22,23 @@ const time_to_stop = 5s
 
 const tick = 250ms
 
-type App { board: Board, desk: view.Desk }
+type App { station: Station, desk: view.Desk }
+
+fn step(edit app: App) {
+  edit station = app.station
+  if ui.every("tick", tick) { station.update() }
+  request =
+    view.show(edit app.desk, station.board, station.problems(), station.warnings) else return
+  match request {
+    :acknowledge => station.acknowledge()
+  }
+}
 
 // Takes over the terminal, runs the view until it ends, and then puts the terminal back.
 fn run_on_screen(edit app: App) -> ui.Ending {
   (ending, received) = terminal.full_screen(time_to_stop, screen => with ScreenIo = screen.io() {
     ui.run(edit app, (edit draft, edit provider) => with ui.View = edit provider {
-      if ui.every("tick", tick) { draft.board.tick(Clock.now()) }
-      view.show(edit draft.desk, draft.board)
+      step(edit draft)
     })
   })
 
@@ -43,10 +51,10 @@ fn report(problem: Str) -> u8 { io.report(1, "mineboard: {system.unquoted_line(p
 
 fn main() -> u8 {
   options = cli.read<Options>("mineboard") catch e { return cli.report(e) }
-  contents = io.read("{options.folder.path()}/mine.json") catch e { return report(e.unquoted()) }
-  mine = Mine.parse(contents) catch e { return report("mine.json: {e.reason}") }
+  var station = Station.open(options.folder.path()) catch e { return report(e.reason) }
   local = zone.local(system.time_zone()) catch e { return report("{e}") }
-  var app = App { board: Board.new(mine, Clock.now()), desk: view.Desk { local } }
+  station.update()
+  var app = App { station, desk: view.Desk { local } }
   ending = run_on_screen(edit app) catch e { return report("can't use the terminal: {e}") }
   match ending {
     :quit => 0

@@ -5,10 +5,14 @@ import extra/tui { Run, Style }
 import ./board { Board }
 import ./readings { FanStatus }
 import ./roll_call { Person }
+import ./station { Warnings }
 import ./wording { Stage }
 
 // A person is selected by tag, since the rows change places as people move about the mine.
 pub data Desk { local: Zone, tunnel: Size = 0, tag: Text? = none }
+
+// What the attendant has asked for. The view changes nothing but its Desk, so the caller does it.
+pub type Request = acknowledge
 
 const plain = Style {}
 const danger = Style { color: :red, bold: true }
@@ -46,10 +50,12 @@ table fan_style(status: FanStatus) -> Style {
 }
 
 // This runs several times for each key or timer, so it changes things only inside a handler.
-pub fn show(edit desk: Desk, board: Board) {
+pub fn show(edit desk: Desk, board: Board, problems: [Text], warnings: Warnings?) -> Request? {
+  var request: Request? = none
   people = roll_call.people(board)
   heading(board, people.size, desk.local)
   for line in alarms(board, people) { ui.label(" {line} ", style: alarm) }
+  for line in problems { ui.label(" {line} ", style: alarm) }
   fan_line(board)
   ui.with_size((columns, rows) => if columns >= wide_screen {
     ui.row(height: :fill, () => {
@@ -62,8 +68,21 @@ pub fn show(edit desk: Desk, board: Board) {
     people_panel(edit desk, board, people)
   })
 
+  if warnings is some(pending) {
+    warning_lines(pending)
+    if ui.is_pressed(:char('a'), help: "seen") { request = :acknowledge }
+  }
+
   if ui.is_pressed(:char('q'), help: "quit") { ui.quit() }
   ui.key_help()
+  request
+}
+
+// A warning quotes a line of any length, which mustn't push the lists off the screen.
+fn warning_lines(warnings: Warnings) {
+  ui.column(height: :at_most(2), () => {
+    ui.text("Warning {warnings.count}: {warnings.latest}", style: Style { color: :yellow })
+  })
 }
 
 fn heading(board: Board, below: Size, local: Zone) {

@@ -12,7 +12,9 @@ type Attendant {
 
 fn Attendant.press(edit self, keys: Str) -> Frame {
   @session.send_keys(keys)
-  @session.render((edit provider) => with ui.View = edit provider { show(edit @desk, @board) })
+  @session.render((edit provider) => with ui.View = edit provider {
+    _ = show(edit @desk, @board, [], none)
+  })
 }
 
 // Two minutes into the shift, with Rosa and Juan in the north tunnel and Inés in the east.
