@@ -1,5 +1,6 @@
 // Which tunnels are closed, clearing or open. There are no ports here, so the caller moves the
 // clock.
+import json { Json }
 import time
 import ./mine { Mine, Name, Upstream }
 import ./readings { FanReport, GasReading, Readings, Sensor }
@@ -32,6 +33,8 @@ pub type Air {
     }
   }
 
+pub Air is Json
+
 spec fn gains_nothing(before: Working, after: Working, now: Moment) -> Bool {
   identical(after, Working { ..before, state: after.state })
     and (after.state == before.state or after.state is :closed or after.state == :clearing(now))
@@ -51,6 +54,33 @@ pub fn Air.new(mine: Mine, now: Moment) -> Air {
 
   settle(edit workings, readings, now)
   Air { now, readings, workings }
+}
+
+// Carries on from saved air. A tunnel whose period or airflow has changed on the map starts again.
+pub fn Air.resume(mine: Mine, saved: Air) -> Air {
+  claim result.now == saved.now
+  claim every working in result.workings { is_carried_over(working, saved) }
+
+  var readings = copy saved.readings
+  readings.adopt(mine)
+  var workings = copy Air.new(mine, saved.now).workings
+  for edit working in workings {
+    unchanged = saved.workings.first_where(was => was.has_plan_of(working))
+    working.state = unchanged?.state else :closed
+  }
+
+  settle(edit workings, readings, saved.now)
+  Air { now: saved.now, readings, workings }
+}
+
+spec fn is_carried_over(working: Working, saved: Air) -> Bool {
+  working.state is :closed
+    or working.state == :clearing(saved.now)
+    or any was in saved.workings { was.name == working.name and was.state == working.state }
+}
+
+fn Working.has_plan_of(self, other: Working) -> Bool {
+  @name == other.name and @period == other.period and @upstream == other.upstream
 }
 
 // Closes the tunnels that have lost their air, and starts the timers of those that have it back.

@@ -1,4 +1,4 @@
-import ./samples { at, sample_mine }
+import ./samples { at, sample_map, sample_mine }
 
 const adit = 0
 const north = 1
@@ -63,6 +63,25 @@ test "a clock that jumps either way closes an open tunnel" {
   air.set_clock(at(2m))
   air.fan("main", true)
   expect air.workings[adit].state == :clearing(at(2m))
+}
+
+test "an open tunnel stays open under a new map only if nothing about its air has changed" {
+  (from, to, stays_open) = each(
+    ("Rosa", "Rosario", true),
+    ("5m", "6m", true),
+    ("2m", "3m", false),
+    (`["main"]`, `["main", "east"]`, false),
+    (`"max": 30`, `"max": 20`, false),
+  )
+  var air = ventilated_for(2m)
+  air.fan("east", true)
+  air.report_gas(
+    Sensor { tunnel: "adit", gas: "co" },
+    GasReading { at: air.now, is_safe: true, value: "25" },
+  )
+  air.pass_inspection(adit, "Eva")
+  resumed = Air.resume(Mine.parse(sample_map.replace(from, to)), json.decode<Air>(json.encode(air)))
+  expect (resumed.workings[adit].state is :open(_)) == stays_open
 }
 
 type FanNumber = Int where 0 <= it < 3

@@ -24,6 +24,11 @@ pub fn Board.new(take mine: Mine, clock: Moment) -> Board {
   Board { mine, roll: Roll.new(), air }
 }
 
+pub fn Board.resume(take mine: Mine, take roll: Roll, saved: Air) -> Board {
+  air = Air.resume(mine, saved)
+  Board { mine, roll, air }
+}
+
 pub fn Board.now(self) -> Moment { @air.now }
 
 // The board's time stands still through a small step back, which would otherwise close the mine.
@@ -75,8 +80,7 @@ pub fn Board.apply(edit self, report: Report, clock: Moment) {
     }
     :gas(tunnel, gas, value) => {
       if not @mine.has_tunnel(tunnel) { fail not_on_map("tunnel", tunnel) }
-      limits =
-        @mine.gases.first_where(listed => listed.name == gas) else fail not_on_map("gas", gas)
+      limits = @mine.gas(gas) else fail not_on_map("gas", gas)
       is_safe = limits.is_safe(value)
       if is_postdated and is_safe { fail postdated() }
       @air.report_gas(Sensor { tunnel, gas }, GasReading { at, is_safe, value })

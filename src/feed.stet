@@ -2,7 +2,7 @@
 import io
 
 // How far the file has been read. `last_line` ends at `offset`, and includes its newline.
-pub data Position { offset: Size = 0, last_line: List<u8> = [] }
+pub data Position { offset: Size = 0, last_line: List<u8> = [] } where last_line.size <= offset
 
 // False if the file was cut or replaced, even if it has since grown past this position.
 pub fn Position.is_in(self, file: io.File) -> Bool {

@@ -8,6 +8,7 @@ import system
 import terminal
 import zone
 import extra/term_ui as ui
+import ./roll_call
 import ./station { Station }
 import ./view
 
@@ -51,11 +52,25 @@ fn report(problem: Str) -> u8 { io.report(1, "mineboard: {system.unquoted_line(p
 
 fn main() -> u8 {
   options = cli.read<Options>("mineboard") catch e { return cli.report(e) }
-  var station = Station.open(options.folder.path()) catch e { return report(e.reason) }
+  folder = options.folder.path()
+  _lock = io.lock("{folder}/", 0s) catch e {
+    return report(
+      if e.reason is :busy { "another board is using that folder" } else { e.unquoted() }
+    )
+  }
+
+  var station = Station.open(folder) catch e { return report(e.reason) }
   local = zone.local(system.time_zone()) catch e { return report("{e}") }
   station.update()
   var app = App { station, desk: view.Desk { local } }
   ending = run_on_screen(edit app) catch e { return report("can't use the terminal: {e}") }
+
+  app.station.save()
+  if app.station.has_unsaved_changes {
+    Console.print(roll_call.page(app.station.board, app.desk.local))
+    return report("the board couldn't be saved, so its roll call is printed above")
+  }
+
   match ending {
     :quit => 0
     :interrupted => 130  // as a shell reports Ctrl-C

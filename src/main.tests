@@ -1,7 +1,8 @@
 // These tests run the real main on a simulated machine, so waiting takes no time.
 import extra/tui
 import server/scenarios {
-  HostProcess, becomes_true, checkpoint, read_file, run_command, start_command, wait, write_file,
+  HostProcess, becomes_true, checkpoint, power_loss, read_file, run_command, set_disk_fault,
+  start_command, wait, write_file,
 }
 import ./samples { sample_map }
 
@@ -33,6 +34,14 @@ fn send(reports: [Str]) {
   now = Moment.from_ms(checkpoint().at)
   lines = reports.map(words => "{now} {words}\n").join("")
   write_file("pit/reports.log", concat([read_file("pit/reports.log") else "", lines]))
+}
+
+// The east fan reports every half minute.
+fn ventilate_east(minutes: Int) {
+  for _ in 0..minutes * 2 {
+    send(["fan east running"])
+    wait(30s)
+  }
 }
 
 test "it shows the map's tunnels until it's told to stop" {
@@ -86,5 +95,64 @@ test "a new reports file takes nobody off the list" {
     write_file("pit/reports.log", "")
     send(["tag 1 at adit", "tag 2 at adit"])
     expect shows(board, "3 below") and shows(board, "reports.log was cut or replaced")
+  })
+}
+
+test "after a restart, a timer goes on only if the fan kept reporting" {
+  is_unbroken = each(true, false)
+  at_the_mine(() => {
+    board = start_board()
+    send(["fan east running", "tag 3 at east"])
+    expect shows(board, "east CLEARING")
+    board.signal(:kill)
+
+    ventilate_east(1)
+    if not is_unbroken { wait(31s) }
+    ventilate_east(1)
+    wait(1s)
+    expect shows(start_board(), if is_unbroken { "east INSPECT 1" } else { "east CLEARING 1" })
+  })
+}
+
+test "a power cut that takes the reports with it loses nobody" {
+  at_the_mine(() => {
+    send(["tag 3 at east"])
+    expect shows(start_board(), "1 below")
+    power_loss()
+    write_file("pit/reports.log", "")
+    expect shows(start_board(), "east Inés")
+  })
+}
+
+test "a damaged board is refused and left alone" {
+  at_the_mine(() => {
+    write_file("pit/board.json", "[")
+    expect run_command("pit", has_terminal: true).exit_code == 1
+    expect run_command("pit").stderr.contains("board.json is damaged")
+    expect read_file("pit/board.json") == "["
+  })
+}
+
+test "two boards can't share a folder" {
+  at_the_mine(() => {
+    _ = start_board()
+    expect run_command("pit").stderr == "mineboard: another board is using that folder\n"
+  })
+}
+
+test "it carries on with a full disk, and saves later or prints the roll" {
+  is_mended = each(true, false)
+  at_the_mine(() => {
+    send(["tag 3 at east"])
+    set_disk_fault(:full)
+    board = start_board()
+    expect shows(board, "NOT SAVED") and shows(board, "east Inés")
+
+    if is_mended { set_disk_fault(:ok) }
+    wait(1s)
+    expect screen(board).contains("NOT SAVED") == not is_mended
+    board.type_text("q")
+    expect board.wait_for_exit(1s) == if is_mended { 0 } else { 1 }
+    expect board.terminal_output().contains("Roll call for") == not is_mended
   })
 }

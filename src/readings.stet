@@ -1,6 +1,7 @@
 // The latest word from each fan and gas sensor, and whether that gives a tunnel good air.
+import json { Json }
 import time
-import ./mine { Upstream }
+import ./mine { Mine, Upstream }
 
 pub data FanReport { at: Moment, is_running: Bool }
 pub type FanStatus = running | stopped | silent
@@ -13,6 +14,8 @@ pub type Readings {
   pub readonly fans: Map<Text, FanReport> = Map(),
   pub readonly gases: Map<Sensor, GasReading> = Map(),
 }
+
+pub Readings is Json
 
 pub fn Readings.new(fan_silence: Duration) -> Readings { Readings { fan_silence } }
 
@@ -72,4 +75,19 @@ pub fn Readings.report_gas(edit self, sensor: Sensor, reading: GasReading) {
 pub fn Readings.set_back(edit self, now: Moment) {
   @fans.clear()
   for _, edit reading in @gases { reading.at = min(reading.at, now) }
+}
+
+// Brings saved readings under a map that may have been edited. A sensor that's no longer on it
+// could never report again, so it's dropped.
+pub fn Readings.adopt(edit self, mine: Mine) {
+  @fan_silence = mine.fan_silence.duration()
+  for sensor, reading in replace(edit @gases, Map()) {
+    limits = mine.gas(sensor.gas) else continue
+    if mine.has_tunnel(sensor.tunnel) {
+      @gases[sensor] = GasReading {
+        ..reading,
+        is_safe: reading.is_safe and limits.is_safe(reading.value),
+      }
+    }
+  }
 }

@@ -1,4 +1,5 @@
 // The underground list: which tags are below, and where each was last seen.
+import json { Json }
 
 pub data Presence { entered: Moment, place: Text, seen: Moment }
 
@@ -12,6 +13,8 @@ pub type Roll { pub readonly below: Map<Text, Presence> = Map() }
   claim every pub method except [record_exit] {
     every tag, _ in old @below { @below.has(tag) }
   }
+
+pub Roll is Json
 
 pub fn Roll.new() -> Roll { Roll {} }
 
