@@ -1,17 +1,25 @@
-// All that the board knows, and how each report changes it. There are no ports here, so the caller
-// says what the computer's clock reads.
+// All that the board knows, and how each report and entry changes it. There are no ports here, so
+// the caller says what the computer's clock reads.
 import ./air { Air }
-import ./mine { Mine }
+import ./mine { Mine, Name, Word }
 import ./readings { FanReport, GasReading, Sensor }
 import ./report { Refused, Report }
 import ./roll { Roll }
+import ./wording
 
 // Clocks that are kept in step still differ a little, and are nudged back now and then.
 const clock_tolerance = 5s
 
+// What the attendant can record by hand.
+pub type Entry =
+  | passed(tunnel: Text, inspector: Name)
+  | failed(tunnel: Text, inspector: Name)
+  | sighting(tag: Word, place: Text)
+  | exit(tag: Text, witness: Name)
+
 pub type Board { pub readonly mine: Mine, pub readonly roll: Roll, pub readonly air: Air }
   // Neither a report nor the passing of time opens a tunnel.
-  claim every pub method { opens_nothing(old @air, @air) }
+  claim every pub method except [enter] { opens_nothing(old @air, @air) }
 
 spec fn opens_nothing(before: Air, after: Air) -> Bool {
   after.workings.size == before.workings.size and every index, working in after.workings {
@@ -86,6 +94,34 @@ pub fn Board.apply(edit self, report: Report, clock: Moment) {
       @air.report_gas(Sensor { tunnel, gas }, GasReading { at, is_safe, value })
     }
   }
+}
+
+pub fn Board.enter(edit self, entry: Entry) {
+  claim entry is :passed(_, _) or opens_nothing(old @air, @air)
+  claim every tag, _ in old @roll.below {
+    @roll.below.has(tag) or (entry is :exit(leaver, _) and leaver == tag)
+  }
+
+  now = @now()
+  match entry {
+    :passed(tunnel, inspector) => {
+      index = @find_working(tunnel)
+      @air.pass_inspection(index, inspector) catch e {
+        fail Refused { reason: wording.refusal(tunnel, e) }
+      }
+    }
+    :failed(tunnel, _) => @air.fail_inspection(@find_working(tunnel))
+    :sighting(tag, place) => @roll.record_sighting(tag, place, now, now)
+    :exit(tag, _) => {
+      // A witness is believed even if the clock has been set back to before the last sighting.
+      at = max(now, @roll.below.get(tag)?.seen else now)
+      @roll.record_exit(tag, at) catch e { fail Refused { reason: e.message } }
+    }
+  }
+}
+
+fn Board.find_working(self, tunnel: Str) -> Size {
+  @air.workings.find_where(working => working.name == tunnel) else fail not_on_map("tunnel", tunnel)
 }
 
 fn not_on_map(kind: Str, name: Str) -> Refused {

@@ -84,3 +84,11 @@ test "no line can crash the board" (line: List<u8>, words: Text, when: Duration)
     _ = board.answer(dated(when, start + words))
   }
 }
+
+test "an exit can be entered by hand after the clock is set back, but only once" {
+  var board = ventilated_board(0)
+  hear(edit board, 0s, ["tag 1 at north"])
+  board.tick(at(-1h))
+  board.enter(:exit("1", "Luis"))
+  expect board.enter(:exit("1", "Luis")) fails _
+}

@@ -12,7 +12,7 @@ pub data Holder { name: Text, crew: Text?, shift: Duration }
 
 pub data Person { tag: Text, holder: Holder, presence: Presence, is_overdue: Bool }
 
-pub fn holder_of(mine: Mine, tag: Str) -> Holder {
+fn holder_of(mine: Mine, tag: Str) -> Holder {
   for crew in mine.crews {
     miner = crew.members.first_where(member => member.tag == tag) else continue
     return Holder {
@@ -23,6 +23,11 @@ pub fn holder_of(mine: Mine, tag: Str) -> Holder {
   }
 
   Holder { name: "Unknown tag {tag}", crew: none, shift: mine.shift.duration() }
+}
+
+pub fn name_and_tag(mine: Mine, tag: Str) -> Text {
+  holder = holder_of(mine, tag)
+  if holder.crew is none { holder.name } else { "{holder.name} (tag {tag})" }
 }
 
 // A place that isn't on the map comes last.

@@ -3,11 +3,12 @@ import io
 import json { Json }
 import printf
 import ./air { Air }
-import ./board { Board }
+import ./board { Board, Entry }
 import ./feed { Position }
 import ./mine { Mine }
-import ./report { Report }
+import ./report { Refused, Report }
 import ./roll { Roll }
+import ./roll_call
 
 // What has gone wrong with the reports since the attendant last acknowledged it.
 pub data Warnings { count: Size, latest: Text }
@@ -23,6 +24,8 @@ pub type Station {
   position: Position = Position {},
   pub readonly warnings: Warnings? = none,
   pub readonly has_unsaved_changes: Bool = false,
+  // Lines that are waiting to be added to the logbook.
+  unlogged: Text = "",
   read_problem: Text? = none,
   save_problem: Text? = none,
 }
@@ -73,13 +76,22 @@ pub fn Station.update(edit self) {
 pub fn Station.save(edit self) {
   if not @has_unsaved_changes { return }
 
-  saved = Saved { roll: @board.roll, air: @board.air, position: @position, warnings: @warnings }
-  io.save("{@folder}/board.json", json.encode(saved)) catch e {
-    @save_problem = e.unquoted()
-    return
+  @save_problem = none
+  if not @unlogged.is_empty() {
+    @write_logbook("") catch e { @save_problem = e.unquoted() }
   }
 
-  (@has_unsaved_changes, @save_problem) = (false, none)
+  saved = Saved { roll: @board.roll, air: @board.air, position: @position, warnings: @warnings }
+  io.save("{@folder}/board.json", json.encode(saved)) catch e { @save_problem = e.unquoted() }
+  @has_unsaved_changes = @save_problem is not none
+}
+
+// Writes the lines that are waiting, and then this one, which isn't kept if that fails.
+fn Station.write_logbook(edit self, line: Str) {
+  claim if succeeds { io.append_lines returned _ }
+
+  io.append_lines("{@folder}/logbook.txt", @unlogged + line, wait: 1s)
+  @unlogged.clear()
 }
 
 fn Station.read_reports(edit self, clock: Moment) {
@@ -102,7 +114,55 @@ fn Station.read_reports(edit self, clock: Moment) {
 fn Station.warn(edit self, warning: Str) {
   count = (@warnings?.count else 0) + 1
   @warnings = Warnings { count, latest: printf.replace_control_chars(warning) }
+  @unlogged += @logbook_line(warning)
   @has_unsaved_changes = true
 }
 
+fn Station.logbook_line(self, words: Str) -> Text {
+  "{@board.now()} {printf.replace_control_chars(words)}\n"
+}
+
 pub fn Station.acknowledge(edit self) { (@warnings, @has_unsaved_changes) = (none, true) }
+
+// Records what the attendant has entered, and returns the logbook's words for it.
+pub fn Station.enter(edit self, entry: Entry) -> Text {
+  // A fan may have stopped since the screen was drawn.
+  @update()
+  if entry is :passed(_, _) and @read_problem is not none {
+    fail Refused { reason: "the latest reports can't be read" }
+  }
+
+  words = describe(entry, @board.mine)
+  @record(entry, @logbook_line(words))
+  @save()
+  words
+}
+
+// A failing disk mustn't keep anyone off the list or a tunnel open, so only an exit or a pass has
+// to reach the logbook before it counts.
+fn Station.record(edit self, entry: Entry, line: Str) {
+  claim if fails { identical(@board, old @board) }
+  claim if succeeds and entry is :exit(_, _) | :passed(_, _) {
+    Station.write_logbook(_, line) returned _
+  }
+
+  var changed = copy @board
+  changed.enter(entry)
+  match entry {
+    :exit(_, _) | :passed(_, _) => @write_logbook(line) catch e {
+      fail Refused { reason: e.unquoted() }
+    }
+    :sighting(_, _) | :failed(_, _) => @unlogged += line
+  }
+
+  (@board, @has_unsaved_changes) = (changed, true)
+}
+
+fn describe(entry: Entry, mine: Mine) -> Text {
+  match entry {
+    :passed(tunnel, inspector) => "{tunnel} passed inspection by {inspector}, and is open."
+    :failed(tunnel, inspector) => "{tunnel} failed inspection by {inspector}, and must clear again."
+    :sighting(tag, place) => "{roll_call.name_and_tag(mine, tag)} is below, at {place}."
+    :exit(tag, witness) => "{roll_call.name_and_tag(mine, tag)} is out, seen by {witness}."
+  }
+}

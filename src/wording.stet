@@ -1,6 +1,6 @@
 // A tunnel's state in the attendant's words, for both the screen and the roll call.
 import zone { Zone }
-import ./air { Air, Working }
+import ./air { Air, Refusal, Working }
 
 pub table Stage | title: Str {
   closed        | "CLOSED"
@@ -42,8 +42,16 @@ fn causes(air: Air, working: Working) -> List<Text> {
   found
 }
 
+pub fn refusal(tunnel: Str, why: Refusal) -> Text {
+  match why {
+    :no_air => "{tunnel} doesn't have good air"
+    :still_clearing(left) => "{tunnel} needs another {countdown(left)} of ventilation"
+    :already_open => "{tunnel} is already open"
+  }
+}
+
 // Rounds up, so that it never reads 0:00 while there's time left.
-pub fn countdown(left: Duration) -> Text {
+fn countdown(left: Duration) -> Text {
   seconds = left.round_up(1s).seconds()
   "{seconds / 60}:{(seconds % 60).zero_pad(2)}"
 }

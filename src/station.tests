@@ -1,0 +1,122 @@
+import system { FakeDisk }
+import tasks
+import ./samples { sample_map }
+
+with Fs, Disk, FileInfo, FileControl = FakeDisk.new()
+
+const east = 3
+
+fn send(words: Str) {
+  io.append_lines("pit/reports.log", "{Clock.now()} {words}\n")
+}
+
+fn reopened() -> Station {
+  var station = Station.open("pit")
+  station.update()
+  station
+}
+
+// Inés is below, and the east tunnel is ready for its inspection.
+fn ready_station() -> Station {
+  io.make_folders("pit")
+  io.save("pit/mine.json", sample_map)
+  send("tag 3 at east")
+  var station = reopened()
+  for _ in 0..5 {
+    _ = tasks.sleep(30s)
+    send("fan east running")
+    station.update()
+  }
+
+  station
+}
+
+// The logbook's lines, without their times.
+fn logbook() -> List<Text> {
+  io.read_text("pit/logbook.txt").lines().map(line => "{line.cut(' ').1 else line}")
+}
+
+fn Station.is_east_open(self) -> Bool { @board.air.workings[east].state is :open(_) }
+
+fn Station.answer(edit self, entry: Entry) -> Text {
+  @enter(entry) catch e { e.reason }
+}
+
+test "entries go in the logbook, and outlast a power cut" {
+  var station = ready_station()
+  _ = station.enter(:passed("east", "Eva"))
+  _ = station.enter(:sighting("99", "east"))
+  _ = station.enter(:exit("3", "Luis"))
+  Disk.restart(each(0..10))
+  expect reopened().is_east_open() and reopened().board.roll.below.keys() == ["99"]
+  expect logbook() == [
+    "east passed inspection by Eva, and is open.",
+    "Unknown tag 99 is below, at east.",
+    "Inés (tag 3) is out, seen by Luis.",
+  ]
+}
+
+test "an inspection is judged by reports that came after the last update" {
+  var station = ready_station()
+  send("fan east stopped")
+  expect station.answer(:passed("east", "Eva")) == "east doesn't have good air"
+
+  _ = tasks.sleep(1s)
+  send("fan east running")
+  expect station.answer(:passed("east", "Eva")) == "east needs another 2:00 of ventilation"
+  expect not io.exists("pit/logbook.txt")
+}
+
+test "nothing opens while the reports can't be read" {
+  var station = ready_station()
+  io.remove("pit/reports.log")
+  expect station.answer(:passed("east", "Eva")) == "the latest reports can't be read"
+}
+
+test "with a full disk, an exit or a pass is refused" {
+  var station = ready_station()
+  Fs.free_bytes = 0
+  expect station.enter(:exit("3", "Luis")) fails _
+  expect station.enter(:passed("east", "Eva")) fails _
+  expect station.board.roll.below.has("3") and not station.is_east_open()
+}
+
+test "with a full disk, a sighting or a failure counts at once, and is logged later" {
+  var station = ready_station()
+  _ = station.enter(:passed("east", "Eva"))
+  Fs.free_bytes = 0
+  _ = station.enter(:sighting("1", "adit"))
+  _ = station.enter(:failed("east", "Eva"))
+  expect station.board.roll.below.has("1") and not station.is_east_open()
+
+  Fs.free_bytes = 1 << 20
+  station.update()
+  expect station.problems().is_empty() and not reopened().is_east_open()
+  expect logbook()[1..]
+    == ["Rosa (tag 1) is below, at adit.", "east failed inspection by Eva, and must clear again."]
+}
+
+test "a refused report is logged once, and its warning outlasts a restart" {
+  var station = ready_station()
+  send("tag 3 out window")
+  station.update()
+  expect reopened().warnings?.count == 1
+  expect logbook().size == 1 and logbook()[0].ends_with("tag 3 out window")
+}
+
+test "a power cut at any point loses nobody and reopens nothing" {
+  var station = ready_station()
+  _ = station.enter(:passed("east", "Eva"))
+  send("tag 1 at east")
+  send("fan east stopped")
+  _ = tasks.sleep(1s)
+  send("fan east running")
+
+  Disk.power_loss_after = each(0..20)
+  _ = station.answer(:exit("3", "Luis"))
+  Disk.restart(each(0..5))
+
+  after = reopened()
+  expect after.board.roll.below.has("1") and not after.is_east_open()
+  expect after.board.roll.below.has("3") or logbook().has("Inés (tag 3) is out, seen by Luis.")
+}
