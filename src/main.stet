@@ -10,7 +10,7 @@ import zone
 import extra/term_ui as ui
 import ./roll_call
 import ./station { Station }
-import ./view
+import ./view { Notice }
 
 // Shows who is underground, who is overdue, and which tunnels have lost their air. FOLDER holds the
 // map, mine.json, and the equipment's reports.log.
@@ -32,6 +32,9 @@ fn step(edit app: App) {
     view.show(edit app.desk, station.board, station.problems(), station.warnings) else return
   match request {
     :acknowledge => station.acknowledge()
+    :enter(entry) => app.desk.notice = Notice.done(station.enter(entry)) catch e {
+      :refused("Not recorded: {e.reason}.")
+    }
   }
 }
 

@@ -156,3 +156,20 @@ test "it carries on with a full disk, and saves later or prints the roll" {
     expect board.terminal_output().contains("Roll call for") == not is_mended
   })
 }
+
+test "a tunnel reopens after its period and an inspection" {
+  at_the_mine(() => {
+    board = start_board()
+    ventilate_east(1)
+    board.type_text("\x1b[FiEva\r")  // End selects the last tunnel.
+    expect shows(board, "Not recorded: east needs another")
+
+    ventilate_east(1)
+    expect shows(board, "east INSPECT")
+    board.type_text("iEva\r")
+    expect shows(board, "east open 0 inspected by Eva")
+
+    send(["air east co 80"])
+    expect shows(board, "east CLOSED 0 co 80 at east")
+  })
+}

@@ -2,21 +2,34 @@
 import zone { Zone }
 import extra/term_ui as ui
 import extra/tui { Run, Style }
-import ./board { Board }
+import ./board { Board, Entry }
+import ./form { Form, Question }
 import ./readings { FanStatus }
 import ./roll_call { Person }
 import ./station { Warnings }
 import ./wording { Stage }
 
-// A person is selected by tag, since the rows change places as people move about the mine.
-pub data Desk { local: Zone, tunnel: Size = 0, tag: Text? = none }
+// What came of the attendant's last request.
+pub type Notice = done(Text) | refused(Text)
+
+// The state of the interface.
+pub data Desk {
+  local: Zone,
+  tunnel: Size = 0,
+  // A person is selected by tag, since the rows change places as people move about the mine.
+  tag: Text? = none,
+  form: Form? = none,
+  notice: Notice? = none,
+}
 
 // What the attendant has asked for. The view changes nothing but its Desk, so the caller does it.
-pub type Request = acknowledge
+pub type Request = acknowledge | enter(Entry)
 
 const plain = Style {}
 const danger = Style { color: :red, bold: true }
 const alarm = Style { color: :red, bold: true, reverse: true }
+
+const notice_time = 10s
 
 // From this many columns, the two lists are side by side.
 const wide_screen = 150
@@ -68,14 +81,48 @@ pub fn show(edit desk: Desk, board: Board, problems: [Text], warnings: Warnings?
     people_panel(edit desk, board, people)
   })
 
+  entry_keys(edit desk, board)
   if warnings is some(pending) {
     warning_lines(pending)
     if ui.is_pressed(:char('a'), help: "seen") { request = :acknowledge }
   }
 
   if ui.is_pressed(:char('q'), help: "quit") { ui.quit() }
+  notice_line(edit desk)
   ui.key_help()
+
+  if edit desk.form is some(form) {
+    outcome = form.show(board)
+    if outcome is :entered(entry) { request = :enter(entry) }
+    if outcome is not :pending { desk.form = none }
+  }
+
   request
+}
+
+fn entry_keys(edit desk: Desk, board: Board) {
+  if board.air.workings.get(desk.tunnel)?.name is some(tunnel) {
+    if ui.is_pressed(:char('i'), help: "inspected") { desk.ask(:passed_by(tunnel)) }
+    if ui.is_pressed(:char('f'), help: "failed") { desk.ask(:failed_by(tunnel)) }
+    if ui.is_pressed(:char('t'), help: "tag in") { desk.ask(:tag_seen_at(tunnel)) }
+  }
+
+  if desk.tag is some(tag) and ui.is_pressed(:char('x'), help: "out") {
+    desk.ask(:witness_for(tag))
+  }
+}
+
+fn Desk.ask(edit self, take question: Question) { (@form, @notice) = (Form { question }, none) }
+
+// A refusal stays until the next request, so that it can't be missed.
+fn notice_line(edit desk: Desk) {
+  match desk.notice else return {
+    :refused(text) => ui.text(text, style: danger)
+    :done(text) => {
+      ui.text(text, style: Style { color: :green })
+      if ui.after(text, notice_time) { desk.notice = none }
+    }
+  }
 }
 
 // A warning quotes a line of any length, which mustn't push the lists off the screen.

@@ -6,6 +6,7 @@ const down = "\x1b[B"
 
 type Attendant {
   board: Board,
+  requests: List<Request> = [],
   desk: Desk = Desk { local: Zone.new_utc() },
   session: ui.Session = ui.Session.new((80, 24)),
 }
@@ -13,7 +14,7 @@ type Attendant {
 fn Attendant.press(edit self, keys: Str) -> Frame {
   @session.send_keys(keys)
   @session.render((edit provider) => with ui.View = edit provider {
-    _ = show(edit @desk, @board, [], none)
+    if show(edit @desk, @board, [], none) is some(request) { @requests.push(request) }
   })
 }
 
@@ -63,4 +64,42 @@ test "a screen of any size can be drawn" (columns: u8, rows: u8) {
   var attendant = on_duty()
   attendant.session.resize((Int(columns), Int(rows)))
   _ = attendant.press("")
+  _ = attendant.press("i")
+}
+
+test "each key asks for a name or a tag, and makes one entry" {
+  var attendant = on_duty()
+  _ = attendant.press("i Quique \r{down}fEva\rt7\r\t{down}xLuis\r")
+  expect attendant.requests == [
+    :enter(:passed("adit", "Quique")),
+    :enter(:failed("north", "Eva")),
+    :enter(:sighting("7", "north")),
+    :enter(:exit("1", "Luis")),
+  ]
+  expect not attendant.session.has_quit()
+}
+
+test "nothing is entered without a name, or after Esc" {
+  var attendant = on_duty()
+  _ = attendant.press(each("i", "f", "t", "x") + each("\r", "  \r", "Eva\x1b"))
+  _ = attendant.press("\r")
+  expect attendant.requests.is_empty()
+}
+
+test "the form says why a tunnel isn't ready, and whose tag is typed" {
+  (keys, hint) = each(
+    ("{down}i", "north needs another 1:00 of ventilation"),
+    ("t2", "Juan (tag 2)"),
+    ("t2 3\r", "A tag is one word."),
+  )
+  var attendant = on_duty()
+  expect has_line(attendant.press(keys), hint)
+}
+
+test "an exit never passes to the next person when the list changes under the form" {
+  var attendant = on_duty()
+  expect has_line(attendant.press("x"), "Who saw Juan (tag 2) come out?")
+  hear(edit attendant.board, 2m, ["tag 2 out portal"])
+  _ = attendant.press("Luis\r")
+  expect attendant.requests == [:enter(:exit("2", "Luis"))]
 }

@@ -1,0 +1,73 @@
+// The dialog that asks for the one name or tag that an entry needs.
+import extra/term_ui as ui
+import extra/tui { Style }
+import ./board { Board, Entry }
+import ./mine { Name, Word }
+import ./roll_call
+import ./wording
+
+// Each holds what was selected when the key was pressed, since the lists go on changing.
+pub type Question =
+  | passed_by(tunnel: Text)
+  | failed_by(tunnel: Text)
+  | tag_seen_at(place: Text)
+  | witness_for(tag: Text)
+
+pub data Form { question: Question, answer: Text = "" }
+
+pub type Outcome = pending | canceled | entered(Entry)
+
+pub fn Form.show(edit self, board: Board) -> Outcome {
+  var outcome = Outcome.pending
+  (title, prompt) = @question.words(board)
+  ui.dialog("form", title, width: :fixed(60), () => {
+    ui.text(prompt)
+    if ui.text_input("answer", edit @answer) and @entry() is some(entry) {
+      outcome = :entered(entry)
+    }
+
+    ui.label(@hint(board), style: Style { color: :yellow })
+    ui.label("Enter to record, Esc to cancel", style: Style { dim: true })
+    if ui.is_pressed(:escape) { outcome = :canceled }
+  })
+
+  outcome
+}
+
+fn Question.words(self, board: Board) -> (Text, Text) {
+  match self {
+    :passed_by(tunnel) => ("Passed inspection", "Who inspected {tunnel} and found it safe?")
+    :failed_by(tunnel) => ("Failed inspection", "Who inspected {tunnel} and found it UNSAFE?")
+    :tag_seen_at(place) => ("Tag in by hand", "Which tag was seen at {place}?")
+    :witness_for(tag) =>
+      ("Exit by hand", "Who saw {roll_call.name_and_tag(board.mine, tag)} come out?")
+  }
+}
+
+// None until the answer is a name or a tag.
+fn Form.entry(self) -> Entry? {
+  answer: Text = @answer.trim()
+  match @question {
+    :passed_by(tunnel) => :passed(tunnel, try Name.of(answer))
+    :failed_by(tunnel) => :failed(tunnel, try Name.of(answer))
+    :tag_seen_at(place) => :sighting(try Word.of(answer), place)
+    :witness_for(tag) => :exit(tag, try Name.of(answer))
+  }
+}
+
+// The form opens even for a tunnel that isn't ready, or a name that was typed ahead would be taken
+// for a string of commands.
+fn Form.hint(self, board: Board) -> Text {
+  match @question {
+    :passed_by(tunnel) => {
+      working = board.air.workings.first_where(listed => listed.name == tunnel)
+        else panic("the tunnel was chosen from the board")
+      refusal = working.refusal(board.now()) else return ""
+      wording.refusal(tunnel, refusal)
+    }
+    :tag_seen_at(_) if @entry() is some(:sighting(tag, _)) =>
+      roll_call.name_and_tag(board.mine, tag)
+    :tag_seen_at(_) => "A tag is one word."
+    :failed_by(_) | :witness_for(_) => ""
+  }
+}
