@@ -8,6 +8,7 @@ import system
 import terminal
 import zone
 import extra/term_ui as ui
+import ./board { Entry }
 import ./roll_call
 import ./station { Station }
 import ./view { Notice }
@@ -32,10 +33,22 @@ fn step(edit app: App) {
     view.show(edit app.desk, station.board, station.problems(), station.warnings) else return
   match request {
     :acknowledge => station.acknowledge()
-    :enter(entry) => app.desk.notice = Notice.done(station.enter(entry)) catch e {
-      :refused("Not recorded: {e.reason}.")
-    }
+    :enter(entry) => app.desk.notice = enter(edit station, entry)
+    :save_roll_call => app.desk.notice = save_roll_call(edit station, app.desk.local)
   }
+}
+
+fn enter(edit station: Station, entry: Entry) -> Notice {
+  words = station.enter(entry) catch e { return :refused("Not recorded: {e.reason}.") }
+  :done(words)
+}
+
+fn save_roll_call(edit station: Station, local: zone.Zone) -> Notice {
+  name = station.save_roll_call(local) catch e {
+    return :refused("Roll call not saved: {e.unquoted()}.")
+  }
+
+  :done("Saved {name}.")
 }
 
 // Takes over the terminal, runs the view until it ends, and then puts the terminal back.

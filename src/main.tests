@@ -173,3 +173,15 @@ test "a tunnel reopens after its period and an inspection" {
     expect shows(board, "east CLOSED 0 co 80 at east")
   })
 }
+
+test "r saves a roll call, or says that it couldn't" {
+  at_the_mine(() => {
+    board = start_board()
+    board.type_text("r")
+    expect shows(board, "Saved roll-call-20270301-")
+
+    set_disk_fault(:full)
+    board.type_text("r")
+    expect shows(board, "Roll call not saved")
+  })
+}

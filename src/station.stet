@@ -2,6 +2,7 @@
 import io
 import json { Json }
 import printf
+import zone { Zone }
 import ./air { Air }
 import ./board { Board, Entry }
 import ./feed { Position }
@@ -165,4 +166,19 @@ fn describe(entry: Entry, mine: Mine) -> Text {
     :sighting(tag, place) => "{roll_call.name_and_tag(mine, tag)} is below, at {place}."
     :exit(tag, witness) => "{roll_call.name_and_tag(mine, tag)} is out, seen by {witness}."
   }
+}
+
+// Returns the new file's name. An earlier roll call is never replaced.
+pub fn Station.save_roll_call(edit self, local: Zone) -> Text {
+  @update()
+  page = roll_call.page(@board, local)
+  stem = local.format("roll-call-%Y%m%d-%H%M%S", @board.now())
+  var name = "{stem}.txt", copies = 1
+  while io.exists("{@folder}/{name}") {
+    copies += 1
+    name = "{stem}-{copies}.txt"
+  }
+
+  io.save_new("{@folder}/{name}", page)
+  name
 }

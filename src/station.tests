@@ -120,3 +120,13 @@ test "a power cut at any point loses nobody and reopens nothing" {
   expect after.board.roll.below.has("1") and not after.is_east_open()
   expect after.board.roll.below.has("3") or logbook().has("Inés (tag 3) is out, seen by Luis.")
 }
+
+test "a roll call has the latest reports, and doesn't replace one from the same second" {
+  var station = ready_station()
+  first = station.save_roll_call(Zone.new_utc())
+  send("tag 1 at adit")
+  second = station.save_roll_call(Zone.new_utc())
+  expect second == first.replace(".txt", "-2.txt")
+  expect io.read_text("pit/{first}").contains("1 below")
+  expect io.read_text("pit/{second}").contains("2 below")
+}

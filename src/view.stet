@@ -23,7 +23,7 @@ pub data Desk {
 }
 
 // What the attendant has asked for. The view changes nothing but its Desk, so the caller does it.
-pub type Request = acknowledge | enter(Entry)
+pub type Request = acknowledge | enter(Entry) | save_roll_call
 
 const plain = Style {}
 const danger = Style { color: :red, bold: true }
@@ -82,6 +82,7 @@ pub fn show(edit desk: Desk, board: Board, problems: [Text], warnings: Warnings?
   })
 
   entry_keys(edit desk, board)
+  if ui.is_pressed(:char('r'), help: "roll call") { request = :save_roll_call }
   if warnings is some(pending) {
     warning_lines(pending)
     if ui.is_pressed(:char('a'), help: "seen") { request = :acknowledge }
