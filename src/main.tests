@@ -151,7 +151,7 @@ test "it carries on with a full disk, and saves later or prints the roll" {
     if is_mended { set_disk_fault(:ok) }
     wait(1s)
     expect screen(board).contains("NOT SAVED") == not is_mended
-    board.type_text("q")
+    board.type_text("qy")
     expect board.wait_for_exit(1s) == if is_mended { 0 } else { 1 }
     expect board.terminal_output().contains("Roll call for") == not is_mended
   })

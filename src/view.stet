@@ -20,6 +20,7 @@ pub data Desk {
   tag: Text? = none,
   form: Form? = none,
   notice: Notice? = none,
+  is_confirming_quit: Bool = false,
 }
 
 // What the attendant has asked for. The view changes nothing but its Desk, so the caller does it.
@@ -88,7 +89,10 @@ pub fn show(edit desk: Desk, board: Board, problems: [Text], warnings: Warnings?
     if ui.is_pressed(:char('a'), help: "seen") { request = :acknowledge }
   }
 
-  if ui.is_pressed(:char('q'), help: "quit") { ui.quit() }
+  if ui.is_pressed(:char('q'), help: "quit") {
+    if people.is_empty() { ui.quit() } else { desk.is_confirming_quit = true }
+  }
+
   notice_line(edit desk)
   ui.key_help()
 
@@ -98,7 +102,20 @@ pub fn show(edit desk: Desk, board: Board, problems: [Text], warnings: Warnings?
     if outcome is not :pending { desk.form = none }
   }
 
+  if desk.is_confirming_quit { quit_dialog(edit desk, people.size) }
   request
+}
+
+fn quit_dialog(edit desk: Desk, below: Size) {
+  ui.dialog("quit", "Quit with {below} still below?", () => {
+    ui.text("The list is kept, but no alarm will show until the board is started again.")
+    if ui.is_pressed(:char('y'), help: "quit") { ui.quit() }
+    if ui.is_pressed(:char('n'), help: "keep watching") or ui.is_pressed(:escape) {
+      desk.is_confirming_quit = false
+    }
+
+    ui.key_help()
+  })
 }
 
 fn entry_keys(edit desk: Desk, board: Board) {

@@ -103,3 +103,12 @@ test "an exit never passes to the next person when the list changes under the fo
   _ = attendant.press("Luis\r")
   expect attendant.requests == [:enter(:exit("2", "Luis"))]
 }
+
+test "a stray q doesn't end the watch while people are below" {
+  var attendant = on_duty()
+  expect has_line(attendant.press("q"), "Quit with 3 still below?")
+  _ = attendant.press("ny")
+  expect not attendant.session.has_quit()
+  _ = attendant.press("qy")
+  expect attendant.session.has_quit()
+}
