@@ -40,9 +40,16 @@ spec fn gains_nothing(before: Working, after: Working, now: Moment) -> Bool {
     and (after.state == before.state or after.state is :closed or after.state == :clearing(now))
 }
 
+spec fn has_periods_of(mine: Mine, workings: [Working]) -> Bool {
+  workings.size == mine.tunnels.size and every index, tunnel in mine.tunnels {
+    workings[index].name == tunnel.name and workings[index].period == tunnel.clearing.duration()
+  }
+}
+
 // No fan has reported yet, so every tunnel starts closed.
 pub fn Air.new(mine: Mine, now: Moment) -> Air {
   claim every working in result.workings { working.state is not :open(_) }
+  claim has_periods_of(mine, result.workings)
 
   readings = Readings.new(mine.fan_silence.duration())
   var workings = mine.tunnels.map(tunnel => Working {
@@ -58,7 +65,7 @@ pub fn Air.new(mine: Mine, now: Moment) -> Air {
 
 // Carries on from saved air. A tunnel whose period or airflow has changed on the map starts again.
 pub fn Air.resume(mine: Mine, saved: Air) -> Air {
-  claim result.now == saved.now
+  claim result.now == saved.now and has_periods_of(mine, result.workings)
   claim every working in result.workings { is_carried_over(working, saved) }
 
   var readings = copy saved.readings
@@ -128,6 +135,10 @@ pub fn Air.report_fan(edit self, fan: Text, report: FanReport) {
 }
 
 pub fn Air.report_gas(edit self, sensor: Sensor, reading: GasReading) {
+  claim every working in @workings {
+    reading.is_safe or working.state is :closed or not working.upstream.tunnels.has(sensor.tunnel)
+  }
+
   @readings.report_gas(sensor, reading)
   settle(edit @workings, @readings, @now)
 }

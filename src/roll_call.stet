@@ -33,6 +33,12 @@ pub fn name_and_tag(mine: Mine, tag: Str) -> Text {
 // A place that isn't on the map comes last.
 fn rank(places: [Text], place: Text) -> Size { places.find(place) else places.size }
 
+spec fn is_in_order(listed: [Person], places: [Text]) -> Bool {
+  every index in 1..listed.size {
+    rank(places, listed[index - 1].presence.place) <= rank(places, listed[index].presence.place)
+  }
+}
+
 pub fn people(board: Board) -> List<Person> {
   // Everyone below is listed, which leaves no room for a repeat.
   claim result.size == board.roll.below.size
@@ -40,6 +46,7 @@ pub fn people(board: Board) -> List<Person> {
     result.any(person => person.tag == tag and person.presence == presence)
   }
 
+  claim is_in_order(result, board.mine.places())
   claim every person in result {
     person.is_overdue or board.now() - person.presence.entered <= person.holder.shift
   }
@@ -55,9 +62,7 @@ pub fn people(board: Board) -> List<Person> {
 
 fn by_place(below: [Person], places: [Text]) -> List<Person> {
   claim is_permutation(result, below)
-  claim every index in 1..result.size {
-    rank(places, result[index - 1].presence.place) <= rank(places, result[index].presence.place)
-  }
+  claim is_in_order(result, places)
 
   below
     .sorted_by(person => (person.presence.place[..], person.holder.name[..]))
