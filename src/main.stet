@@ -9,7 +9,6 @@ import terminal
 import zone
 import extra/term_ui as ui
 import ./board { Entry }
-import ./roll_call
 import ./station { Station }
 import ./view { Notice }
 
@@ -83,7 +82,7 @@ fn main() -> u8 {
 
   app.station.save()
   if app.station.has_unsaved_changes {
-    Console.print(roll_call.page(app.station.board, app.desk.local))
+    Console.print(app.station.roll_call(app.desk.local))
     return report("the board couldn't be saved, so its roll call is printed above")
   }
 

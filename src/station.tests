@@ -130,3 +130,16 @@ test "a roll call has the latest reports, and doesn't replace one from the same 
   expect io.read_text("pit/{first}").contains("1 below")
   expect io.read_text("pit/{second}").contains("2 below")
 }
+
+test "a roll call says when it can't be fully trusted" {
+  var station = ready_station()
+  expect not station.roll_call(Zone.new_utc()).contains("MAY BE")
+
+  send("tag 1 a")
+  station.update()
+  expect station.roll_call(Zone.new_utc()).contains("MAY BE INCOMPLETE: see 1 new warning in")
+
+  io.remove("pit/reports.log")
+  station.update()
+  expect station.roll_call(Zone.new_utc()).contains("MAY BE OUT OF DATE")
+}
