@@ -83,6 +83,7 @@ test "a refused report is shown until it's acknowledged" {
     board = start_board()
     send(["tag 3 at east", "nonsense", "tag 3 out window"])
     expect shows(board, "Warning 2: Report refused, as the map has no exit window")
+    expect shows(board, "Tab list i inspected f failed t tag in x out r roll call a seen q quit")
     board.type_text("a")
     expect becomes_true(1s, () => not screen(board).contains("Warning"))
   })

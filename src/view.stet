@@ -94,7 +94,7 @@ pub fn show(edit desk: Desk, board: Board, problems: [Text], warnings: Warnings?
   }
 
   notice_line(edit desk)
-  ui.key_help()
+  if desk.form is none and not desk.is_confirming_quit { help_line() }
 
   if edit desk.form is some(form) {
     outcome = form.show(board)
@@ -104,6 +104,17 @@ pub fn show(edit desk: Desk, board: Board, problems: [Text], warnings: Warnings?
 
   if desk.is_confirming_quit { quit_dialog(edit desk, people.size) }
   request
+}
+
+// Tab belongs to the widgets, so `key_help` doesn't list it.
+fn help_line() {
+  ui.row(gap: 2, () => {
+    ui.styled_text([
+      Run { text: "Tab", style: Style { bold: true } },
+      Run { text: " list", style: Style { dim: true } },
+    ])
+    ui.key_help()
+  })
 }
 
 fn quit_dialog(edit desk: Desk, below: Size) {
