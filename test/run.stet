@@ -23,6 +23,16 @@ fn wait_for(terminal: net.Conn, edit screen: tui.Pane, text: Str) {
   }
 }
 
+// Rosa went in a month ago, and the fan has reported every ten seconds since.
+fn write_month_of_reports() {
+  beats = 30 * 24 * 360
+  start = Clock.now() - 10s * beats
+  io.save_with("pit/reports.log", add => {
+    add("{start} tag 1 at adit\n")
+    for beat in 0..=beats { add("{start + 10s * beat} fan main running\n") }
+  })
+}
+
 fn main() {
   program = settings.program("PROGRAM") else panic("PROGRAM isn't set")
   options = exec.Start {
@@ -35,10 +45,20 @@ fn main() {
 
   io.make_folders("pit")
   io.save("pit/mine.json", map)
+  write_month_of_reports()
   :started(child) = exec.start("{program} pit", options) else panic("it didn't start")
   terminal = Exec.stream(child, :input) else panic("it has no terminal")
   var screen = tui.Pane.new(80, 24, 0)
-  wait_for(terminal, edit screen, "adit")
+  wait_for(terminal, edit screen, "OVERDUE: Condor (1)")
+  wait_for(terminal, edit screen, "INSPECT")
+  terminal.add("iEva\r".bytes)
+  wait_for(terminal, edit screen, "1 of 1 open")
+  io.append_lines("pit/reports.log", "{Clock.now()} fan main stopped\n")
+  wait_for(terminal, edit screen, "fan main stopped")
+  terminal.add("r".bytes)
+  wait_for(terminal, edit screen, "Saved roll-call-")
+  terminal.add("xLuis\r".bytes)
+  wait_for(terminal, edit screen, "0 below")
   terminal.add("q".bytes)
 
   // Read to the end, since it can't end while the terminal's buffer is full.
