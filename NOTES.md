@@ -5,6 +5,7 @@
 - **Is one fan enough for a tunnel that has two?** The map doesn't say how much air each gives, so the board assumes not. A tunnel closes when any fan upstream of it stops.
 - **Should a silent gas sensor close a tunnel?** The spec says that only of fans, and readings may come from a hand-held meter. So a reading stands until the next one for that gas in that tunnel.
 - **When is a crew overdue?** The board takes it to be when any member has been below for longer than the crew's shift.
+- **Can a checkpoint's report arrive after the same person's exit?** The board can't tell that from a re-entry at a reader whose clock is slow. It takes the safer view and lists them again, until the attendant records their exit.
 - **Who may inspect?** Anyone whose name the attendant types. There's no list of inspectors.
 
 ## Rules that must always hold
@@ -15,3 +16,38 @@
 5. Anyone who stays below past their shift is shown as overdue.
 6. A roll call names everyone who is below, once each, in order of last known place.
 7. A restart or a power cut loses nobody and reopens nothing.
+
+## Other rules
+### The map
+- It's refused if it has an unknown field, a repeated or unlisted name, no exit, or a tunnel that no fan's air reaches.
+- A roll call's order is the map's: exits, then tunnels, then places that aren't on it. Within a place, it's by name.
+- On a new board, every tunnel needs its period and an inspection. So does one whose period or airflow has been edited.
+- A reading is forgotten when its tunnel or its gas is taken off the map.
+
+### People
+- Any sighting puts a tag on the list, even if the tag or the place isn't on the map. An unknown tag gets the mine's shift.
+- A shift is counted from the sighting that put the tag on the list.
+- A tag's exit counts only at one of the map's exits, and only if it's no earlier than the tag's last sighting. `at` an exit is just a sighting.
+- An alarm names each tunnel that isn't open and has someone in it, even if that's the inspector.
+
+### Air
+- A fan that reports any word but `running` is stopped. One that has never reported is silent.
+- A reading that isn't a number is bad. A gas with no `min` has a `min` of 0. A value right on a limit is safe.
+- A stop or a bad reading counts however late it arrives, and lasts until another report arrives that's good and is dated after it.
+- Once a fan has been found silent, reports that turn up later don't mend the break.
+- A timer or an open tunnel outlasts a restart only if the reports from the meantime show no break.
+
+### Clocks
+- An exit, a running fan or a safe reading that's dated over 5 seconds ahead is refused. Any other report from the future is taken as of now.
+- Setting the computer's clock back by over 5 seconds closes every tunnel. Anyone whose entry is then in the future is overdue.
+- Setting it forward closes a tunnel only if that makes a fan silent. A smaller jump counts as time that has passed.
+- The screen and roll calls use local time, and the logbook uses UTC.
+
+### Faults
+- A report isn't read until its line ends. One that's refused goes in the logbook, and a warning shows until it's marked as seen.
+- If reports.log is cut or replaced, the board warns, keeps its list, and reads the file from the top.
+- No inspection can pass while reports.log can't be read.
+- A roll call says so if reports.log can't be read, or there are warnings that haven't been seen.
+- If the disk fails, the board shows an alarm and carries on. A sighting or a failed inspection still counts, and is saved once the disk works. Until then a restart would lose it, so on quitting the board prints its roll call and exits with 1.
+- The board won't start on a damaged board.json. If that's moved away, it rebuilds the list from reports.log alone, without the entries made by hand.
+- Only one board can use a folder at a time.
