@@ -54,4 +54,4 @@ NOTES.md has the finer rules, and the questions that the spec leaves open.
 - **Reopening** (src/air.stet). Only a named person's inspection opens a tunnel, and the rule accepts one exactly when the map's full period has run. A timer never starts early, and neither a timer nor an inspection outlasts a break, even one between two ticks of the board's clock.
 - **The roll call** (src/roll_call.stet). Its list has everyone below, once each, in order of place, and marks anyone past their shift. Looking up a person's shift and a place's position on the map is only tested.
 
-The rest is only tested: reading the map and the reports, saving, restarts, power cuts, a full disk, the roll call's text, the screen and the keys. The board knows only what it's told, so all of this rests on a true map, working equipment and a right clock.
+The rest is only tested: reading the map, reading and dating the reports and passing them to these rules, saving, restarts, power cuts, a full disk, the roll call's text, the screen and the keys. The board knows only what it's told, so all of this rests on a true map, working equipment and a right clock.

@@ -48,7 +48,10 @@ spec fn has_periods_of(mine: Mine, workings: [Working]) -> Bool {
 
 // No fan has reported yet, so every tunnel starts closed.
 pub fn Air.new(mine: Mine, now: Moment) -> Air {
-  claim every working in result.workings { working.state is not :open(_) }
+  claim every working in result.workings {
+    working.state is :closed or working.state == :clearing(now)
+  }
+
   claim has_periods_of(mine, result.workings)
 
   readings = Readings.new(mine.fan_silence.duration())

@@ -97,7 +97,14 @@ pub fn Board.apply(edit self, report: Report, clock: Moment) {
 }
 
 pub fn Board.enter(edit self, entry: Entry) {
-  claim entry is :passed(_, _) or opens_nothing(old @air, @air)
+  // It opens no tunnel but the one that passed, and removes nobody but the one who came out.
+  claim @air.workings.size == old @air.workings.size
+  claim every index, working in @air.workings {
+    if working.state is :open(_) and working.state != (old @air).workings[index].state {
+      entry is :passed(tunnel, _) and tunnel == (old @air).workings[index].name
+    }
+  }
+
   claim every tag, _ in old @roll.below {
     @roll.below.has(tag) or (entry is :exit(leaver, _) and leaver == tag)
   }

@@ -76,6 +76,10 @@ pub fn Mine.upstream(self, name: Text) -> Upstream {
 }
 
 fn Mine.air_from(self, name: Text) -> List<Text> {
+  claim if @tunnels.any(listed => listed.name == name) {
+    @tunnels.any(listed => listed.name == name and listed.air_from == result)
+  }
+
   tunnel = @tunnels.first_where(listed => listed.name == name) else return []
   tunnel.air_from
 }
