@@ -2,7 +2,7 @@
 // clock.
 import json { Json }
 import time
-import ./mine { Mine, Name, Upstream }
+import ./mine { Mine, Name, Upstream, misses_nothing }
 import ./readings { FanReport, GasReading, Readings, Sensor }
 
 pub data Inspection { inspector: Name, at: Moment }
@@ -40,10 +40,15 @@ spec fn gains_nothing(before: Working, after: Working, now: Moment) -> Bool {
     and (after.state == before.state or after.state is :closed or after.state == :clearing(now))
 }
 
-spec fn has_periods_of(mine: Mine, workings: [Working]) -> Bool {
-  workings.size == mine.tunnels.size and every index, tunnel in mine.tunnels {
-    workings[index].name == tunnel.name and workings[index].period == tunnel.clearing.duration()
-  }
+// The limit on a fan's silence is the map's, and so are each tunnel's period and airflow.
+pub spec fn follows_map(air: Air, mine: Mine) -> Bool {
+  air.readings.fan_silence == mine.fan_silence.duration()
+    and air.workings.size == mine.tunnels.size
+    and every index, tunnel in mine.tunnels {
+      air.workings[index].name == tunnel.name
+        and air.workings[index].period == tunnel.clearing.duration()
+        and misses_nothing(air.workings[index].upstream, mine, tunnel.name)
+    }
 }
 
 // No fan has reported yet, so every tunnel starts closed.
@@ -52,7 +57,7 @@ pub fn Air.new(mine: Mine, now: Moment) -> Air {
     working.state is :closed or working.state == :clearing(now)
   }
 
-  claim has_periods_of(mine, result.workings)
+  claim result.now == now and follows_map(result, mine)
 
   readings = Readings.new(mine.fan_silence.duration())
   var workings = mine.tunnels.map(tunnel => Working {
@@ -68,7 +73,7 @@ pub fn Air.new(mine: Mine, now: Moment) -> Air {
 
 // Carries on from saved air. A tunnel whose period or airflow has changed on the map starts again.
 pub fn Air.resume(mine: Mine, saved: Air) -> Air {
-  claim result.now == saved.now and has_periods_of(mine, result.workings)
+  claim result.now == saved.now and follows_map(result, mine)
   claim every working in result.workings { is_carried_over(working, saved) }
 
   var readings = copy saved.readings

@@ -84,6 +84,16 @@ test "an open tunnel stays open under a new map only if nothing about its air ha
   expect (resumed.workings[adit].state is :open(_)) == stays_open
 }
 
+test "a new map's limit on silence applies to a report from before the restart" {
+  (limit, is_silent_after) = each(("20s", 20s), ("90s", 90s))
+  var air = Air.resume(Mine.parse(sample_map.replace("1m", limit)), ventilated_for(2m))
+  air.pass_inspection(adit, "Eva")
+  air.set_clock(at(2m + is_silent_after - 1us))
+  expect air.workings[adit].state is :open(_)
+  air.set_clock(at(2m + is_silent_after))
+  expect air.workings[adit].state is :closed
+}
+
 type FanNumber = Int where 0 <= it < 3
 type TunnelNumber = Int where 0 <= it < 4
 

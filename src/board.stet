@@ -1,6 +1,6 @@
 // All that the board knows, and how each report and entry changes it. There are no ports here, so
 // the caller says what the computer's clock reads.
-import ./air { Air }
+import ./air { Air, follows_map }
 import ./mine { Mine, Name, Word }
 import ./readings { FanReport, GasReading, Sensor }
 import ./report { Refused, Report }
@@ -18,6 +18,10 @@ pub type Entry =
   | exit(tag: Text, witness: Name)
 
 pub type Board { pub readonly mine: Mine, pub readonly roll: Roll, pub readonly air: Air }
+  // The air is always judged by the map that the board was started with, and never an earlier one.
+  claim follows_map(@air, @mine)
+  claim every pub method { identical(@mine, old @mine) }
+
   // Neither a report nor the passing of time opens a tunnel.
   claim every pub method except [enter] { opens_nothing(old @air, @air) }
 

@@ -60,16 +60,19 @@ pub fn Mine.places(self) -> List<Text> {
   @exits.map(exit => "{exit}") + @tunnels.map(tunnel => "{tunnel.name}")
 }
 
-pub fn Mine.upstream(self, name: Text) -> Upstream {
-  // Nothing upstream is missed, however long the route, and even if the air goes round in a loop.
-  claim result.tunnels.has(name)
-  claim every reached in result.tunnels {
-    @air_from(reached).all(source => result.tunnels.has(source))
-  }
+// Nothing upstream is missed, however long the route, and even if the air goes round in a loop.
+pub spec fn misses_nothing(upstream: Upstream, mine: Mine, name: Text) -> Bool {
+  upstream.tunnels.has(name)
+    and (every reached in upstream.tunnels {
+      mine.air_from(reached).all(source => upstream.tunnels.has(source))
+    })
+    and (every tunnel in mine.tunnels {
+      if upstream.tunnels.has(tunnel.name) { tunnel.fans.all(fan => upstream.fans.has(fan)) }
+    })
+}
 
-  claim every tunnel in @tunnels {
-    if result.tunnels.has(tunnel.name) { tunnel.fans.all(fan => result.fans.has(fan)) }
-  }
+pub fn Mine.upstream(self, name: Text) -> Upstream {
+  claim misses_nothing(result, self, name)
 
   tunnels = graph.reachable([name], reached => @air_from(reached))
   Upstream { fans: @fans_blowing_into(tunnels), tunnels }
