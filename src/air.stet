@@ -3,7 +3,7 @@
 import json { Json }
 import time
 import ./mine { Mine, Name, Upstream, misses_nothing }
-import ./readings { FanReport, GasReading, Readings, Sensor }
+import ./readings { FanReport, GasReading, Readings, Sensor, is_adopted }
 
 pub data Inspection { inspector: Name, at: Moment }
 
@@ -75,6 +75,7 @@ pub fn Air.new(mine: Mine, now: Moment) -> Air {
 pub fn Air.resume(mine: Mine, saved: Air) -> Air {
   claim result.now == saved.now and follows_map(result, mine)
   claim every working in result.workings { is_carried_over(working, saved) }
+  claim is_adopted(result.readings, saved.readings, mine)
 
   var readings = copy saved.readings
   readings.adopt(mine)
@@ -88,10 +89,11 @@ pub fn Air.resume(mine: Mine, saved: Air) -> Air {
   Air { now: saved.now, readings, workings }
 }
 
-spec fn is_carried_over(working: Working, saved: Air) -> Bool {
+// A timer or an inspection counts only for the tunnel, period and airflow that it was earned with.
+pub spec fn is_carried_over(working: Working, saved: Air) -> Bool {
   working.state is :closed
     or working.state == :clearing(saved.now)
-    or any was in saved.workings { was.name == working.name and was.state == working.state }
+    or any was in saved.workings { was == working }
 }
 
 fn Working.has_plan_of(self, other: Working) -> Bool {

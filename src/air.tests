@@ -2,6 +2,7 @@ import ./samples { at, sample_map, sample_mine }
 
 const adit = 0
 const north = 1
+const east = 3
 
 fn Air.fan(edit self, name: Text, is_running: Bool) {
   @report_fan(name, FanReport { at: @now, is_running })
@@ -82,6 +83,38 @@ test "an open tunnel stays open under a new map only if nothing about its air ha
   air.pass_inspection(adit, "Eva")
   resumed = Air.resume(Mine.parse(sample_map.replace(from, to)), json.decode<Air>(json.encode(air)))
   expect (resumed.workings[adit].state is :open(_)) == stays_open
+}
+
+// The sample mine, with the east tunnel's fan replaced by these fields.
+fn with_east_fed_by(fields: Str) -> Mine {
+  Mine.parse(sample_map.replace(`"fans": ["east"]`, fields))
+}
+
+test "a tunnel whose airways change starts again, even if the same fans feed it" {
+  (one, other) = (`"air_from": ["adit"]`, `"air_from": ["adit", "north"]`)
+  (before, after) = each((one, other), (other, one))
+  var air = Air.new(with_east_fed_by(before), at(0s))
+  air.ventilate(2m)
+  if each(true, false) { air.pass_inspection(east, "Eva") }
+  expect Air.resume(with_east_fed_by(before), air).workings == air.workings
+  expect Air.resume(with_east_fed_by(after), air).workings[east].state == :clearing(at(2m))
+}
+
+test "bad air outlasts a restart and a looser limit, unless its gas or tunnel leaves the map" {
+  (from, to, is_kept) = each(
+    ("Rosa", "Rosario", true),
+    (`"max": 30`, `"max": 90`, true),
+    (`"co"`, `"no2"`, false),
+    ("adit", "drift", false),
+  )
+  var air = ventilated_for(2m)
+  air.report_gas(
+    Sensor { tunnel: "adit", gas: "co" },
+    GasReading { at: air.now, is_safe: false, value: "80" },
+  )
+  resumed = Air.resume(Mine.parse(sample_map.replace(from, to)), air)
+  expect (resumed.workings[adit].state is :closed) == is_kept
+  expect resumed.readings.gases.is_empty() != is_kept
 }
 
 test "a new map's limit on silence applies to a report from before the restart" {

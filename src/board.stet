@@ -1,8 +1,8 @@
 // All that the board knows, and how each report and entry changes it. There are no ports here, so
 // the caller says what the computer's clock reads.
-import ./air { Air, follows_map }
+import ./air { Air, follows_map, is_carried_over }
 import ./mine { Mine, Name, Word }
-import ./readings { FanReport, GasReading, Sensor }
+import ./readings { FanReport, GasReading, Sensor, is_adopted }
 import ./report { Refused, Report }
 import ./roll { Roll }
 import ./wording
@@ -32,11 +32,22 @@ spec fn opens_nothing(before: Air, after: Air) -> Bool {
 }
 
 pub fn Board.new(take mine: Mine, clock: Moment) -> Board {
+  claim result.roll.below.is_empty() and identical(result.mine, old mine)
+  claim every working in result.air.workings {
+    working.state is :closed or working.state == :clearing(clock)
+  }
+
   air = Air.new(mine, clock)
   Board { mine, roll: Roll.new(), air }
 }
 
 pub fn Board.resume(take mine: Mine, take roll: Roll, saved: Air) -> Board {
+  // A restart loses nobody, reopens nothing, and forgets no stopped fan or bad air.
+  claim identical(result.roll, old roll) and identical(result.mine, old mine)
+  claim result.now() == saved.now
+  claim every working in result.air.workings { is_carried_over(working, saved) }
+  claim is_adopted(result.air.readings, saved.readings, result.mine)
+
   air = Air.resume(mine, saved)
   Board { mine, roll, air }
 }

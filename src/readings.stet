@@ -77,9 +77,25 @@ pub fn Readings.set_back(edit self, now: Moment) {
   for _, edit reading in @gases { reading.at = min(reading.at, now) }
 }
 
+// No fan's report changes. Air that was bad, or is bad by the map's limits, is bad for as long as
+// its tunnel and its gas are on the map.
+pub spec fn is_adopted(readings: Readings, saved: Readings, mine: Mine) -> Bool {
+  identical(readings.fans, saved.fans) and every sensor, was in saved.gases {
+    if mine.has_tunnel(sensor.tunnel) and mine.gas(sensor.gas) is some(limits) {
+      readings.gases.get(sensor) is some(kept)
+        and kept.at == was.at
+        and kept.value == was.value
+        and kept.is_safe == (was.is_safe and limits.is_safe(was.value))
+    }
+  }
+}
+
 // Brings saved readings under a map that may have been edited. A sensor that's no longer on it
 // could never report again, so it's dropped.
 pub fn Readings.adopt(edit self, mine: Mine) {
+  claim @fan_silence == mine.fan_silence.duration()
+  claim is_adopted(self, old self, mine)
+
   @fan_silence = mine.fan_silence.duration()
   for sensor, reading in replace(edit @gases, Map()) {
     limits = mine.gas(sensor.gas) else continue
