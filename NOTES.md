@@ -21,7 +21,7 @@
 ### The map
 - It's refused if it has an unknown field, a repeated or unlisted name, no exit, or a tunnel that no fan's air reaches.
 - A roll call's order is the map's: exits, then tunnels, then places that aren't on it. Within a place, it's by name.
-- On a new board, every tunnel needs its period and an inspection. So does one whose period or airflow has been edited.
+- On a new board, every tunnel needs its period and an inspection. So does one whose period, `fans` or `air_from` has been edited, or that has gained or lost a fan or a tunnel upstream. A board.json that doesn't record a tunnel's own airways counts as such an edit.
 - A reading is forgotten when its tunnel or its gas is taken off the map.
 
 ### People

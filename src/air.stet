@@ -2,7 +2,7 @@
 // clock.
 import json { Json }
 import time
-import ./mine { Mine, Name, Upstream, misses_nothing }
+import ./mine { Intake, Mine, Name, Upstream, misses_nothing }
 import ./readings { FanReport, GasReading, Readings, Sensor, is_adopted }
 
 pub data Inspection { inspector: Name, at: Moment }
@@ -11,7 +11,14 @@ pub data Inspection { inspector: Name, at: Moment }
 pub type State = closed | clearing(since: Moment) | open(Inspection)
 
 // A tunnel on the map, and its state.
-pub data Working { name: Text, period: time.Milliseconds, upstream: Upstream, state: State }
+pub data Working {
+  name: Text,
+  period: time.Milliseconds,
+  // A new airway may add nothing to `upstream`, so this is kept too. Older saved boards have none.
+  intake: Intake? = none,
+  upstream: Upstream,
+  state: State,
+}
 
 pub type Refusal = no_air | still_clearing(left: Duration) | already_open
 
@@ -47,8 +54,15 @@ pub spec fn follows_map(air: Air, mine: Mine) -> Bool {
     and every index, tunnel in mine.tunnels {
       air.workings[index].name == tunnel.name
         and air.workings[index].period == tunnel.clearing.duration()
+        and air.workings[index].intake is some(intake)
+        and has_same_names(intake.fans, tunnel.fans)
+        and has_same_names(intake.tunnels, tunnel.air_from)
         and misses_nothing(air.workings[index].upstream, mine, tunnel.name)
     }
+}
+
+spec fn has_same_names(kept: Set<Text>, listed: [Text]) -> Bool {
+  every name: Text { kept.has(name) == listed.has(name) }
 }
 
 // No fan has reported yet, so every tunnel starts closed.
@@ -63,6 +77,7 @@ pub fn Air.new(mine: Mine, now: Moment) -> Air {
   var workings = mine.tunnels.map(tunnel => Working {
     name: tunnel.name,
     period: tunnel.clearing.duration(),
+    intake: tunnel.intake(),
     upstream: mine.upstream(tunnel.name),
     state: :closed,
   })
@@ -97,7 +112,10 @@ pub spec fn is_carried_over(working: Working, saved: Air) -> Bool {
 }
 
 fn Working.has_plan_of(self, other: Working) -> Bool {
-  @name == other.name and @period == other.period and @upstream == other.upstream
+  @name == other.name
+    and @period == other.period
+    and @intake == other.intake
+    and @upstream == other.upstream
 }
 
 // Closes the tunnels that have lost their air, and starts the timers of those that have it back.

@@ -91,13 +91,25 @@ fn with_east_fed_by(fields: Str) -> Mine {
 }
 
 test "a tunnel whose airways change starts again, even if the same fans feed it" {
-  (one, other) = (`"air_from": ["adit"]`, `"air_from": ["adit", "north"]`)
+  (one, other) = each(
+    (`"air_from": ["adit"]`, `"air_from": ["adit", "north"]`),
+    // These are short cuts, which leave the same fans and tunnels upstream.
+    (`"air_from": ["north"]`, `"air_from": ["adit", "north"]`),
+    (`"air_from": ["north"]`, `"air_from": ["north"], "fans": ["main"]`),
+  )
   (before, after) = each((one, other), (other, one))
   var air = Air.new(with_east_fed_by(before), at(0s))
   air.ventilate(2m)
   if each(true, false) { air.pass_inspection(east, "Eva") }
   expect Air.resume(with_east_fed_by(before), air).workings == air.workings
   expect Air.resume(with_east_fed_by(after), air).workings[east].state == :clearing(at(2m))
+}
+
+test "listing the same airways in another order changes nothing" {
+  var air = Air.new(with_east_fed_by(`"air_from": ["adit", "north"]`), at(0s))
+  air.ventilate(2m)
+  air.pass_inspection(east, "Eva")
+  expect Air.resume(with_east_fed_by(`"air_from": ["north", "adit"]`), air) == air
 }
 
 test "bad air outlasts a restart and a looser limit, unless its gas or tunnel leaves the map" {

@@ -34,6 +34,9 @@ Mine is Json
 // All that one tunnel's air depends on. `tunnels` includes the tunnel itself.
 pub data Upstream { fans: Set<Text>, tunnels: Set<Text> }
 
+// The fans and tunnels whose air comes straight into one tunnel.
+pub data Intake { fans: Set<Text>, tunnels: Set<Text> }
+
 pub data InvalidMap { reason: Text }
 
 fn is_word(text: Str) -> Bool {
@@ -59,6 +62,8 @@ pub fn Mine.gas(self, name: Str) -> read Gas? { @gases.first_where(gas => gas.na
 pub fn Mine.places(self) -> List<Text> {
   @exits.map(exit => "{exit}") + @tunnels.map(tunnel => "{tunnel.name}")
 }
+
+pub fn Tunnel.intake(self) -> Intake { Intake { fans: Set.of(@fans), tunnels: Set.of(@air_from) } }
 
 // Nothing upstream is missed, however long the route, and even if the air goes round in a loop.
 pub spec fn misses_nothing(upstream: Upstream, mine: Mine, name: Text) -> Bool {

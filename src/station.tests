@@ -6,6 +6,24 @@ with Fs, Disk, FileInfo, FileControl = FakeDisk.new()
 
 const east = 3
 
+// A board.json as the first version wrote it.
+const first_layout = `
+  {
+    "roll": {"below": {"3": {"entered": "NOW", "place": "east", "seen": "NOW"}}},
+    "air": {
+      "now": "NOW",
+      "readings": {
+        "fan_silence": 60000, "fans": {"east": {"at": "NOW", "is_running": true}}, "gases": []
+      },
+      "workings": [{
+        "name": "east", "period": 120000, "upstream": {"fans": ["east"], "tunnels": ["east"]},
+        "state": {"open": {"inspector": "Eva", "at": "NOW"}}
+      }]
+    },
+    "position": {"offset": 0, "last_line": ""}
+  }
+  `
+
 fn send(words: Str) {
   io.append_lines("pit/reports.log", "{Clock.now()} {words}\n")
 }
@@ -119,6 +137,16 @@ test "a power cut at any point loses nobody and reopens nothing" {
   after = reopened()
   expect after.board.roll.below.has("1") and not after.is_east_open()
   expect after.board.roll.below.has("3") or logbook().has("Inés (tag 3) is out, seen by Luis.")
+}
+
+test "a board that was saved without airways keeps its list, and its tunnels start again" {
+  now = Clock.now()
+  io.make_folders("pit")
+  io.save("pit/mine.json", sample_map)
+  io.save("pit/board.json", first_layout.replace("NOW", "{now}"))
+  board = copy Station.open("pit").board
+  expect board.roll.below.keys() == ["3"]
+  expect board.air.workings[east].state == :clearing(now)
 }
 
 test "a roll call has the latest reports, and doesn't replace one from the same second" {
