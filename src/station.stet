@@ -53,6 +53,14 @@ fn load(folder: Path) -> Saved? {
   }
 }
 
+fn store(folder: Path, saved: Saved) {
+  claim if succeeds {
+    any io.save(_, contents, is_durable) returned _ { is_durable and json.spells(contents, saved) }
+  }
+
+  io.save("{folder}/board.json", json.encode(saved))
+}
+
 // Faults in the board's own files, which last until they're mended.
 pub fn Station.problems(self) -> List<Text> {
   var lines = List<Text>()
@@ -61,8 +69,27 @@ pub fn Station.problems(self) -> List<Text> {
   lines
 }
 
+spec fn has_same_states(one: Board, other: Board) -> Bool {
+  identical(one.roll, other.roll)
+    and one.air.workings.map(working => working.state)
+      == other.air.workings.map(working => working.state)
+}
+
+// The last thing that this call saved has the board's list and air.
+spec fn is_saved(board: Board) -> Bool {
+  last store(_, saved) returned _
+    and identical(saved.roll, board.roll)
+    and identical(saved.air, board.air)
+}
+
+spec fn Station.is_save_failing(self) -> Bool { @has_unsaved_changes and @save_problem is not none }
+
 // Takes in the new reports, and brings the board up to the present.
 pub fn Station.update(edit self) {
+  // Any change to the list or a tunnel is saved at once, even if only the clock caused it, or else
+  // the screen says that it isn't.
+  claim if not has_same_states(@board, old @board) { is_saved(@board) or @is_save_failing() }
+
   clock = Clock.now()
   @read_problem = none
   @read_reports(clock) catch e { @read_problem = e.unquoted() }
@@ -75,6 +102,9 @@ pub fn Station.update(edit self) {
 
 // People are still below when the disk is full, so the board carries on, and tries again later.
 pub fn Station.save(edit self) {
+  claim identical(@board, old @board)
+  claim if old @has_unsaved_changes { is_saved(@board) or @is_save_failing() }
+
   if not @has_unsaved_changes { return }
 
   @save_problem = none
@@ -83,7 +113,7 @@ pub fn Station.save(edit self) {
   }
 
   saved = Saved { roll: @board.roll, air: @board.air, position: @position, warnings: @warnings }
-  io.save("{@folder}/board.json", json.encode(saved)) catch e { @save_problem = e.unquoted() }
+  store(@folder, saved) catch e { @save_problem = e.unquoted() }
   @has_unsaved_changes = @save_problem is not none
 }
 
@@ -96,6 +126,8 @@ fn Station.write_logbook(edit self, line: Str) {
 }
 
 fn Station.read_reports(edit self, clock: Moment) {
+  claim @has_unsaved_changes or identical(@board, old @board)
+
   file = io.open("{@folder}/reports.log")
   end = file.size()
   if end < @position.offset or not @position.is_in(file) {

@@ -139,6 +139,18 @@ test "a power cut at any point loses nobody and reopens nothing" {
   expect after.board.roll.below.has("3") or logbook().has("Inés (tag 3) is out, seen by Luis.")
 }
 
+test "a closing for a silent fan outlasts a power cut, even if the fan's reports turn up later" {
+  var station = ready_station()
+  if each(true, false) { _ = station.enter(:passed("east", "Eva")) }
+  _ = tasks.sleep(61s)
+  station.update()
+  Disk.restart(each(0..5))
+  expect Station.open("pit").board.air.workings[east].state is :closed
+
+  io.append_lines("pit/reports.log", "{Clock.now() - 30s} fan east running\n")
+  expect reopened().board.air.workings[east].state == :clearing(station.board.now())
+}
+
 test "a board that was saved without airways keeps its list, and its tunnels start again" {
   now = Clock.now()
   io.make_folders("pit")
