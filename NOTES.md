@@ -49,5 +49,6 @@
 - No inspection can pass while reports.log can't be read.
 - A roll call says so if reports.log can't be read, or there are warnings that haven't been seen.
 - If the disk fails, the board shows an alarm and carries on. A sighting or a failed inspection still counts, and is saved once the disk works. Until then a restart would lose it, so on quitting the board prints its roll call and exits with 1.
+- After a power cut, the logbook may have a line twice, or an exit or a pass that the screen never confirmed and that has to be entered again.
 - The board won't start on a damaged board.json. If that's moved away, it rebuilds the list from reports.log alone, without the entries made by hand.
 - Only one board can use a folder at a time.

@@ -15,7 +15,7 @@ import ./roll_call
 pub data Warnings { count: Size, latest: Text }
 
 // The position is saved with what was learned up to it, so no report is missed or taken twice.
-data Saved { roll: Roll, air: Air, position: Position, warnings: Warnings? }
+data Saved { roll: Roll, air: Air, position: Position, warnings: Warnings?, unlogged: Text = "" }
 
 Saved is Json { is_saved = true }
 
@@ -38,7 +38,15 @@ pub fn Station.open(take folder: Path) -> Station {
   mine = Mine.parse(contents) catch e { fail CannotStart { reason: "mine.json: {e.reason}" } }
   saved = load(folder) else return Station { folder, board: Board.new(mine, Clock.now()) }
   board = Board.resume(mine, saved.roll, saved.air)
-  Station { folder, board, position: saved.position, warnings: saved.warnings }
+  Station {
+    folder,
+    board,
+    position: saved.position,
+    warnings: saved.warnings,
+    // Lines may be waiting for the logbook, and an edited map may have shut a tunnel.
+    has_unsaved_changes: true,
+    unlogged: saved.unlogged,
+  }
 }
 
 // A damaged file is refused, since starting afresh would empty the underground list.
@@ -107,14 +115,30 @@ pub fn Station.save(edit self) {
 
   if not @has_unsaved_changes { return }
 
+  // The board goes first, or a power cut could leave a failed inspection in the logbook and its
+  // tunnel open. It holds the waiting lines, so it's saved again once they've been written.
   @save_problem = none
+  store(@folder, @snapshot()) catch e { @save_problem = e.unquoted() }
   if not @unlogged.is_empty() {
-    @write_logbook("") catch e { @save_problem = e.unquoted() }
+    {
+      @write_logbook("")
+      store(@folder, @snapshot())
+    } catch e {
+      @save_problem = e.unquoted()
+    }
   }
 
-  saved = Saved { roll: @board.roll, air: @board.air, position: @position, warnings: @warnings }
-  store(@folder, saved) catch e { @save_problem = e.unquoted() }
   @has_unsaved_changes = @save_problem is not none
+}
+
+fn Station.snapshot(self) -> Saved {
+  Saved {
+    roll: @board.roll,
+    air: @board.air,
+    position: @position,
+    warnings: @warnings,
+    unlogged: @unlogged,
+  }
 }
 
 // Writes the lines that are waiting, and then this one, which isn't kept if that fails.

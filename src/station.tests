@@ -139,6 +139,22 @@ test "a power cut at any point loses nobody and reopens nothing" {
   expect after.board.roll.below.has("3") or logbook().has("Inés (tag 3) is out, seen by Luis.")
 }
 
+test "after a power cut at any point, the board and the logbook have the same bad news" {
+  var station = ready_station()
+  _ = station.enter(:passed("east", "Eva"))
+  send("tag 3 out window")
+
+  Disk.power_loss_after = each(0..40)
+  _ = station.answer(each(Entry.failed("east", "Luis"), Entry.sighting("1", "adit")))
+  Disk.restart(each(0..3))
+
+  after = reopened()
+  logged = io.read_text("pit/logbook.txt")
+  expect logged.contains("east failed inspection") == not after.is_east_open()
+  expect logged.contains("Rosa (tag 1) is below") == after.board.roll.below.has("1")
+  expect logged.contains("tag 3 out window") and after.warnings?.count == 1
+}
+
 test "a closing for a silent fan outlasts a power cut, even if the fan's reports turn up later" {
   var station = ready_station()
   if each(true, false) { _ = station.enter(:passed("east", "Eva")) }
@@ -149,6 +165,15 @@ test "a closing for a silent fan outlasts a power cut, even if the fan's reports
 
   io.append_lines("pit/reports.log", "{Clock.now() - 30s} fan east running\n")
   expect reopened().board.air.workings[east].state == :clearing(station.board.now())
+}
+
+test "a tunnel that an edited map has shut doesn't reopen when the old map is put back" {
+  var station = ready_station()
+  _ = station.enter(:passed("east", "Eva"))
+  for map in [sample_map.replace("2m", "3m"), "{sample_map}"] {
+    io.save("pit/mine.json", map)
+    expect not reopened().is_east_open()
+  }
 }
 
 test "a board that was saved without airways keeps its list, and its tunnels start again" {
