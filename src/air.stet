@@ -42,7 +42,7 @@ pub type Air {
 
 pub Air is Json
 
-spec fn gains_nothing(before: Working, after: Working, now: Moment) -> Bool {
+pub spec fn gains_nothing(before: Working, after: Working, now: Moment) -> Bool {
   identical(after, Working { ..before, state: after.state })
     and (after.state == before.state or after.state is :closed or after.state == :clearing(now))
 }

@@ -1,6 +1,6 @@
 // All that the board knows, and how each report and entry changes it. There are no ports here, so
 // the caller says what the computer's clock reads.
-import ./air { Air, follows_map, is_carried_over }
+import ./air { Air, follows_map, gains_nothing, is_carried_over }
 import ./mine { Mine, Name, Word }
 import ./readings { FanReport, GasReading, Sensor, is_adopted }
 import ./report { Refused, Report }
@@ -29,6 +29,24 @@ spec fn opens_nothing(before: Air, after: Air) -> Bool {
   after.workings.size == before.workings.size and every index, working in after.workings {
     working.state is not :open(_) or working.state == before.workings[index].state
   }
+}
+
+// A tunnel keeps its inspection, or the time on its timer, only if what was known before gave it
+// good air at every moment since.
+spec fn hides_no_break(before: Air, after: Air) -> Bool {
+  every moment: Moment {
+    every working in after.workings {
+      if before.now <= moment <= after.now
+          and working.state is not :closed
+          and working.state != :clearing(after.now) {
+        before.readings.is_ventilated(working.upstream, moment)
+      }
+    }
+  }
+}
+
+spec fn is_bad_air(mine: Mine, tunnel: Text, gas: Text, value: Text) -> Bool {
+  mine.has_tunnel(tunnel) and mine.gas(gas) is some(limits) and not limits.is_safe(value)
 }
 
 pub fn Board.new(take mine: Mine, clock: Moment) -> Board {
@@ -62,6 +80,8 @@ fn Board.time_by(self, clock: Moment) -> Moment {
 pub fn Board.tick(edit self, clock: Moment) {
   claim identical(@roll, old @roll)
   claim 0s <= @now() - clock <= 5s
+  claim @now() == clock or @now() == old @now()
+  claim hides_no_break(old @air, @air)
 
   @air.set_clock(@time_by(clock))
 }
@@ -82,6 +102,24 @@ pub fn Board.apply(edit self, report: Report, clock: Moment) {
       working.state is :closed or not working.upstream.fans.has(fan)
     }
   }
+
+  claim if report.event is :gas(tunnel, gas, value) and is_bad_air(@mine, tunnel, gas, value) {
+    every working in @air.workings {
+      working.state is :closed or not working.upstream.tunnels.has(tunnel)
+    }
+  }
+
+  // The board's time reaches the report's, and goes no further.
+  claim if old @now() <= clock and report.at <= clock { @now() == max(old @now(), report.at) }
+  claim @now() <= max(old @now(), clock)
+
+  // It gets there before the report counts. So a timer starts no earlier than the report, and a fan
+  // that speaks again can't hide the silence before it.
+  claim every index, working in @air.workings {
+    gains_nothing((old @air).workings[index], working, @now())
+  }
+
+  claim hides_no_break(old @air, @air)
 
   now = @time_by(clock)
   is_postdated = report.at - now > clock_tolerance

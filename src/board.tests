@@ -77,6 +77,13 @@ test "reports that turn up after a fan was found silent don't mend the break" {
   expect board.air.workings[0].state == :clearing(at(70s))
 }
 
+test "a waiting report counts at its own time, so it shows a silence and starts no timer early" {
+  (sent, since) = each((59s, 0s), (60s, 60s), (10m, 10m))
+  var board = ventilated_board(0)
+  board.apply(Report.parse(dated(sent, "fan main running")), at(1h))
+  expect board.now() == at(sent) and board.air.workings[0].state == :clearing(at(since))
+}
+
 test "no line can crash the board" (line: List<u8>, words: Text, when: Duration) {
   var board = ventilated_board(0)
   _ = board.answer(line)

@@ -107,6 +107,10 @@ fn Mine.fans_blowing_into(self, names: Set<Text>) -> Set<Text> {
 
 // A meter that's faulty or over its range gives a word or a negative number, and neither is safe.
 pub fn Gas.is_safe(self, reading: Str) -> Bool {
+  claim result
+    == (reading.to_float() is some(number)
+      and (@min else 0.0) <= number <= (@max else F64.max_value()))
+
   value = reading.to_float() else return false
   value >= (@min else 0.0) and value <= (@max else F64.max_value())
 }
