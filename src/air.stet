@@ -158,7 +158,7 @@ pub fn Air.set_clock(edit self, now: Moment) {
 }
 
 pub fn Air.report_fan(edit self, fan: Text, report: FanReport) {
-  @readings.report_fan(fan, report)
+  @readings.report_fan(fan, report, @now)
   settle(edit @workings, @readings, @now)
 }
 

@@ -124,6 +124,9 @@ pub fn Board.apply(edit self, report: Report, clock: Moment) {
   now = @time_by(clock)
   is_postdated = report.at - now > clock_tolerance
   at = min(report.at, now)
+
+  // A clock that's a little fast still tells which of its own reports came last.
+  sent = if is_postdated { now } else { report.at }
   if now < @now() { @air.set_clock(now) }
   if at > @now() and not is_postdated { @air.set_clock(at) }
 
@@ -137,14 +140,14 @@ pub fn Board.apply(edit self, report: Report, clock: Moment) {
     :fan(fan, is_running) => {
       if not @mine.has_fan(fan) { fail not_on_map("fan", fan) }
       if is_postdated and is_running { fail postdated() }
-      @air.report_fan(fan, FanReport { at, is_running })
+      @air.report_fan(fan, FanReport { at: sent, is_running })
     }
     :gas(tunnel, gas, value) => {
       if not @mine.has_tunnel(tunnel) { fail not_on_map("tunnel", tunnel) }
       limits = @mine.gas(gas) else fail not_on_map("gas", gas)
       is_safe = limits.is_safe(value)
       if is_postdated and is_safe { fail postdated() }
-      @air.report_gas(Sensor { tunnel, gas }, GasReading { at, is_safe, value })
+      @air.report_gas(Sensor { tunnel, gas }, GasReading { at: sent, is_safe, value })
     }
   }
 }

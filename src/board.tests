@@ -84,6 +84,15 @@ test "a waiting report counts at its own time, so it shows a silence and starts 
   expect board.now() == at(sent) and board.air.workings[0].state == :clearing(at(since))
 }
 
+test "from a clock that's a little fast, bad news is still ended only by what's dated after it" {
+  (bad, good) = each(("fan east stopped", "fan east running"), ("air east co 99", "air east co 1"))
+  (sent, closed) = each((3s, "east"), (4s, "east"), (5s, ""))
+  var board = ventilated_board(0)
+  board.apply(Report.parse(dated(4s, bad)), at(0s))
+  board.apply(Report.parse(dated(sent, good)), at(each(1s, 0s)))
+  expect board.closed() == closed
+}
+
 test "no line can crash the board" (line: List<u8>, words: Text, when: Duration) {
   var board = ventilated_board(0)
   _ = board.answer(line)

@@ -41,7 +41,7 @@ pub fn Readings.is_ventilated(self, upstream: Upstream, now: Moment) -> Bool {
 }
 
 // Reports can arrive out of order. A stop always counts, and only a later report ends it.
-pub fn Readings.report_fan(edit self, fan: Text, report: FanReport) {
+pub fn Readings.report_fan(edit self, fan: Text, report: FanReport, now: Moment) {
   claim if not report.is_running { @fans.get(fan) is some(kept) and not kept.is_running }
   claim if (old @fans).get(fan) is some(was) and not was.is_running and report.at <= was.at {
     @fans.get(fan) == some(was)
@@ -51,7 +51,12 @@ pub fn Readings.report_fan(edit self, fan: Text, report: FanReport) {
     if report.is_running or not latest.is_running { return }
   }
 
-  @fans[fan] = report
+  // A fan whose clock is fast gets no longer than any other before it's silent.
+  @fans[fan] = if report.is_running {
+    FanReport { ..report, at: min(report.at, now) }
+  } else {
+    report
+  }
 }
 
 // As with a fan, a bad reading always counts, and only a later safe one ends it.

@@ -9,7 +9,7 @@ fn with_fans_running() -> Readings {
 }
 
 fn Readings.fan(edit self, name: Text, when: Duration, is_running: Bool) {
-  @report_fan(name, FanReport { at: at(when), is_running })
+  @report_fan(name, FanReport { at: at(when), is_running }, at(when))
 }
 
 fn Readings.gas(edit self, sensor: Sensor, when: Duration, is_safe: Bool) {
