@@ -45,6 +45,14 @@ spec fn hides_no_break(before: Air, after: Air) -> Bool {
   }
 }
 
+spec fn reads_bad(air: Air, sensor: Sensor) -> Bool {
+  air.readings.gases.get(sensor) is some(reading) and not reading.is_safe
+}
+
+spec fn is_safe_air(mine: Mine, gas: Text, value: Text) -> Bool {
+  mine.gas(gas) is some(limits) and limits.is_safe(value)
+}
+
 spec fn is_bad_air(mine: Mine, tunnel: Text, gas: Text, value: Text) -> Bool {
   mine.has_tunnel(tunnel) and mine.gas(gas) is some(limits) and not limits.is_safe(value)
 }
@@ -83,6 +91,10 @@ pub fn Board.tick(edit self, clock: Moment) {
   claim @now() == clock or @now() == old @now()
   claim hides_no_break(old @air, @air)
 
+  // Time alone neither renews a fan's report nor ends bad air.
+  claim every name, kept in @air.readings.fans { (old @air).readings.fans.get(name) == some(kept) }
+  claim every sensor, was in old @air.readings.gases { was.is_safe or reads_bad(@air, sensor) }
+
   @air.set_clock(@time_by(clock))
 }
 
@@ -107,6 +119,21 @@ pub fn Board.apply(edit self, report: Report, clock: Moment) {
     every working in @air.workings {
       working.state is :closed or not working.upstream.tunnels.has(tunnel)
     }
+  }
+
+  // A fan counts as running only on its own word, and no later than it said so.
+  claim every name, kept in @air.readings.fans {
+    (old @air).readings.fans.get(name) == some(kept)
+      or (report.event == :fan(name, kept.is_running) and kept.at <= report.at)
+  }
+
+  // Bad air ends only with a safe reading from the same sensor.
+  claim every sensor, was in old @air.readings.gases {
+    was.is_safe
+      or reads_bad(@air, sensor)
+      or (report.event is :gas(tunnel, gas, value)
+        and sensor == Sensor { tunnel, gas }
+        and is_safe_air(@mine, gas, value))
   }
 
   // The board's time reaches the report's, and goes no further.

@@ -12,7 +12,21 @@ pub data Report { at: Moment, event: Event }
 // Why a report, or something that the attendant entered, wasn't taken.
 pub data Refused { reason: Text }
 
+spec fn says(words: [[u8]], report: Report) -> Bool {
+  words.size >= 4 and time.parse(words[0]) == some(report.at) and match report.event {
+    :sighting(tag, place) => words[1..] == ["tag".bytes, tag.bytes, "at".bytes, place.bytes]
+    :exit(tag, exit) => words[1..] == ["tag".bytes, tag.bytes, "out".bytes, exit.bytes]
+    :fan(name, is_running) =>
+      words[1..3] == ["fan".bytes, name.bytes] and is_running == (words[3..] == ["running".bytes])
+    :gas(tunnel, gas, value) => words[1..] == ["air".bytes, tunnel.bytes, gas.bytes, value.bytes]
+  }
+}
+
 pub fn Report.parse(line: [u8]) -> Report {
+  // A report says just what its line does. So only the word "out" makes an exit, and only "running"
+  // a running fan.
+  claim if succeeds { says(line.word_list(), result) }
+
   text = line.utf8() else fail Refused { reason: "it isn't text" }
   words = text.words().list()
   stamp = words.first() else fail Refused { reason: "it's blank" }
