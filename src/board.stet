@@ -1,6 +1,6 @@
 // All that the board knows, and how each report and entry changes it. There are no ports here, so
 // the caller says what the computer's clock reads.
-import ./air { Air, follows_map, gains_nothing, is_carried_over }
+import ./air { Air, Inspection, Working, follows_map, gains_nothing, is_carried_over }
 import ./mine { Mine, Name, Word }
 import ./readings { FanReport, GasReading, Sensor, is_adopted }
 import ./report { Refused, Report }
@@ -42,6 +42,18 @@ spec fn hides_no_break(before: Air, after: Air) -> Bool {
         before.readings.is_ventilated(working.upstream, moment)
       }
     }
+  }
+}
+
+spec fn is_passed(before: Working, after: Working, inspector: Name, now: Moment) -> Bool {
+  before.state is :clearing(since)
+    and now - since >= before.period
+    and after.state == :open(Inspection { inspector, at: now })
+}
+
+spec fn restarts_no_shift(before: Roll, after: Roll) -> Bool {
+  every tag, was in before.below {
+    if after.below.get(tag) is some(presence) { presence.entered == was.entered }
   }
 }
 
@@ -105,6 +117,17 @@ pub fn Board.apply(edit self, report: Report, clock: Moment) {
   claim every tag, _ in old @roll.below {
     @roll.below.has(tag)
       or (report.event is :exit(leaver, exit) and leaver == tag and @mine.has_exit(exit))
+  }
+
+  claim restarts_no_shift(old @roll, @roll)
+
+  // A shift begins no later than the sighting that starts it, and the latest sighting gives the
+  // place.
+  claim if report.event is :sighting(tag, place) and @roll.below.get(tag) is some(presence) {
+    match (old @roll).below.get(tag) {
+      none => presence.place == place and presence.entered <= report.at
+      some(was) => presence.place == place or report.at < was.seen
+    }
   }
 
   // Bad news is acted on, whatever its date.
@@ -191,6 +214,29 @@ pub fn Board.enter(edit self, entry: Entry) {
   claim every tag, _ in old @roll.below {
     @roll.below.has(tag) or (entry is :exit(leaver, _) and leaver == tag)
   }
+
+  // A pass counts only after the tunnel's full period, and a failure shuts it and restarts that.
+  claim every index, working in @air.workings {
+    gains_nothing((old @air).workings[index], working, @now())
+      or (entry is :passed(_, inspector)
+        and is_passed((old @air).workings[index], working, inspector, @now()))
+  }
+
+  claim if entry is :failed(tunnel, _) and @mine.has_tunnel(tunnel) {
+    any working in @air.workings {
+      working.name == tunnel and (working.state is :closed or working.state == :clearing(@now()))
+    }
+  }
+
+  // A sighting is always taken, and so is a witness's word for anyone who's below.
+  claim if entry is :sighting(tag, place) { succeeds and @roll.below.get(tag)?.place == place }
+  claim if entry is :exit(tag, _) {
+    succeeds == (old @roll).below.has(tag) and not @roll.below.has(tag)
+  }
+
+  // No entry changes the time, a reading, or when a shift began.
+  claim @now() == old @now() and identical(@air.readings, old @air.readings)
+  claim restarts_no_shift(old @roll, @roll)
 
   now = @now()
   match entry {

@@ -108,3 +108,12 @@ test "an exit can be entered by hand after the clock is set back, but only once"
   board.enter(:exit("1", "Luis"))
   expect board.enter(:exit("1", "Luis")) fails _
 }
+
+test "an inspection is refused for a tunnel that's unknown or already open" {
+  var board = ventilated_board(2)
+  board.enter(:passed("adit", "Eva"))
+  expect board.enter(:passed("adit", "Luis")) fails Refused { reason: "adit is already open" }
+  expect board.enter(each(Entry.passed("west", "Eva"), Entry.failed("west", "Eva"))) fails Refused {
+    reason: "the map has no tunnel west",
+  }
+}
