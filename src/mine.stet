@@ -60,6 +60,10 @@ pub fn Mine.gas(self, name: Str) -> read Gas? { @gases.first_where(gas => gas.na
 
 // Every place that has a checkpoint: the exits, and then the tunnels, in the map's order.
 pub fn Mine.places(self) -> List<Text> {
+  claim result.size == @exits.size + @tunnels.size
+  claim every index, exit in @exits { result[index] == exit }
+  claim every index, tunnel in @tunnels { result[@exits.size + index] == tunnel.name }
+
   @exits.map(exit => "{exit}") + @tunnels.map(tunnel => "{tunnel.name}")
 }
 

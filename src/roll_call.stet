@@ -12,7 +12,19 @@ pub data Holder { name: Text, crew: Text?, shift: Duration }
 
 pub data Person { tag: Text, holder: Holder, presence: Presence, is_overdue: Bool }
 
+// The name and crew are the map's, and the shift is the crew's own or else the mine's.
+spec fn carries(holder: Holder, tag: Str, mine: Mine) -> Bool {
+  match mine.crews.first_where(listed => listed.members.any(miner => miner.tag == tag)) {
+    some(crew) => holder.crew == some(crew.name)
+      and holder.shift == (crew.shift else mine.shift).duration()
+      and crew.members.any(miner => miner.tag == tag and miner.name == holder.name)
+    none => holder.crew is none and holder.shift == mine.shift.duration()
+  }
+}
+
 fn holder_of(mine: Mine, tag: Str) -> Holder {
+  claim carries(result, tag, mine)
+
   for crew in mine.crews {
     miner = crew.members.first_where(member => member.tag == tag) else continue
     return Holder {
@@ -31,7 +43,11 @@ pub fn name_and_tag(mine: Mine, tag: Str) -> Text {
 }
 
 // A place that isn't on the map comes last.
-fn rank(places: [Text], place: Text) -> Size { places.find(place) else places.size }
+fn rank(places: [Text], place: Text) -> Size {
+  claim if places.has(place) { places.get(result) == some(place) } else { result == places.size }
+
+  places.find(place) else places.size
+}
 
 spec fn is_in_order(listed: [Person], places: [Text]) -> Bool {
   every index in 1..listed.size {
@@ -47,8 +63,11 @@ pub fn people(board: Board) -> List<Person> {
   }
 
   claim is_in_order(result, board.mine.places())
+  claim every person in result { carries(person.holder, person.tag, board.mine) }
+
+  // Someone is overdue exactly when the time is outside their shift.
   claim every person in result {
-    person.is_overdue or board.now() - person.presence.entered <= person.holder.shift
+    person.is_overdue == not (0s <= board.now() - person.presence.entered <= person.holder.shift)
   }
 
   below = board.roll.below.map((tag, presence) => {
