@@ -25,7 +25,7 @@ pub type Board { pub readonly mine: Mine, pub readonly roll: Roll, pub readonly 
   // Neither a report nor the passing of time opens a tunnel.
   claim every pub method except [enter] { opens_nothing(old @air, @air) }
 
-spec fn opens_nothing(before: Air, after: Air) -> Bool {
+pub spec fn opens_nothing(before: Air, after: Air) -> Bool {
   after.workings.size == before.workings.size and every index, working in after.workings {
     working.state is not :open(_) or working.state == before.workings[index].state
   }

@@ -3,8 +3,8 @@ import io
 import json { Json }
 import printf
 import zone { Zone }
-import ./air { Air }
-import ./board { Board, Entry }
+import ./air { Air, is_carried_over }
+import ./board { Board, Entry, opens_nothing }
 import ./feed { Position }
 import ./mine { Mine }
 import ./report { Refused, Report }
@@ -30,10 +30,19 @@ pub type Station {
   read_problem: Text? = none,
   save_problem: Text? = none,
 }
+  // Whatever happens to the files, only an entry opens a tunnel, and only an exit shortens the
+  // list.
+  claim every pub method except [enter] { loses_only_leavers(old @board.roll, @board.roll) }
+  claim every pub method except [enter] { opens_nothing(old @board.air, @board.air) }
 
 pub data CannotStart { reason: Text }
 
 pub fn Station.open(take folder: Path) -> Station {
+  // It never starts afresh when there's a saved board.
+  claim if succeeds {
+    last load(_) returned found and if found is some(saved) { result.carries_on_from(saved) }
+  }
+
   contents = io.read("{folder}/mine.json") catch e { fail CannotStart { reason: e.unquoted() } }
   mine = Mine.parse(contents) catch e { fail CannotStart { reason: "mine.json: {e.reason}" } }
   saved = load(folder) else return Station { folder, board: Board.new(mine, Clock.now()) }
@@ -47,6 +56,12 @@ pub fn Station.open(take folder: Path) -> Station {
     has_unsaved_changes: true,
     unlogged: saved.unlogged,
   }
+}
+
+spec fn Station.carries_on_from(self, saved: Saved) -> Bool {
+  identical(@board.roll, saved.roll)
+    and @position == saved.position
+    and every working in @board.air.workings { is_carried_over(working, saved.air) }
 }
 
 // A damaged file is refused, since starting afresh would empty the underground list.
@@ -92,11 +107,23 @@ spec fn is_saved(board: Board) -> Bool {
 
 spec fn Station.is_save_failing(self) -> Bool { @has_unsaved_changes and @save_problem is not none }
 
+// One of the lines that this call read is the tag's exit.
+spec fn has_read_exit(tag: Text) -> Bool {
+  any Report.parse(_) returned report { report.event is :exit(leaver, _) and leaver == tag }
+}
+
+spec fn loses_only_leavers(before: Roll, after: Roll) -> Bool {
+  every tag, _ in before.below { after.below.has(tag) or has_read_exit(tag) }
+}
+
 // Takes in the new reports, and brings the board up to the present.
 pub fn Station.update(edit self) {
   // Any change to the list or a tunnel is saved at once, even if only the clock caused it, or else
   // the screen says that it isn't.
   claim if not has_same_states(@board, old @board) { is_saved(@board) or @is_save_failing() }
+
+  // Time passes, and so fans fall silent, even while the reports can't be read.
+  claim any Clock.now() returned clock { 0s <= @board.now() - clock <= 5s }
 
   clock = Clock.now()
   @read_problem = none
@@ -151,6 +178,7 @@ fn Station.write_logbook(edit self, line: Str) {
 
 fn Station.read_reports(edit self, clock: Moment) {
   claim @has_unsaved_changes or identical(@board, old @board)
+  claim loses_only_leavers(old @board.roll, @board.roll)
 
   file = io.open("{@folder}/reports.log")
   end = file.size()
@@ -183,6 +211,14 @@ pub fn Station.acknowledge(edit self) { (@warnings, @has_unsaved_changes) = (non
 
 // Records what the attendant has entered, and returns the logbook's words for it.
 pub fn Station.enter(edit self, entry: Entry) -> Text {
+  claim before Station.record(_, _, _) { Station.update returned _ }
+  claim if succeeds { is_saved(@board) or @is_save_failing() }
+  claim every tag, _ in old @board.roll.below {
+    @board.roll.below.has(tag)
+      or has_read_exit(tag)
+      or (entry is :exit(leaver, _) and leaver == tag)
+  }
+
   // A fan may have stopped since the screen was drawn.
   @update()
   if entry is :passed(_, _) and @read_problem is not none {
