@@ -208,6 +208,9 @@ pub fn Air.fail_inspection(edit self, index: Size) {
   require index < @workings.size
 
   claim @workings[index].state is :closed or @workings[index].state == :clearing(@now)
+  claim every other in 0..@workings.size {
+    other == index or identical(@workings[other], (old @workings)[other])
+  }
 
   if @workings[index].state is not :closed { @workings[index].state = :clearing(@now) }
 }

@@ -2,6 +2,7 @@ import ./samples { at, sample_map, sample_mine }
 
 const adit = 0
 const north = 1
+const stope = 2
 const east = 3
 
 fn Air.fan(edit self, name: Text, is_running: Bool) {
@@ -103,6 +104,17 @@ test "a tunnel whose airways change starts again, even if the same fans feed it"
   if each(true, false) { air.pass_inspection(east, "Eva") }
   expect Air.resume(with_east_fed_by(before), air).workings == air.workings
   expect Air.resume(with_east_fed_by(after), air).workings[east].state == :clearing(at(2m))
+}
+
+test "a tunnel starts again when one upstream of it gains an airway" {
+  var mine = with_east_fed_by(`"air_from": ["adit"]`), air = Air.new(mine, at(0s))
+  air.ventilate(2m)
+  air.fan("booster", true)
+  air.ventilate(30s)
+  expect Air.resume(mine, air).workings[stope].state == :clearing(at(2m))
+
+  mine.tunnels[north].air_from.push("east")
+  expect Air.resume(mine, air).workings[stope].state == :clearing(at(150s))
 }
 
 test "listing the same airways in another order changes nothing" {

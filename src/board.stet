@@ -230,6 +230,10 @@ pub fn Board.enter(edit self, entry: Entry) {
 
   // A sighting is always taken, and so is a witness's word for anyone who's below.
   claim if entry is :sighting(tag, place) { succeeds and @roll.below.get(tag)?.place == place }
+  claim if entry is :sighting(tag, _) and not (old @roll).below.has(tag) {
+    @roll.below.get(tag)?.entered == @now()
+  }
+
   claim if entry is :exit(tag, _) {
     succeeds == (old @roll).below.has(tag) and not @roll.below.has(tag)
   }

@@ -93,6 +93,28 @@ test "from a clock that's a little fast, bad news is still ended only by what's 
   expect board.closed() == closed
 }
 
+test "bad news that's dated years ahead is ended by the next good report" {
+  (bad, good) = each(("fan east stopped", "fan east running"), ("air east co 99", "air east co 1"))
+  var board = ventilated_board(0)
+  expect board.answer(dated(24h * 900, bad)) == "accepted"
+  hear(edit board, 1s, [good])
+  expect board.closed() == ""
+}
+
+test "a wrong date among the waiting reports doesn't move the board past the rest" {
+  var board = ventilated_board(0)
+  board.apply(Report.parse(dated(24h, "tag 1 at adit")), at(1h))
+  expect board.now() == at(0s) and board.closed() == ""
+}
+
+test "a sighting that arrives late neither moves anyone back nor lets an old exit count" {
+  var board = ventilated_board(0)
+  hear(edit board, 0s, ["tag 1 at stope"])
+  expect board.answer(dated(-10m, "tag 1 at adit")) == "accepted"
+  expect board.answer(dated(-5m, "tag 1 out portal")) == "that tag was seen below after this exit"
+  expect board.roll.below["1"].place == "stope"
+}
+
 test "no line can crash the board" (line: List<u8>, words: Text, when: Duration) {
   var board = ventilated_board(0)
   _ = board.answer(line)

@@ -14,6 +14,8 @@ test "a slip in the airflow is refused" {
   expect refusal(`["adit"]`, `["audit"]`) == "north takes air from audit, which isn't a tunnel"
   expect refusal(`["booster"]`, `["boost"]`) == "stope names the fan boost, which isn't listed"
   expect refusal(`["adit"]`, "[]") == "no fan's air reaches north"
+  expect refusal(`["east"]`, "[]") == "no fan's air reaches east"
+  expect refusal(`["north"]`, `["north"], "air_from": []`).contains("air_from")
   expect refusal("air_from", "airfrom").contains("airfrom")
 }
 
