@@ -158,6 +158,36 @@ test "it carries on with a full disk, and saves later or prints the roll" {
   })
 }
 
+test "the first screen after a restart doesn't show a tunnel as it was before" {
+  at_the_mine(() => {
+    board = start_board()
+    ventilate_east(3)
+    board.type_text("\x1b[FiEva\r")
+    expect shows(board, "east open")
+    board.signal(:kill)
+
+    send(["fan east stopped"])
+    restarted = start_board()
+    expect shows(restarted, "east CLOSED")
+    expect not restarted.terminal_output().contains("Eva")
+  })
+}
+
+test "what the disk had refused is saved on the way out, even at a signal" {
+  is_signaled = each(true, false)
+  at_the_mine(() => {
+    board = start_board()
+    set_disk_fault(:full)
+    board.type_text("t3\r")
+    expect shows(board, "NOT SAVED")
+
+    set_disk_fault(:ok)
+    if is_signaled { board.signal(:term) } else { board.type_text("qy") }
+    expect board.wait_for_exit(1s) == if is_signaled { 143 } else { 0 }
+    expect shows(start_board(), "adit Inés")
+  })
+}
+
 test "a tunnel reopens after its period and an inspection" {
   at_the_mine(() => {
     board = start_board()

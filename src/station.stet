@@ -66,6 +66,8 @@ spec fn Station.carries_on_from(self, saved: Saved) -> Bool {
 
 // A damaged file is refused, since starting afresh would empty the underground list.
 fn load(folder: Path) -> Saved? {
+  claim if succeeds and result is none { io.read failed io.Error { reason: :missing, .. } }
+
   contents = io.read("{folder}/board.json") catch e {
     if e.reason is :missing { return none }
     fail CannotStart { reason: e.unquoted() }

@@ -1,5 +1,6 @@
 import system { FakeDisk }
 import tasks
+import time
 import ./samples { sample_map }
 
 with Fs, Disk, FileInfo, FileControl = FakeDisk.new()
@@ -91,6 +92,35 @@ test "nothing opens while the reports can't be read" {
   expect station.answer(:passed("east", "Eva")) == "the latest reports can't be read"
 }
 
+test "other entries still count while the reports can't be read, and a fan still falls silent" {
+  var station = ready_station()
+  _ = station.enter(:passed("east", "Eva"))
+  io.remove("pit/reports.log")
+  _ = station.enter(:failed("east", "Eva"))
+  _ = station.enter(:sighting("1", "adit"))
+  _ = station.enter(:exit("3", "Luis"))
+  expect station.board.roll.below.keys() == ["1"] and not station.is_east_open()
+
+  _ = tasks.sleep(1m)
+  station.update()
+  expect station.board.air.workings[east].state is :closed
+}
+
+test "a board or a map that can't be read is refused, and isn't taken for a new one" {
+  _ = ready_station()
+  name = each("pit/board.json", "pit/mine.json")
+  Fs.denied = [name]
+  expect Station.open("pit") fails e and e.reason.starts_with(name)
+}
+
+test "a logbook that another program has locked doesn't stop the board" {
+  var station = ready_station()
+  _lock = io.lock("pit/logbook.txt")
+  _ = station.enter(:sighting("1", "adit"))
+  expect station.enter(:exit("3", "Luis")) fails _
+  expect station.problems().size == 1 and reopened().board.roll.below.keys() == ["3", "1"]
+}
+
 test "with a full disk, an exit or a pass is refused" {
   var station = ready_station()
   Fs.free_bytes = 0
@@ -120,6 +150,32 @@ test "a refused report is logged once, and its warning outlasts a restart" {
   station.update()
   expect reopened().warnings?.count == 1
   expect logbook().size == 1 and logbook()[0].ends_with("tag 3 out window")
+}
+
+test "a warning stays seen after a restart" {
+  var station = ready_station()
+  send("nonsense")
+  station.update()
+  station.acknowledge()
+  station.update()
+  expect reopened().warnings is none
+}
+
+test "the logbook says at once that the reports were emptied" {
+  var station = ready_station()
+  io.save("pit/reports.log", "")
+  station.update()
+  expect logbook().size == 1 and logbook()[0].starts_with("reports.log was cut or replaced")
+}
+
+test "a line in the logbook is dated, and what it quotes can't start another" {
+  var station = ready_station()
+  io.append_lines("pit/reports.log", "noise\rRosa is out\n")
+  station.update()
+  (stamp, words) = io.read_text("pit/logbook.txt").cut(' ')
+  expect time.parse(stamp) is some(logged) and 0s <= Clock.now() - logged < 1s
+  expect words
+    == "Report refused, as it doesn't begin with a date and time: noise\u{fffd}Rosa is out\n"
 }
 
 test "a power cut at any point loses nobody and reopens nothing" {
@@ -207,4 +263,7 @@ test "a roll call says when it can't be fully trusted" {
   io.remove("pit/reports.log")
   station.update()
   expect station.roll_call(Zone.new_utc()).contains("MAY BE OUT OF DATE")
+
+  name = station.save_roll_call(Zone.new_utc())
+  expect io.read_text("pit/{name}") == station.roll_call(Zone.new_utc())
 }
