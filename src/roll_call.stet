@@ -92,6 +92,10 @@ pub fn Person.due(self) -> Moment { @presence.entered + @holder.shift }
 
 // The tunnel where they were last seen, if it isn't open.
 pub fn Person.unsafe_working(self, board: Board) -> read Working? {
+  claim (result is none) == every working in board.air.workings {
+    working.name != @presence.place or working.state is :open(_)
+  }
+
   board.air.workings.first_where(working => {
     working.name == @presence.place and working.state is not :open(_)
   })

@@ -34,6 +34,16 @@ test "each crew is overdue after its own shift, and stays on the list" {
     == overdue
 }
 
+test "the page has one row for each of a thousand people" {
+  var board = ventilated_board(0)
+  tags = List.filled_by(1000, index => index.zero_pad(3))
+  for tag in reverse tags { hear(edit board, 0s, ["tag {tag} at portal"]) }
+  text = page(board, Zone.new_utc())
+  rows = text.lines().filter(line => line.starts_with("portal"))
+  expect rows.map(row => row.words().list().join(" "))
+    == tags.map(tag => "portal Unknown tag {tag} {tag} - 08 Jan 06:00 08 Jan 14:00")
+}
+
 type Choice = Int where 0 <= it < 6
 
 test "the roll call agrees with a tag board of hooks" (moves: List<(Choice, Choice?)>) {

@@ -1,12 +1,14 @@
 // A Session runs the view with no terminal.
-import extra/tui { Frame }
-import ./samples { at, hear, ventilated_board }
+import extra/tui { Color, Frame }
+import ./mine { Tunnel }
+import ./samples { at, hear, sample_mine, ventilated_board }
 
 const down = "\x1b[B"
 
 type Attendant {
   board: Board,
   requests: List<Request> = [],
+  warnings: Warnings? = none,
   desk: Desk = Desk { local: Zone.new_utc() },
   session: ui.Session = ui.Session.new((80, 24)),
 }
@@ -14,7 +16,7 @@ type Attendant {
 fn Attendant.press(edit self, keys: Str) -> Frame {
   @session.send_keys(keys)
   @session.render((edit provider) => with ui.View = edit provider {
-    if show(edit @desk, @board, [], none) is some(request) { @requests.push(request) }
+    if show(edit @desk, @board, [], @warnings) is some(request) { @requests.push(request) }
   })
 }
 
@@ -28,6 +30,13 @@ fn on_duty() -> Attendant {
 // Whether some line has these words, however they're spaced.
 fn has_line(frame: Frame, words: Str) -> Bool {
   frame.text().lines().any(line => line.words().list().join(" ").contains(words))
+}
+
+// The color of the first place where the screen has this text.
+fn color_of(frame: Frame, text: Str) -> Color {
+  runs = frame.runs().flat_map(line => line)
+  run = runs.first_where(shown => shown.text.contains(text)) else panic("{text} isn't shown")
+  run.style.color
 }
 
 test "the screen shows the fans, the tunnels and the people" {
@@ -51,6 +60,53 @@ test "overdue crews are named at the top" {
   frame = attendant.press("")
   expect has_line(frame, "OVERDUE: Condor (2), Puma (1)")
   expect has_line(frame, "east Inés 3 Puma 06:02 10:02 OVERDUE")
+}
+
+test "a tag that's in no crew raises the overdue alarm too" {
+  var attendant = Attendant { board: ventilated_board(0) }
+  hear(edit attendant.board, 0s, ["tag 99 at dump"])
+  attendant.board.tick(at(9h))
+  expect has_line(attendant.press(""), "OVERDUE: Unknown tag 99 (1)")
+}
+
+test "the alarm names every occupied tunnel but an open one" {
+  var attendant = on_duty()
+  attendant.board.enter(:passed("east", "Eva"))
+  hear(edit attendant.board, 2m, ["tag 2 at adit", "tag 99 at stope", "fan booster stopped"])
+  frame = attendant.press("")
+  expect frame.text().lines()[1].trim() == "IN A SHUT TUNNEL: adit (1), north (1), stope (1)"
+  expect has_line(frame, "Tunnels: 1 of 4 open")
+  expect ["CLOSED", "CLEARING", "INSPECT"].map(stage => color_of(frame, stage))
+    == [:red, :yellow, :cyan]
+}
+
+test "a silent fan looks as bad as a stopped one" {
+  var attendant = on_duty()
+  hear(edit attendant.board, 3m, ["fan main running", "fan east stopped"])
+  frame = attendant.press("")
+  expect ["booster silent", "east stopped", "main running"].map(fan => color_of(frame, fan))
+    == [:red, :red, :green]
+}
+
+test "neither a large mine nor a long warning pushes the people off the screen" {
+  var mine = sample_mine()
+  mine.tunnels = List.filled_by(40, index => Tunnel { ..mine.tunnels[0], name: "t{index}" })
+  var attendant = Attendant {
+    board: Board.new(mine, at(0s)),
+    warnings: Warnings { count: 1, latest: "noise ".repeat(500) },
+  }
+
+  hear(edit attendant.board, 0s, ["tag 1 at t39"])
+  expect has_line(attendant.press(""), "t39 Rosa 1 Condor")
+}
+
+test "a refusal stays on the screen, and a confirmation goes" {
+  (notice, stays) = each((Notice.refused("the answer"), true), (Notice.done("the answer"), false))
+  var attendant = on_duty()
+  attendant.desk.notice = notice
+  expect has_line(attendant.press(""), "the answer")
+  attendant.session.advance(1m)
+  expect has_line(attendant.press(""), "the answer") == stays
 }
 
 test "the selection follows a person who moves" {
