@@ -7,6 +7,7 @@ import ./air { Air, is_carried_over }
 import ./board { Board, Entry, opens_nothing }
 import ./feed { Position }
 import ./mine { Mine }
+import ./readings { is_adopted }
 import ./report { Refused, Report }
 import ./roll { Roll }
 import ./roll_call
@@ -61,6 +62,7 @@ pub fn Station.open(take folder: Path) -> Station {
 spec fn Station.carries_on_from(self, saved: Saved) -> Bool {
   identical(@board.roll, saved.roll)
     and @position == saved.position
+    and is_adopted(@board.air.readings, saved.air.readings, @board.mine)
     and every working in @board.air.workings { is_carried_over(working, saved.air) }
 }
 
@@ -121,7 +123,7 @@ spec fn loses_only_leavers(before: Roll, after: Roll) -> Bool {
 // Takes in the new reports, and brings the board up to the present.
 pub fn Station.update(edit self) {
   // Any change to the list or a tunnel is saved at once, even if only the clock caused it, or else
-  // the screen says that it isn't.
+  // the fault is recorded.
   claim if not has_same_states(@board, old @board) { is_saved(@board) or @is_save_failing() }
 
   // Time passes, and so fans fall silent, even while the reports can't be read.
@@ -213,8 +215,12 @@ pub fn Station.acknowledge(edit self) { (@warnings, @has_unsaved_changes) = (non
 
 // Records what the attendant has entered, and returns the logbook's words for it.
 pub fn Station.enter(edit self, entry: Entry) -> Text {
+  // It's judged after an update, and saved before it's confirmed unless the disk fails.
   claim before Station.record(_, _, _) { Station.update returned _ }
   claim if succeeds { is_saved(@board) or @is_save_failing() }
+
+  // Only a pass opens a tunnel, and only an exit shortens the list.
+  claim entry is :passed(_, _) or opens_nothing(old @board.air, @board.air)
   claim every tag, _ in old @board.roll.below {
     @board.roll.below.has(tag)
       or has_read_exit(tag)
