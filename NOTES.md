@@ -6,6 +6,7 @@
 - **Should a silent gas sensor close a tunnel?** The spec says that only of fans, and readings may come from a hand-held meter. So a reading stands until the next one for that gas in that tunnel.
 - **When is a crew overdue?** The board takes it to be when any member has been below for longer than the crew's shift.
 - **Can a checkpoint's report arrive after the same person's exit?** The board can't tell that from a re-entry at a reader whose clock is slow. It takes the safer view and lists them again, until the attendant records their exit.
+- **When does an edited tunnel's new period begin?** The map doesn't say when an airway was really changed. The board counts from the time of its last save, if the reports since then show good air by the new map. So after a long shutdown, such a tunnel may need only its inspection.
 - **Who may inspect?** Anyone whose name the attendant types. There's no list of inspectors.
 
 ## Rules that must always hold
