@@ -160,6 +160,22 @@ test "an exit never passes to the next person when the list changes under the fo
   expect attendant.requests == [:enter(:exit("2", "Luis"))]
 }
 
+test "a witness's name isn't taken for commands when the last person has just come out" {
+  var attendant = on_duty()
+  _ = attendant.press("")
+  hear(edit attendant.board, 2m, ["tag 1 out portal", "tag 2 out portal", "tag 3 out portal"])
+  _ = attendant.press("xLuis\r")
+  expect attendant.requests == []
+}
+
+test "an exit never passes to the next person when the selected one has just come out" {
+  var attendant = on_duty()
+  expect ui.highlighted_text(attendant.press("\t{down}")).contains("Rosa")
+  hear(edit attendant.board, 2m, ["tag 1 out portal"])
+  _ = attendant.press("xLuis\r")
+  expect attendant.requests == []
+}
+
 test "a stray q doesn't end the watch while people are below" {
   var attendant = on_duty()
   expect has_line(attendant.press("q"), "Quit with 3 still below?")
