@@ -3,6 +3,7 @@ import extra/tui { Color, Frame }
 import ./mine { Tunnel }
 import ./samples { at, hear, sample_mine, ventilated_board }
 
+const up = "\x1b[A"
 const down = "\x1b[B"
 
 type Attendant {
@@ -174,6 +175,48 @@ test "an exit never passes to the next person when the selected one has just com
   hear(edit attendant.board, 2m, ["tag 1 out portal"])
   _ = attendant.press("xLuis\r")
   expect attendant.requests == []
+}
+
+type Tag = Int where 1 <= it <= 3
+type Happening = seen(Tag, is_deep: Bool) | came_out(Tag) | all_came_out | arrow(is_down: Bool)
+type Happenings = List<Happening> where it.size <= 8
+type CommandLetter = i | f | t | x | r | q | y
+
+test "a key and a name make only the entry that was meant, whoever has come and gone" (
+  happenings: Happenings,
+  letters: [CommandLetter; 3],
+) {
+  var attendant = on_duty(), chosen = "2"
+  _ = attendant.press("\t")
+  for happening in happenings {
+    match happening {
+      :seen(tag, is_deep) =>
+        hear(edit attendant.board, 2m, ["tag {tag} at {if is_deep { "stope" } else { "adit" }}"])
+      :came_out(tag) =>
+        hear(edit attendant.board, 2m, ["tag {tag} at adit", "tag {tag} out portal"])
+      :all_came_out => for tag in attendant.board.roll.below.keys() {
+        hear(edit attendant.board, 2m, ["tag {tag} out portal"])
+      }
+      :arrow(is_down) => {
+        row = ui.highlighted_text(attendant.press(if is_down { down } else { up }))
+        for index, name in ["Rosa", "Juan", "Inés"] {
+          if row.contains(name) { chosen = "{index + 1}" }
+        }
+      }
+    }
+
+    _ = attendant.press("")
+  }
+
+  name = letters.map(letter => letter.name).join("")
+  var meant: List<Request> = [
+    :enter(:passed("adit", name)),
+    :enter(:failed("adit", name)),
+    :enter(:sighting(name, "adit")),
+  ]
+  if attendant.board.roll.below.has(chosen) { meant.push(:enter(:exit(chosen, name))) }
+  _ = attendant.press("i{name}\rf{name}\rt{name}\rx{name}\r")
+  expect attendant.requests == meant and not attendant.session.has_quit()
 }
 
 test "a stray q doesn't end the watch while people are below" {
