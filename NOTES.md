@@ -29,6 +29,7 @@
 - Any sighting puts a tag on the list, even if the tag or the place isn't on the map. An unknown tag gets the mine's shift.
 - A shift is counted from the sighting that put the tag on the list.
 - A tag's exit counts only at one of the map's exits, and only if it's no earlier than the tag's last sighting. `at` an exit is just a sighting.
+- When the selected person comes out, nobody is selected, and `x` records nothing until the attendant selects someone.
 - An alarm names each tunnel that isn't open and has someone in it, even if that's the inspector.
 
 ### Air

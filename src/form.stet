@@ -6,12 +6,14 @@ import ./mine { Name, Word }
 import ./roll_call
 import ./wording
 
-// Each holds what was selected when the key was pressed, since the lists go on changing.
+// Each holds what was selected when the key was pressed, since the lists go on changing. It's asked
+// even if no entry can come of it, or a name that was typed ahead would be taken for commands.
 pub type Question =
   | passed_by(tunnel: Text)
   | failed_by(tunnel: Text)
   | tag_seen_at(place: Text)
   | witness_for(tag: Text)
+  | witness_for_nobody
 
 pub data Form { question: Question, answer: Text = "" }
 
@@ -41,6 +43,7 @@ fn Question.words(self, board: Board) -> (Text, Text) {
     :tag_seen_at(place) => ("Tag in by hand", "Which tag was seen at {place}?")
     :witness_for(tag) =>
       ("Exit by hand", "Who saw {roll_call.name_and_tag(board.mine, tag)} come out?")
+    :witness_for_nobody => ("Exit by hand", "Nobody who is below is selected.")
   }
 }
 
@@ -52,11 +55,10 @@ fn Form.entry(self) -> Entry? {
     :failed_by(tunnel) => :failed(tunnel, try Name.of(answer))
     :tag_seen_at(place) => :sighting(try Word.of(answer), place)
     :witness_for(tag) => :exit(tag, try Name.of(answer))
+    :witness_for_nobody => none
   }
 }
 
-// The form opens even for a tunnel that isn't ready, or a name that was typed ahead would be taken
-// for a string of commands.
 fn Form.hint(self, board: Board) -> Text {
   match @question {
     :passed_by(tunnel) => {
@@ -68,6 +70,7 @@ fn Form.hint(self, board: Board) -> Text {
     :tag_seen_at(_) if @entry() is some(:sighting(tag, _)) =>
       roll_call.name_and_tag(board.mine, tag)
     :tag_seen_at(_) => "A tag is one word."
+    :witness_for_nobody => "Press Esc, and select the person first."
     :failed_by(_) | :witness_for(_) => ""
   }
 }

@@ -16,7 +16,8 @@ pub type Notice = done(Text) | refused(Text)
 pub data Desk {
   local: Zone,
   tunnel: Size = 0,
-  // A person is selected by tag, since the rows change places as people move about the mine.
+  // A person is selected by tag, since the rows change places as people move about the mine. Once
+  // they've come out, nobody is selected until the attendant chooses again.
   tag: Text? = none,
   form: Form? = none,
   notice: Notice? = none,
@@ -136,8 +137,11 @@ fn entry_keys(edit desk: Desk, board: Board) {
     if ui.is_pressed(:char('t'), help: "tag in") { desk.ask(:tag_seen_at(tunnel)) }
   }
 
-  if desk.tag is some(tag) and ui.is_pressed(:char('x'), help: "out") {
-    desk.ask(:witness_for(tag))
+  if ui.is_pressed(:char('x'), help: "out") {
+    desk.ask(match desk.tag {
+      some(tag) if board.roll.below.has(tag) => :witness_for(tag)
+      else => :witness_for_nobody
+    })
   }
 }
 
@@ -226,12 +230,19 @@ fn tunnel_panel(edit desk: Desk, board: Board, people: [Person], height: ui.Leng
 
 fn people_panel(edit desk: Desk, board: Board, people: [Person]) {
   ui.panel("Underground: {people.size}", width: :fill, height: :fill, () => {
-    previous = people.find_where(person => person.tag == desk.tag) else 0
-    selected = ui.table_list("people", person_columns, people.size, previous, (row, column) => {
-      person_cell(people[row], column, board, desk.local)
+    previous = people.find_where(person => person.tag == desk.tag)
+
+    // A list always has a selected row, so a spare one stands in for someone who has come out.
+    spare = if desk.tag is not none and previous is none and not people.is_empty() { 1 } else { 0 }
+    rows = spare + people.size
+    selected = ui.table_list("people", person_columns, rows, previous else 0, (row, column) => {
+      match people.get(row - spare) {
+        some(person) => person_cell(person, column, board, desk.local)
+        none => ui.label(if column == 1 { "(none selected)" } else { "" })
+      }
     })
 
-    desk.tag = people.get(selected)?.tag
+    if people.get(selected - spare) is some(person) { desk.tag = person.tag }
   })
 }
 
