@@ -115,6 +115,26 @@ test "a sighting that arrives late neither moves anyone back nor lets an old exi
   expect board.roll.below["1"].place == "stope"
 }
 
+test "from a clock that's a little fast, an exit still has to be no earlier than the sighting" {
+  (sent, is_below) = each((1s, true), (3s, true), (4s, false), (5s, false))
+  var board = ventilated_board(0)
+  expect board.answer(dated(4s, "tag 1 at adit")) == "accepted"
+  if each(false, true) { board.enter(:sighting("1", "north")) }
+  _ = board.answer(dated(sent, "tag 1 out portal"))
+  expect board.roll.below.has("1") == is_below
+}
+
+test "after the clock is set back, yesterday's reports take nobody off the list, but today's do" {
+  var board = ventilated_board(0)
+  board.tick(at(1m))
+  board.enter(:sighting("1", "north"))
+  for words in ["tag 1 at adit", "tag 1 out portal"] { _ = board.answer(dated(-24h, words)) }
+  expect board.roll.below.has("1")
+
+  hear(edit board, 1s, ["tag 1 at adit", "tag 1 out portal"])
+  expect not board.roll.below.has("1")
+}
+
 test "no line can crash the board" (line: List<u8>, words: Text, when: Duration) {
   var board = ventilated_board(0)
   _ = board.answer(line)
