@@ -57,6 +57,15 @@ spec fn restarts_no_shift(before: Roll, after: Roll) -> Bool {
   }
 }
 
+// A last sighting's date moves back only if it's in the future, and then only to the present.
+spec fn backdates_nobody(before: Roll, after: Roll, now: Moment) -> Bool {
+  every tag, was in before.below {
+    if after.below.get(tag) is some(presence) and presence.seen < was.seen {
+      was.seen - now > 5s and now - presence.seen <= 5s
+    }
+  }
+}
+
 spec fn reads_bad(air: Air, sensor: Sensor) -> Bool {
   air.readings.gases.get(sensor) is some(reading) and not reading.is_safe
 }
@@ -117,6 +126,13 @@ pub fn Board.apply(edit self, report: Report, clock: Moment) {
   claim every tag, _ in old @roll.below {
     @roll.below.has(tag)
       or (report.event is :exit(leaver, exit) and leaver == tag and @mine.has_exit(exit))
+  }
+
+  // Nor does it remove anyone who was seen after that, whatever order the reports came in.
+  claim every tag, was in old @roll.below { @roll.below.has(tag) or report.at >= was.seen }
+  claim backdates_nobody(old @roll, @roll, @now())
+  claim if report.event is :sighting(tag, _) and report.at - clock <= 5s {
+    @roll.below.get(tag) is some(presence) and presence.seen >= report.at
   }
 
   claim restarts_no_shift(old @roll, @roll)
@@ -241,6 +257,7 @@ pub fn Board.enter(edit self, entry: Entry) {
   // No entry changes the time, a reading, or when a shift began.
   claim @now() == old @now() and identical(@air.readings, old @air.readings)
   claim restarts_no_shift(old @roll, @roll)
+  claim backdates_nobody(old @roll, @roll, @now())
 
   now = @now()
   match entry {
