@@ -3,12 +3,9 @@
 import ./air { Air, Inspection, Working, follows_map, gains_nothing, is_carried_over }
 import ./mine { Mine, Name, Word }
 import ./readings { FanReport, GasReading, Sensor, is_adopted }
-import ./report { Refused, Report }
+import ./report { Refused, Report, clock_tolerance }
 import ./roll { Roll }
 import ./wording
-
-// Clocks that are kept in step still differ a little, and are nudged back now and then.
-const clock_tolerance = 5s
 
 // What the attendant can record by hand.
 pub type Entry =
@@ -197,11 +194,12 @@ pub fn Board.apply(edit self, report: Report, clock: Moment) {
   if at > @now() and not is_postdated { @air.set_clock(at) }
 
   match report.event {
-    :sighting(tag, place) => @roll.record_sighting(tag, place, at, now)
+    :sighting(tag, place) if is_postdated => @roll.record_undated_sighting(tag, place, now)
+    :sighting(tag, place) => @roll.record_sighting(tag, place, sent, @now())
     :exit(tag, exit) => {
       if not @mine.has_exit(exit) { fail not_on_map("exit", exit) }
       if is_postdated { fail postdated() }
-      @roll.record_exit(tag, at) catch e { fail Refused { reason: e.message } }
+      @roll.record_exit(tag, sent) catch e { fail Refused { reason: e.message } }
     }
     :fan(fan, is_running) => {
       if not @mine.has_fan(fan) { fail not_on_map("fan", fan) }
@@ -268,7 +266,7 @@ pub fn Board.enter(edit self, entry: Entry) {
       }
     }
     :failed(tunnel, _) => @air.fail_inspection(@find_working(tunnel))
-    :sighting(tag, place) => @roll.record_sighting(tag, place, now, now)
+    :sighting(tag, place) => @roll.record_undated_sighting(tag, place, now)
     :exit(tag, _) => {
       // A witness is believed even if the clock has been set back to before the last sighting.
       at = max(now, @roll.below.get(tag)?.seen else now)

@@ -1,6 +1,9 @@
 // One line from the equipment, as in "2027-01-08T06:00:00Z fan main running".
 import time
 
+// Clocks that are kept in step still differ a little, and are nudged back now and then.
+pub const clock_tolerance = 5s
+
 pub type Event =
   | sighting(tag: Text, place: Text)
   | exit(tag: Text, exit: Text)

@@ -1,5 +1,6 @@
 // The underground list: which tags are below, and where each was last seen.
 import json { Json }
+import ./report { clock_tolerance }
 
 pub data Presence { entered: Moment, place: Text, seen: Moment }
 
@@ -24,12 +25,27 @@ pub fn Roll.record_sighting(edit self, tag: Text, place: Text, at: Moment, now: 
   claim every other: Text { other == tag or @below.get(other) == (old @below).get(other) }
 
   // Passing a checkpoint never buys more time below.
-  claim @below[tag].entered == if (old @below).get(tag) is some(was) { was.entered } else { at }
+  claim @below[tag].entered == ((old @below).get(tag)?.entered else min(at, now))
 
-  edit presence = @below.get_or_insert(tag, Presence { entered: at, place, seen: at })
+  edit presence = @below.get_or_insert(tag, Presence { entered: min(at, now), place, seen: at })
+  if at >= presence.seen {
+    (presence.place, presence.seen) = (place, at)
+  } else if presence.is_from_future(now) {
+    presence.place = place
 
-  // A sighting from the future was dated by a clock that has since been set back.
-  if at >= presence.seen or presence.seen > now { (presence.place, presence.seen) = (place, at) }
+    // An old sighting's date would let an old exit count.
+    if now - at <= clock_tolerance { presence.seen = at }
+  }
+}
+
+// With no date of its own to go by, a sighting is taken to be the latest.
+pub fn Roll.record_undated_sighting(edit self, tag: Text, place: Text, now: Moment) {
+  at = match @below.get(tag) {
+    some(presence) if not presence.is_from_future(now) => max(presence.seen, now)
+    else => now
+  }
+
+  @record_sighting(tag, place, at, now)
 }
 
 pub fn Roll.record_exit(edit self, tag: Text, at: Moment) {
@@ -43,6 +59,9 @@ pub fn Roll.record_exit(edit self, tag: Text, at: Moment) {
   if at < presence.seen { fail ExitRefusal.seen_since }
   _ = @below.swap_remove(tag)
 }
+
+// Whether the clock has been set back since the last sighting.
+fn Presence.is_from_future(self, now: Moment) -> Bool { @seen - now > clock_tolerance }
 
 // If the clock is earlier than the entry, there's no telling how long they've been below.
 pub fn Presence.is_overdue(self, shift: Duration, now: Moment) -> Bool {
