@@ -1,3 +1,4 @@
+import ./roll { Presence }
 import ./samples { at, dated, hear, ventilated_board }
 
 fn Board.closed(self) -> Text {
@@ -105,6 +106,19 @@ test "a wrong date among the waiting reports doesn't move the board past the res
   var board = ventilated_board(0)
   board.apply(Report.parse(dated(24h, "tag 1 at adit")), at(1h))
   expect board.now() == at(0s) and board.closed() == ""
+}
+
+test "a misdated sighting among the waiting reports counts from when it came, not from the restart" {
+  var board = ventilated_board(0)
+  for line in [
+    dated(1m, "fan main running"),
+    dated(24h, "tag 3 at portal"),
+    dated(20m, "tag 3 at stope"),
+  ] {
+    board.apply(Report.parse(line), at(5h))
+  }
+
+  expect board.roll.below["3"] == Presence { entered: at(1m), place: "stope", seen: at(20m) }
 }
 
 test "a sighting that arrives late neither moves anyone back nor lets an old exit count" {
