@@ -143,6 +143,15 @@ pub fn Board.apply(edit self, report: Report, clock: Moment) {
     }
   }
 
+  // Nobody's record gets ahead of the board's time, where it would lengthen their shift and hide
+  // the sightings that are still to be read.
+  claim every tag, presence in @roll.below {
+    match (old @roll).below.get(tag) {
+      none => presence.entered <= @now() and presence.seen - @now() <= 5s
+      some(was) => presence.seen <= was.seen or presence.seen - @now() <= 5s
+    }
+  }
+
   // Bad news is acted on, whatever its date.
   claim if report.event is :sighting(tag, _) { @roll.below.has(tag) }
   claim if report.event is :fan(fan, false) and @mine.has_fan(fan) {
