@@ -203,7 +203,7 @@ pub fn Board.apply(edit self, report: Report, clock: Moment) {
   if at > @now() and not is_postdated { @air.set_clock(at) }
 
   match report.event {
-    :sighting(tag, place) if is_postdated => @roll.record_undated_sighting(tag, place, now)
+    :sighting(tag, place) if is_postdated => @roll.record_undated_sighting(tag, place, @now())
     :sighting(tag, place) => @roll.record_sighting(tag, place, sent, @now())
     :exit(tag, exit) => {
       if not @mine.has_exit(exit) { fail not_on_map("exit", exit) }
