@@ -152,6 +152,17 @@ test "a refused report is logged once, and its warning outlasts a restart" {
   expect logbook().size == 1 and logbook()[0].ends_with("tag 3 out window")
 }
 
+test "bad news in too many or too few words closes the tunnel, and is warned of" {
+  words =
+    each("air east co OVER RANGE", "air east co 85 ppm", "air east co", "fan east not running")
+  var station = ready_station()
+  _ = station.enter(:passed("east", "Eva"))
+  send(words)
+  station.update()
+  expect station.board.air.workings[east].state is :closed
+  expect station.warnings?.count == 1 and logbook()[1].ends_with(words)
+}
+
 test "a warning stays seen after a restart" {
   var station = ready_station()
   send("nonsense")
