@@ -35,6 +35,7 @@
 ### Air
 - A fan that reports any word but `running` is stopped. One that has never reported is silent.
 - A reading that isn't a number is bad. A gas with no `min` has a `min` of 0. A value right on a limit is safe.
+- A report that names a fan, or a tunnel and a gas, and then has too many words or too few, is a stop or bad air. It raises a warning too.
 - A stop or a bad reading counts however late it arrives, and lasts until another report arrives that's good and is dated after it.
 - Once a fan has been found silent, reports that turn up later don't mend the break.
 - A timer or an open tunnel outlasts a restart only if the reports from the meantime show no break.

@@ -10,18 +10,21 @@ pub type Event =
   | fan(name: Text, is_running: Bool)
   | gas(tunnel: Text, gas: Text, value: Text)
 
-pub data Report { at: Moment, event: Event }
+// A fan's or a sensor's report is garbled if it has too many words or too few. That's bad news.
+pub data Report { at: Moment, event: Event, is_garbled: Bool = false }
 
 // Why a report, or something that the attendant entered, wasn't taken.
 pub data Refused { reason: Text }
 
 spec fn says(words: [[u8]], report: Report) -> Bool {
-  words.size >= 4 and time.parse(words[0]) == some(report.at) and match report.event {
+  words.size >= 3 and time.parse(words[0]) == some(report.at) and match report.event {
     :sighting(tag, place) => words[1..] == ["tag".bytes, tag.bytes, "at".bytes, place.bytes]
     :exit(tag, exit) => words[1..] == ["tag".bytes, tag.bytes, "out".bytes, exit.bytes]
     :fan(name, is_running) =>
       words[1..3] == ["fan".bytes, name.bytes] and is_running == (words[3..] == ["running".bytes])
-    :gas(tunnel, gas, value) => words[1..] == ["air".bytes, tunnel.bytes, gas.bytes, value.bytes]
+    :gas(tunnel, gas, value) => words.size >= 4
+      and words[1..4] == ["air".bytes, tunnel.bytes, gas.bytes]
+      and if words.size == 5 { words[4] == value.bytes } else { value == "garbled" }
   }
 }
 
@@ -39,6 +42,12 @@ pub fn Report.parse(line: [u8]) -> Report {
     ["tag", tag, "out", exit] => :exit(tag, exit)
     ["fan", name, status] => :fan(name, status == "running")
     ["air", tunnel, gas, value] => :gas(tunnel, gas, value)
+    ["fan", name, ..] => return Report { at, event: :fan(name, false), is_garbled: true }
+    ["air", tunnel, gas, ..] => return Report {
+      at,
+      event: :gas(tunnel, gas, "garbled"),
+      is_garbled: true,
+    }
     else => fail Refused { reason: "it isn't a tag, fan or air report" }
   }
 

@@ -194,7 +194,15 @@ fn Station.read_reports(edit self, clock: Moment) {
   var reader = file.reader(@position.offset, end - @position.offset)
   while @position.next_line(edit reader, end) is some(line) {
     @has_unsaved_changes = true
-    @board.apply(Report.parse(line), clock) catch e {
+    {
+      report = Report.parse(line)
+      @board.apply(report, clock)
+
+      // A line that was cut short may have run into the next one, and swallowed it.
+      if report.is_garbled {
+        @warn("Garbled report, taken as bad news: {line.utf8_lossy()}")
+      }
+    } catch e {
       @warn("Report refused, as {e.reason}: {line.utf8_lossy()}")
     }
   }
