@@ -243,6 +243,19 @@ test "a tunnel that an edited map has shut doesn't reopen when the old map is pu
   }
 }
 
+test "a new airway gets no credit for the time before it was on the map" {
+  _ = ready_station()
+  send("fan east stopped")
+  for _ in 0..10 {
+    _ = tasks.sleep(30s)
+    send("fan main running")
+  }
+
+  io.save("pit/mine.json", sample_map.replace(`"fans": ["east"]`, `"air_from": ["adit"]`))
+  var station = reopened()
+  expect station.answer(:passed("east", "Eva")) == "east needs another 2:00 of ventilation"
+}
+
 test "a board that was saved without airways keeps its list, and its tunnels start again" {
   now = Clock.now()
   io.make_folders("pit")
