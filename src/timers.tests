@@ -1,0 +1,60 @@
+// Checks that a timer counts only time for which its tunnel is known to have had air.
+import clock { FakeClock }
+import io
+import system { FakeDisk }
+import tasks
+import ./samples { sample_map }
+import ./station { Station }
+
+with Clock = FakeClock.new(), Fs, Disk, FileInfo, FileControl = FakeDisk.new()
+
+fn started_on(map: Str) -> Station {
+  io.save("pit/mine.json", map)
+  var station = Station.open("pit")
+  station.update()
+  station
+}
+
+fn report_fans() {
+  for fan in ["main", "booster", "east"] {
+    io.append_lines("pit/reports.log", "{Clock.now()} fan {fan} running\n")
+  }
+}
+
+fn ventilated_station() -> Station {
+  io.make_folders("pit")
+  report_fans()
+  started_on(sample_map)
+}
+
+// How long the tunnel's timer has run.
+fn timed(station: Station, tunnel: Size) -> Duration {
+  :clearing(since) = station.board.air.workings[tunnel].state else return 0s
+  station.board.now() - since
+}
+
+type Beats = Int where 0 <= it <= 12
+
+test "a shutdown counts toward a tunnel's period only if its plan is the same" (beats: Beats) {
+  (from, to, edited) = each(
+    ("Rosa", "Rosario", ""),
+    ("3m", "1m", "north"),
+    ("stope", "winze", "winze"),
+    (`["booster"]`, `["booster", "main"]`, "stope"),
+    (`["main"]`, `["east"]`, "adit north stope"),
+    (`["adit"]`, `["adit", "east"]`, "north stope"),
+  )
+  _ = ventilated_station()
+  for _ in 0..=beats {
+    report_fans()
+    _ = tasks.sleep(30s)
+  }
+
+  for _ in 0..2 {
+    station = started_on(sample_map.replace(from, to))
+    for tunnel, working in station.board.air.workings {
+      expected = if edited.words().has(working.name) { 0 } else { 30 * (beats + 1) }
+      expect working.state is :clearing(_) and timed(station, tunnel).seconds() == expected
+    }
+  }
+}
