@@ -6,7 +6,6 @@
 - **Should a silent gas sensor close a tunnel?** The spec says that only of fans, and readings may come from a hand-held meter. So a reading stands until the next one for that gas in that tunnel.
 - **When is a crew overdue?** The board takes it to be when any member has been below for longer than the crew's shift.
 - **Can a checkpoint's report arrive after the same person's exit?** The board can't tell that from a re-entry at a reader whose clock is slow. It takes the safer view and lists them again, until the attendant records their exit.
-- **When does an edited tunnel's new period begin?** The map doesn't say when an airway was really changed. The board counts from the time of its last save, if the reports since then show good air by the new map. So after a long shutdown, such a tunnel may need only its inspection.
 - **Who may inspect?** Anyone whose name the attendant types. There's no list of inspectors.
 
 ## Rules that must always hold
@@ -22,7 +21,7 @@
 ### The map
 - It's refused if it has an unknown field, a repeated or unlisted name, no exit, or a tunnel that no fan's air reaches.
 - A roll call's order is the map's: exits, then tunnels, then places that aren't on it. Within a place, it's by name.
-- On a new board, every tunnel needs its period and an inspection. So does one whose period, `fans` or `air_from` has been edited, or that has gained or lost a fan or a tunnel upstream. A board.json that doesn't record a tunnel's own airways counts as such an edit.
+- On a new board, every tunnel needs its period and an inspection. So does one whose period, `fans` or `air_from` has been edited, or that has gained or lost a fan or a tunnel upstream. Its period counts from no earlier than the board's start on that map. A board.json that doesn't record a tunnel's own airways counts as such an edit.
 - A reading is forgotten when its tunnel or its gas is taken off the map.
 
 ### People

@@ -111,6 +111,13 @@ pub spec fn is_carried_over(working: Working, saved: Air) -> Bool {
     or any was in saved.workings { was == working }
 }
 
+// The tunnels that are new since `saved`, or whose period or airflow has changed.
+pub fn Air.edited_since(self, saved: Air) -> List<Text> {
+  @workings
+    .filter(working => not saved.workings.any(was => was.has_plan_of(working)))
+    .map(working => working.name)
+}
+
 fn Working.has_plan_of(self, other: Working) -> Bool {
   @name == other.name
     and @period == other.period
@@ -213,4 +220,20 @@ pub fn Air.fail_inspection(edit self, index: Size) {
   }
 
   if @workings[index].state is not :closed { @workings[index].state = :clearing(@now) }
+}
+
+pub spec fn has_fresh_timers(air: Air, tunnels: [Text]) -> Bool {
+  every working in air.workings {
+    if tunnels.has(working.name) and working.state is :clearing(since) { since == air.now }
+  }
+}
+
+pub fn Air.restart_timers(edit self, tunnels: [Text]) {
+  claim has_fresh_timers(self, tunnels)
+
+  for edit working in @workings {
+    if working.state is :clearing(_) and tunnels.has(working.name) {
+      working.state = :clearing(@now)
+    }
+  }
 }

@@ -1,6 +1,8 @@
 // All that the board knows, and how each report and entry changes it. There are no ports here, so
 // the caller says what the computer's clock reads.
-import ./air { Air, Inspection, Working, follows_map, gains_nothing, is_carried_over }
+import ./air {
+  Air, Inspection, Working, follows_map, gains_nothing, has_fresh_timers, is_carried_over,
+}
 import ./mine { Mine, Name, Word }
 import ./readings { FanReport, GasReading, Sensor, is_adopted }
 import ./report { Refused, Report, clock_tolerance }
@@ -114,6 +116,12 @@ pub fn Board.tick(edit self, clock: Moment) {
   claim every sensor, was in old @air.readings.gases { was.is_safe or reads_bad(@air, sensor) }
 
   @air.set_clock(@time_by(clock))
+}
+
+pub fn Board.restart_timers(edit self, tunnels: [Text]) {
+  claim has_fresh_timers(@air, tunnels) and @now() == old @now()
+
+  @air.restart_timers(tunnels)
 }
 
 // The board's time moves only as far as the report's. So after a restart, the reports that were

@@ -3,7 +3,7 @@ import io
 import json { Json }
 import printf
 import zone { Zone }
-import ./air { Air, is_carried_over }
+import ./air { Air, Working, has_fresh_timers, is_carried_over }
 import ./board { Board, Entry, opens_nothing }
 import ./feed { Position }
 import ./mine { Mine }
@@ -28,6 +28,8 @@ pub type Station {
   pub readonly has_unsaved_changes: Bool = false,
   // Lines that are waiting to be added to the logbook.
   unlogged: Text = "",
+  // Tunnels whose timers mustn't count any time before the next update.
+  untimed: List<Text> = [],
   read_problem: Text? = none,
   save_problem: Text? = none,
 }
@@ -48,6 +50,9 @@ pub fn Station.open(take folder: Path) -> Station {
   mine = Mine.parse(contents) catch e { fail CannotStart { reason: "mine.json: {e.reason}" } }
   saved = load(folder) else return Station { folder, board: Board.new(mine, Clock.now()) }
   board = Board.resume(mine, saved.roll, saved.air)
+
+  // The map doesn't say when an airway was changed, so the waiting reports can't vouch for it.
+  untimed = board.air.edited_since(saved.air)
   Station {
     folder,
     board,
@@ -56,6 +61,7 @@ pub fn Station.open(take folder: Path) -> Station {
     // Lines may be waiting for the logbook, and an edited map may have shut a tunnel.
     has_unsaved_changes: true,
     unlogged: saved.unlogged,
+    untimed,
   }
 }
 
@@ -64,6 +70,10 @@ spec fn Station.carries_on_from(self, saved: Saved) -> Bool {
     and @position == saved.position
     and is_adopted(@board.air.readings, saved.air.readings, @board.mine)
     and every working in @board.air.workings { is_carried_over(working, saved.air) }
+    and every working in @board.air.workings {
+      @untimed.has(working.name)
+        or any was in saved.air.workings { was == Working { ..working, state: was.state } }
+    }
 }
 
 // A damaged file is refused, since starting afresh would empty the underground list.
@@ -129,12 +139,16 @@ pub fn Station.update(edit self) {
   // Time passes, and so fans fall silent, even while the reports can't be read.
   claim any Clock.now() returned clock { 0s <= @board.now() - clock <= 5s }
 
+  claim has_fresh_timers(@board.air, old @untimed)
+
+  untimed = replace(edit @untimed, [])
   clock = Clock.now()
   @read_problem = none
   @read_reports(clock) catch e { @read_problem = e.unquoted() }
 
   states = @board.air.workings.map(working => working.state)
   @board.tick(clock)
+  @board.restart_timers(untimed)
   if @board.air.workings.map(working => working.state) != states { @has_unsaved_changes = true }
   @save()
 }
