@@ -58,3 +58,15 @@ test "a shutdown counts toward a tunnel's period only if its plan is the same" (
     }
   }
 }
+
+test "setting the clock forward doesn't shorten a period" {
+  var station = ventilated_station()
+  for _ in 0..2 {
+    _ = tasks.sleep(35s)
+    report_fans()
+    station.update()
+  }
+
+  Clock.jump_after(0s, 55s)
+  expect station.enter(:passed("east", "Eva")) fails _
+}
