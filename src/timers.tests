@@ -70,3 +70,25 @@ test "setting the clock forward doesn't shorten a period" {
   Clock.jump_after(0s, 55s)
   expect station.enter(:passed("east", "Eva")) fails _
 }
+
+type Seconds = Int where 0 <= it <= 40
+type Jump = Int where -70 <= it <= 70
+type Waits = List<(Seconds, Jump?)> where it.size <= 12
+
+test "however the clock is set, no timer runs ahead of the time that has really passed" (
+  waits: Waits,
+) {
+  started = Clock.monotonic()
+  var station = ventilated_station(), nudged = 0s
+  for (seconds, jump) in waits {
+    _ = tasks.sleep(1s * seconds)
+    if jump is some(by) {
+      Clock.jump_after(0s, 1s * by)
+      if 0 < by <= 5 { nudged += 1s * by }
+    }
+
+    report_fans()
+    station.update()
+    expect timed(station, 0) <= Clock.monotonic() - started + nudged
+  }
+}
