@@ -37,6 +37,7 @@ fn started() -> Station {
 
 fn Twins.wait(edit self, seconds: Int) {
   Clock.ms += seconds * 1000
+  Clock.passed += seconds * 1_000_000
   @twin.tick(Clock.now())
   if edit @station is some(station) { station.update() }
 }

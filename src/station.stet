@@ -8,7 +8,7 @@ import ./board { Board, Entry, opens_nothing }
 import ./feed { Position }
 import ./mine { Mine }
 import ./readings { is_adopted }
-import ./report { Refused, Report }
+import ./report { Refused, Report, clock_tolerance }
 import ./roll { Roll }
 import ./roll_call
 
@@ -30,6 +30,7 @@ pub type Station {
   unlogged: Text = "",
   // Tunnels whose timers mustn't count any time before the next update.
   untimed: List<Text> = [],
+  last_update: (Moment, MonotonicTime)? = none,
   read_problem: Text? = none,
   save_problem: Text? = none,
 }
@@ -143,14 +144,26 @@ pub fn Station.update(edit self) {
 
   untimed = replace(edit @untimed, [])
   clock = Clock.now()
+  has_jumped = @note_clocks(clock, Clock.monotonic())
   @read_problem = none
   @read_reports(clock) catch e { @read_problem = e.unquoted() }
 
   states = @board.air.workings.map(working => working.state)
   @board.tick(clock)
+  if has_jumped {
+    @board.restart_timers(@board.air.workings.map(working => working.name))
+    @warn("The clock jumped forward, so any clearing timers start again.")
+  }
+
   @board.restart_timers(untimed)
   if @board.air.workings.map(working => working.state) != states { @has_unsaved_changes = true }
   @save()
+}
+
+// Returns whether the clock has jumped forward since the last update. `steady` can't be set.
+fn Station.note_clocks(edit self, clock: Moment, steady: MonotonicTime) -> Bool {
+  (last_clock, last_steady) = replace(edit @last_update, (clock, steady)) else return false
+  (clock - last_clock) - (steady - last_steady) > clock_tolerance
 }
 
 // People are still below when the disk is full, so the board carries on, and tries again later.

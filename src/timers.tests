@@ -69,6 +69,11 @@ test "setting the clock forward doesn't shorten a period" {
 
   Clock.jump_after(0s, 55s)
   expect station.enter(:passed("east", "Eva")) fails _
+  expect station.warnings is some(pending) and pending.latest.contains("clock jumped forward")
+
+  _ = tasks.sleep(3s)
+  station.update()
+  expect timed(station, 3).seconds() == 3
 }
 
 type Seconds = Int where 0 <= it <= 40
