@@ -94,6 +94,15 @@ test "from a clock that's a little fast, bad news is still ended only by what's 
   expect board.closed() == closed
 }
 
+test "after the clock is set back, bad news still isn't ended by a report from before it" {
+  (bad, good) = each(("air east co 99", "air east co 1"), ("fan east stopped", "fan east running"))
+  var board = ventilated_board(1)
+  hear(edit board, 1m, [bad])
+  if each(true, false) { board.tick(at(50s)) }
+  board.apply(Report.parse(dated(45s, good)), at(50s))
+  expect board.closed().ends_with("east")
+}
+
 test "bad news that's dated years ahead is ended by the next good report" {
   (bad, good) = each(("fan east stopped", "fan east running"), ("air east co 99", "air east co 1"))
   var board = ventilated_board(0)
