@@ -65,8 +65,13 @@ spec fn backdates_nobody(before: Roll, after: Roll, now: Moment) -> Bool {
   }
 }
 
-spec fn reads_bad(air: Air, sensor: Sensor) -> Bool {
-  air.readings.gases.get(sensor) is some(reading) and not reading.is_safe
+// A stop or bad air is on record, and only a report that's dated after `moment` can end it.
+spec fn is_stopped_until(air: Air, fan: Text, moment: Moment) -> Bool {
+  air.readings.fans.get(fan) is some(kept) and not kept.is_running and kept.at >= moment
+}
+
+spec fn is_bad_until(air: Air, sensor: Sensor, moment: Moment) -> Bool {
+  air.readings.gases.get(sensor) is some(kept) and not kept.is_safe and kept.at >= moment
 }
 
 spec fn is_safe_air(mine: Mine, gas: Text, value: Text) -> Bool {
@@ -111,9 +116,15 @@ pub fn Board.tick(edit self, clock: Moment) {
   claim @now() == clock or @now() == old @now()
   claim hides_no_break(old @air, @air)
 
-  // Time alone neither renews a fan's report nor ends bad air.
+  // Time alone neither renews a fan's report nor ends bad air or a stop.
   claim every name, kept in @air.readings.fans { (old @air).readings.fans.get(name) == some(kept) }
-  claim every sensor, was in old @air.readings.gases { was.is_safe or reads_bad(@air, sensor) }
+  claim every sensor, was in old @air.readings.gases {
+    was.is_safe or is_bad_until(@air, sensor, min(was.at, clock))
+  }
+
+  claim every name, was in old @air.readings.fans {
+    was.is_running or is_stopped_until(@air, name, min(was.at, clock))
+  }
 
   @air.set_clock(@time_by(clock))
 }
@@ -180,13 +191,29 @@ pub fn Board.apply(edit self, report: Report, clock: Moment) {
       or (report.event == :fan(name, kept.is_running) and kept.at <= report.at)
   }
 
-  // Bad air ends only with a safe reading from the same sensor.
+  // Bad news keeps its date, unless that's in the future.
+  claim if report.event is :fan(fan, false) and @mine.has_fan(fan) {
+    is_stopped_until(@air, fan, min(report.at, clock))
+  }
+
+  claim if report.event is :gas(tunnel, gas, value) and is_bad_air(@mine, tunnel, gas, value) {
+    is_bad_until(@air, Sensor { tunnel, gas }, min(report.at, clock))
+  }
+
+  // It ends only with later good news from the same fan or sensor.
+  claim every name, was in old @air.readings.fans {
+    was.is_running
+      or is_stopped_until(@air, name, min(was.at, clock))
+      or (report.event == :fan(name, true) and report.at > min(was.at, clock))
+  }
+
   claim every sensor, was in old @air.readings.gases {
     was.is_safe
-      or reads_bad(@air, sensor)
+      or is_bad_until(@air, sensor, min(was.at, clock))
       or (report.event is :gas(tunnel, gas, value)
         and sensor == Sensor { tunnel, gas }
-        and is_safe_air(@mine, gas, value))
+        and is_safe_air(@mine, gas, value)
+        and report.at > min(was.at, clock))
   }
 
   // The board's time reaches the report's, and goes no further.
