@@ -65,6 +65,13 @@ spec fn backdates_nobody(before: Roll, after: Roll, now: Moment) -> Bool {
   }
 }
 
+// A stop's date moves when the clock is set back.
+spec fn was_on_record(air: Air, fan: Text, kept: FanReport) -> Bool {
+  air.readings.fans.get(fan) is some(was)
+    and was.is_running == kept.is_running
+    and (was.at == kept.at or not kept.is_running)
+}
+
 // A stop or bad air is on record, and only a report that's dated after `moment` can end it.
 spec fn is_stopped_until(air: Air, fan: Text, moment: Moment) -> Bool {
   air.readings.fans.get(fan) is some(kept) and not kept.is_running and kept.at >= moment
@@ -117,7 +124,7 @@ pub fn Board.tick(edit self, clock: Moment) {
   claim hides_no_break(old @air, @air)
 
   // Time alone neither renews a fan's report nor ends bad air or a stop.
-  claim every name, kept in @air.readings.fans { (old @air).readings.fans.get(name) == some(kept) }
+  claim every name, kept in @air.readings.fans { was_on_record(old @air, name, kept) }
   claim every sensor, was in old @air.readings.gases {
     was.is_safe or is_bad_until(@air, sensor, min(was.at, clock))
   }
@@ -187,7 +194,7 @@ pub fn Board.apply(edit self, report: Report, clock: Moment) {
 
   // A fan counts as running only on its own word, and no later than it said so.
   claim every name, kept in @air.readings.fans {
-    (old @air).readings.fans.get(name) == some(kept)
+    was_on_record(old @air, name, kept)
       or (report.event == :fan(name, kept.is_running) and kept.at <= report.at)
   }
 

@@ -76,9 +76,10 @@ pub fn Readings.report_gas(edit self, sensor: Sensor, reading: GasReading) {
 }
 
 // Once the clock has been set back, the age of a report is unknown. So every fan has to report
-// again, and bad air stays bad until a reading that's later by the new clock.
+// again, and a stop or bad air lasts until a report that's later by the new clock.
 pub fn Readings.set_back(edit self, now: Moment) {
-  @fans.clear()
+  @fans.retain((_, report) => not report.is_running)
+  for _, edit report in @fans { report.at = min(report.at, now) }
   for _, edit reading in @gases { reading.at = min(reading.at, now) }
 }
 
