@@ -81,6 +81,22 @@ test "the alarm names every occupied tunnel but an open one" {
     == [:red, :yellow, :cyan]
 }
 
+test "the alarms name every tunnel and crew when the main fan stops on a full mine" {
+  var mine = sample_mine()
+  mine.tunnels =
+    List.filled_by(8, index => Tunnel { ..mine.tunnels[0], name: "north_drive_{index}" })
+  var attendant = Attendant { board: Board.new(mine, at(0s)) }
+  for index in 0..8 {
+    hear(edit attendant.board, 0s, ["tag 9{index} at north_drive_{index}"])
+  }
+
+  attendant.board.tick(at(9h))
+  top = attendant.press("").text().cut_text("Fans:").0.words().list().join(" ")
+  for index in 0..8 {
+    expect top.contains("north_drive_{index} (1)") and top.contains("Unknown tag 9{index} (1)")
+  }
+}
+
 test "a silent fan looks as bad as a stopped one" {
   var attendant = on_duty()
   hear(edit attendant.board, 3m, ["fan main running", "fan east stopped"])
