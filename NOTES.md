@@ -29,7 +29,7 @@
 - A shift is counted from the sighting that put the tag on the list.
 - A tag's exit counts only at one of the map's exits, and only if it's no earlier than the tag's last sighting. `at` an exit is just a sighting.
 - When the selected person comes out, nobody is selected, and `x` records nothing until the attendant selects someone.
-- An alarm names each tunnel that isn't open and has someone in it, even if that's the inspector.
+- An alarm names each tunnel that isn't open and has someone in it, even if that's the inspector. An alarm that needs over three rows ends in …, and the lists and the roll call have the rest.
 
 ### Air
 - A fan that reports any word but `running` is stopped. One that has never reported is silent.

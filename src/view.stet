@@ -69,8 +69,8 @@ pub fn show(edit desk: Desk, board: Board, problems: [Text], warnings: Warnings?
   var request: Request? = none
   people = roll_call.people(board)
   heading(board, people.size, desk.local)
-  for line in alarms(board, people) { ui.label(" {line} ", style: alarm) }
-  for line in problems { ui.label(" {line} ", style: alarm) }
+  for line in alarms(board, people) { short_text(line, alarm, max_rows: 3) }
+  for line in problems { short_text(line, alarm, max_rows: 2) }
   fan_line(board)
   ui.with_size((columns, rows) => if columns >= wide_screen {
     ui.row(height: :fill, () => {
@@ -86,7 +86,7 @@ pub fn show(edit desk: Desk, board: Board, problems: [Text], warnings: Warnings?
   entry_keys(edit desk, board)
   if ui.is_pressed(:char('r'), help: "roll call") { request = :save_roll_call }
   if warnings is some(pending) {
-    warning_lines(pending)
+    short_text("Warning {pending.count}: {pending.latest}", Style { color: :yellow }, max_rows: 2)
     if ui.is_pressed(:char('a'), help: "seen") { request = :acknowledge }
   }
 
@@ -158,11 +158,9 @@ fn notice_line(edit desk: Desk) {
   }
 }
 
-// A warning quotes a line of any length, which mustn't push the lists off the screen.
-fn warning_lines(warnings: Warnings) {
-  ui.column(height: :at_most(2), () => {
-    ui.text("Warning {warnings.count}: {warnings.latest}", style: Style { color: :yellow })
-  })
+// An alarm or a warning may be of any length, and mustn't push the lists off the screen.
+fn short_text(text: Str, style: Style, max_rows: Size) {
+  ui.column(height: :at_most(max_rows), () => ui.text(text, style: style))
 }
 
 fn heading(board: Board, below: Size, local: Zone) {
