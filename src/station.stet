@@ -211,6 +211,10 @@ fn Station.read_reports(edit self, clock: Moment) {
   claim @has_unsaved_changes or identical(@board, old @board)
   claim loses_only_leavers(old @board.roll, @board.roll)
 
+  // The board gets every report that's parsed, and none that's altered.
+  claim after Report.parse(_) returned report { Board.apply(_, report, clock) called }
+  claim before Board.apply(_, report, given) { given == clock and Report.parse(_) returned report }
+
   file = io.open("{@folder}/reports.log")
   end = file.size()
   if end < @position.offset or not @position.is_in(file) {

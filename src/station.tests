@@ -163,6 +163,15 @@ test "bad news in too many or too few words closes the tunnel, and is warned of"
   expect station.warnings?.count == 1 and logbook()[1].ends_with(words)
 }
 
+test "a report from the file is judged by its own date, however late or early it is" {
+  var station = ready_station()
+  date = Clock.now() + each(-1h, 1h)
+  io.append_lines("pit/reports.log", "{date} tag 3 out portal\n{date} air east co 99\n")
+  station.update()
+  expect station.board.roll.below.has("3") and station.warnings?.count == 1
+  expect station.board.air.workings[east].state is :closed
+}
+
 test "a warning stays seen after a restart" {
   var station = ready_station()
   send("nonsense")
