@@ -15,8 +15,9 @@ test "a sighting that arrives late doesn't move anyone back" {
 
 test "sightings are still followed after the clock is set back" {
   var roll = with_one_in_north()
-  roll.record_sighting("1", "stope", at(-1h), at(-1h))
-  expect roll.below["1"].place == "stope"
+  (delay, seen) = each((0s, -1h), (5s, -1h), (6s, 10m))
+  roll.record_sighting("1", "stope", at(-1h), at(delay - 1h))
+  expect roll.below["1"].place == "stope" and roll.below["1"].seen == at(seen)
 }
 
 test "an exit counts only if nobody has seen the tag below since" {

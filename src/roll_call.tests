@@ -1,4 +1,4 @@
-import ./samples { at, hear, ventilated_board }
+import ./samples { at, bolivia, hear, ventilated_board }
 
 test "the page lists people in the map's order of places, and then the tunnels" {
   var board = ventilated_board(0)
@@ -23,6 +23,13 @@ test "the page lists people in the map's order of places, and then the tunnels" 
     east    CLOSED    fan east stopped
 
     """
+}
+
+test "the page is in local time" {
+  var board = ventilated_board(0)
+  hear(edit board, 0s, ["tag 3 at east"])
+  text = page(board, bolivia())
+  expect text.contains("2027-01-08 02:00:00") and text.contains("08 Jan 02:00  08 Jan 06:00")
 }
 
 test "each crew is overdue after its own shift, and stays on the list" {

@@ -1,6 +1,7 @@
 // The mine that the tests share.
 //
 //     main fan -> adit -> north -> stope <- booster fan        east fan -> east
+import zone { Zone }
 import ./board { Board }
 import ./mine { Mine }
 import ./report { Report }
@@ -30,6 +31,8 @@ pub fn sample_mine() -> Mine {
 
 // A time on the day of the tests, counted from the start of the shift at 06:00 UTC.
 pub fn at(elapsed: Duration) -> Moment { Moment.from_seconds(1_799_388_000) + elapsed }
+
+pub fn bolivia() -> Zone { zone.parse_posix("BOT4") else panic("the rule is valid") }
 
 // A line from the equipment, without its newline.
 pub fn dated(when: Duration, words: Str) -> Text { "{at(when)} {words}" }

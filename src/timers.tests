@@ -76,6 +76,15 @@ test "setting the clock forward doesn't shorten a period" {
   expect timed(station, 3).seconds() == 3
 }
 
+test "a nudge of the clock restarts no timer" {
+  var station = ventilated_station()
+  _ = tasks.sleep(30s)
+  nudge = each(-4, 4)
+  Clock.jump_after(0s, 1s * nudge)
+  station.update()
+  expect timed(station, 0).seconds() == 30 + nudge and station.warnings is none
+}
+
 type Seconds = Int where 0 <= it <= 40
 type Jump = Int where -70 <= it <= 70
 type Waits = List<(Seconds, Jump?)> where it.size <= 12

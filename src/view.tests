@@ -1,7 +1,7 @@
 // A Session runs the view with no terminal.
 import extra/tui { Color, Frame }
 import ./mine { Tunnel }
-import ./samples { at, hear, sample_mine, ventilated_board }
+import ./samples { at, bolivia, hear, sample_mine, ventilated_board }
 
 const up = "\x1b[A"
 const down = "\x1b[B"
@@ -53,6 +53,13 @@ test "the screen shows the fans, the tunnels and the people" {
   expect has_line(frame, "stope CLOSED 0 fan booster stopped")
   expect has_line(frame, "east Inés 3 Puma 06:02 10:02")
   expect not has_line(frame, "OVERDUE")
+}
+
+test "a row has the last sighting and the end of the shift, in local time" {
+  var attendant = on_duty()
+  attendant.desk.local = bolivia()
+  hear(edit attendant.board, 30m, ["tag 3 at adit"])
+  expect has_line(attendant.press(""), "adit Inés 3 Puma 02:30 06:02")
 }
 
 test "overdue crews are named at the top" {
