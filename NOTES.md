@@ -6,6 +6,11 @@
 - **Should a silent gas sensor close a tunnel?** The spec says that only of fans, and readings may come from a hand-held meter. So a reading stands until the next one for that gas in that tunnel.
 - **When is a crew overdue?** The board takes it to be when any member has been below for longer than the crew's shift.
 - **Can a checkpoint's report arrive after the same person's exit?** The board can't tell that from a re-entry at a reader whose clock is slow. It takes the safer view and lists them again, until the attendant records their exit.
+- **Should a late report move the start of a shift back?** If the portal's 06:00 report arrives after a checkpoint's from 08:00, the shift counts from 08:00, and the overdue alarm is two hours late. Taking the earlier one would raise false alarms whenever an earlier shift's reports were read again, unless the board also kept everyone's last exit.
+- **Should a line that can't be read close the mine?** One with a damaged date, bytes that aren't text, or a fan or gas that isn't on the map only raises a warning, though it may have been a stop, bad air or a sighting. The alternative is to shut every tunnel, or to refuse inspections, until the warning has been seen.
+- **Should a report that's over 5 seconds ahead keep its date?** It's taken as of now, so an older exit or good report that arrives after it can undo it. And when reports.log is read from the top, such a sighting passes for the latest. If it kept its date, one wrong year would keep a tunnel shut until then.
+- **Should a passed inspection need confirming?** After a wrong key, a name that's typed is taken for commands. So `F`, `Luis` and Enter pass a tunnel that's ready, as inspected by "s". A second key, or a list of inspectors, would stop that.
+- **Should Ctrl-C and Ctrl-Z ask first, as `q` does?** They end or suspend the watch at once, even with people below. The list is kept.
 - **Who may inspect?** Anyone whose name the attendant types. There's no list of inspectors.
 
 ## Rules that must always hold
