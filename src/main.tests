@@ -1,15 +1,25 @@
 // These tests run the real main on a simulated machine, so waiting takes no time.
 import extra/tui
 import server/scenarios {
-  HostProcess, becomes_true, checkpoint, power_loss, read_file, run_command, set_disk_fault,
-  start_command, wait, write_file,
+  HostProcess, becomes_true, checkpoint, move_clock, power_loss, read_file, run_command,
+  set_disk_fault, start_command, wait, write_file,
 }
-import ./samples { sample_map }
+import ./samples { at, sample_map }
 
 with scenarios
 
+const demo_map: [u8] = embed "../demo/mine.json"
+
 fn at_the_mine(scene: fn()) {
   scenarios.run(main, autostart: false, files: [("pit/mine.json", sample_map)], scene)
+}
+
+// On the demo's map, from this time of day on 2027-01-08.
+fn at_the_demo(time_of_day: Duration, scene: fn()) {
+  scenarios.run(main, autostart: false, files: [("pit/mine.json", demo_map)], () => {
+    move_clock(at(time_of_day - 6h) - Moment.from_ms(checkpoint().at))
+    scene()
+  })
 }
 
 // The words on the screen, with one space between them.
@@ -25,15 +35,26 @@ fn shows(board: HostProcess, text: Str) -> Bool {
 
 fn start_board() -> HostProcess {
   board = start_command("pit", has_terminal: true)
-  expect shows(board, "Test mine")
+  expect shows(board, "Fans:")
   board
+}
+
+// Types the keys, and lets the board finish with them.
+fn press(board: HostProcess, keys: Str) {
+  board.type_text(keys)
+  wait(100ms)
+}
+
+fn logbook() -> Text { read_file("pit/logbook.txt") else "" }
+
+fn send_line(line: Str) {
+  write_file("pit/reports.log", concat([read_file("pit/reports.log") else "", line, "\n"]))
 }
 
 // Adds reports to the file, dated now.
 fn send(reports: [Str]) {
   now = Moment.from_ms(checkpoint().at)
-  lines = reports.map(words => "{now} {words}\n").join("")
-  write_file("pit/reports.log", concat([read_file("pit/reports.log") else "", lines]))
+  send_line(reports.map(words => "{now} {words}").join("\n"))
 }
 
 // The east fan reports every half minute.
@@ -42,6 +63,21 @@ fn ventilate_east(minutes: Int) {
     send(["fan east running"])
     wait(30s)
   }
+}
+
+fn run_demo_fans(seconds: Int) {
+  for _ in 0..seconds {
+    send(["fan main running", "fan booster running", "fan east running"])
+    wait(1s)
+  }
+}
+
+// On the demo's map, main-adit is selected and ready for its inspection.
+fn start_ready_board() -> HostProcess {
+  board = start_board()
+  run_demo_fans(11)
+  expect shows(board, "main-adit INSPECT")
+  board
 }
 
 test "it shows the map's tunnels until it's told to stop" {
@@ -214,5 +250,49 @@ test "r saves a roll call, or says that it couldn't" {
     set_disk_fault(:full)
     board.type_text("r")
     expect shows(board, "Roll call not saved")
+  })
+}
+
+test "a name that's typed after a wrong key opens no tunnel" {
+  at_the_demo(9h, () => {
+    board = start_ready_board()
+    press(board, "gLuis\rMayta\r")
+    expect shows(board, `Open main-adit, as inspected by "s"?`)
+    press(board, "\x1b")
+    expect shows(board, "main-adit INSPECT") and logbook() == ""
+
+    press(board, "iLuis\r!")
+    expect shows(board, "main-adit open 0 inspected by Luis, 08 Jan 09:00")
+  })
+}
+
+test "a name that's typed after a wrong key takes nobody off the list" {
+  at_the_demo(9h, () => {
+    send(["tag 101 at portal"])
+    board = start_board()
+    press(board, "Máximo\r")
+    expect shows(board, `Take Rosa Mamani (tag 101) off the list`) and shows(board, `"imo"?`)
+    press(board, "\x1b")
+    expect shows(board, "portal Rosa Mamani") and logbook() == ""
+
+    press(board, "xLuis\r!")
+    expect shows(board, "0 below")
+    expect logbook().ends_with("Rosa Mamani (tag 101) is out, seen by Luis.\n")
+  })
+}
+
+test "a name that's typed after a wrong key neither clears a warning nor ends the watch" {
+  at_the_demo(9h, () => {
+    send(["tag 101 at portal", "nonsense"])
+    board = start_board()
+    press(board, "Ana\r\x1b")
+    expect shows(board, "Warning 1")
+    press(board, "a!")
+    expect not screen(board).contains("Warning")
+
+    press(board, "Roque Mayta\r\x1b")
+    expect board.exit_code() is none
+    press(board, "q!")
+    expect board.wait_for_exit(1s) == 0
   })
 }
