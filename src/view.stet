@@ -64,8 +64,21 @@ table fan_style(status: FanStatus) -> Style {
   :stopped or :silent => alarm
 }
 
+spec fn needs_confirming(request: Request?) -> Bool {
+  request is some(:acknowledge | :enter(:passed(_, _) | :exit(_, _)))
+}
+
+spec fn is_confirmed() -> Bool {
+  any ui.is_pressed(key, _, _) returned true { key == :char('!') }
+}
+
 // This runs several times for each key or timer, so it changes things only inside a handler.
 pub fn show(edit desk: Desk, board: Board, problems: [Text], warnings: Warnings?) -> Request? {
+  // No key but ! opens a tunnel, takes anyone off the list, clears a warning, or quits with anyone
+  // below.
+  claim if needs_confirming(result) { is_confirmed() }
+  claim before ui.quit() { board.roll.below.is_empty() or is_confirmed() }
+
   var request: Request? = none
   people = roll_call.people(board)
   heading(board, people.size, desk.local)

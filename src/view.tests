@@ -203,7 +203,7 @@ test "an exit never passes to the next person when the selected one has just com
 type Tag = Int where 1 <= it <= 3
 type Happening = seen(Tag, is_deep: Bool) | came_out(Tag) | all_came_out | arrow(is_down: Bool)
 type Happenings = List<Happening> where it.size <= 8
-type CommandLetter = i | f | t | x | r | q | y
+type CommandLetter = i | f | t | x | r | a | q | y | n
 
 test "a key and a name make only the entry that was meant, whoever has come and gone" (
   happenings: Happenings,
@@ -249,4 +249,28 @@ test "a stray q doesn't end the watch while people are below" {
   expect not attendant.session.has_quit()
   _ = attendant.press("qy")
   expect attendant.session.has_quit()
+}
+
+type TypedKey = command(CommandLetter, is_capital: Bool) | letter(u8) | space | enter
+
+fn TypedKey.sent(self) -> Text {
+  letters = "abcdefghijklmnopqrstuvwxyzABCDEFGHIJKLMNOPQRSTUVWXYZáéíñÁÍÑ".char_list()
+  match self {
+    :command(letter, true) => letter.name.upper_ascii()
+    :command(letter, false) => letter.name
+    :letter(number) => "{letters[Int(number) % letters.size]}"
+    :space => " "
+    :enter => "\r"
+  }
+}
+
+test "letters, spaces and Enter never open, remove, clear or quit" (typing: [TypedKey; 10]) {
+  var attendant = on_duty()
+  attendant.warnings = Warnings { count: 1, latest: "noise" }
+  _ = attendant.press(each(CommandLetter.all).name + typing.map(key => key.sent()).join("") + "\r")
+  for request in attendant.requests {
+    expect request is :save_roll_call | :enter(:failed(_, _) | :sighting(_, _))
+  }
+
+  expect not attendant.session.has_quit()
 }
