@@ -9,7 +9,6 @@
 - **Should a late report move the start of a shift back?** If the portal's 06:00 report arrives after a checkpoint's from 08:00, the shift counts from 08:00, and the overdue alarm is two hours late. Taking the earlier one would raise false alarms whenever an earlier shift's reports were read again, unless the board also kept everyone's last exit.
 - **Should a line that can't be read close the mine?** One with a damaged date, bytes that aren't text, or a fan or gas that isn't on the map only raises a warning, though it may have been a stop, bad air or a sighting. The alternative is to shut every tunnel, or to refuse inspections, until the warning has been seen.
 - **Should a report that's over 5 seconds ahead keep its date?** It's taken as of now, so an older exit or good report that arrives after it can undo it. And when reports.log is read from the top, such a sighting passes for the latest. If it kept its date, one wrong year would keep a tunnel shut until then.
-- **Should a passed inspection need confirming?** After a wrong key, a name that's typed is taken for commands. So `F`, `Luis` and Enter pass a tunnel that's ready, as inspected by "s". A second key, or a list of inspectors, would stop that.
 - **Should Ctrl-C and Ctrl-Z ask first, as `q` does?** They end or suspend the watch at once, even with people below. The list is kept.
 - **Who may inspect?** Anyone whose name the attendant types. There's no list of inspectors.
 
@@ -21,6 +20,7 @@
 5. Anyone who stays below past their shift is shown as overdue.
 6. A roll call names everyone who is below, once each, in order of last known place.
 7. A restart or a power cut loses nobody and reopens nothing.
+8. No run of letters, spaces and Enter opens a tunnel, takes anyone off the list, clears a warning, or ends the watch while anyone is below.
 
 ## Other rules
 ### The map

@@ -120,7 +120,7 @@ test "a refused report is shown until it's acknowledged" {
     send(["tag 3 at east", "nonsense", "tag 3 out window"])
     expect shows(board, "Warning 2: Report refused, as the map has no exit window")
     expect shows(board, "Tab list i inspected f failed t tag in x out r roll call a seen q quit")
-    board.type_text("a")
+    board.type_text("a!")
     expect becomes_true(1s, () => not screen(board).contains("Warning"))
   })
 }
@@ -188,7 +188,7 @@ test "it carries on with a full disk, and saves later or prints the roll" {
     if is_mended { set_disk_fault(:ok) }
     wait(1s)
     expect screen(board).contains("NOT SAVED") == not is_mended
-    board.type_text("qy")
+    board.type_text("q!")
     expect board.wait_for_exit(1s) == if is_mended { 0 } else { 1 }
     expect board.terminal_output().contains("Roll call for") == not is_mended
   })
@@ -198,7 +198,7 @@ test "the first screen after a restart doesn't show a tunnel as it was before" {
   at_the_mine(() => {
     board = start_board()
     ventilate_east(3)
-    board.type_text("\x1b[FiEva\r")
+    board.type_text("\x1b[FiEva\r!")
     expect shows(board, "east open")
     board.signal(:kill)
 
@@ -218,7 +218,7 @@ test "what the disk had refused is saved on the way out, even at a signal" {
     expect shows(board, "NOT SAVED")
 
     set_disk_fault(:ok)
-    if is_signaled { board.signal(:term) } else { board.type_text("qy") }
+    if is_signaled { board.signal(:term) } else { board.type_text("q!") }
     expect board.wait_for_exit(1s) == if is_signaled { 143 } else { 0 }
     expect shows(start_board(), "adit Inés")
   })
@@ -228,12 +228,12 @@ test "a tunnel reopens after its period and an inspection" {
   at_the_mine(() => {
     board = start_board()
     ventilate_east(1)
-    board.type_text("\x1b[FiEva\r")  // End selects the last tunnel.
+    board.type_text("\x1b[FiEva\r!")  // End selects the last tunnel.
     expect shows(board, "Not recorded: east needs another")
 
     ventilate_east(1)
     expect shows(board, "east INSPECT")
-    board.type_text("iEva\r")
+    board.type_text("iEva\r!")
     expect shows(board, "east open 0 inspected by Eva")
 
     send(["air east co 80"])

@@ -3,6 +3,7 @@ import zone { Zone }
 import extra/term_ui as ui
 import extra/tui { Run, Style }
 import ./board { Board, Entry }
+import ./confirm { Proposal }
 import ./form { Form, Question }
 import ./readings { FanStatus }
 import ./roll_call { Person }
@@ -20,8 +21,8 @@ pub data Desk {
   // they've come out, nobody is selected until the attendant chooses again.
   tag: Text? = none,
   form: Form? = none,
+  proposal: Proposal? = none,
   notice: Notice? = none,
-  is_confirming_quit: Bool = false,
 }
 
 // What the attendant has asked for. The view changes nothing but its Desk, so the caller does it.
@@ -100,24 +101,17 @@ pub fn show(edit desk: Desk, board: Board, problems: [Text], warnings: Warnings?
   if ui.is_pressed(:char('r'), help: "roll call") { request = :save_roll_call }
   if warnings is some(pending) {
     short_text("Warning {pending.count}: {pending.latest}", Style { color: :yellow }, max_rows: 2)
-    if ui.is_pressed(:char('a'), help: "seen") { request = :acknowledge }
+    if ui.is_pressed(:char('a'), help: "seen") { desk.proposal = :acknowledge }
   }
 
   if ui.is_pressed(:char('q'), help: "quit") {
-    if people.is_empty() { ui.quit() } else { desk.is_confirming_quit = true }
+    if people.is_empty() { ui.quit() } else { desk.proposal = :quit }
   }
 
   notice_line(edit desk)
-  if desk.form is none and not desk.is_confirming_quit { help_line() }
-
-  if edit desk.form is some(form) {
-    outcome = form.show(board)
-    if outcome is :entered(entry) { request = :enter(entry) }
-    if outcome is not :pending { desk.form = none }
-  }
-
-  if desk.is_confirming_quit { quit_dialog(edit desk, people.size) }
-  request
+  if desk.form is none and desk.proposal is none { help_line() }
+  if form_dialog(edit desk, board) is some(entry) { request = :enter(entry) }
+  confirm_dialog(edit desk, board) else request
 }
 
 // Tab belongs to the widgets, so `key_help` doesn't list it.
@@ -131,16 +125,35 @@ fn help_line() {
   })
 }
 
-fn quit_dialog(edit desk: Desk, below: Size) {
-  ui.dialog("quit", "Quit with {below} still below?", () => {
-    ui.text("The list is kept, but no alarm will show until the board is started again.")
-    if ui.is_pressed(:char('y'), help: "quit") { ui.quit() }
-    if ui.is_pressed(:char('n'), help: "keep watching") or ui.is_pressed(:escape) {
-      desk.is_confirming_quit = false
-    }
+// Returns the form's entry, unless that has to be confirmed first.
+fn form_dialog(edit desk: Desk, board: Board) -> Entry? {
+  edit form = desk.form else return none
+  outcome = form.show(board)
+  if outcome is not :pending { desk.form = none }
+  :entered(entry) = outcome else return none
+  match entry {
+    :passed(tunnel, inspector) => desk.proposal = :pass(tunnel, inspector)
+    :exit(tag, witness) => desk.proposal = :exit(tag, witness)
+    :failed(_, _) | :sighting(_, _) => return entry
+  }
 
-    ui.key_help()
-  })
+  none
+}
+
+fn confirm_dialog(edit desk: Desk, board: Board) -> Request? {
+  proposal = try desk.proposal
+  answer = proposal.show(board)
+  if answer is not :pending { desk.proposal = none }
+  if answer is not :confirmed { return none }
+  match proposal {
+    :pass(tunnel, inspector) => :enter(:passed(tunnel, inspector))
+    :exit(tag, witness) => :enter(:exit(tag, witness))
+    :acknowledge => :acknowledge
+    :quit => {
+      ui.quit()
+      none
+    }
+  }
 }
 
 fn entry_keys(edit desk: Desk, board: Board) {

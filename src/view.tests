@@ -145,11 +145,12 @@ test "a screen of any size can be drawn" (columns: u8, rows: u8) {
   attendant.session.resize((Int(columns), Int(rows)))
   _ = attendant.press("")
   _ = attendant.press("i")
+  _ = attendant.press("Eva\r")
 }
 
 test "each key asks for a name or a tag, and makes one entry" {
   var attendant = on_duty()
-  _ = attendant.press("i Quique \r{down}fEva\rt7\r\t{down}xLuis\r")
+  _ = attendant.press("i Quique \r!{down}fEva\rt7\r\t{down}xLuis\r!")
   expect attendant.requests == [
     :enter(:passed("adit", "Quique")),
     :enter(:failed("north", "Eva")),
@@ -162,7 +163,7 @@ test "each key asks for a name or a tag, and makes one entry" {
 test "nothing is entered without a name, or after Esc" {
   var attendant = on_duty()
   _ = attendant.press(each("i", "f", "t", "x") + each("\r", "  \r", "Eva\x1b"))
-  _ = attendant.press("\r")
+  _ = attendant.press("\r!")
   expect attendant.requests.is_empty()
 }
 
@@ -180,7 +181,7 @@ test "an exit never passes to the next person when the list changes under the fo
   var attendant = on_duty()
   expect has_line(attendant.press("x"), "Who saw Juan (tag 2) come out?")
   hear(edit attendant.board, 2m, ["tag 2 out portal"])
-  _ = attendant.press("Luis\r")
+  _ = attendant.press("Luis\r!")
   expect attendant.requests == [:enter(:exit("2", "Luis"))]
 }
 
@@ -188,7 +189,7 @@ test "a witness's name isn't taken for commands when the last person has just co
   var attendant = on_duty()
   _ = attendant.press("")
   hear(edit attendant.board, 2m, ["tag 1 out portal", "tag 2 out portal", "tag 3 out portal"])
-  _ = attendant.press("xLuis\r")
+  _ = attendant.press("xLuis\r!")
   expect attendant.requests == []
 }
 
@@ -196,7 +197,7 @@ test "an exit never passes to the next person when the selected one has just com
   var attendant = on_duty()
   expect ui.highlighted_text(attendant.press("\t{down}")).contains("Rosa")
   hear(edit attendant.board, 2m, ["tag 1 out portal"])
-  _ = attendant.press("xLuis\r")
+  _ = attendant.press("xLuis\r!")
   expect attendant.requests == []
 }
 
@@ -238,16 +239,17 @@ test "a key and a name make only the entry that was meant, whoever has come and 
     :enter(:sighting(name, "adit")),
   ]
   if attendant.board.roll.below.has(chosen) { meant.push(:enter(:exit(chosen, name))) }
-  _ = attendant.press("i{name}\rf{name}\rt{name}\rx{name}\r")
+  _ = attendant.press("i{name}\r!f{name}\rt{name}\rx{name}\r!")
   expect attendant.requests == meant and not attendant.session.has_quit()
 }
 
 test "a stray q doesn't end the watch while people are below" {
   var attendant = on_duty()
   expect has_line(attendant.press("q"), "Quit with 3 still below?")
-  _ = attendant.press("ny")
+  _ = attendant.press("ny\r\x1b")
+  _ = attendant.press("!")
   expect not attendant.session.has_quit()
-  _ = attendant.press("qy")
+  _ = attendant.press("q!")
   expect attendant.session.has_quit()
 }
 
@@ -273,4 +275,27 @@ test "letters, spaces and Enter never open, remove, clear or quit" (typing: [Typ
   }
 
   expect not attendant.session.has_quit()
+}
+
+test "a box ignores every key but ! and Esc, and Esc records nothing" {
+  var attendant = on_duty()
+  attendant.warnings = Warnings { count: 1, latest: "noise" }
+  asking = attendant.press(each("iEva\r", "xEva\r", "a", "q")).text()
+  expect asking.contains("! to confirm, Esc to cancel")
+  for key in ["y", "n", "\r", " ", "1", "r", "f", "a", "q", "\t", down] {
+    expect attendant.press(key).text() == asking
+  }
+
+  expect not has_line(attendant.press("\x1b"), "to confirm")
+  _ = attendant.press("!")
+  expect attendant.requests == [] and not attendant.session.has_quit()
+}
+
+test "an exit never passes to the next person when the list changes under the box" {
+  var attendant = on_duty()
+  _ = attendant.press("xLuis\r")
+  hear(edit attendant.board, 2m, ["tag 2 out portal"])
+  expect has_line(attendant.press(""), "2 below")
+  _ = attendant.press("!")
+  expect attendant.requests == [:enter(:exit("2", "Luis"))]
 }

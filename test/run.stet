@@ -51,13 +51,13 @@ fn main() {
   var screen = tui.Pane.new(80, 24, 0)
   wait_for(terminal, edit screen, "OVERDUE: Condor (1)")
   wait_for(terminal, edit screen, "INSPECT")
-  terminal.add("iEva\r".bytes)
+  terminal.add("iEva\r!".bytes)
   wait_for(terminal, edit screen, "1 of 1 open")
   io.append_lines("pit/reports.log", "{Clock.now()} fan main stopped\n")
   wait_for(terminal, edit screen, "fan main stopped")
   terminal.add("r".bytes)
   wait_for(terminal, edit screen, "Saved roll-call-")
-  terminal.add("xLuis\r".bytes)
+  terminal.add("xLuis\r!".bytes)
   wait_for(terminal, edit screen, "0 below")
   terminal.add("q".bytes)
 

@@ -1,0 +1,45 @@
+// The box that asks before the board does anything that a stray key mustn't.
+import extra/term_ui as ui
+import extra/tui { Style }
+import ./board { Board }
+import ./mine { Name }
+import ./roll_call
+
+pub type Proposal =
+  | pass(tunnel: Text, inspector: Name)
+  | exit(tag: Text, witness: Name)
+  | acknowledge
+  | quit
+
+pub type Answer = pending | canceled | confirmed
+
+// A name that's typed after a wrong key ends up here, so no letter may answer, and nor may Enter.
+pub fn Proposal.show(self, board: Board) -> Answer {
+  var answer = Answer.pending
+  (title, words) = @words(board)
+  ui.dialog("confirm", title, width: :fixed(60), () => {
+    ui.text(words)
+    ui.label("! to confirm, Esc to cancel", style: Style { dim: true })
+    if ui.is_pressed(:char('!')) { answer = :confirmed }
+    if ui.is_pressed(:escape) { answer = :canceled }
+  })
+
+  answer
+}
+
+fn Proposal.words(self, board: Board) -> (Text, Text) {
+  match self {
+    :pass(tunnel, inspector) =>
+      ("Passed inspection", "Open {tunnel}, as inspected by \"{inspector}\"?")
+    :exit(tag, witness) => {
+      person = roll_call.name_and_tag(board.mine, tag)
+      ("Exit by hand", "Take {person} off the list, as seen coming out by \"{witness}\"?")
+    }
+    :acknowledge =>
+      ("Mark the warnings as seen?", "They leave the screen, and stay in the logbook.")
+    :quit => (
+      "Quit with {board.roll.below.size} still below?",
+      "The list is kept, but no alarm will show until the board is started again.",
+    )
+  }
+}
