@@ -256,10 +256,14 @@ test "r saves a roll call, or says that it couldn't" {
 test "a name that's typed after a wrong key opens no tunnel" {
   at_the_demo(9h, () => {
     board = start_ready_board()
+    press(board, "FLuis\r")
+    expect shows(board, "main-adit CLEARING") and logbook().contains("failed inspection by Luis")
+
+    run_demo_fans(11)
     press(board, "gLuis\rMayta\r")
     expect shows(board, `Open main-adit, as inspected by "s"?`)
     press(board, "\x1b")
-    expect shows(board, "main-adit INSPECT") and logbook() == ""
+    expect shows(board, "main-adit INSPECT") and not logbook().contains("passed")
 
     press(board, "iLuis\r!")
     expect shows(board, "main-adit open 0 inspected by Luis, 08 Jan 09:00")
@@ -275,7 +279,7 @@ test "a name that's typed after a wrong key takes nobody off the list" {
     press(board, "\x1b")
     expect shows(board, "portal Rosa Mamani") and logbook() == ""
 
-    press(board, "xLuis\r!")
+    press(board, "XLuis\r!")
     expect shows(board, "0 below")
     expect logbook().ends_with("Rosa Mamani (tag 101) is out, seen by Luis.\n")
   })
@@ -294,5 +298,13 @@ test "a name that's typed after a wrong key neither clears a warning nor ends th
     expect board.exit_code() is none
     press(board, "q!")
     expect board.wait_for_exit(1s) == 0
+  })
+}
+
+test "a failed inspection counts with Caps Lock on" {
+  at_the_demo(9h, () => {
+    board = start_ready_board()
+    press(board, "iEva\r!FLUIS\r")
+    expect shows(board, "main-adit CLEARING") and logbook().contains("failed inspection by LUIS")
   })
 }
