@@ -299,3 +299,17 @@ test "an exit never passes to the next person when the list changes under the bo
   _ = attendant.press("!")
   expect attendant.requests == [:enter(:exit("2", "Luis"))]
 }
+
+test "every letter does the same in either case" {
+  letter = "{Char(u8(each(97..=122)))}"
+  var outcomes = List<(List<Request>, Bool, Text)>()
+  for key in [letter, letter.upper_ascii()] {
+    var attendant = on_duty()
+    attendant.warnings = Warnings { count: 1, latest: "noise" }
+    shown = attendant.press(key).text()
+    _ = attendant.press("7\r!")
+    outcomes.push((attendant.requests, attendant.session.has_quit(), shown))
+  }
+
+  expect outcomes[0] == outcomes[1]
+}
