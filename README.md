@@ -23,7 +23,7 @@ A tunnel is **CLOSED** while its air is cut off or bad, **CLEARING** while its t
 | `a` | Mark the warnings as seen |
 | `q` | Quit |
 
-A box asks before a passed inspection, an exit by hand, marking the warnings as seen, or quitting with anyone below. Only `!` confirms, since no name has one, and Esc cancels. The box ignores other keys, and the board keeps watching meanwhile.
+The keys work in either case. A box asks before a passed inspection, an exit by hand, marking the warnings as seen, or quitting with anyone below. Only `!` confirms, since no name has one, and Esc cancels. The box ignores other keys, and the board keeps watching meanwhile.
 
 ## The folder
 | File | Written by | What it holds |

@@ -98,13 +98,13 @@ pub fn show(edit desk: Desk, board: Board, problems: [Text], warnings: Warnings?
   })
 
   entry_keys(edit desk, board)
-  if ui.is_pressed(:char('r'), help: "roll call") { request = :save_roll_call }
+  if is_command('r', "roll call") { request = :save_roll_call }
   if warnings is some(pending) {
     short_text("Warning {pending.count}: {pending.latest}", Style { color: :yellow }, max_rows: 2)
-    if ui.is_pressed(:char('a'), help: "seen") { desk.proposal = :acknowledge }
+    if is_command('a', "seen") { desk.proposal = :acknowledge }
   }
 
-  if ui.is_pressed(:char('q'), help: "quit") {
+  if is_command('q', "quit") {
     if people.is_empty() { ui.quit() } else { desk.proposal = :quit }
   }
 
@@ -156,14 +156,19 @@ fn confirm_dialog(edit desk: Desk, board: Board) -> Request? {
   }
 }
 
+// Caps Lock may be on.
+fn is_command(letter: Char, help: Str) -> Bool {
+  ui.is_pressed(:char(letter), help: help) or ui.is_pressed(:char(letter.upper_ascii()))
+}
+
 fn entry_keys(edit desk: Desk, board: Board) {
   if board.air.workings.get(desk.tunnel)?.name is some(tunnel) {
-    if ui.is_pressed(:char('i'), help: "inspected") { desk.ask(:passed_by(tunnel)) }
-    if ui.is_pressed(:char('f'), help: "failed") { desk.ask(:failed_by(tunnel)) }
-    if ui.is_pressed(:char('t'), help: "tag in") { desk.ask(:tag_seen_at(tunnel)) }
+    if is_command('i', "inspected") { desk.ask(:passed_by(tunnel)) }
+    if is_command('f', "failed") { desk.ask(:failed_by(tunnel)) }
+    if is_command('t', "tag in") { desk.ask(:tag_seen_at(tunnel)) }
   }
 
-  if ui.is_pressed(:char('x'), help: "out") {
+  if is_command('x', "out") {
     desk.ask(match desk.tag {
       some(tag) if board.roll.below.has(tag) => :witness_for(tag)
       else => :witness_for_nobody
