@@ -8,6 +8,8 @@ import ./samples { at, sample_map }
 
 with scenarios
 
+const ctrl_c = "\x03"
+const ctrl_z = "\x1a"
 const demo_map: [u8] = embed "../demo/mine.json"
 
 fn at_the_mine(scene: fn()) {
@@ -45,6 +47,9 @@ fn press(board: HostProcess, keys: Str) {
   wait(100ms)
 }
 
+// Whether it has given the terminal back to the shell, as it does to quit or to be suspended.
+fn has_left_screen(board: HostProcess) -> Bool { board.terminal_output().contains("\x1b[?1049l") }
+
 fn logbook() -> Text { read_file("pit/logbook.txt") else "" }
 
 fn send_line(line: Str) {
@@ -81,7 +86,7 @@ fn start_ready_board() -> HostProcess {
 }
 
 test "it shows the map's tunnels until it's told to stop" {
-  (key, exit_code) = each(("q", 0), ("\x03", 130))
+  (key, exit_code) = each(("q", 0), (ctrl_c, 130))
   at_the_mine(() => {
     board = start_board()
     expect shows(board, "stope")
@@ -306,5 +311,26 @@ test "a failed inspection counts with Caps Lock on" {
     board = start_ready_board()
     press(board, "iEva\r!FLUIS\r")
     expect shows(board, "main-adit CLEARING") and logbook().contains("failed inspection by LUIS")
+  })
+}
+
+test "with someone below, Ctrl-Z does nothing, and Ctrl-C asks" {
+  at_the_demo(9h, () => {
+    send(["tag 101 at portal"])
+    board = start_board()
+    press(board, ctrl_z)
+    expect not has_left_screen(board)
+    press(board, "t{ctrl_c}")
+    expect shows(board, "Quit with 1 still below?")
+    press(board, "!")
+    expect board.wait_for_exit(1s) == 0
+  })
+}
+
+test "with nobody below, Ctrl-Z suspends the board" {
+  at_the_mine(() => {
+    board = start_board()
+    press(board, ctrl_z)
+    expect has_left_screen(board)
   })
 }
