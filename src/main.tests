@@ -334,3 +334,17 @@ test "with nobody below, Ctrl-Z suspends the board" {
     expect has_left_screen(board)
   })
 }
+
+test "no control key ends the watch, whatever is open, and even right after Esc" {
+  opening = each("", "i", "f", "t", "x", "iEva\r", "xEva\r", "a", "q") + each("", "\x1b")
+  at_the_mine(() => {
+    send(["tag 3 at east", "nonsense"])
+    board = start_board()
+    for code in 0..32 {
+      press(board, "{opening}{Char(u8(code))}")
+      for _ in 0..2 { press(board, "\x1b") }
+    }
+
+    expect board.exit_code() is none and not has_left_screen(board)
+  })
+}
