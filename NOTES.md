@@ -9,7 +9,6 @@
 - **Should a late report move the start of a shift back?** If the portal's 06:00 report arrives after a checkpoint's from 08:00, the shift counts from 08:00, and the overdue alarm is two hours late. Taking the earlier one would raise false alarms whenever an earlier shift's reports were read again, unless the board also kept everyone's last exit.
 - **Should a line that can't be read close the mine?** One with a damaged date, bytes that aren't text, or a fan or gas that isn't on the map only raises a warning, though it may have been a stop, bad air or a sighting. The alternative is to shut every tunnel, or to refuse inspections, until the warning has been seen.
 - **Should a report that's over 5 seconds ahead keep its date?** It's taken as of now, so an older exit or good report that arrives after it can undo it. And when reports.log is read from the top, such a sighting passes for the latest. If it kept its date, one wrong year would keep a tunnel shut until then.
-- **Should Ctrl-C and Ctrl-Z ask first, as `q` does?** They end or suspend the watch at once, even with people below. The list is kept.
 - **Who may inspect?** Anyone whose name the attendant types. There's no list of inspectors.
 
 ## Rules that must always hold
@@ -50,6 +49,9 @@
 - Setting the computer's clock back by over 5 seconds closes every tunnel. Anyone whose entry is then in the future is overdue. While their last sighting is in the future, a reader's exit is refused, until they're seen again by the new clock.
 - Setting it forward closes a tunnel only if that makes a fan silent. A jump of over 5 seconds while the board is running restarts every timer, and raises a warning.
 - The screen and roll calls use local time, and the logbook uses UTC.
+
+### Keys
+- Ctrl-C's question replaces a box that was open, and Esc then goes back to a form that was open. A quit that's confirmed exits with 0, whichever key asked.
 
 ### Faults
 - A report isn't read until its line ends. One that's refused goes in the logbook, and a warning shows until it's marked as seen.

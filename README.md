@@ -21,9 +21,9 @@ A tunnel is **CLOSED** while its air is cut off or bad, **CLEARING** while its t
 | `x` | Record that the selected person came out, and who saw them |
 | `r` | Save a roll call, ordered by last known place |
 | `a` | Mark the warnings as seen |
-| `q` | Quit |
+| `q`, Ctrl-C | Quit |
 
-The keys work in either case. A box asks before a passed inspection, an exit by hand, marking the warnings as seen, or quitting with anyone below. Only `!` confirms, since no name has one, and Esc cancels. The box ignores other keys, and the board keeps watching meanwhile.
+The keys work in either case. A box asks before a passed inspection, an exit by hand, marking the warnings as seen, or quitting with anyone below. Only `!` confirms, since no name has one, and Esc cancels. The box ignores other keys, and the board keeps watching meanwhile. With anyone below, Ctrl-Z does nothing. A signal still ends the board without asking.
 
 ## The folder
 | File | Written by | What it holds |

@@ -97,6 +97,7 @@ pub fn show(edit desk: Desk, board: Board, problems: [Text], warnings: Warnings?
     people_panel(edit desk, board, people)
   })
 
+  if not people.is_empty() { interrupt_keys(edit desk) }
   entry_keys(edit desk, board)
   if is_command('r', "roll call") { request = :save_roll_call }
   if warnings is some(pending) {
@@ -110,7 +111,12 @@ pub fn show(edit desk: Desk, board: Board, problems: [Text], warnings: Warnings?
 
   notice_line(edit desk)
   if desk.form is none and desk.proposal is none { help_line() }
-  if form_dialog(edit desk, board) is some(entry) { request = :enter(entry) }
+
+  // A form that Ctrl-C interrupted waits until the box is answered.
+  if desk.proposal is none and form_dialog(edit desk, board) is some(entry) {
+    request = :enter(entry)
+  }
+
   confirm_dialog(edit desk, board) else request
 }
 
@@ -159,6 +165,14 @@ fn confirm_dialog(edit desk: Desk, board: Board) -> Request? {
 // Caps Lock may be on.
 fn is_command(letter: Char, help: Str) -> Bool {
   ui.is_pressed(:char(letter), help: help) or ui.is_pressed(:char(letter.upper_ascii()))
+}
+
+// Unless they're taken here, Ctrl-C ends the program and Ctrl-Z suspends it.
+fn interrupt_keys(edit desk: Desk) {
+  ui.intercept_keys(event => {
+    if event is :key(:char('c'), :ctrl) { desk.proposal = :quit }
+    event is :key(:char('c' | 'z'), :ctrl)
+  })
 }
 
 fn entry_keys(edit desk: Desk, board: Board) {

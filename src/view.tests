@@ -313,3 +313,13 @@ test "every letter does the same in either case" {
 
   expect outcomes[0] == outcomes[1]
 }
+
+test "a form carries on after Ctrl-C and Esc, and a box is canceled" {
+  var attendant = on_duty()
+  expect has_line(attendant.press("fE\x03"), "Quit with 3 still below?")
+  _ = attendant.press("xyz\r\x1b")
+  expect has_line(attendant.press("va\rxLuis\r\x03"), "Quit with 3 still below?")
+  _ = attendant.press("\x1b")
+  _ = attendant.press("!")
+  expect attendant.requests == [:enter(:failed("adit", "Eva"))] and not attendant.session.has_quit()
+}
