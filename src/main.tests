@@ -348,3 +348,19 @@ test "no control key ends the watch, whatever is open, and even right after Esc"
     expect board.exit_code() is none and not has_left_screen(board)
   })
 }
+
+test "a pass is refused if the air broke while its box was open" {
+  at_the_demo(9h, () => {
+    board = start_ready_board()
+    press(board, "iLuis\r")
+    send(["fan main stopped"])
+    wait(1s)
+    run_demo_fans(11)
+    press(board, "!")
+    expect shows(board, "main-adit INSPECT") and logbook() == ""
+    expect shows(board, "Not recorded: main-adit has lost its air")
+
+    press(board, "iLuis\r!")
+    expect shows(board, "main-adit open")
+  })
+}
