@@ -5,6 +5,7 @@ import server/scenarios {
   set_disk_fault, start_command, wait, write_file,
 }
 import ./samples { at, sample_map }
+import ./wording { Stage }
 
 with scenarios
 
@@ -362,5 +363,44 @@ test "a pass is refused if the air broke while its box was open" {
 
     press(board, "iLuis\r!")
     expect shows(board, "main-adit open")
+  })
+}
+
+type Upset = nothing | other_fan | stop | unseen_stop | silence | bad_air | clock_set_back
+
+test "a pass counts just if its tunnel has had air ever since i was pressed" {
+  (upset, (typed, rest)) = (each(Upset.all), each(("i", "Luis\r!"), ("iLuis\r", "!")))
+  stage = each(Stage.all)
+  at_the_demo(9h, () => {
+    board = start_board()
+    if stage is not :closed {
+      run_demo_fans(if stage is :clearing { 1 } else { 11 })
+    }
+
+    if stage is :open { press(board, "iEva\r!") }
+    expect shows(board, "main-adit {stage.title}")
+
+    press(board, typed)
+    match upset {
+      :nothing => {}
+      :other_fan => send(["fan booster stopped"])
+      :stop => send(["fan main stopped"])
+      // It's over before the screen is drawn again.
+      :unseen_stop => {
+        now = Moment.from_ms(checkpoint().at)
+        send_line("{now - 1ms} fan main stopped\n{now} fan main running")
+      }
+      :silence => wait(6s)
+      :bad_air => send(["air main-adit co 99"])
+      :clock_set_back => move_clock(-1h)
+    }
+
+    wait(1s)
+    send(["air main-adit co 1"])
+    run_demo_fans(11)
+    press(board, rest)
+    is_unbroken = stage is :clearing | :ready and upset is :nothing | :other_fan
+    expect logbook().contains("passed inspection by Luis") == is_unbroken
+    expect screen(board).contains("Not recorded") == not is_unbroken
   })
 }
