@@ -42,6 +42,7 @@
 - A stop or a bad reading counts however late it arrives, and lasts until another report arrives that's good and is dated after it.
 - Once a fan has been found silent, reports that turn up later don't mend the break.
 - A timer or an open tunnel outlasts a restart only if the reports from the meantime show no break.
+- A pass is judged when it's confirmed, so its period may end after `i` is pressed. It's refused if the tunnel has been closed at any time since that key, or its timer has restarted.
 
 ### Clocks
 - An exit, a running fan or a safe reading that's dated over 5 seconds ahead is refused. Any other report from the future is taken as of now, but within those 5 seconds its own date still decides whether it comes before or after another.

@@ -10,7 +10,7 @@ The demo plays a short shift. Inspect the tunnels as their timers end, and over 
 For a real mine, put its map in a folder, and run `tmp/main FOLDER`.
 
 ## The screen
-A tunnel is **CLOSED** while its air is cut off or bad, **CLEARING** while its timer runs, marked **INSPECT** once that ends, and **open** only after it passes an inspection. Any break in its air starts this again.
+A tunnel is **CLOSED** while its air is cut off or bad, **CLEARING** while its timer runs, marked **INSPECT** once that ends, and **open** only after it passes an inspection. Any break in its air starts this again, and spoils a pass that has been begun and not yet confirmed.
 
 | Key | What it does |
 |-|-|

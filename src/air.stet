@@ -20,7 +20,7 @@ pub data Working {
   state: State,
 }
 
-pub type Refusal = no_air | still_clearing(left: Duration) | already_open
+pub type Refusal = no_air | still_clearing(left: Duration) | already_open | interrupted
 
 pub type Air {
   pub readonly now: Moment,
@@ -188,12 +188,21 @@ pub fn Working.refusal(self, now: Moment) -> Refusal? {
   }
 }
 
-pub fn Air.pass_inspection(edit self, index: Size, inspector: Name) {
+// The same, for an inspection that began with the tunnel in this state. Any break since then has
+// given its timer a new start.
+pub fn Working.refusal_since(self, began: State, now: Moment) -> Refusal? {
+  if @refusal(now) is some(refusal) { return refusal }
+  if @state == began { none } else { :interrupted }
+}
+
+pub fn Air.pass_inspection(edit self, index: Size, inspector: Name, began: State) {
   require index < @workings.size
 
-  // It's accepted exactly when the full period has run, and it opens that tunnel alone.
+  // It's accepted exactly when the full period has run, on the timer that was running when the
+  // inspection began. It opens that tunnel alone.
   claim succeeds
     == ((old @workings)[index].state is :clearing(since)
+      and began == :clearing(since)
       and @now - since >= (old @workings)[index].period)
   claim @workings.size == old @workings.size
   claim if succeeds {
@@ -206,7 +215,7 @@ pub fn Air.pass_inspection(edit self, index: Size, inspector: Name) {
 
   claim if fails { identical(self, old self) }
 
-  if @workings[index].refusal(@now) is some(refusal) { fail refusal }
+  if @workings[index].refusal_since(began, @now) is some(refusal) { fail refusal }
   @workings[index].state = :open(Inspection { inspector, at: @now })
 }
 

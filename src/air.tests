@@ -9,6 +9,8 @@ fn Air.fan(edit self, name: Text, is_running: Bool) {
   @report_fan(name, FanReport { at: @now, is_running })
 }
 
+fn Air.pass(edit self, tunnel: Size) { @pass_inspection(tunnel, "Eva", @workings[tunnel].state) }
+
 // Lets time pass, with the main fan reporting every ten seconds.
 fn Air.ventilate(edit self, time: Duration) {
   end = @now + time
@@ -27,15 +29,15 @@ fn ventilated_for(time: Duration) -> Air {
 
 test "a tunnel needs air, then its own full period, then an inspection" {
   var air = Air.new(sample_mine(), at(0s))
-  expect air.pass_inspection(adit, "Eva") fails :no_air
+  expect air.pass(adit) fails :no_air
 
   air.ventilate(2m - 1us)
-  expect air.pass_inspection(adit, "Eva") fails e and e == Refusal.still_clearing(1us)
+  expect air.pass(adit) fails e and e == Refusal.still_clearing(1us)
 
   air.ventilate(1us)
-  air.pass_inspection(adit, "Eva")
+  air.pass(adit)
   expect air.workings[adit].state == :open(Inspection { inspector: "Eva", at: at(2m) })
-  expect air.pass_inspection(adit, "Eva") fails :already_open
+  expect air.pass(adit) fails :already_open
   expect air.workings[north].refusal(air.now) == :still_clearing(1m)
 }
 
@@ -52,14 +54,14 @@ test "a silence between two reports restarts the period" {
 
 test "a failed inspection restarts the period, even of an open tunnel" {
   var air = ventilated_for(3m)
-  if each(true, false) { air.pass_inspection(adit, "Eva") }
+  if each(true, false) { air.pass(adit) }
   air.fail_inspection(adit)
   expect air.workings[adit].refusal(air.now) == :still_clearing(2m)
 }
 
 test "a clock that jumps either way closes an open tunnel" {
   var air = ventilated_for(2m)
-  air.pass_inspection(adit, "Eva")
+  air.pass(adit)
   air.set_clock(at(each(-1h, 1h)))
   expect air.workings[adit].state is :closed
   air.set_clock(at(2m))
@@ -81,7 +83,7 @@ test "an open tunnel stays open under a new map only if nothing about its air ha
     Sensor { tunnel: "adit", gas: "co" },
     GasReading { at: air.now, is_safe: true, value: "25" },
   )
-  air.pass_inspection(adit, "Eva")
+  air.pass(adit)
   resumed = Air.resume(Mine.parse(sample_map.replace(from, to)), json.decode<Air>(json.encode(air)))
   expect (resumed.workings[adit].state is :open(_)) == stays_open
 }
@@ -101,7 +103,7 @@ test "a tunnel whose airways change starts again, even if the same fans feed it"
   (before, after) = each((one, other), (other, one))
   var air = Air.new(with_east_fed_by(before), at(0s))
   air.ventilate(2m)
-  if each(true, false) { air.pass_inspection(east, "Eva") }
+  if each(true, false) { air.pass(east) }
   expect Air.resume(with_east_fed_by(before), air).workings == air.workings
   expect Air.resume(with_east_fed_by(after), air).workings[east].state == :clearing(at(2m))
 }
@@ -120,7 +122,7 @@ test "a tunnel starts again when one upstream of it gains an airway" {
 test "listing the same airways in another order changes nothing" {
   var air = Air.new(with_east_fed_by(`"air_from": ["adit", "north"]`), at(0s))
   air.ventilate(2m)
-  air.pass_inspection(east, "Eva")
+  air.pass(east)
   expect Air.resume(with_east_fed_by(`"air_from": ["north", "adit"]`), air) == air
 }
 
@@ -144,7 +146,7 @@ test "bad air outlasts a restart and a looser limit, unless its gas or tunnel le
 test "a new map's limit on silence applies to a report from before the restart" {
   (limit, is_silent_after) = each(("20s", 20s), ("90s", 90s))
   var air = Air.resume(Mine.parse(sample_map.replace("1m", limit)), ventilated_for(2m))
-  air.pass_inspection(adit, "Eva")
+  air.pass(adit)
   air.set_clock(at(2m + is_silent_after - 1us))
   expect air.workings[adit].state is :open(_)
   air.set_clock(at(2m + is_silent_after))
@@ -216,7 +218,7 @@ test "the tunnels agree with a model that counts every second" (steps: List<Step
         model.wait(edit air, 1 + seconds / 4)
       }
       :inspect(tunnel) => {
-        air.pass_inspection(tunnel, "Eva") catch _ {}
+        air.pass(tunnel) catch _ {}
         if model.good_seconds[tunnel] >= [120, 180, 300, 120][tunnel] {
           model.is_open[tunnel] = true
         }

@@ -1,7 +1,7 @@
 // All that the board knows, and how each report and entry changes it. There are no ports here, so
 // the caller says what the computer's clock reads.
 import ./air {
-  Air, Inspection, Working, follows_map, gains_nothing, has_fresh_timers, is_carried_over,
+  Air, Inspection, State, Working, follows_map, gains_nothing, has_fresh_timers, is_carried_over,
 }
 import ./mine { Mine, Name, Word }
 import ./readings { FanReport, GasReading, Sensor, is_adopted }
@@ -9,9 +9,9 @@ import ./report { Refused, Report, clock_tolerance }
 import ./roll { Roll }
 import ./wording
 
-// What the attendant can record by hand.
+// What the attendant can record by hand. `began` is the tunnel's state when they began the entry.
 pub type Entry =
-  | passed(tunnel: Text, inspector: Name)
+  | passed(tunnel: Text, inspector: Name, began: State)
   | failed(tunnel: Text, inspector: Name)
   | sighting(tag: Word, place: Text)
   | exit(tag: Text, witness: Name)
@@ -272,7 +272,7 @@ pub fn Board.enter(edit self, entry: Entry) {
   claim @air.workings.size == old @air.workings.size
   claim every index, working in @air.workings {
     if working.state is :open(_) and working.state != (old @air).workings[index].state {
-      entry is :passed(tunnel, _) and tunnel == (old @air).workings[index].name
+      entry is :passed(tunnel, _, _) and tunnel == (old @air).workings[index].name
     }
   }
 
@@ -280,10 +280,12 @@ pub fn Board.enter(edit self, entry: Entry) {
     @roll.below.has(tag) or (entry is :exit(leaver, _) and leaver == tag)
   }
 
-  // A pass counts only after the tunnel's full period, and a failure shuts it and restarts that.
+  // A pass counts only after the tunnel's full period, on the timer that was running when it began.
+  // A failure shuts the tunnel and restarts that.
   claim every index, working in @air.workings {
     gains_nothing((old @air).workings[index], working, @now())
-      or (entry is :passed(_, inspector)
+      or (entry is :passed(_, inspector, began)
+        and began == (old @air).workings[index].state
         and is_passed((old @air).workings[index], working, inspector, @now()))
   }
 
@@ -310,9 +312,9 @@ pub fn Board.enter(edit self, entry: Entry) {
 
   now = @now()
   match entry {
-    :passed(tunnel, inspector) => {
+    :passed(tunnel, inspector, began) => {
       index = @find_working(tunnel)
-      @air.pass_inspection(index, inspector) catch e {
+      @air.pass_inspection(index, inspector, began) catch e {
         fail Refused { reason: wording.refusal(tunnel, e) }
       }
     }

@@ -1,5 +1,5 @@
 import ./roll { Presence }
-import ./samples { at, dated, hear, ventilated_board }
+import ./samples { at, dated, hear, pass, ventilated_board }
 
 fn Board.closed(self) -> Text {
   @air.workings.filter(working => working.state is :closed).map(working => working.name).join(" ")
@@ -176,9 +176,9 @@ test "an exit can be entered by hand after the clock is set back, but only once"
 
 test "an inspection is refused for a tunnel that's unknown or already open" {
   var board = ventilated_board(2)
-  board.enter(:passed("adit", "Eva"))
-  expect board.enter(:passed("adit", "Luis")) fails Refused { reason: "adit is already open" }
-  expect board.enter(each(Entry.passed("west", "Eva"), Entry.failed("west", "Eva"))) fails Refused {
-    reason: "the map has no tunnel west",
-  }
+  board.enter(pass(board, "adit"))
+  expect board.enter(pass(board, "adit", "Luis")) fails Refused { reason: "adit is already open" }
+  expect board.enter(
+    each(Entry.passed("west", "Eva", :closed), Entry.failed("west", "Eva"))
+  ) fails Refused { reason: "the map has no tunnel west" }
 }

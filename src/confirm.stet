@@ -1,12 +1,14 @@
 // The box that asks before the board does anything that a stray key mustn't.
 import extra/term_ui as ui
 import extra/tui { Style }
+import ./air { State }
 import ./board { Board }
 import ./mine { Name }
 import ./roll_call
+import ./wording
 
 pub type Proposal =
-  | pass(tunnel: Text, inspector: Name)
+  | pass(tunnel: Text, inspector: Name, began: State)
   | exit(tag: Text, witness: Name)
   | acknowledge
   | quit
@@ -19,6 +21,10 @@ pub fn Proposal.show(self, board: Board) -> Answer {
   (title, words) = @words(board)
   ui.dialog("confirm", title, width: :fixed(60), () => {
     ui.text(words)
+    if self is :pass(tunnel, _, began) {
+      ui.text(wording.pass_hint(board.air, tunnel, began), style: Style { color: :yellow })
+    }
+
     ui.label("! to confirm, Esc to cancel", style: Style { dim: true })
     if ui.is_pressed(:char('!')) { answer = :confirmed }
     if ui.is_pressed(:escape) { answer = :canceled }
@@ -29,7 +35,7 @@ pub fn Proposal.show(self, board: Board) -> Answer {
 
 fn Proposal.words(self, board: Board) -> (Text, Text) {
   match self {
-    :pass(tunnel, inspector) =>
+    :pass(tunnel, inspector, _) =>
       ("Passed inspection", "Open {tunnel}, as inspected by \"{inspector}\"?")
     :exit(tag, witness) => {
       person = roll_call.name_and_tag(board.mine, tag)

@@ -1,6 +1,7 @@
 // The dialog that asks for the one name or tag that an entry needs.
 import extra/term_ui as ui
 import extra/tui { Style }
+import ./air { State }
 import ./board { Board, Entry }
 import ./mine { Name, Word }
 import ./roll_call
@@ -9,7 +10,7 @@ import ./wording
 // Each holds what was selected when the key was pressed, since the lists go on changing. It's asked
 // even if no entry can come of it, or a name that was typed ahead would be taken for commands.
 pub type Question =
-  | passed_by(tunnel: Text)
+  | passed_by(tunnel: Text, began: State)
   | failed_by(tunnel: Text)
   | tag_seen_at(place: Text)
   | witness_for(tag: Text)
@@ -28,8 +29,8 @@ pub fn Form.show(edit self, board: Board) -> Outcome {
       outcome = :entered(entry)
     }
 
-    ui.label(@hint(board), style: Style { color: :yellow })
-    ui.label("Enter to record, Esc to cancel", style: Style { dim: true })
+    ui.text(@hint(board), style: Style { color: :yellow })
+    ui.label("Enter when done, Esc to cancel", style: Style { dim: true })
     if ui.is_pressed(:escape) { outcome = :canceled }
   })
 
@@ -38,7 +39,7 @@ pub fn Form.show(edit self, board: Board) -> Outcome {
 
 fn Question.words(self, board: Board) -> (Text, Text) {
   match self {
-    :passed_by(tunnel) => ("Passed inspection", "Who inspected {tunnel} and found it safe?")
+    :passed_by(tunnel, _) => ("Passed inspection", "Who inspected {tunnel} and found it safe?")
     :failed_by(tunnel) => ("Failed inspection", "Who inspected {tunnel} and found it UNSAFE?")
     :tag_seen_at(place) => ("Tag in by hand", "Which tag was seen at {place}?")
     :witness_for(tag) =>
@@ -51,7 +52,7 @@ fn Question.words(self, board: Board) -> (Text, Text) {
 fn Form.entry(self) -> Entry? {
   answer: Text = @answer.trim()
   match @question {
-    :passed_by(tunnel) => :passed(tunnel, try Name.of(answer))
+    :passed_by(tunnel, began) => :passed(tunnel, try Name.of(answer), began)
     :failed_by(tunnel) => :failed(tunnel, try Name.of(answer))
     :tag_seen_at(place) => :sighting(try Word.of(answer), place)
     :witness_for(tag) => :exit(tag, try Name.of(answer))
@@ -61,12 +62,7 @@ fn Form.entry(self) -> Entry? {
 
 fn Form.hint(self, board: Board) -> Text {
   match @question {
-    :passed_by(tunnel) => {
-      working = board.air.workings.first_where(listed => listed.name == tunnel)
-        else panic("the tunnel was chosen from the board")
-      refusal = working.refusal(board.now()) else return ""
-      wording.refusal(tunnel, refusal)
-    }
+    :passed_by(tunnel, began) => wording.pass_hint(board.air, tunnel, began)
     :tag_seen_at(_) if @entry() is some(:sighting(tag, _)) =>
       roll_call.name_and_tag(board.mine, tag)
     :tag_seen_at(_) => "A tag is one word."

@@ -4,7 +4,7 @@ import io
 import system { FakeDisk }
 import ./board { Board, Entry }
 import ./report { Report }
-import ./samples { sample_map, sample_mine }
+import ./samples { pass, sample_map, sample_mine }
 import ./station { Station }
 
 with Clock = FakeClock { frozen: true }, Fs, Disk, FileInfo, FileControl = FakeDisk.new()
@@ -65,7 +65,7 @@ fn Twins.play(edit self, step: Step) {
     :fan(fan, true) => @report("fan {fans[fan]} running")
     :fan(fan, false) => @report("fan {fans[fan]} stopped")
     :gas(tunnel, is_safe) => @report("air {tunnels[tunnel]} co {if is_safe { 1 } else { 99 }}")
-    :inspection(tunnel, true) => @enter(:passed(tunnels[tunnel], "Eva"))
+    :inspection(tunnel, true) => @enter(pass(@twin, tunnels[tunnel]))
     :inspection(tunnel, false) => @enter(:failed(tunnels[tunnel], "Eva"))
     :quiet(seconds) => @wait(seconds)
     :all_running(seconds) => for _ in 0..4 {

@@ -2,8 +2,8 @@
 //
 //     main fan -> adit -> north -> stope <- booster fan        east fan -> east
 import zone { Zone }
-import ./board { Board }
-import ./mine { Mine }
+import ./board { Board, Entry }
+import ./mine { Mine, Name }
 import ./report { Report }
 
 pub const sample_map = `
@@ -40,6 +40,13 @@ pub fn dated(when: Duration, words: Str) -> Text { "{at(when)} {words}" }
 // Gives the board reports at the time that they're made.
 pub fn hear(edit board: Board, when: Duration, reports: [Str]) {
   for words in reports { board.apply(Report.parse(dated(when, words)), at(when)) }
+}
+
+// A passed inspection whose entry begins now.
+pub fn pass(board: Board, tunnel: Text, inspector: Name = "Eva") -> Entry {
+  working = board.air.workings.first_where(listed => listed.name == tunnel)
+    else panic("the map has no {tunnel}")
+  :passed(tunnel, inspector, working.state)
 }
 
 // Every fan has run since the shift began, `minutes` ago.

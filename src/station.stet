@@ -259,7 +259,7 @@ pub fn Station.enter(edit self, entry: Entry) -> Text {
   claim if succeeds { is_saved(@board) or @is_save_failing() }
 
   // Only a pass opens a tunnel, and only an exit shortens the list.
-  claim entry is :passed(_, _) or opens_nothing(old @board.air, @board.air)
+  claim entry is :passed(_, _, _) or opens_nothing(old @board.air, @board.air)
   claim every tag, _ in old @board.roll.below {
     @board.roll.below.has(tag)
       or has_read_exit(tag)
@@ -268,7 +268,7 @@ pub fn Station.enter(edit self, entry: Entry) -> Text {
 
   // A fan may have stopped since the screen was drawn.
   @update()
-  if entry is :passed(_, _) and @read_problem is not none {
+  if entry is :passed(_, _, _) and @read_problem is not none {
     fail Refused { reason: "the latest reports can't be read" }
   }
 
@@ -282,14 +282,14 @@ pub fn Station.enter(edit self, entry: Entry) -> Text {
 // to reach the logbook before it counts.
 fn Station.record(edit self, entry: Entry, line: Str) {
   claim if fails { identical(@board, old @board) }
-  claim if succeeds and entry is :exit(_, _) | :passed(_, _) {
+  claim if succeeds and entry is :exit(_, _) | :passed(_, _, _) {
     Station.write_logbook(_, line) returned _
   }
 
   var changed = copy @board
   changed.enter(entry)
   match entry {
-    :exit(_, _) | :passed(_, _) => @write_logbook(line) catch e {
+    :exit(_, _) | :passed(_, _, _) => @write_logbook(line) catch e {
       fail Refused { reason: e.unquoted() }
     }
     :sighting(_, _) | :failed(_, _) => @unlogged += line
@@ -300,7 +300,7 @@ fn Station.record(edit self, entry: Entry, line: Str) {
 
 fn describe(entry: Entry, mine: Mine) -> Text {
   match entry {
-    :passed(tunnel, inspector) => "{tunnel} passed inspection by {inspector}, and is open."
+    :passed(tunnel, inspector, _) => "{tunnel} passed inspection by {inspector}, and is open."
     :failed(tunnel, inspector) => "{tunnel} failed inspection by {inspector}, and must clear again."
     :sighting(tag, place) => "{roll_call.name_and_tag(mine, tag)} is below, at {place}."
     :exit(tag, witness) => "{roll_call.name_and_tag(mine, tag)} is out, seen by {witness}."

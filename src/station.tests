@@ -1,7 +1,7 @@
 import system { FakeDisk }
 import tasks
 import time
-import ./samples { sample_map }
+import ./samples { pass, sample_map }
 
 with Fs, Disk, FileInfo, FileControl = FakeDisk.new()
 
@@ -63,7 +63,7 @@ fn Station.answer(edit self, entry: Entry) -> Text {
 
 test "entries go in the logbook, and outlast a power cut" {
   var station = ready_station()
-  _ = station.enter(:passed("east", "Eva"))
+  _ = station.enter(pass(station.board, "east"))
   _ = station.enter(:sighting("99", "east"))
   _ = station.enter(:exit("3", "Luis"))
   Disk.restart(each(0..10))
@@ -78,23 +78,23 @@ test "entries go in the logbook, and outlast a power cut" {
 test "an inspection is judged by reports that came after the last update" {
   var station = ready_station()
   send("fan east stopped")
-  expect station.answer(:passed("east", "Eva")) == "east doesn't have good air"
+  expect station.answer(pass(station.board, "east")) == "east doesn't have good air"
 
   _ = tasks.sleep(1s)
   send("fan east running")
-  expect station.answer(:passed("east", "Eva")) == "east needs another 2:00 of ventilation"
+  expect station.answer(pass(station.board, "east")) == "east needs another 2:00 of ventilation"
   expect not io.exists("pit/logbook.txt")
 }
 
 test "nothing opens while the reports can't be read" {
   var station = ready_station()
   io.remove("pit/reports.log")
-  expect station.answer(:passed("east", "Eva")) == "the latest reports can't be read"
+  expect station.answer(pass(station.board, "east")) == "the latest reports can't be read"
 }
 
 test "other entries still count while the reports can't be read, and a fan still falls silent" {
   var station = ready_station()
-  _ = station.enter(:passed("east", "Eva"))
+  _ = station.enter(pass(station.board, "east"))
   io.remove("pit/reports.log")
   _ = station.enter(:failed("east", "Eva"))
   _ = station.enter(:sighting("1", "adit"))
@@ -125,13 +125,13 @@ test "with a full disk, an exit or a pass is refused" {
   var station = ready_station()
   Fs.free_bytes = 0
   expect station.enter(:exit("3", "Luis")) fails _
-  expect station.enter(:passed("east", "Eva")) fails _
+  expect station.enter(pass(station.board, "east")) fails _
   expect station.board.roll.below.has("3") and not station.is_east_open()
 }
 
 test "with a full disk, a sighting or a failure counts at once, and is logged later" {
   var station = ready_station()
-  _ = station.enter(:passed("east", "Eva"))
+  _ = station.enter(pass(station.board, "east"))
   Fs.free_bytes = 0
   _ = station.enter(:sighting("1", "adit"))
   _ = station.enter(:failed("east", "Eva"))
@@ -156,7 +156,7 @@ test "bad news in too many or too few words closes the tunnel, and is warned of"
   words =
     each("air east co OVER RANGE", "air east co 85 ppm", "air east co", "fan east not running")
   var station = ready_station()
-  _ = station.enter(:passed("east", "Eva"))
+  _ = station.enter(pass(station.board, "east"))
   send(words)
   station.update()
   expect station.board.air.workings[east].state is :closed
@@ -200,7 +200,7 @@ test "a line in the logbook is dated, and what it quotes can't start another" {
 
 test "a power cut at any point loses nobody and reopens nothing" {
   var station = ready_station()
-  _ = station.enter(:passed("east", "Eva"))
+  _ = station.enter(pass(station.board, "east"))
   send("tag 1 at east")
   send("fan east stopped")
   _ = tasks.sleep(1s)
@@ -217,7 +217,7 @@ test "a power cut at any point loses nobody and reopens nothing" {
 
 test "after a power cut at any point, the board and the logbook have the same bad news" {
   var station = ready_station()
-  _ = station.enter(:passed("east", "Eva"))
+  _ = station.enter(pass(station.board, "east"))
   send("tag 3 out window")
 
   Disk.power_loss_after = each(0..40)
@@ -233,7 +233,7 @@ test "after a power cut at any point, the board and the logbook have the same ba
 
 test "a closing for a silent fan outlasts a power cut, even if the fan's reports turn up later" {
   var station = ready_station()
-  if each(true, false) { _ = station.enter(:passed("east", "Eva")) }
+  if each(true, false) { _ = station.enter(pass(station.board, "east")) }
   _ = tasks.sleep(61s)
   station.update()
   Disk.restart(each(0..5))
@@ -245,7 +245,7 @@ test "a closing for a silent fan outlasts a power cut, even if the fan's reports
 
 test "a tunnel that an edited map has shut doesn't reopen when the old map is put back" {
   var station = ready_station()
-  _ = station.enter(:passed("east", "Eva"))
+  _ = station.enter(pass(station.board, "east"))
   for map in [sample_map.replace("2m", "3m"), "{sample_map}"] {
     io.save("pit/mine.json", map)
     expect not reopened().is_east_open()
@@ -262,7 +262,7 @@ test "a new airway gets no credit for the time before it was on the map" {
 
   io.save("pit/mine.json", sample_map.replace(`"fans": ["east"]`, `"air_from": ["adit"]`))
   var station = reopened()
-  expect station.answer(:passed("east", "Eva")) == "east needs another 2:00 of ventilation"
+  expect station.answer(pass(station.board, "east")) == "east needs another 2:00 of ventilation"
 }
 
 test "a board that was saved without airways keeps its list, and its tunnels start again" {

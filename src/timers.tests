@@ -3,7 +3,7 @@ import clock { FakeClock }
 import io
 import system { FakeDisk }
 import tasks
-import ./samples { sample_map }
+import ./samples { pass, sample_map }
 import ./station { Station }
 
 with Clock = FakeClock.new(), Fs, Disk, FileInfo, FileControl = FakeDisk.new()
@@ -68,7 +68,7 @@ test "setting the clock forward doesn't shorten a period" {
   }
 
   Clock.jump_after(0s, 55s)
-  expect station.enter(:passed("east", "Eva")) fails _
+  expect station.enter(pass(station.board, "east")) fails _
   expect station.warnings is some(pending) and pending.latest.contains("clock jumped forward")
 
   _ = tasks.sleep(3s)

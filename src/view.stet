@@ -66,7 +66,7 @@ table fan_style(status: FanStatus) -> Style {
 }
 
 spec fn needs_confirming(request: Request?) -> Bool {
-  request is some(:acknowledge | :enter(:passed(_, _) | :exit(_, _)))
+  request is some(:acknowledge | :enter(:passed(_, _, _) | :exit(_, _)))
 }
 
 spec fn is_confirmed() -> Bool {
@@ -138,7 +138,7 @@ fn form_dialog(edit desk: Desk, board: Board) -> Entry? {
   if outcome is not :pending { desk.form = none }
   :entered(entry) = outcome else return none
   match entry {
-    :passed(tunnel, inspector) => desk.proposal = :pass(tunnel, inspector)
+    :passed(tunnel, inspector, began) => desk.proposal = :pass(tunnel, inspector, began)
     :exit(tag, witness) => desk.proposal = :exit(tag, witness)
     :failed(_, _) | :sighting(_, _) => return entry
   }
@@ -152,7 +152,7 @@ fn confirm_dialog(edit desk: Desk, board: Board) -> Request? {
   if answer is not :pending { desk.proposal = none }
   if answer is not :confirmed { return none }
   match proposal {
-    :pass(tunnel, inspector) => :enter(:passed(tunnel, inspector))
+    :pass(tunnel, inspector, began) => :enter(:passed(tunnel, inspector, began))
     :exit(tag, witness) => :enter(:exit(tag, witness))
     :acknowledge => :acknowledge
     :quit => {
@@ -176,8 +176,9 @@ fn interrupt_keys(edit desk: Desk) {
 }
 
 fn entry_keys(edit desk: Desk, board: Board) {
-  if board.air.workings.get(desk.tunnel)?.name is some(tunnel) {
-    if is_command('i', "inspected") { desk.ask(:passed_by(tunnel)) }
+  if board.air.workings.get(desk.tunnel) is some(working) {
+    tunnel = working.name
+    if is_command('i', "inspected") { desk.ask(:passed_by(tunnel, working.state)) }
     if is_command('f', "failed") { desk.ask(:failed_by(tunnel)) }
     if is_command('t', "tag in") { desk.ask(:tag_seen_at(tunnel)) }
   }

@@ -1,7 +1,7 @@
 // A Session runs the view with no terminal.
 import extra/tui { Color, Frame }
 import ./mine { Tunnel }
-import ./samples { at, bolivia, hear, sample_mine, ventilated_board }
+import ./samples { at, bolivia, hear, pass, sample_mine, ventilated_board }
 
 const up = "\x1b[A"
 const down = "\x1b[B"
@@ -79,7 +79,7 @@ test "a tag that's in no crew raises the overdue alarm too" {
 
 test "the alarm names every occupied tunnel but an open one" {
   var attendant = on_duty()
-  attendant.board.enter(:passed("east", "Eva"))
+  attendant.board.enter(pass(attendant.board, "east"))
   hear(edit attendant.board, 2m, ["tag 2 at adit", "tag 99 at stope", "fan booster stopped"])
   frame = attendant.press("")
   expect frame.text().lines()[1].trim() == "IN A SHUT TUNNEL: adit (1), north (1), stope (1)"
@@ -152,7 +152,7 @@ test "each key asks for a name or a tag, and makes one entry" {
   var attendant = on_duty()
   _ = attendant.press("i Quique \r!{down}fEva\rt7\r\t{down}xLuis\r!")
   expect attendant.requests == [
-    :enter(:passed("adit", "Quique")),
+    :enter(pass(attendant.board, "adit", "Quique")),
     :enter(:failed("north", "Eva")),
     :enter(:sighting("7", "north")),
     :enter(:exit("1", "Luis")),
@@ -170,6 +170,7 @@ test "nothing is entered without a name, or after Esc" {
 test "the form says why a tunnel isn't ready, and whose tag is typed" {
   (keys, hint) = each(
     ("{down}i", "north needs another 1:00 of ventilation"),
+    ("{down}iEva\r", "north needs another 1:00 of ventilation"),
     ("t2", "Juan (tag 2)"),
     ("t2 3\r", "A tag is one word."),
   )
@@ -234,7 +235,7 @@ test "a key and a name make only the entry that was meant, whoever has come and 
 
   name = letters.map(letter => letter.name).join("")
   var meant: List<Request> = [
-    :enter(:passed("adit", name)),
+    :enter(pass(attendant.board, "adit", name)),
     :enter(:failed("adit", name)),
     :enter(:sighting(name, "adit")),
   ]
