@@ -86,6 +86,15 @@ fn start_ready_board() -> HostProcess {
   board
 }
 
+// On the demo's map, every tunnel is open, after 22 seconds.
+fn start_open_board() -> HostProcess {
+  board = start_board()
+  run_demo_fans(22)
+  press(board, "iEva\r!\x1b[B".repeat(5))
+  expect shows(board, "5 of 5 open")
+  board
+}
+
 test "it shows the map's tunnels until it's told to stop" {
   (key, exit_code) = each(("q", 0), (ctrl_c, 130))
   at_the_mine(() => {
@@ -402,5 +411,35 @@ test "a pass counts just if its tunnel has had air ever since i was pressed" {
     is_unbroken = stage is :clearing | :ready and upset is :nothing | :other_fan
     expect logbook().contains("passed inspection by Luis") == is_unbroken
     expect screen(board).contains("Not recorded") == not is_unbroken
+  })
+}
+
+test "bad air at the end of a torn line closes tunnels, and a safe reading there doesn't end it" {
+  at_the_demo(9h - 20s, () => {
+    board = start_open_board()
+    for index, line in [
+      "2027-01-08T09:00:00Z tag 102027-01-08T09:00:01Z air north-drive co 99",
+      "2027-01-08T09:00:02Z ta2027-01-08T09:00:02Z air north-drive co 5",
+    ] {
+      send_line(line)
+      expect shows(board, "Warning {index + 1}:") and shows(board, "0 below")
+      expect ["north-drive", "deep-stope", "return-way"].all(name => shows(board, "{name} CLOSED"))
+      expect shows(board, "main-adit open") and shows(board, "east-drive open")
+    }
+  })
+}
+
+test "a sighting at the end of a torn line counts, and an exit there doesn't" {
+  at_the_demo(9h - 20s, () => {
+    board = start_open_board()
+    for index, line in [
+      "2027-01-08T09:00:00Z fan east runn2027-01-08T09:00:01Z tag 103 at deep-stope",
+      "2027-01-08T09:02027-01-08T09:00:02Z tag 103 out portal",
+    ] {
+      send_line(line)
+      expect shows(board, "Warning {index + 1}:") and shows(board, "east stopped")
+      expect shows(board, "east-drive CLOSED") and shows(board, "return-way CLOSED")
+      expect shows(board, "3 of 5 open") and shows(board, "deep-stope Pedro Choque")
+    }
   })
 }
