@@ -7,7 +7,6 @@
 - **When is a crew overdue?** The board takes it to be when any member has been below for longer than the crew's shift.
 - **Can a checkpoint's report arrive after the same person's exit?** The board can't tell that from a re-entry at a reader whose clock is slow. It takes the safer view and lists them again, until the attendant records their exit.
 - **Should a late report move the start of a shift back?** If the portal's 06:00 report arrives after a checkpoint's from 08:00, the shift counts from 08:00, and the overdue alarm is two hours late. Taking the earlier one would raise false alarms whenever an earlier shift's reports were read again, unless the board also kept everyone's last exit.
-- **Should a line that can't be read close the mine?** One with a damaged date, bytes that aren't text, or a fan or gas that isn't on the map only raises a warning, though it may have been a stop, bad air or a sighting. The alternative is to shut every tunnel, or to refuse inspections, until the warning has been seen.
 - **Should a report that's over 5 seconds ahead keep its date?** It's taken as of now, so an older exit or good report that arrives after it can undo it. And when reports.log is read from the top, such a sighting passes for the latest. If it kept its date, one wrong year would keep a tunnel shut until then.
 - **Who may inspect?** Anyone whose name the attendant types. There's no list of inspectors.
 
@@ -20,6 +19,7 @@
 6. A roll call names everyone who is below, once each, in order of last known place.
 7. A restart or a power cut loses nobody and reopens nothing.
 8. No run of letters, spaces and Enter opens a tunnel, takes anyone off the list, clears a warning, or ends the watch while anyone is below.
+9. A torn line never takes anyone off the list, or ends a stop, a silence or bad air.
 
 ## Other rules
 ### The map
@@ -56,6 +56,7 @@
 
 ### Faults
 - A report isn't read until its line ends. One that's refused goes in the logbook, and a warning shows until it's marked as seen.
+- Only the report from a torn line's last date onward can count. It's whole if it lacks no word, so `co OVER RANGE` there is bad air, and a fan with no status is ignored.
 - If reports.log is cut or replaced, the board warns, keeps its list, and reads the file from the top.
 - No inspection can pass while reports.log can't be read.
 - A roll call says so if reports.log can't be read, or there are warnings that haven't been seen.

@@ -5,7 +5,7 @@ import ./air {
 }
 import ./mine { Mine, Name, Word }
 import ./readings { FanReport, GasReading, Sensor, is_adopted }
-import ./report { Refused, Report, clock_tolerance }
+import ./report { Event, Refused, Report, clock_tolerance }
 import ./roll { Roll }
 import ./wording
 
@@ -79,6 +79,20 @@ spec fn is_stopped_until(air: Air, fan: Text, moment: Moment) -> Bool {
 
 spec fn is_bad_until(air: Air, sensor: Sensor, moment: Moment) -> Bool {
   air.readings.gases.get(sensor) is some(kept) and not kept.is_safe and kept.at >= moment
+}
+
+// Nobody has left the list, no fan is newly known to be running, and no stop or bad air has ended.
+pub spec fn has_no_good_news(before: Board, after: Board) -> Bool {
+  (every tag, _ in before.roll.below { after.roll.below.has(tag) })
+    and (every name, kept in after.air.readings.fans {
+      not kept.is_running or before.air.readings.fans.get(name) == some(kept)
+    })
+    and (every name, was in before.air.readings.fans {
+      was.is_running or (after.air.readings.fans.get(name) is some(kept) and not kept.is_running)
+    })
+    and (every sensor, was in before.air.readings.gases {
+      was.is_safe or (after.air.readings.gases.get(sensor) is some(kept) and not kept.is_safe)
+    })
 }
 
 spec fn is_safe_air(mine: Mine, gas: Text, value: Text) -> Bool {
@@ -179,6 +193,7 @@ pub fn Board.apply(edit self, report: Report, clock: Moment) {
   }
 
   // Bad news is acted on, whatever its date.
+  claim if @is_bad_news(report.event) { succeeds }
   claim if report.event is :sighting(tag, _) { @roll.below.has(tag) }
   claim if report.event is :fan(fan, false) and @mine.has_fan(fan) {
     every working in @air.workings {
@@ -191,6 +206,9 @@ pub fn Board.apply(edit self, report: Report, clock: Moment) {
       working.state is :closed or not working.upstream.tunnels.has(tunnel)
     }
   }
+
+  // Neither bad news nor a report that's refused makes the mine look safer.
+  claim if fails or @is_bad_news(report.event) { has_no_good_news(old self, self) }
 
   // A fan counts as running only on its own word, and no later than it said so.
   claim every name, kept in @air.readings.fans {
@@ -264,6 +282,17 @@ pub fn Board.apply(edit self, report: Report, clock: Moment) {
       if is_postdated and is_safe { fail postdated() }
       @air.report_gas(Sensor { tunnel, gas }, GasReading { at: sent, is_safe, value })
     }
+  }
+}
+
+// A sighting, or a stop or bad air that the map can place. `apply` refuses none of them.
+pub fn Board.is_bad_news(self, event: Event) -> Bool {
+  match event {
+    :sighting(_, _) => true
+    :exit(_, _) => false
+    :fan(fan, is_running) => @mine.has_fan(fan) and not is_running
+    :gas(tunnel, gas, value) =>
+      @mine.has_tunnel(tunnel) and @mine.gas(gas) is some(limits) and not limits.is_safe(value)
   }
 }
 

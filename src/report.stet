@@ -32,6 +32,7 @@ pub fn Report.parse(line: [u8]) -> Report {
   // A report says just what its line does. So only the word "out" makes an exit, and only "running"
   // a running fan.
   claim if succeeds { says(line.word_list(), result) }
+  claim if succeeds and result.is_garbled { result.event is :fan(_, false) | :gas(_, _, "garbled") }
 
   text = line.utf8() else fail Refused { reason: "it isn't text" }
   words = text.words().list()
@@ -52,4 +53,30 @@ pub fn Report.parse(line: [u8]) -> Report {
   }
 
   Report { at, event }
+}
+
+// The whole report that a line ends in, if one was added onto a line that had been cut short. The
+// cut may be inside a word, or even a character.
+pub fn Report.at_end_of(line: [u8]) -> Report? {
+  claim if result is some(report) {
+    any start in 1..line.size { says(line[start..].word_list(), report) }
+  }
+
+  ending = line[try find_last_date(line)..]
+  report = Report.parse(ending) catch _ { return none }
+  words_needed = if report.event is :fan(_, _) { 4 } else { 5 }
+  if ending.words().count() < words_needed { none } else { report }
+}
+
+// Where the last date and time begins, leaving out the line's own.
+fn find_last_date(line: [u8]) -> Size? {
+  claim if result is some(start) { 1 <= start < line.size }
+
+  var word_end = line.size
+  for start in reverse 1..line.size {
+    if line[start].is_space() { word_end = start }
+    if time.parse(line[start..word_end]) is not none { return start }
+  }
+
+  none
 }

@@ -4,7 +4,7 @@ import json { Json }
 import printf
 import zone { Zone }
 import ./air { Air, Working, has_fresh_timers, is_carried_over }
-import ./board { Board, Entry, opens_nothing }
+import ./board { Board, Entry, has_no_good_news, opens_nothing }
 import ./feed { Position }
 import ./mine { Mine }
 import ./readings { is_adopted }
@@ -211,9 +211,12 @@ fn Station.read_reports(edit self, clock: Moment) {
   claim @has_unsaved_changes or identical(@board, old @board)
   claim loses_only_leavers(old @board.roll, @board.roll)
 
-  // The board gets every report that's parsed, and none that's altered.
-  claim after Report.parse(_) returned report { Board.apply(_, report, clock) called }
-  claim before Board.apply(_, report, given) { given == clock and Report.parse(_) returned report }
+  // Every line that's read is taken, and that's the only way for a report to reach the board.
+  claim after Position.next_line(_, _, _) returned some(line) {
+    Station.take_line(_, line, clock) called
+  }
+
+  claim never uses Board.apply except [Station.take_line]
 
   file = io.open("{@folder}/reports.log")
   end = file.size()
@@ -225,17 +228,44 @@ fn Station.read_reports(edit self, clock: Moment) {
   var reader = file.reader(@position.offset, end - @position.offset)
   while @position.next_line(edit reader, end) is some(line) {
     @has_unsaved_changes = true
-    {
-      report = Report.parse(line)
-      @board.apply(report, clock)
+    @take_line(line, clock)
+  }
+}
 
-      // A line that was cut short may have run into the next one, and swallowed it.
-      if report.is_garbled {
-        @warn("Garbled report, taken as bad news: {line.utf8_lossy()}")
-      }
-    } catch e {
-      @warn("Report refused, as {e.reason}: {line.utf8_lossy()}")
-    }
+fn Station.take_line(edit self, line: [u8], clock: Moment) {
+  claim loses_only_leavers(old @board.roll, @board.roll)
+
+  // The board gets the line's report and any bad news at its end, and none that's altered.
+  claim after Report.parse(parsed) returned report {
+    parsed != line or Board.apply(_, report, clock) called
+  }
+
+  claim after Report.at_end_of(_) returned some(report) {
+    not @board.is_bad_news(report.event) or Board.apply(_, report, clock) called
+  }
+
+  claim before Board.apply(_, report, given) {
+    given == clock
+      and (Report.parse(line) returned report
+        or (Report.at_end_of(line) returned some(report)
+          and (old @board).is_bad_news(report.event)))
+  }
+
+  // A line that's refused or garbled never makes the mine look safer, whatever it holds.
+  claim if Station.warn called { has_no_good_news(old @board, @board) }
+
+  {
+    report = Report.parse(line)
+    @board.apply(report, clock)
+    if not report.is_garbled { return }
+    @warn("Garbled report, taken as bad news: {line.utf8_lossy()}")
+  } catch e {
+    @warn("Report refused, as {e.reason}: {line.utf8_lossy()}")
+  }
+
+  // A line that was cut short may have run into the next one.
+  if Report.at_end_of(line) is some(next) and @board.is_bad_news(next.event) {
+    @board.apply(next, clock) catch _ { panic("bad news is never refused") }
   }
 }
 
