@@ -443,3 +443,39 @@ test "a sighting at the end of a torn line counts, and an exit there doesn't" {
     }
   })
 }
+
+test "a portal's report that arrives late moves the start of a shift back" {
+  at_the_demo(15h, () => {
+    board = start_board()
+    send_line("2027-01-08T08:00:00Z tag 101 at deep-stope")
+    send_line("2027-01-08T06:00:00Z tag 101 at portal")
+    expect shows(board, "deep-stope Rosa Mamani 101 Cóndor 08:00 14:00 OVERDUE")
+    expect shows(board, "OVERDUE: Cóndor (1)")
+
+    press(board, "r")
+    name = screen(board).words().first_where(word => word.starts_with("roll-call-")) else ""
+    page = read_file("pit/{name.trim_suffix(".")}") else ""
+    expect page.contains(
+      "deep-stope  Rosa Mamani  101  Cóndor  08 Jan 08:00  08 Jan 14:00  OVERDUE"
+    )
+  })
+}
+
+test "a late report doesn't move a shift back past the last exit, even after a restart" {
+  at_the_demo(15h, () => {
+    send_line("2027-01-08T01:00:00Z tag 102 at portal")
+    send_line("2027-01-08T05:00:00Z tag 102 out portal")
+    send_line("2027-01-08T10:00:00Z tag 102 at north-drive")
+    start_board().signal(:kill)
+
+    board = start_board()
+    send_line("2027-01-08T04:00:00Z tag 102 at main-adit")
+    send_line("2027-01-08T05:00:00Z tag 102 at portal")
+    run_demo_fans(1)
+    expect shows(board, "north-drive Juan Quispe 102 Cóndor 10:00 18:00")
+
+    send_line("2027-01-08T09:30:00Z tag 102 at portal")
+    expect shows(board, "north-drive Juan Quispe 102 Cóndor 10:00 17:30")
+    expect not screen(board).contains("OVERDUE")
+  })
+}
