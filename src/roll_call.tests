@@ -1,3 +1,4 @@
+import ./report { Report }
 import ./samples { at, bolivia, hear, ventilated_board }
 
 test "the page lists people in the map's order of places, and then the tunnels" {
@@ -81,4 +82,50 @@ test "the roll call agrees with a tag board of hooks" (moves: List<(Choice, Choi
   }
 
   expect people(board).map(person => "{person.presence.place} {person.tag}") == expected
+}
+
+type Hours = Int where 0 <= it <= 12
+type TagStep = seen(ago: Hours) | seen_by_hand | out(ago: Hours) | out_by_hand | wait(Hours)
+
+test "a shift counts from the earliest sighting since the latest exit, in any order" (
+  steps: List<TagStep>,
+) {
+  var board = ventilated_board(0), sightings = List<Moment>(), exits = List<Moment>()
+  var listed_at = at(0s)
+  for step in steps {
+    (now, was_below) = (board.now(), board.roll.below.has("1"))
+    date = if step is :seen(ago) | :out(ago) { now - 1h * ago } else { now }
+    {
+      match step {
+        :seen(_) => board.apply(Report.parse("{date} tag 1 at adit"), now)
+        :seen_by_hand => board.enter(:sighting("1", "adit"))
+        :out(_) => board.apply(Report.parse("{date} tag 1 out portal"), now)
+        :out_by_hand => board.enter(:exit("1", "Luis"))
+        :wait(hours) => board.tick(now + 1h * hours)
+      }
+    } catch _ {
+      continue
+    }
+
+    if step is :seen(_) | :seen_by_hand { sightings.push(date) }
+    if step is :out(_) | :out_by_hand { exits.push(date) }
+    if not was_below { listed_at = date }
+
+    since_exit = sightings.filter(seen => exits.all(exit => seen > exit))
+    for person in people(board) {
+      expect person.is_overdue or since_exit.all(seen => board.now() - seen <= 8h)
+      expect person.presence.entered == (since_exit + [listed_at]).min()
+    }
+  }
+}
+
+test "after the clock is set back, a sighting doesn't end the alarm for someone who's past their shift" {
+  var board = ventilated_board(0)
+  hear(edit board, 0s, ["tag 1 at portal"])
+  board.tick(at(9h))
+  board.tick(at(-24h))
+  if each(true, false) { board.enter(:sighting("1", "adit")) }
+  hear(edit board, each(-24h, -25h), ["tag 1 at north"])
+  board.tick(at(-23h))
+  expect people(board)[0].is_overdue
 }
