@@ -6,7 +6,6 @@
 - **Should a silent gas sensor close a tunnel?** The spec says that only of fans, and readings may come from a hand-held meter. So a reading stands until the next one for that gas in that tunnel.
 - **When is a crew overdue?** The board takes it to be when any member has been below for longer than the crew's shift.
 - **Can a checkpoint's report arrive after the same person's exit?** The board can't tell that from a re-entry at a reader whose clock is slow. It takes the safer view and lists them again, until the attendant records their exit.
-- **Should a late report move the start of a shift back?** If the portal's 06:00 report arrives after a checkpoint's from 08:00, the shift counts from 08:00, and the overdue alarm is two hours late. Taking the earlier one would raise false alarms whenever an earlier shift's reports were read again, unless the board also kept everyone's last exit.
 - **Should a report that's over 5 seconds ahead keep its date?** It's taken as of now, so an older exit or good report that arrives after it can undo it. And when reports.log is read from the top, such a sighting passes for the latest. If it kept its date, one wrong year would keep a tunnel shut until then.
 - **Who may inspect?** Anyone whose name the attendant types. There's no list of inspectors.
 
@@ -20,6 +19,7 @@
 7. A restart or a power cut loses nobody and reopens nothing.
 8. No run of letters, spaces and Enter opens a tunnel, takes anyone off the list, clears a warning, or ends the watch while anyone is below.
 9. A torn line never takes anyone off the list, or ends a stop, a silence or bad air.
+10. Anyone below is overdue once a full shift has passed since any sighting that's dated after their latest exit, whatever order the sightings arrived in.
 
 ## Other rules
 ### The map
@@ -30,7 +30,8 @@
 
 ### People
 - Any sighting puts a tag on the list, even if the tag or the place isn't on the map. An unknown tag gets the mine's shift.
-- A shift is counted from the sighting that put the tag on the list.
+- A shift is counted from the sighting that put the tag on the list. One that's dated earlier moves the start back to its own date, unless that's at or before the tag's latest accepted exit. That changes neither the last place nor the Seen time, and a start never moves later.
+- An exit by hand is dated when it's confirmed, or at the last sighting if that's up to 5 seconds ahead. A board.json that records no exits opens with none known.
 - A tag's exit counts only at one of the map's exits, and only if it's no earlier than the tag's last sighting. `at` an exit is just a sighting.
 - When the selected person comes out, nobody is selected, and `x` records nothing until the attendant selects someone.
 - An alarm names each tunnel that isn't open and has someone in it, even if that's the inspector. An alarm that needs over three rows ends in …, and the lists and the roll call have the rest.
@@ -47,7 +48,7 @@
 ### Clocks
 - An exit, a running fan or a safe reading that's dated over 5 seconds ahead is refused. Any other report from the future is taken as of now, but within those 5 seconds its own date still decides whether it comes before or after another.
 - A sighting from the future that waited while the board was off is taken as of the report before it.
-- Setting the computer's clock back by over 5 seconds closes every tunnel. Anyone whose entry is then in the future is overdue. While their last sighting is in the future, a reader's exit is refused, until they're seen again by the new clock.
+- Setting the computer's clock back by over 5 seconds closes every tunnel. Anyone whose entry is then in the future is overdue until the clock reaches it, even if a sighting moves their start back meanwhile. While their last sighting is in the future, any sighting gives their place and a reader's exit is refused, until they're seen again by the new clock. An exit that's in the future is a tag's latest only until its next.
 - Setting it forward closes a tunnel only if that makes a fan silent. A jump of over 5 seconds while the board is running restarts every timer, and raises a warning.
 - The screen and roll calls use local time, and the logbook uses UTC.
 

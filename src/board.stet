@@ -50,9 +50,44 @@ spec fn is_passed(before: Working, after: Working, inspector: Name, now: Moment)
     and after.state == :open(Inspection { inspector, at: now })
 }
 
+spec fn is_since_exit(roll: Roll, tag: Text, moment: Moment) -> Bool {
+  if roll.exits.get(tag) is some(exit) { moment > exit }
+}
+
+// A shift's start only moves back, and never as far as that tag's latest exit.
 spec fn restarts_no_shift(before: Roll, after: Roll) -> Bool {
   every tag, was in before.below {
-    if after.below.get(tag) is some(presence) { presence.entered == was.entered }
+    if after.below.get(tag) is some(presence) and presence.entered != was.entered {
+      presence.entered < was.entered and is_since_exit(before, tag, presence.entered)
+    }
+  }
+}
+
+// From now on, anyone who's still below is overdue whenever they would have been.
+spec fn delays_no_alarm(before: Roll, after: Roll, now: Moment) -> Bool {
+  every tag, was in before.below {
+    every shift: Duration, moment: Moment {
+      if after.below.get(tag) is some(presence)
+          and moment >= now
+          and was.is_overdue(shift, moment) {
+        presence.is_overdue(shift, moment)
+      }
+    }
+  }
+}
+
+// The later of this exit and the one before is on record, unless that one is in the future.
+spec fn keeps_exit(before: Roll, after: Roll, tag: Text, at: Moment, now: Moment) -> Bool {
+  after.exits.get(tag) == some(match before.exits.get(tag) {
+    some(was) if was - now <= 5s => max(was, at)
+    else => at
+  })
+}
+
+spec fn invents_no_exit(before: Roll, after: Roll) -> Bool {
+  every tag: Text {
+    after.exits.get(tag) == before.exits.get(tag)
+      or (before.below.has(tag) and not after.below.has(tag))
   }
 }
 
@@ -172,7 +207,28 @@ pub fn Board.apply(edit self, report: Report, clock: Moment) {
     @roll.below.get(tag) is some(presence) and presence.seen >= report.at
   }
 
+  // A shift starts no later than any sighting since that tag's latest exit, and only such a
+  // sighting moves it.
+  claim if report.event is :sighting(tag, _)
+      and report.at - clock <= 5s
+      and is_since_exit(old @roll, tag, report.at) {
+    @roll.below.get(tag) is some(presence) and presence.entered <= report.at
+  }
+
+  claim every tag, was in old @roll.below {
+    if @roll.below.get(tag) is some(presence) and presence.entered != was.entered {
+      report.event is :sighting(seen, _)
+        and seen == tag
+        and (presence.entered == report.at or report.at - clock > 5s)
+    }
+  }
+
   claim restarts_no_shift(old @roll, @roll)
+  claim delays_no_alarm(old @roll, @roll, @now())
+  claim invents_no_exit(old @roll, @roll)
+  claim if succeeds and report.event is :exit(tag, _) {
+    keeps_exit(old @roll, @roll, tag, report.at, @now())
+  }
 
   // A shift begins no later than the sighting that starts it, and the latest sighting gives the
   // place.
@@ -268,7 +324,7 @@ pub fn Board.apply(edit self, report: Report, clock: Moment) {
     :exit(tag, exit) => {
       if not @mine.has_exit(exit) { fail not_on_map("exit", exit) }
       if is_postdated { fail postdated() }
-      @roll.record_exit(tag, sent) catch e { fail Refused { reason: e.message } }
+      @roll.record_exit(tag, sent, @now()) catch e { fail Refused { reason: e.message } }
     }
     :fan(fan, is_running) => {
       if not @mine.has_fan(fan) { fail not_on_map("fan", fan) }
@@ -334,9 +390,21 @@ pub fn Board.enter(edit self, entry: Entry) {
     succeeds == (old @roll).below.has(tag) and not @roll.below.has(tag)
   }
 
-  // No entry changes the time, a reading, or when a shift began.
+  // An exit by hand is dated now, or at a last sighting that's a little ahead.
+  claim invents_no_exit(old @roll, @roll)
+  claim if entry is :exit(tag, _) and (old @roll).below.get(tag) is some(was) {
+    dated = if 0s < was.seen - @now() <= 5s { was.seen } else { @now() }
+    keeps_exit(old @roll, @roll, tag, dated, @now())
+  }
+
+  // No entry changes the time, a reading, or when a shift began, unless that's in the future.
   claim @now() == old @now() and identical(@air.readings, old @air.readings)
+  claim every tag, was in old @roll.below {
+    if @roll.below.get(tag) is some(presence) { presence.entered >= min(was.entered, @now()) }
+  }
+
   claim restarts_no_shift(old @roll, @roll)
+  claim delays_no_alarm(old @roll, @roll, @now())
   claim backdates_nobody(old @roll, @roll, @now())
 
   now = @now()
@@ -352,7 +420,7 @@ pub fn Board.enter(edit self, entry: Entry) {
     :exit(tag, _) => {
       // A witness is believed even if the clock has been set back to before the last sighting.
       at = max(now, @roll.below.get(tag)?.seen else now)
-      @roll.record_exit(tag, at) catch e { fail Refused { reason: e.message } }
+      @roll.record_exit(tag, at, now) catch e { fail Refused { reason: e.message } }
     }
   }
 }

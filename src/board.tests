@@ -182,3 +182,13 @@ test "an inspection is refused for a tunnel that's unknown or already open" {
     each(Entry.passed("west", "Eva", :closed), Entry.failed("west", "Eva"))
   ) fails Refused { reason: "the map has no tunnel west" }
 }
+
+test "an exit by a clock that was wrong doesn't hide a later shift's first sighting" {
+  var board = ventilated_board(0)
+  hear(edit board, 24h, ["tag 1 at portal", "tag 1 out portal", "tag 1 at portal"])
+  board.tick(at(0s))
+  board.enter(:exit("1", "Luis"))
+  hear(edit board, 3h, ["tag 1 at north"])
+  board.apply(Report.parse(dated(1h, "tag 1 at portal")), at(3h))
+  expect board.roll.below["1"] == Presence { entered: at(1h), place: "north", seen: at(3h) }
+}

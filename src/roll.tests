@@ -22,9 +22,9 @@ test "sightings are still followed after the clock is set back" {
 
 test "an exit counts only if nobody has seen the tag below since" {
   var roll = with_one_in_north()
-  expect roll.record_exit("1", at(9m)) fails :seen_since
-  expect roll.record_exit("2", at(11m)) fails :not_below
-  roll.record_exit("1", at(each(10m, 11m)))
+  expect roll.record_exit("1", at(9m), at(11m)) fails :seen_since
+  expect roll.record_exit("2", at(11m), at(11m)) fails :not_below
+  roll.record_exit("1", at(each(10m, 11m)), at(11m))
   expect roll.below.is_empty()
 }
 

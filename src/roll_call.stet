@@ -65,9 +65,12 @@ pub fn people(board: Board) -> List<Person> {
   claim is_in_order(result, board.mine.places())
   claim every person in result { carries(person.holder, person.tag, board.mine) }
 
-  // Someone is overdue exactly when the time is outside their shift.
+  // Someone is overdue exactly when the time is outside their shift, or the clock has been set back
+  // to before a start that has since moved.
   claim every person in result {
-    person.is_overdue == not (0s <= board.now() - person.presence.entered <= person.holder.shift)
+    person.is_overdue
+      == (not (0s <= board.now() - person.presence.entered <= person.holder.shift)
+        or (person.presence.overdue_until is some(end) and board.now() < end))
   }
 
   below = board.roll.below.map((tag, presence) => {

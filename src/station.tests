@@ -271,7 +271,7 @@ test "a board that was saved without airways keeps its list, and its tunnels sta
   io.save("pit/mine.json", sample_map)
   io.save("pit/board.json", first_layout.replace("NOW", "{now}"))
   board = copy Station.open("pit").board
-  expect board.roll.below.keys() == ["3"]
+  expect board.roll.below.keys() == ["3"] and board.roll.exits.is_empty()
   expect board.air.workings[east].state == :clearing(now)
 }
 
@@ -299,4 +299,14 @@ test "a roll call says when it can't be fully trusted" {
 
   name = station.save_roll_call(Zone.new_utc())
   expect io.read_text("pit/{name}") == station.roll_call(Zone.new_utc())
+}
+
+test "an exit by hand still parts two shifts after a restart, when the reports are read again" {
+  var station = ready_station()
+  _ = station.enter(:exit("3", "Luis"))
+  _ = tasks.sleep(12h)
+  _ = station.enter(:sighting("3", "adit"))
+  io.save("pit/reports.log", "\n" + io.read_text("pit/reports.log"))
+  after = reopened()
+  expect after.warnings?.count == 1 and after.board.roll == station.board.roll
 }
