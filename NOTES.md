@@ -1,13 +1,9 @@
 # Notes
 
 ## Open questions for the owner
-- **How does the equipment report?** The spec names no format. The board follows a text file to which tag readers, fan monitors and gas sensors add dated lines.
-- **Is one fan enough for a tunnel that has two?** The map doesn't say how much air each gives, so the board assumes not. A tunnel closes when any fan upstream of it stops.
-- **Should a silent gas sensor close a tunnel?** The spec says that only of fans, and readings may come from a hand-held meter. So a reading stands until the next one for that gas in that tunnel.
-- **When is a crew overdue?** The board takes it to be when any member has been below for longer than the crew's shift.
-- **Can a checkpoint's report arrive after the same person's exit?** The board can't tell that from a re-entry at a reader whose clock is slow. It takes the safer view and lists them again, until the attendant records their exit.
-- **Should a report that's over 5 seconds ahead keep its date?** It's taken as of now, so an older exit or good report that arrives after it can undo it. And when reports.log is read from the top, such a sighting passes for the latest. If it kept its date, one wrong year would keep a tunnel shut until then.
-- **Who may inspect?** Anyone whose name the attendant types. There's no list of inspectors.
+- **Is a report with too many words whole, at the end of a torn line?** The board takes it to be, since `co OVER RANGE` is the worst news that a sensor has.
+- **Should a pass count if `i` was pressed while its tunnel was closed, or before the clock jumped?** The air didn't break after that key, but the entry is older than the period. The board refuses it, and it has to be entered again.
+- **After the clock is set back, should a sighting end an overdue alarm?** It moves the start back, which alone would give someone a whole new shift. To keep rule 5, the alarm stays.
 
 ## Rules that must always hold
 1. Nobody leaves the underground list without a recorded exit.
@@ -32,11 +28,16 @@
 - Any sighting puts a tag on the list, even if the tag or the place isn't on the map. An unknown tag gets the mine's shift.
 - A shift is counted from the sighting that put the tag on the list. One that's dated earlier moves the start back to its own date, unless that's at or before the tag's latest accepted exit. That changes neither the last place nor the Seen time, and a start never moves later.
 - An exit by hand is dated when it's confirmed, or at the last sighting if that's up to 5 seconds ahead. A board.json that records no exits opens with none known.
+- A crew is overdue when any member has been below for longer than the crew's shift.
+- A sighting that arrives after the same tag's exit lists them again, whatever its date, until another exit is recorded.
 - A tag's exit counts only at one of the map's exits, and only if it's no earlier than the tag's last sighting. `at` an exit is just a sighting.
 - When the selected person comes out, nobody is selected, and `x` records nothing until the attendant selects someone.
 - An alarm names each tunnel that isn't open and has someone in it, even if that's the inspector. An alarm that needs over three rows ends in …, and the lists and the roll call have the rest.
 
 ### Air
+- A tunnel closes when any fan upstream of it stops, even if it has another.
+- A silent gas sensor closes nothing. A reading stands until the next one for that gas in that tunnel.
+- Anyone whose name the attendant types may inspect.
 - A fan that reports any word but `running` is stopped. One that has never reported is silent.
 - A reading that isn't a number is bad. A gas with no `min` has a `min` of 0. A value right on a limit is safe.
 - A report that names a fan, or a tunnel and a gas, and then has too many words or too few, is a stop or bad air. It raises a warning too.

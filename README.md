@@ -40,7 +40,7 @@ Start your map from [demo/mine.json](demo/mine.json). **Its times and gas limits
 - `shift`: how long someone may stay below. A crew can have its own.
 - `gases`: the `min` and `max` that are safe, in the sensors' units.
 
-There are five kinds of report. The equipment's clocks have to be in step with the board's.
+There are five kinds of report. The equipment's clocks have to be in step with the board's. A report that's over 5 seconds ahead is refused if it's good news, and is otherwise taken as of now, so **an older report that arrives afterwards can undo it.**
 
     2027-01-08T06:00:00Z tag 101 at north-drive
     2027-01-08T06:00:05Z fan main running
