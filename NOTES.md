@@ -54,6 +54,7 @@
 - The screen and roll calls use local time, and the logbook uses UTC.
 
 ### Keys
+- `!` marks all the warnings as seen, including any that came while the box was open.
 - Ctrl-C's question replaces a box that was open, and Esc then goes back to a form that was open. A quit that's confirmed exits with 0, whichever key asked.
 
 ### Faults

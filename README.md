@@ -55,14 +55,16 @@ A line that's cut short may have the next report added straight onto it. If a re
 NOTES.md has the finer rules, and the questions that the spec leaves open.
 
 ## What's proved
-- **The list** (src/roll.stet, src/board.stet, src/station.stet). No report, entry, file fault or passing of time takes anyone off a running board's underground list, except that person's own exit. A reader's exit doesn't count if it's dated before the last sighting on record. That sighting keeps its date unless it's over 5 seconds ahead of the clock. Every sighting puts its tag on the list, and gives their place unless it's older than the one on record. None restarts their shift. An exit or a passed inspection that's entered by hand counts only after a write to the logbook has succeeded.
+- **The list** (src/roll.stet, src/board.stet, src/station.stet). No report, entry, file fault or passing of time takes anyone off a running board's underground list, except that person's own exit. A reader's exit doesn't count if it's dated before the last sighting on record. That sighting keeps its date unless it's over 5 seconds ahead of the clock. Every sighting puts its tag on the list, and gives their place unless it's older than the one on record. An exit or a passed inspection that's entered by hand counts only after a write to the logbook has succeeded.
+- **Shifts** (src/roll.stet, src/board.stet). A sighting that's dated after a tag's latest exit on record, and isn't over 5 seconds ahead, leaves their shift starting no later than that date. A start never moves later, or back as far as that exit, and no report or entry delays the overdue alarm of anyone who's still below. Each accepted exit is put on record, unless a later one is there already.
 - **Closing** (src/readings.stet, src/air.stet, src/board.stet). A tunnel is closed exactly when a fan upstream is stopped or silent, or a reading upstream is bad. A stop, or a reading that isn't a number within the map's limits, closes everything downstream whatever its date. Only a fan's own report keeps it from being silent. On a running board, a stop or bad air ends only with good news from the same fan or sensor that's dated after it, where a date in the future may count as the present. That good reports are accepted is only tested.
 - **The map** (src/mine.stet, src/board.stet). The limit on silence, and each tunnel's period and airflow, are always those of the map that the board was started with. No tunnel or fan upstream is missed. That nothing extra is found, and that a map with a repeated name or another slip is refused, is only tested.
-- **Reopening** (src/air.stet, src/board.stet, src/station.stet). Only a named person's inspection opens a tunnel, and the rule accepts one exactly when the map's full period has run. A failed one shuts it and restarts its timer. A timer never starts before the air is back, and neither a timer nor an inspection outlasts a break, even one between two ticks or among the reports that were waiting at a restart. All this is by the computer's clock. That setting it forward restarts the timers is only tested.
-- **Who is overdue, and the roll call** (src/roll_call.stet). Its list has everyone below, once each, in the map's order of places. It marks someone overdue exactly when they're past the shift that the map gives them, or the clock is earlier than their entry.
-- **Reports** (src/report.stet, src/station.stet). A line that's accepted becomes a report with just that date and those words, except that a garbled reading's value is "garbled". The board is given every such report, unaltered. That every good or garbled line is accepted, and is read whole and once, is only tested.
+- **Reopening** (src/air.stet, src/board.stet, src/station.stet). Only a named person's inspection opens a tunnel, and the rule accepts one exactly when the map's full period has run, on a timer with the same start as when the entry began. A failed one shuts it and restarts its timer. A timer never starts before the air is back, and neither a timer nor an inspection outlasts a break, even one between two ticks or among the reports that were waiting at a restart. All this is by the computer's clock. That setting it forward restarts the timers, and that an entry begins when `i` is pressed, is only tested.
+- **Who is overdue, and the roll call** (src/roll_call.stet). Its list has everyone below, once each, in the map's order of places. It marks someone overdue exactly when they're past the shift that the map gives them, or the clock is earlier than their entry, or than a start that was moved back while it was in the future.
+- **Reports** (src/report.stet, src/station.stet). A line that's accepted becomes a report with just that date and those words, except that a garbled reading's value is "garbled". The board is given every such report, unaltered. It's also given any bad news that's found at the end of a torn line. A line that raises a warning never takes anyone off the list, ends a stop or bad air, or renews a fan's report that it's running. That every good or garbled line is accepted, and is read whole and once, is only tested, and so is finding the bad news at a torn line's end.
 - **Saving and restarts** (src/station.stet, src/board.stet). Each update or entry that changes the list or a tunnel's state either saves the board, or records a fault for the screen. A restart keeps the list that it loaded, each fan's last report, and any bad air whose tunnel and gas are still on the map. It keeps a timer or an inspection only if the tunnel's period, its own airways and the fans and tunnels upstream are the same. It starts afresh only if a read finds the saved board missing. That it loads what was last saved, even after a power cut or a full disk, is only tested.
+- **Confirming** (src/view.stet). The screen asks for a pass, an exit or the clearing of the warnings, or quits with anyone below, only when `!` is pressed. That it's the thing that the box showed, and what Ctrl-C and Ctrl-Z do, is only tested.
 
-The rest is only tested: reading the map, passing each entry to these rules, refusing reports from the future, the words of the logbook and the roll call, the screen and the keys. One test plays generated shifts with power cuts, and compares the board with one that never stopped. The rule for when a tunnel is closed is also checked at run time, on board.json as it's read.
+The rest is only tested: reading the map, passing each entry to these rules, refusing reports from the future, the words of the logbook and the roll call, the screen and the other keys. One test plays generated shifts with power cuts, and compares the board with one that never stopped. The rule for when a tunnel is closed is also checked at run time, on board.json as it's read.
 
 The board knows only what it's told, so all of this rests on a true map, working equipment and a right clock.
