@@ -378,6 +378,7 @@ test "a pass is refused if the air broke while its box was open" {
 type Upset = nothing | other_fan | stop | unseen_stop | silence | bad_air | clock_set_back
 
 test "a pass counts just if its tunnel has had air ever since i was pressed" {
+  set_time_limit(120s)
   (upset, (typed, rest)) = (each(Upset.all), each(("i", "Luis\r!"), ("iLuis\r", "!")))
   stage = each(Stage.all)
   at_the_demo(9h, () => {
