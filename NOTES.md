@@ -1,9 +1,8 @@
 # Notes
 
 ## Open questions for the owner
-- **Is a report with too many words whole, at the end of a torn line?** The board takes it to be, since `co OVER RANGE` is the worst news that a sensor has.
-- **Should a pass count if `i` was pressed while its tunnel was closed, or before the clock jumped?** The air didn't break after that key, but the entry is older than the period. The board refuses it, and it has to be entered again.
-- **After the clock is set back, should a sighting end an overdue alarm?** It moves the start back, which alone would give someone a whole new shift. To keep rule 5, the alarm stays.
+- **Should `t` catch someone on a new board that can't read reports.log?** It hasn't read the waiting reports, but their last place is CLOSED. To keep rule 11, they're caught.
+- **Should a sighting account for someone whose catch is in the future, after the clock is set back?** It came later, but isn't dated later. They stay missing, and `s` or an exit still accounts for them.
 
 ## Rules that must always hold
 1. Nobody leaves the underground list without a recorded exit.
@@ -16,6 +15,9 @@
 8. No run of letters, spaces and Enter opens a tunnel, takes anyone off the list, clears a warning, or ends the watch while anyone is below.
 9. A torn line never takes anyone off the list, or ends a stop, a silence or bad air.
 10. Anyone below is overdue once a full shift has passed since any sighting that's dated after their latest exit, whatever order the sightings arrived in.
+11. Anyone whose last place is CLOSED is missing, and stays so until their own exit, a later sighting in safety or a named person's word.
+12. Nobody leaves the muster until it's closed with nobody missing, even across a restart or a power cut.
+13. No run of letters, spaces and Enter accounts for anyone, closes the muster or hushes the bell.
 
 ## Other rules
 ### The map
@@ -44,12 +46,26 @@
 - A stop or a bad reading counts however late it arrives, and lasts until another report arrives that's good and is dated after it.
 - Once a fan has been found silent, reports that turn up later don't mend the break.
 - A timer or an open tunnel outlasts a restart only if the reports from the meantime show no break.
-- A pass is judged when it's confirmed, so its period may end after `i` is pressed. It's refused if the tunnel has been closed at any time since that key, or its timer has restarted.
+- A pass is judged when it's confirmed, so its period may end after `i` is pressed. It's refused if the tunnel was closed at that key or at any time since, or its timer has restarted, as it does when the clock jumps.
+
+### The muster
+- Someone is caught whenever their last place is CLOSED, however briefly, even among the reports that were waiting at a restart. CLEARING and INSPECT catch nobody. They get no second row while they're missing, and a new one if they're caught afterwards.
+- A catch has the board's time, and every cause that the tunnel had then. A silence among the waiting reports is found, and dated, at the next report of any kind.
+- A new board catches nobody while it reads the waiting reports, and then catches whoever is in a CLOSED tunnel. A board.json with no muster opens with an empty one, and does the same at once. So does a map edit that closes a tunnel.
+- Only an accepted exit, a reader's sighting or `s` accounts for someone. The sighting has to be dated after the catch, and itself make their last place an exit or an open tunnel. One from a torn line, from over 5 seconds ahead or by `t` never does.
+- A row that a reader accounted for shows the report's date. So a late exit may be earlier than the catch.
+- `s` is refused if the person isn't missing, or their last place is CLOSED. `c` is refused while anyone is missing. Both are judged when they're confirmed, and count only once they're in the logbook.
+- The missing come first, then it's by time caught, then by name. `m` opens the muster at its first row, and the selection then follows that row.
+- The logbook has a line for each closing of a tunnel, catch, person accounted for, hush and closing of the muster. A tunnel that's closed from its first moment on the board has no closing.
+
+### The bell
+- It rings at once for each new catch or person newly overdue, and then every 5 seconds while any alarm of those kinds hasn't been hushed.
+- `h` works while the bell is ringing, even if the disk fails. It hushes the alarms that stood when it was pressed, until they end or the board restarts.
 
 ### Clocks
 - An exit, a running fan or a safe reading that's dated over 5 seconds ahead is refused. Any other report from the future is taken as of now, but within those 5 seconds its own date still decides whether it comes before or after another.
 - A sighting from the future that waited while the board was off is taken as of the report before it. Any sighting from the future passes for the latest, even when reports.log is read from the top.
-- Setting the computer's clock back by over 5 seconds closes every tunnel. Anyone whose entry is then in the future is overdue until the clock reaches it, even if a sighting moves their start back meanwhile. While their last sighting is in the future, any sighting gives their place and a reader's exit is refused, until they're seen again by the new clock. An exit that's in the future is a tag's latest only until its next.
+- Setting the computer's clock back by over 5 seconds closes every tunnel. Anyone whose entry is then in the future is overdue until the clock reaches it, even if a sighting moves their start back meanwhile, which would otherwise give them a whole new shift. While their last sighting is in the future, any sighting gives their place and a reader's exit is refused, until they're seen again by the new clock. An exit that's in the future is a tag's latest only until its next.
 - Setting it forward closes a tunnel only if that makes a fan silent. A jump of over 5 seconds while the board is running restarts every timer, and raises a warning.
 - The screen and roll calls use local time, and the logbook uses UTC.
 
@@ -63,7 +79,7 @@
 - If reports.log is cut or replaced, the board warns, keeps its list, and reads the file from the top.
 - No inspection can pass while reports.log can't be read.
 - A roll call says so if reports.log can't be read, or there are warnings that haven't been seen.
-- If the disk fails, the board shows an alarm and carries on. A sighting or a failed inspection still counts, and is saved once the disk works. Until then a restart would lose it, so on quitting the board prints its roll call and exits with 1.
-- After a power cut, the logbook may have a line twice, or an exit or a pass that the screen never confirmed and that has to be entered again.
-- The board won't start on a damaged board.json. If that's moved away, it rebuilds the list from reports.log alone, without the entries made by hand.
+- If the disk fails, the board shows an alarm and carries on. A sighting, a catch or a failed inspection still counts, and is saved once the disk works. Until then a restart would lose it, so on quitting the board prints its roll call and exits with 1.
+- After a power cut, the logbook may have a line twice, or an exit, a pass, an `s` or a `c` that the screen never confirmed and that has to be entered again.
+- The board won't start on a damaged board.json. If that's moved away, it rebuilds the list from reports.log alone, without the entries made by hand or the muster.
 - Only one board can use a folder at a time.
