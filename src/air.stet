@@ -82,7 +82,7 @@ pub fn Air.new(mine: Mine, now: Moment) -> Air {
     state: :closed,
   })
 
-  settle(edit workings, readings, now)
+  _ = settle(edit workings, readings, now)
   Air { now, readings, workings }
 }
 
@@ -100,7 +100,7 @@ pub fn Air.resume(mine: Mine, saved: Air) -> Air {
     working.state = unchanged?.state else :closed
   }
 
-  settle(edit workings, readings, saved.now)
+  _ = settle(edit workings, readings, saved.now)
   Air { now: saved.now, readings, workings }
 }
 
@@ -118,6 +118,14 @@ pub fn Air.edited_since(self, saved: Air) -> List<Text> {
     .map(working => working.name)
 }
 
+// The tunnels that were in use or clearing in `saved`, and that an edited map has closed.
+pub fn Air.closed_since(self, saved: Air) -> List<Working> {
+  @workings.filter(working => {
+    working.state is :closed
+      and saved.workings.any(was => was.name == working.name and was.state is not :closed)
+  })
+}
+
 fn Working.has_plan_of(self, other: Working) -> Bool {
   @name == other.name
     and @period == other.period
@@ -126,7 +134,8 @@ fn Working.has_plan_of(self, other: Working) -> Bool {
 }
 
 // Closes the tunnels that have lost their air, and starts the timers of those that have it back.
-fn settle(edit workings: List<Working>, readings: Readings, now: Moment) {
+// Returns the ones that it closed, as do the methods that call it.
+fn settle(edit workings: List<Working>, readings: Readings, now: Moment) -> List<Working> {
   claim workings.size == old workings.size
   claim every index in 0..workings.size {
     gains_nothing((old workings)[index], workings[index], now)
@@ -136,16 +145,20 @@ fn settle(edit workings: List<Working>, readings: Readings, now: Moment) {
     (working.state is :closed) == not readings.is_ventilated(working.upstream, now)
   }
 
+  var closed = List<Working>()
   for edit working in workings {
     if not readings.is_ventilated(working.upstream, now) {
+      if working.state is not :closed { closed.push(working) }
       working.state = :closed
     } else if working.state is :closed {
       working.state = :clearing(now)
     }
   }
+
+  closed
 }
 
-pub fn Air.set_clock(edit self, now: Moment) {
+pub fn Air.set_clock(edit self, now: Moment) -> List<Working> {
   claim @now == now
 
   // However far the clock jumps, a timer or an inspection lasts only if there was no break.
@@ -164,12 +177,12 @@ pub fn Air.set_clock(edit self, now: Moment) {
   settle(edit @workings, @readings, now)
 }
 
-pub fn Air.report_fan(edit self, fan: Text, report: FanReport) {
+pub fn Air.report_fan(edit self, fan: Text, report: FanReport) -> List<Working> {
   @readings.report_fan(fan, report, @now)
   settle(edit @workings, @readings, @now)
 }
 
-pub fn Air.report_gas(edit self, sensor: Sensor, reading: GasReading) {
+pub fn Air.report_gas(edit self, sensor: Sensor, reading: GasReading) -> List<Working> {
   claim every working in @workings {
     reading.is_safe or working.state is :closed or not working.upstream.tunnels.has(sensor.tunnel)
   }

@@ -6,7 +6,7 @@ const stope = 2
 const east = 3
 
 fn Air.fan(edit self, name: Text, is_running: Bool) {
-  @report_fan(name, FanReport { at: @now, is_running })
+  _ = @report_fan(name, FanReport { at: @now, is_running })
 }
 
 fn Air.pass(edit self, tunnel: Size) { @pass_inspection(tunnel, "Eva", @workings[tunnel].state) }
@@ -16,7 +16,7 @@ fn Air.ventilate(edit self, time: Duration) {
   end = @now + time
   @fan("main", true)
   while @now < end {
-    @set_clock(min(@now + 10s, end))
+    _ = @set_clock(min(@now + 10s, end))
     @fan("main", true)
   }
 }
@@ -47,7 +47,7 @@ test "time alone opens nothing" {
 
 test "a silence between two reports restarts the period" {
   var air = ventilated_for(90s)
-  air.set_clock(at(150s))
+  _ = air.set_clock(at(150s))
   air.fan("main", true)
   expect air.workings[adit].state == :clearing(at(150s))
 }
@@ -62,9 +62,9 @@ test "a failed inspection restarts the period, even of an open tunnel" {
 test "a clock that jumps either way closes an open tunnel" {
   var air = ventilated_for(2m)
   air.pass(adit)
-  air.set_clock(at(each(-1h, 1h)))
+  _ = air.set_clock(at(each(-1h, 1h)))
   expect air.workings[adit].state is :closed
-  air.set_clock(at(2m))
+  _ = air.set_clock(at(2m))
   air.fan("main", true)
   expect air.workings[adit].state == :clearing(at(2m))
 }
@@ -79,7 +79,7 @@ test "an open tunnel stays open under a new map only if nothing about its air ha
   )
   var air = ventilated_for(2m)
   air.fan("east", true)
-  air.report_gas(
+  _ = air.report_gas(
     Sensor { tunnel: "adit", gas: "co" },
     GasReading { at: air.now, is_safe: true, value: "25" },
   )
@@ -134,7 +134,7 @@ test "bad air outlasts a restart and a looser limit, unless its gas or tunnel le
     ("adit", "drift", false),
   )
   var air = ventilated_for(2m)
-  air.report_gas(
+  _ = air.report_gas(
     Sensor { tunnel: "adit", gas: "co" },
     GasReading { at: air.now, is_safe: false, value: "80" },
   )
@@ -147,9 +147,9 @@ test "a new map's limit on silence applies to a report from before the restart" 
   (limit, is_silent_after) = each(("20s", 20s), ("90s", 90s))
   var air = Air.resume(Mine.parse(sample_map.replace("1m", limit)), ventilated_for(2m))
   air.pass(adit)
-  air.set_clock(at(2m + is_silent_after - 1us))
+  _ = air.set_clock(at(2m + is_silent_after - 1us))
   expect air.workings[adit].state is :open(_)
-  air.set_clock(at(2m + is_silent_after))
+  _ = air.set_clock(at(2m + is_silent_after))
   expect air.workings[adit].state is :closed
 }
 
@@ -187,7 +187,7 @@ fn Model.close_airless(edit self) {
 }
 
 fn Model.wait(edit self, edit air: Air, seconds: Int) {
-  air.set_clock(air.now + 1s * seconds)
+  _ = air.set_clock(air.now + 1s * seconds)
   for _ in 0..seconds {
     @close_airless()
     for edit count in @good_seconds { count += 1 }
@@ -209,7 +209,7 @@ test "the tunnels agree with a model that counts every second" (steps: List<Step
       :fan(fan, is_running) => model.report(edit air, fan, is_running)
       :gas(tunnel, is_safe) => {
         sensor = Sensor { tunnel: air.workings[tunnel].name, gas: "co" }
-        air.report_gas(sensor, GasReading { at: air.now, is_safe, value: "1" })
+        _ = air.report_gas(sensor, GasReading { at: air.now, is_safe, value: "1" })
         model.is_bad[tunnel] = not is_safe
       }
       :quiet(seconds) => model.wait(edit air, seconds)

@@ -4,6 +4,7 @@ import ./air {
   Air, Inspection, State, Working, follows_map, gains_nothing, has_fresh_timers, is_carried_over,
 }
 import ./mine { Mine, Name, Word }
+import ./news { News }
 import ./readings { FanReport, GasReading, Sensor, is_adopted }
 import ./report { Event, Refused, Report, clock_tolerance }
 import ./roll { Roll }
@@ -16,7 +17,13 @@ pub type Entry =
   | sighting(tag: Word, place: Text)
   | exit(tag: Text, witness: Name)
 
-pub type Board { pub readonly mine: Mine, pub readonly roll: Roll, pub readonly air: Air }
+pub type Board {
+  pub readonly mine: Mine,
+  pub readonly roll: Roll,
+  pub readonly air: Air,
+  // What has happened since `take_news` was last called.
+  news: List<News> = [],
+}
   // The air is always judged by the map that the board was started with, and never an earlier one.
   claim follows_map(@air, @mine)
   claim every pub method { identical(@mine, old @mine) }
@@ -156,7 +163,32 @@ pub fn Board.resume(take mine: Mine, take roll: Roll, saved: Air) -> Board {
   claim is_adopted(result.air.readings, saved.readings, result.mine)
 
   air = Air.resume(mine, saved)
-  Board { mine, roll, air }
+  var board = Board { mine, roll, air }
+  board.note_closings(board.air.closed_since(saved))
+  board
+}
+
+pub fn Board.take_news(edit self) -> List<News> { replace(edit @news, []) }
+
+fn Board.note_closings(edit self, closed: [Working]) {
+  for working in closed {
+    @news.push(News { at: @now(), happening: :closing(working.name, wording.cause(@air, working)) })
+  }
+}
+
+fn Board.set_clock(edit self, now: Moment) {
+  closed = @air.set_clock(now)
+  @note_closings(closed)
+}
+
+fn Board.report_fan(edit self, fan: Text, report: FanReport) {
+  closed = @air.report_fan(fan, report)
+  @note_closings(closed)
+}
+
+fn Board.report_gas(edit self, sensor: Sensor, reading: GasReading) {
+  closed = @air.report_gas(sensor, reading)
+  @note_closings(closed)
 }
 
 pub fn Board.now(self) -> Moment { @air.now }
@@ -182,7 +214,7 @@ pub fn Board.tick(edit self, clock: Moment) {
     was.is_running or is_stopped_until(@air, name, min(was.at, clock))
   }
 
-  @air.set_clock(@time_by(clock))
+  @set_clock(@time_by(clock))
 }
 
 pub fn Board.restart_timers(edit self, tunnels: [Text]) {
@@ -315,8 +347,8 @@ pub fn Board.apply(edit self, report: Report, clock: Moment) {
 
   // A clock that's a little fast still tells which of its own reports came last.
   sent = if is_postdated { now } else { report.at }
-  if now < @now() { @air.set_clock(now) }
-  if at > @now() and not is_postdated { @air.set_clock(at) }
+  if now < @now() { @set_clock(now) }
+  if at > @now() and not is_postdated { @set_clock(at) }
 
   match report.event {
     :sighting(tag, place) if is_postdated => @roll.record_undated_sighting(tag, place, @now())
@@ -329,14 +361,14 @@ pub fn Board.apply(edit self, report: Report, clock: Moment) {
     :fan(fan, is_running) => {
       if not @mine.has_fan(fan) { fail not_on_map("fan", fan) }
       if is_postdated and is_running { fail postdated() }
-      @air.report_fan(fan, FanReport { at: sent, is_running })
+      @report_fan(fan, FanReport { at: sent, is_running })
     }
     :gas(tunnel, gas, value) => {
       if not @mine.has_tunnel(tunnel) { fail not_on_map("tunnel", tunnel) }
       limits = @mine.gas(gas) else fail not_on_map("gas", gas)
       is_safe = limits.is_safe(value)
       if is_postdated and is_safe { fail postdated() }
-      @air.report_gas(Sensor { tunnel, gas }, GasReading { at: sent, is_safe, value })
+      @report_gas(Sensor { tunnel, gas }, GasReading { at: sent, is_safe, value })
     }
   }
 }

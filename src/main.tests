@@ -367,7 +367,8 @@ test "a pass is refused if the air broke while its box was open" {
     wait(1s)
     run_demo_fans(11)
     press(board, "!")
-    expect shows(board, "main-adit INSPECT") and logbook() == ""
+    expect shows(board, "main-adit INSPECT")
+    expect logbook().lines().all(line => line.ends_with("is closed: fan main stopped."))
     expect shows(board, "Not recorded: main-adit has lost its air")
 
     press(board, "iLuis\r!")

@@ -157,6 +157,7 @@ pub fn Station.update(edit self) {
 
   @board.restart_timers(untimed)
   if @board.air.workings.map(working => working.state) != states { @has_unsaved_changes = true }
+  @log_news()
   @save()
 }
 
@@ -270,15 +271,23 @@ fn Station.take_line(edit self, line: [u8], clock: Moment) {
 }
 
 fn Station.warn(edit self, warning: Str) {
+  @log_news()
   count = (@warnings?.count else 0) + 1
   @warnings = Warnings { count, latest: printf.replace_control_chars(warning) }
-  @unlogged += @logbook_line(warning)
+  @log(@board.now(), warning)
+}
+
+fn Station.log_news(edit self) {
+  for item in @board.take_news() { @log(item.at, item.happening.words()) }
+}
+
+// The line is written at the next save that works.
+fn Station.log(edit self, at: Moment, words: Str) {
+  @unlogged += logbook_line(at, words)
   @has_unsaved_changes = true
 }
 
-fn Station.logbook_line(self, words: Str) -> Text {
-  "{@board.now()} {printf.replace_control_chars(words)}\n"
-}
+fn logbook_line(at: Moment, words: Str) -> Text { "{at} {printf.replace_control_chars(words)}\n" }
 
 pub fn Station.acknowledge(edit self) { (@warnings, @has_unsaved_changes) = (none, true) }
 
@@ -303,7 +312,7 @@ pub fn Station.enter(edit self, entry: Entry) -> Text {
   }
 
   words = describe(entry, @board.mine)
-  @record(entry, @logbook_line(words))
+  @record(entry, logbook_line(@board.now(), words))
   @save()
   words
 }

@@ -55,6 +55,8 @@ fn logbook() -> List<Text> {
   io.read_text("pit/logbook.txt").lines().map(line => "{line.cut(' ').1 else line}")
 }
 
+fn closings() -> List<Text> { logbook().filter(line => line.contains(" is closed: ")) }
+
 fn Station.is_east_open(self) -> Bool { @board.air.workings[east].state is :open(_) }
 
 fn Station.answer(edit self, entry: Entry) -> Text {
@@ -83,7 +85,7 @@ test "an inspection is judged by reports that came after the last update" {
   _ = tasks.sleep(1s)
   send("fan east running")
   expect station.answer(pass(station.board, "east")) == "east needs another 2:00 of ventilation"
-  expect not io.exists("pit/logbook.txt")
+  expect logbook() == ["east is closed: fan east stopped."]
 }
 
 test "nothing opens while the reports can't be read" {
@@ -160,7 +162,8 @@ test "bad news in too many or too few words closes the tunnel, and is warned of"
   send(words)
   station.update()
   expect station.board.air.workings[east].state is :closed
-  expect station.warnings?.count == 1 and logbook()[1].ends_with(words)
+  expect station.warnings?.count == 1 and logbook()[1..2] == closings()
+  expect logbook()[2].ends_with(words)
 }
 
 test "a report from the file is judged by its own date, however late or early it is" {
@@ -309,4 +312,28 @@ test "an exit by hand still parts two shifts after a restart, when the reports a
   io.save("pit/reports.log", "\n" + io.read_text("pit/reports.log"))
   after = reopened()
   expect after.warnings?.count == 1 and after.board.roll == station.board.roll
+}
+
+test "each closing is logged once, with its time and cause, even if it was over by the restart" {
+  _ = ready_station()
+  stopped = Clock.now() + 1s
+  for delay, status in ["stopped", "stopped", "running"] {
+    io.append_lines("pit/reports.log", "{stopped + 1s * delay} fan east {status}\n")
+  }
+
+  _ = tasks.sleep(10s)
+  var station = reopened()
+  expect io.read_text("pit/logbook.txt").starts_with("{stopped} east is closed: fan east stopped.")
+
+  _ = tasks.sleep(1m)
+  station.update()
+  _ = reopened()
+  expect closings() == ["east is closed: fan east stopped.", "east is closed: fan east silent."]
+}
+
+test "a tunnel that an edited map closes is logged" {
+  _ = ready_station()
+  io.save("pit/mine.json", sample_map.replace(`"fans": ["east"]`, `"fans": ["east", "main"]`))
+  _ = reopened()
+  expect closings() == ["east is closed: fan main silent."]
 }

@@ -13,7 +13,7 @@ pub data Description { stage: Stage, detail: Text }
 
 pub fn describe(air: Air, working: Working, local: Zone) -> Description {
   match working.state {
-    :closed => Description { stage: :closed, detail: causes(air, working).join(", ") }
+    :closed => Description { stage: :closed, detail: cause(air, working) }
     :clearing(_) => if working.refusal(air.now) is some(:still_clearing(left)) {
       Description { stage: :clearing, detail: "{countdown(left)} to go" }
     } else {
@@ -26,7 +26,8 @@ pub fn describe(air: Air, working: Working, local: Zone) -> Description {
   }
 }
 
-fn causes(air: Air, working: Working) -> List<Text> {
+// Why a tunnel is closed.
+pub fn cause(air: Air, working: Working) -> Text {
   var found = List<Text>()
   for sensor, reading in air.readings.gases {
     if not reading.is_safe and working.upstream.tunnels.has(sensor.tunnel) {
@@ -39,7 +40,7 @@ fn causes(air: Air, working: Working) -> List<Text> {
     if status is not :running { found.push("fan {fan} {status.name}") }
   }
 
-  found
+  found.join(", ")
 }
 
 pub fn refusal(tunnel: Str, why: Refusal) -> Text {
