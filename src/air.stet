@@ -118,6 +118,14 @@ pub fn Air.edited_since(self, saved: Air) -> List<Text> {
     .map(working => working.name)
 }
 
+pub fn Air.closed_working(self, place: Text) -> read Working? {
+  @workings.first_where(working => working.state is :closed and working.name == place)
+}
+
+pub fn Air.is_open(self, place: Text) -> Bool {
+  @workings.any(working => working.state is :open(_) and working.name == place)
+}
+
 // The tunnels that were in use or clearing in `saved`, and that an edited map has closed.
 pub fn Air.closed_since(self, saved: Air) -> List<Working> {
   @workings.filter(working => {

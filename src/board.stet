@@ -4,6 +4,7 @@ import ./air {
   Air, Inspection, State, Working, follows_map, gains_nothing, has_fresh_timers, is_carried_over,
 }
 import ./mine { Mine, Name, Word }
+import ./muster { Account, Muster }
 import ./news { News }
 import ./readings { FanReport, GasReading, Sensor, is_adopted }
 import ./report { Event, Refused, Report, clock_tolerance }
@@ -21,6 +22,7 @@ pub type Board {
   pub readonly mine: Mine,
   pub readonly roll: Roll,
   pub readonly air: Air,
+  pub readonly muster: Muster,
   // What has happened since `take_news` was last called.
   news: List<News> = [],
 }
@@ -152,10 +154,10 @@ pub fn Board.new(take mine: Mine, clock: Moment) -> Board {
   }
 
   air = Air.new(mine, clock)
-  Board { mine, roll: Roll.new(), air }
+  Board { mine, roll: Roll.new(), air, muster: Muster.new(is_new: true) }
 }
 
-pub fn Board.resume(take mine: Mine, take roll: Roll, saved: Air) -> Board {
+pub fn Board.resume(take mine: Mine, take roll: Roll, saved: Air, take muster: Muster) -> Board {
   // A restart loses nobody, reopens nothing, and forgets no stopped fan or bad air.
   claim identical(result.roll, old roll) and identical(result.mine, old mine)
   claim result.now() == saved.now
@@ -163,32 +165,94 @@ pub fn Board.resume(take mine: Mine, take roll: Roll, saved: Air) -> Board {
   claim is_adopted(result.air.readings, saved.readings, result.mine)
 
   air = Air.resume(mine, saved)
-  var board = Board { mine, roll, air }
-  board.note_closings(board.air.closed_since(saved))
-  board
+  var news = closings(air.closed_since(saved), air)
+  muster.check_everyone(roll, air, edit news)
+  Board { mine, roll, air, muster, news }
+}
+
+// A new board has read the waiting reports.
+pub fn Board.begin_muster(edit self) {
+  @muster.check_everyone(@roll, @air, edit @news)
+  @muster.begin()
 }
 
 pub fn Board.take_news(edit self) -> List<News> { replace(edit @news, []) }
 
-fn Board.note_closings(edit self, closed: [Working]) {
-  for working in closed {
-    @news.push(News { at: @now(), happening: :closing(working.name, wording.cause(@air, working)) })
-  }
+fn closings(closed: [Working], air: Air) -> List<News> {
+  closed.map(working => News {
+    at: air.now,
+    happening: :closing(working.name, wording.cause(air, working)),
+  })
+}
+
+// This follows each change to the air, since the very next one may end the break.
+fn note_closed(
+  closed: [Working],
+  air: Air,
+  roll: Roll,
+  edit muster: Muster,
+  edit news: List<News>,
+) {
+  if closed.is_empty() { return }
+
+  news.append(closings(closed, air))
+  if not muster.is_new { muster.check_everyone(roll, air, edit news) }
 }
 
 fn Board.set_clock(edit self, now: Moment) {
   closed = @air.set_clock(now)
-  @note_closings(closed)
+  note_closed(closed, @air, @roll, edit @muster, edit @news)
 }
 
 fn Board.report_fan(edit self, fan: Text, report: FanReport) {
   closed = @air.report_fan(fan, report)
-  @note_closings(closed)
+  note_closed(closed, @air, @roll, edit @muster, edit @news)
 }
 
 fn Board.report_gas(edit self, sensor: Sensor, reading: GasReading) {
   closed = @air.report_gas(sensor, reading)
-  @note_closings(closed)
+  note_closed(closed, @air, @roll, edit @muster, edit @news)
+}
+
+// Whether a sighting is later than this person's catch, and makes their last place a safe one.
+fn Board.shows_safe(self, tag: Text, place: Text, at: Moment) -> Bool {
+  @muster.missing.get(tag) is some(caught)
+    and at > caught.at
+    and @roll.is_latest(tag, at, @now())
+    and (@mine.has_exit(place) or @air.is_open(place))
+}
+
+// `at` is none if the report's own date can't be used.
+fn Board.report_sighting(edit self, tag: Text, place: Text, at: Moment?, is_torn: Bool) {
+  if at is some(sent) {
+    if not is_torn and @shows_safe(tag, place, sent) {
+      account = Account { at: sent, how: :seen_at(place) }
+      account_for(tag, account, @air.now, edit @muster, edit @news)
+    }
+
+    @roll.record_sighting(tag, place, sent, @now())
+  } else {
+    @roll.record_undated_sighting(tag, place, @now())
+  }
+
+  if not @muster.is_new { @muster.check(tag, @roll.below[tag].place, @air, edit @news) }
+}
+
+fn Board.record_exit(edit self, tag: Text, at: Moment, account: Account) {
+  @roll.record_exit(tag, at, @now()) catch e { fail Refused { reason: e.message } }
+  account_for(tag, account, @air.now, edit @muster, edit @news)
+}
+
+fn account_for(
+  tag: Text,
+  account: Account,
+  now: Moment,
+  edit muster: Muster,
+  edit news: List<News>,
+) {
+  if muster.account_for(tag, account) {
+    news.push(News { at: now, happening: :accounted(tag, account.how) })
+  }
 }
 
 pub fn Board.now(self) -> Moment { @air.now }
@@ -215,6 +279,9 @@ pub fn Board.tick(edit self, clock: Moment) {
   }
 
   @set_clock(@time_by(clock))
+
+  // A new board may be unable to read its reports, and can't leave anyone in a closed tunnel.
+  if @muster.is_new { @muster.check_everyone(@roll, @air, edit @news) }
 }
 
 pub fn Board.restart_timers(edit self, tunnels: [Text]) {
@@ -225,7 +292,8 @@ pub fn Board.restart_timers(edit self, tunnels: [Text]) {
 
 // The board's time moves only as far as the report's. So after a restart, the reports that were
 // waiting show whether each fan kept running, just as if the board had been watching.
-pub fn Board.apply(edit self, report: Report, clock: Moment) {
+// `is_torn` says that the report was found at the end of a torn line.
+pub fn Board.apply(edit self, report: Report, clock: Moment, is_torn: Bool = false) {
   // A report removes nobody but the person whom it shows leaving by one of the mine's exits.
   claim every tag, _ in old @roll.below {
     @roll.below.has(tag)
@@ -351,12 +419,12 @@ pub fn Board.apply(edit self, report: Report, clock: Moment) {
   if at > @now() and not is_postdated { @set_clock(at) }
 
   match report.event {
-    :sighting(tag, place) if is_postdated => @roll.record_undated_sighting(tag, place, @now())
-    :sighting(tag, place) => @roll.record_sighting(tag, place, sent, @now())
+    :sighting(tag, place) if is_postdated => @report_sighting(tag, place, none, is_torn)
+    :sighting(tag, place) => @report_sighting(tag, place, sent, is_torn)
     :exit(tag, exit) => {
       if not @mine.has_exit(exit) { fail not_on_map("exit", exit) }
       if is_postdated { fail postdated() }
-      @roll.record_exit(tag, sent, @now()) catch e { fail Refused { reason: e.message } }
+      @record_exit(tag, sent, Account { at: sent, how: :out_by(exit) })
     }
     :fan(fan, is_running) => {
       if not @mine.has_fan(fan) { fail not_on_map("fan", fan) }
@@ -448,11 +516,14 @@ pub fn Board.enter(edit self, entry: Entry) {
       }
     }
     :failed(tunnel, _) => @air.fail_inspection(@find_working(tunnel))
-    :sighting(tag, place) => @roll.record_undated_sighting(tag, place, now)
-    :exit(tag, _) => {
+    :sighting(tag, place) => {
+      @roll.record_undated_sighting(tag, place, now)
+      @muster.check(tag, place, @air, edit @news)
+    }
+    :exit(tag, witness) => {
       // A witness is believed even if the clock has been set back to before the last sighting.
       at = max(now, @roll.below.get(tag)?.seen else now)
-      @roll.record_exit(tag, at, now) catch e { fail Refused { reason: e.message } }
+      @record_exit(tag, at, Account { at: now, how: :seen_out(witness) })
     }
   }
 }

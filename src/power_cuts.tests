@@ -35,6 +35,10 @@ fn started() -> Station {
   station
 }
 
+fn mustered(board: Board) -> Set<Text> {
+  Set.of(board.muster.missing.keys() + board.muster.accounted.map(row => row.caught.tag))
+}
+
 fn Twins.wait(edit self, seconds: Int) {
   Clock.ms += seconds * 1000
   Clock.passed += seconds * 1_000_000
@@ -82,6 +86,10 @@ fn Twins.play(edit self, step: Step) {
   @wait(1)
   if @station is some(station) {
     expect station.board.roll == @twin.roll and station.board.air == @twin.air
+
+    // A silence is found later after a power cut, so a sighting may be too early to account for it.
+    expect mustered(station.board) == mustered(@twin)
+    expect @twin.muster.missing.all((tag, _) => station.board.muster.missing.has(tag))
   }
 }
 
@@ -89,6 +97,7 @@ test "whenever the power is cut, the board comes back as if it had never stopped
   io.make_folders("pit")
   io.save("pit/mine.json", sample_map)
   var twins = Twins { station: started(), twin: Board.new(sample_mine(), Clock.now()) }
+  twins.twin.begin_muster()
 
   // Generated steps would seldom open a tunnel, so two are open to start with.
   opening: List<Step> = [

@@ -54,6 +54,12 @@ pub fn Roll.record_sighting(edit self, tag: Text, place: Text, at: Moment, now: 
   }
 }
 
+// Whether a sighting with this date would give the tag's last place.
+pub fn Roll.is_latest(self, tag: Text, at: Moment, now: Moment) -> Bool {
+  presence = @below.get(tag) else return true
+  at >= presence.seen or is_in_future(presence.seen, now)
+}
+
 fn Roll.is_after_exit(self, tag: Text, at: Moment) -> Bool {
   exit = @exits.get(tag) else return true
   at > exit

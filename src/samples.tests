@@ -56,5 +56,6 @@ pub fn ventilated_board(minutes: Int) -> Board {
     hear(edit board, 30s * beat, ["fan main running", "fan booster running", "fan east running"])
   }
 
+  board.begin_muster()
   board
 }

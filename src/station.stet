@@ -7,6 +7,7 @@ import ./air { Air, Working, has_fresh_timers, is_carried_over }
 import ./board { Board, Entry, has_no_good_news, opens_nothing }
 import ./feed { Position }
 import ./mine { Mine }
+import ./muster { Muster }
 import ./readings { is_adopted }
 import ./report { Refused, Report, clock_tolerance }
 import ./roll { Roll }
@@ -16,7 +17,14 @@ import ./roll_call
 pub data Warnings { count: Size, latest: Text }
 
 // The position is saved with what was learned up to it, so no report is missed or taken twice.
-data Saved { roll: Roll, air: Air, position: Position, warnings: Warnings?, unlogged: Text = "" }
+data Saved {
+  roll: Roll,
+  air: Air,
+  muster: Muster = Muster.new(is_new: false),
+  position: Position,
+  warnings: Warnings?,
+  unlogged: Text = "",
+}
 
 Saved is Json { is_saved = true }
 
@@ -50,7 +58,7 @@ pub fn Station.open(take folder: Path) -> Station {
   contents = io.read("{folder}/mine.json") catch e { fail CannotStart { reason: e.unquoted() } }
   mine = Mine.parse(contents) catch e { fail CannotStart { reason: "mine.json: {e.reason}" } }
   saved = load(folder) else return Station { folder, board: Board.new(mine, Clock.now()) }
-  board = Board.resume(mine, saved.roll, saved.air)
+  board = Board.resume(mine, saved.roll, saved.air, saved.muster)
 
   // The map doesn't say when an airway was changed, so the waiting reports can't vouch for it.
   untimed = board.air.edited_since(saved.air)
@@ -150,6 +158,11 @@ pub fn Station.update(edit self) {
 
   states = @board.air.workings.map(working => working.state)
   @board.tick(clock)
+  if @board.muster.is_new and @read_problem is none {
+    @board.begin_muster()
+    @has_unsaved_changes = true
+  }
+
   if has_jumped {
     @board.restart_timers(@board.air.workings.map(working => working.name))
     @warn("The clock jumped forward, so any clearing timers start again.")
@@ -194,6 +207,7 @@ fn Station.snapshot(self) -> Saved {
   Saved {
     roll: @board.roll,
     air: @board.air,
+    muster: @board.muster,
     position: @position,
     warnings: @warnings,
     unlogged: @unlogged,
@@ -238,14 +252,14 @@ fn Station.take_line(edit self, line: [u8], clock: Moment) {
 
   // The board gets the line's report and any bad news at its end, and none that's altered.
   claim after Report.parse(parsed) returned report {
-    parsed != line or Board.apply(_, report, clock) called
+    parsed != line or Board.apply(_, report, clock, false) called
   }
 
   claim after Report.at_end_of(_) returned some(report) {
-    not @board.is_bad_news(report.event) or Board.apply(_, report, clock) called
+    not @board.is_bad_news(report.event) or Board.apply(_, report, clock, true) called
   }
 
-  claim before Board.apply(_, report, given) {
+  claim before Board.apply(_, report, given, _) {
     given == clock
       and (Report.parse(line) returned report
         or (Report.at_end_of(line) returned some(report)
@@ -266,7 +280,7 @@ fn Station.take_line(edit self, line: [u8], clock: Moment) {
 
   // A line that was cut short may have run into the next one.
   if Report.at_end_of(line) is some(next) and @board.is_bad_news(next.event) {
-    @board.apply(next, clock) catch _ { panic("bad news is never refused") }
+    @board.apply(next, clock, is_torn: true) catch _ { panic("bad news is never refused") }
   }
 }
 
@@ -278,7 +292,7 @@ fn Station.warn(edit self, warning: Str) {
 }
 
 fn Station.log_news(edit self) {
-  for item in @board.take_news() { @log(item.at, item.happening.words()) }
+  for item in @board.take_news() { @log(item.at, item.happening.words(@board.mine)) }
 }
 
 // The line is written at the next save that works.
@@ -335,6 +349,7 @@ fn Station.record(edit self, entry: Entry, line: Str) {
   }
 
   (@board, @has_unsaved_changes) = (changed, true)
+  @log_news()
 }
 
 fn describe(entry: Entry, mine: Mine) -> Text {

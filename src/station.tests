@@ -39,6 +39,7 @@ fn reopened() -> Station {
 fn ready_station() -> Station {
   io.make_folders("pit")
   io.save("pit/mine.json", sample_map)
+  send("fan east running")
   send("tag 3 at east")
   var station = reopened()
   for _ in 0..5 {
@@ -85,7 +86,10 @@ test "an inspection is judged by reports that came after the last update" {
   _ = tasks.sleep(1s)
   send("fan east running")
   expect station.answer(pass(station.board, "east")) == "east needs another 2:00 of ventilation"
-  expect logbook() == ["east is closed: fan east stopped."]
+  expect logbook() == [
+    "east is closed: fan east stopped.",
+    "Inés (tag 3) is missing, caught at east by fan east stopped.",
+  ]
 }
 
 test "nothing opens while the reports can't be read" {
@@ -142,8 +146,11 @@ test "with a full disk, a sighting or a failure counts at once, and is logged la
   Fs.free_bytes = 1 << 20
   station.update()
   expect station.problems().is_empty() and not reopened().is_east_open()
-  expect logbook()[1..]
-    == ["Rosa (tag 1) is below, at adit.", "east failed inspection by Eva, and must clear again."]
+  expect logbook()[1..] == [
+    "Rosa (tag 1) is below, at adit.",
+    "Rosa (tag 1) is missing, caught at adit by fan main silent.",
+    "east failed inspection by Eva, and must clear again.",
+  ]
 }
 
 test "a refused report is logged once, and its warning outlasts a restart" {
@@ -163,7 +170,7 @@ test "bad news in too many or too few words closes the tunnel, and is warned of"
   station.update()
   expect station.board.air.workings[east].state is :closed
   expect station.warnings?.count == 1 and logbook()[1..2] == closings()
-  expect logbook()[2].ends_with(words)
+  expect logbook()[3].ends_with(words)
 }
 
 test "a report from the file is judged by its own date, however late or early it is" {
@@ -336,4 +343,67 @@ test "a tunnel that an edited map closes is logged" {
   io.save("pit/mine.json", sample_map.replace(`"fans": ["east"]`, `"fans": ["east", "main"]`))
   _ = reopened()
   expect closings() == ["east is closed: fan main silent."]
+}
+
+test "a new board catches only those who are in a closed tunnel once it has read the reports" {
+  io.make_folders("pit")
+  io.save("pit/mine.json", sample_map)
+
+  // The board may have been started, and even saved, before the reports could be read.
+  if each(false, true) {
+    var early = reopened()
+    early.acknowledge()
+    early.save()
+  }
+
+  for words in ["tag 1 at adit", "tag 1 out portal", "tag 2 at adit", "tag 3 at east"] {
+    send(words)
+  }
+
+  send("fan east running")
+  muster = copy reopened().board.muster
+  expect muster.missing.keys() == ["2"] and muster.accounted.is_empty()
+  expect logbook() == ["Juan (tag 2) is missing, caught at adit by fan main silent."]
+}
+
+test "a tag that's entered in a closed tunnel is caught, even on a new board with no reports" {
+  io.make_folders("pit")
+  io.save("pit/mine.json", sample_map)
+  var station = reopened()
+  _ = station.enter(:sighting("1", "adit"))
+  expect station.board.muster.missing.has("1") and reopened().board.muster.missing.has("1")
+}
+
+test "a board that was saved without a muster catches from its first waiting report" {
+  now = Clock.now()
+  io.make_folders("pit")
+  io.save("pit/mine.json", sample_map)
+  io.save("pit/board.json", first_layout.replace("NOW", "{now}"))
+  expect Station.open("pit").board.muster.missing.is_empty()
+
+  for status in ["stopped", "running"] {
+    _ = tasks.sleep(1s)
+    send("fan east {status}")
+  }
+
+  expect reopened().board.muster.missing.keys() == ["3"]
+}
+
+test "after a power cut at any point, a catch and its end are on the muster and in the logbook" {
+  var station = ready_station()
+  send("fan east stopped")
+  _ = tasks.sleep(1s)
+  send("tag 3 at portal")
+
+  Disk.power_loss_after = each(0..30)
+  station.update()
+  Disk.restart(each(0..3))
+
+  muster = copy reopened().board.muster
+  expect muster.missing.is_empty() and muster.accounted.map(row => row.caught.tag) == ["3"]
+  expect logbook().last_items(3) == [
+    "east is closed: fan east stopped.",
+    "Inés (tag 3) is missing, caught at east by fan east stopped.",
+    "Inés (tag 3) is accounted for: seen at portal.",
+  ]
 }
