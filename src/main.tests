@@ -95,6 +95,14 @@ fn start_open_board() -> HostProcess {
   board
 }
 
+// Saves a roll call, and returns its lines with one space between their words.
+fn roll_call(board: HostProcess) -> List<Text> {
+  press(board, "r")
+  name = screen(board).words().first_where(word => word.starts_with("roll-call-")) else ""
+  page = read_file("pit/{name.trim_suffix(".")}") else panic("no roll call was saved")
+  page.lines().map(line => line.words().list().join(" "))
+}
+
 test "it shows the map's tunnels until it's told to stop" {
   (key, exit_code) = each(("q", 0), (ctrl_c, 130))
   at_the_mine(() => {
@@ -479,5 +487,91 @@ test "a late report doesn't move a shift back past the last exit, even after a r
     send_line("2027-01-08T09:30:00Z tag 102 at portal")
     expect shows(board, "north-drive Juan Quispe 102 Cóndor 10:00 17:30")
     expect not screen(board).contains("OVERDUE")
+  })
+}
+
+// Every tunnel is open, and it's just after 09:00. Since 08:00, Rosa has been at north-drive, and
+// Juan and Pedro at deep-stope.
+fn with_crew_below(scene: fn(HostProcess)) {
+  at_the_demo(9h - 22s, () => {
+    board = start_open_board()
+    for words in ["101 at north-drive", "102 at deep-stope", "103 at deep-stope"] {
+      send_line("2027-01-08T08:00:00Z tag {words}")
+    }
+
+    run_demo_fans(1)
+    scene(board)
+  })
+}
+
+fn run_with_booster_stopped(seconds: Int) {
+  for _ in 0..seconds {
+    send(["fan main running", "fan booster stopped", "fan east running"])
+    wait(1s)
+  }
+}
+
+// Bad air catches all three, and a minute later only Juan is missing.
+fn lose_juan(board: HostProcess) {
+  send(["air north-drive co 400"])
+  expect shows(board, "MISSING (3): Juan Quispe, Pedro Choque, Rosa Mamani IN A SHUT TUNNEL")
+  expect logbook().count("is closed: co 400 at north-drive.") == 3
+  expect logbook().count("by co 400 at north-drive.") == 3
+
+  run_demo_fans(60)
+  send(["tag 101 at main-adit", "tag 102 at old-raise", "tag 103 out portal"])
+  expect shows(board, "MISSING (1): Juan Quispe Fans:")
+}
+
+test "bad air musters everyone downstream, and someone who's seen off the map stays missing" {
+  with_crew_below(board => {
+    lose_juan(board)
+    expect roll_call(board)[4..12] == [
+      "main-adit Rosa Mamani 101 Cóndor 08 Jan 09:01 08 Jan 16:00",
+      "old-raise Juan Quispe 102 Cóndor 08 Jan 09:01 08 Jan 16:00 MISSING",
+      "",
+      "Muster: 1 missing",
+      "Name Tag Caught at When Cause Status",
+      "Juan Quispe 102 deep-stope 08 Jan 09:00 co 400 at north-drive MISSING, last place old-raise",
+      "Pedro Choque 103 deep-stope 08 Jan 09:00 co 400 at north-drive out by portal, 08 Jan 09:01",
+      "Rosa Mamani 101 north-drive 08 Jan 09:00 co 400 at north-drive seen at main-adit, 08 Jan 09:01",
+    ]
+  })
+}
+
+test "a second's stop among the waiting reports catches, and an inspection accounts for nobody" {
+  with_crew_below(stopped => {
+    stopped.signal(:kill)
+    run_demo_fans(2)
+    run_with_booster_stopped(1)
+    run_demo_fans(4)
+    board = start_board()
+    expect shows(board, "MISSING (2): Juan Quispe, Pedro Choque")
+    expect roll_call(board)
+        .count(line => line.contains("deep-stope 08 Jan 09:00 fan booster stopped"))
+      == 2
+
+    run_demo_fans(25)
+    press(board, "\x1b[B\x1b[BiEva\r!")
+    expect shows(board, "deep-stope open") and shows(board, "MISSING (2)")
+    send(["tag 102 at deep-stope"])
+    expect shows(board, "MISSING (1): Pedro Choque") and not logbook().contains("Rosa")
+  })
+}
+
+test "a sighting that's old, ahead, torn or by hand moves someone, and they stay missing" {
+  with_crew_below(board => {
+    run_with_booster_stopped(9)
+    send_line("2027-01-08T08:59:50Z tag 102 at north-drive")
+    send_line("2027-01-08T09:05:00Z tag 103 at north-drive")
+    send_line("2027-01-08T09:00:09Z ta2027-01-08T09:00:10Z tag 102 at main-adit")
+    expect shows(board, "main-adit Juan Quispe") and shows(board, "north-drive Pedro Choque")
+
+    press(board, "\x1b[Ht103\r")
+    expect shows(board, "main-adit Pedro Choque") and shows(board, "MISSING (2)")
+
+    run_with_booster_stopped(9)
+    send(["tag 102 at portal"])
+    expect shows(board, "MISSING (1): Pedro Choque") and shows(board, "portal Juan Quispe")
   })
 }

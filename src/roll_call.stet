@@ -1,9 +1,10 @@
-// Who is below, by name and crew, in order of last known place.
+// Who is below, by name and crew, in order of last known place, and who is on the muster.
 import unicode
 import zone { Zone }
 import ./air { Working }
 import ./board { Board }
 import ./mine { Mine }
+import ./muster { Account, Caught }
 import ./roll { Presence }
 import ./wording
 
@@ -104,6 +105,50 @@ pub fn Person.unsafe_working(self, board: Board) -> read Working? {
   })
 }
 
+// `account` is none while they're missing.
+pub data MusterRow { name: Text, caught: Caught, account: Account? }
+
+fn muster_row(mine: Mine, caught: Caught, account: Account?) -> MusterRow {
+  MusterRow { name: holder_of(mine, caught.tag).name, caught, account }
+}
+
+fn by_catch(rows: [MusterRow]) -> List<MusterRow> {
+  rows.sorted_by(row => (row.caught.at, row.name[..], row.caught.number))
+}
+
+pub fn missing(board: Board) -> List<MusterRow> {
+  by_catch(board.muster.missing.map((_, caught) => muster_row(board.mine, caught, none)))
+}
+
+pub fn muster_rows(board: Board) -> List<MusterRow> {
+  accounted = board.muster.accounted.map(row => muster_row(board.mine, row.caught, row.account))
+  missing(board) + by_catch(accounted)
+}
+
+pub fn MusterRow.last_place(self, board: Board) -> Text {
+  presence = board.roll.below.get(@caught.tag) else panic("an exit accounts for whoever is missing")
+  presence.place
+}
+
+fn muster_section(board: Board, local: Zone) -> Text {
+  listed = muster_rows(board)
+  if listed.is_empty() { return "" }
+
+  var rows: List<List<Text>> = [["Name", "Tag", "Caught at", "When", "Cause", "Status"]]
+  for row in listed {
+    status = match row.account {
+      some(account) => "{account.how.words()}, {local.format("%d %b %H:%M", account.at)}"
+      none => "MISSING, last place {row.last_place(board)}"
+    }
+
+    caught = row.caught
+    when = local.format("%d %b %H:%M", caught.at)
+    rows.push([row.name, caught.tag, caught.tunnel, when, caught.cause, status])
+  }
+
+  "Muster: {board.muster.missing.size} missing\n{unicode.format_table(rows, [])}\n"
+}
+
 // The page that a rescue team would be handed.
 pub fn page(board: Board, local: Zone) -> Text {
   below = people(board)
@@ -118,6 +163,7 @@ pub fn page(board: Board, local: Zone) -> Text {
       local.format("%d %b %H:%M", person.due()),
     ]
     if person.is_overdue { row.push("OVERDUE") }
+    if board.muster.missing.has(person.tag) { row.push("MISSING") }
     rows.push(row)
   }
 
@@ -132,6 +178,6 @@ pub fn page(board: Board, local: Zone) -> Text {
     {below.size} below, {below.count(person => person.is_overdue)} overdue
 
     {unicode.format_table(rows, [])}
-    {unicode.format_table(tunnels, [])}
+    {muster_section(board, local)}{unicode.format_table(tunnels, [])}
     """
 }

@@ -1,7 +1,7 @@
 import ./report { Report }
 import ./samples { at, bolivia, hear, ventilated_board }
 
-test "the page lists people in the map's order of places, and then the tunnels" {
+test "the page lists people in the map's order of places, and then the muster and the tunnels" {
   var board = ventilated_board(0)
   hear(edit board, 0s, ["tag 3 at east", "tag 99 at dump", "tag 1 at portal", "tag 2 at north"])
   hear(edit board, 5h, [
@@ -12,10 +12,16 @@ test "the page lists people in the map's order of places, and then the tunnels" 
     4 below, 1 overdue
 
     Last place  Name            Tag  Crew    Seen          Due out
-    north       Juan            2    Condor  08 Jan 06:00  08 Jan 14:00
-    north       Rosa            1    Condor  08 Jan 11:00  08 Jan 14:00
-    east        Inés            3    Puma    08 Jan 06:00  08 Jan 10:00  OVERDUE
+    north       Juan            2    Condor  08 Jan 06:00  08 Jan 14:00  MISSING
+    north       Rosa            1    Condor  08 Jan 11:00  08 Jan 14:00  MISSING
+    east        Inés            3    Puma    08 Jan 06:00  08 Jan 10:00  OVERDUE  MISSING
     dump        Unknown tag 99  99   -       08 Jan 06:00  08 Jan 14:00
+
+    Muster: 3 missing
+    Name  Tag  Caught at  When          Cause            Status
+    Inés  3    east       08 Jan 11:00  fan east silent  MISSING, last place east
+    Juan  2    north      08 Jan 11:00  fan main silent  MISSING, last place north
+    Rosa  1    north      08 Jan 11:00  fan main silent  MISSING, last place north
 
     Tunnel  State     Detail
     adit    CLEARING  2:00 to go
@@ -31,6 +37,17 @@ test "the page is in local time" {
   hear(edit board, 0s, ["tag 3 at east"])
   text = page(board, bolivia())
   expect text.contains("2027-01-08 02:00:00") and text.contains("08 Jan 02:00  08 Jan 06:00")
+}
+
+test "the muster has the missing first, and then goes by time caught and by name" {
+  var board = ventilated_board(0)
+  hear(edit board, 0s, ["tag 1 at east", "fan east stopped"])
+  hear(edit board, 1s, ["tag 2 at east", "tag 3 at east", "tag 99 at east"])
+  hear(edit board, 2s, ["tag 2 out portal", "tag 3 at portal", "tag 1 at portal", "tag 1 at east"])
+  expect muster_rows(board).map(row => (row.name, row.account is none))
+    == [("Unknown tag 99", true), ("Rosa", true), ("Rosa", false), ("Inés", false), ("Juan", false)]
+  expect page(board, bolivia())
+    .contains("08 Jan 02:00  fan east stopped  out by portal, 08 Jan 02:00")
 }
 
 test "each crew is overdue after its own shift, and stays on the list" {

@@ -228,6 +228,8 @@ fn alarms(board: Board, people: [Person]) -> List<Text> {
   }
 
   var lines = List<Text>()
+  missing = roll_call.missing(board).map(row => row.name)
+  if not missing.is_empty() { lines.push("MISSING ({missing.size}): {missing.join(", ")}") }
   if not exposed.is_empty() { lines.push("IN A SHUT TUNNEL: {tally(exposed)}") }
   if not overdue.is_empty() { lines.push("OVERDUE: {tally(overdue)}") }
   lines

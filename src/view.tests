@@ -82,7 +82,8 @@ test "the alarm names every occupied tunnel but an open one" {
   attendant.board.enter(pass(attendant.board, "east"))
   hear(edit attendant.board, 2m, ["tag 2 at adit", "tag 99 at stope", "fan booster stopped"])
   frame = attendant.press("")
-  expect frame.text().lines()[1].trim() == "IN A SHUT TUNNEL: adit (1), north (1), stope (1)"
+  expect frame.text().lines()[1].trim() == "MISSING (1): Unknown tag 99"
+  expect frame.text().lines()[2].trim() == "IN A SHUT TUNNEL: adit (1), north (1), stope (1)"
   expect has_line(frame, "Tunnels: 1 of 4 open")
   expect ["CLOSED", "CLEARING", "INSPECT"].map(stage => color_of(frame, stage))
     == [:red, :yellow, :cyan]
