@@ -298,6 +298,10 @@ test "a name that's typed after a wrong key takes nobody off the list" {
     send(["tag 101 at portal"])
     board = start_board()
     press(board, "Máximo\r")
+    expect shows(board, "Nobody who is below is selected.")
+    press(board, "\x1b")
+    expect shows(board, "Muster: empty")
+    press(board, "Máximo\r")
     expect shows(board, `Take Rosa Mamani (tag 101) off the list`) and shows(board, `"imo"?`)
     press(board, "\x1b")
     expect shows(board, "portal Rosa Mamani") and logbook() == ""

@@ -1,4 +1,5 @@
-// The screen and its keys: alarms at the top, and then the fans, the tunnels and the people below.
+// The screen and its keys: alarms at the top, and then the fans, the tunnels and the people below
+// or the muster.
 import zone { Zone }
 import extra/term_ui as ui
 import extra/tui { Run, Style }
@@ -6,7 +7,7 @@ import ./board { Board, Entry }
 import ./confirm { Proposal }
 import ./form { Form, Question }
 import ./readings { FanStatus }
-import ./roll_call { Person }
+import ./roll_call { MusterRow, Person }
 import ./station { Warnings }
 import ./wording { Stage }
 
@@ -20,6 +21,10 @@ pub data Desk {
   // A person is selected by tag, since the rows change places as people move about the mine. Once
   // they've come out, nobody is selected until the attendant chooses again.
   tag: Text? = none,
+  // The muster takes the underground list's place. Someone may have several rows there, so one is
+  // selected by the number of its catch.
+  shows_muster: Bool = false,
+  catch_number: Size? = none,
   form: Form? = none,
   proposal: Proposal? = none,
   notice: Notice? = none,
@@ -51,6 +56,13 @@ const person_columns = [
   ui.TableColumn { title: "Crew", width: :weighted(3) },
   ui.TableColumn { title: "Seen", width: :fixed(5) },
   ui.TableColumn { title: "Due out", width: :fixed(13) },
+]
+
+const muster_columns = [
+  ui.TableColumn { title: "Name", width: :at_most(20) },
+  ui.TableColumn { title: "Caught", width: :at_most(20) },
+  ui.TableColumn { title: "Cause", width: :weighted(7) },
+  ui.TableColumn { title: "Status", width: :weighted(8) },
 ]
 
 table stage_style(stage: Stage) -> Style {
@@ -89,12 +101,12 @@ pub fn show(edit desk: Desk, board: Board, problems: [Text], warnings: Warnings?
   ui.with_size((columns, rows) => if columns >= wide_screen {
     ui.row(height: :fill, () => {
       tunnel_panel(edit desk, board, people, :fill)
-      people_panel(edit desk, board, people)
+      second_panel(edit desk, board, people)
     })
   } else {
     // The border and the headings take three rows.
     tunnel_panel(edit desk, board, people, :fixed(min(board.air.workings.size + 3, rows / 2)))
-    people_panel(edit desk, board, people)
+    second_panel(edit desk, board, people)
   })
 
   if not people.is_empty() { interrupt_keys(edit desk) }
@@ -109,8 +121,9 @@ pub fn show(edit desk: Desk, board: Board, problems: [Text], warnings: Warnings?
     if people.is_empty() { ui.quit() } else { desk.proposal = :quit }
   }
 
+  muster_keys(edit desk)
   notice_line(edit desk)
-  if desk.form is none and desk.proposal is none { help_line() }
+  if desk.form is none and desk.proposal is none { help_lines(desk) }
 
   // A form that Ctrl-C interrupted waits until the box is answered.
   if desk.proposal is none and form_dialog(edit desk, board) is some(entry) {
@@ -120,15 +133,25 @@ pub fn show(edit desk: Desk, board: Board, problems: [Text], warnings: Warnings?
   confirm_dialog(edit desk, board) else request
 }
 
-// Tab belongs to the widgets, so `key_help` doesn't list it.
-fn help_line() {
+// Tab and the arrows belong to the widgets, so `key_help` doesn't list them. The muster's keys are
+// kept out of it too, since they need a second row at 80 columns.
+fn help_lines(desk: Desk) {
   ui.row(gap: 2, () => {
-    ui.styled_text([
-      Run { text: "Tab", style: Style { bold: true } },
-      Run { text: " list", style: Style { dim: true } },
-    ])
+    key_label("Tab", "list")
     ui.key_help()
   })
+
+  ui.row(gap: 2, () => {
+    key_label("Arrows", "select")
+    key_label("m", if desk.shows_muster { "underground" } else { "muster" })
+  })
+}
+
+fn key_label(key: Str, help: Str) {
+  ui.styled_text([
+    Run { text: key, style: Style { bold: true } },
+    Run { text: " {help}", style: Style { dim: true } },
+  ])
 }
 
 // Returns the form's entry, unless that has to be confirmed first.
@@ -163,7 +186,7 @@ fn confirm_dialog(edit desk: Desk, board: Board) -> Request? {
 }
 
 // Caps Lock may be on.
-fn is_command(letter: Char, help: Str) -> Bool {
+fn is_command(letter: Char, help: Str = "") -> Bool {
   ui.is_pressed(:char(letter), help: help) or ui.is_pressed(:char(letter.upper_ascii()))
 }
 
@@ -184,11 +207,25 @@ fn entry_keys(edit desk: Desk, board: Board) {
   }
 
   if is_command('x', "out") {
-    desk.ask(match desk.tag {
+    desk.ask(match desk.selected_tag(board) {
       some(tag) if board.roll.below.has(tag) => :witness_for(tag)
       else => :witness_for_nobody
     })
   }
+}
+
+fn muster_keys(edit desk: Desk) {
+  if is_command('m') {
+    (desk.shows_muster, desk.catch_number) = (not desk.shows_muster, none)
+  }
+}
+
+// Who is selected in the list that's on the screen.
+fn Desk.selected_tag(self, board: Board) -> Text? {
+  if not @shows_muster { return @tag }
+
+  rows = roll_call.muster_rows(board)
+  rows.first_where(row => row.caught.number == @catch_number)?.caught.tag
 }
 
 fn Desk.ask(edit self, take question: Question) { (@form, @notice) = (Form { question }, none) }
@@ -272,6 +309,40 @@ fn tunnel_panel(edit desk: Desk, board: Board, people: [Person], height: ui.Leng
       },
     )
   })
+}
+
+// Both lists have the same name, so that the focus stays when they're swapped.
+fn second_panel(edit desk: Desk, board: Board, people: [Person]) {
+  if desk.shows_muster {
+    muster_panel(edit desk, board)
+  } else {
+    people_panel(edit desk, board, people)
+  }
+}
+
+fn muster_panel(edit desk: Desk, board: Board) {
+  rows = roll_call.muster_rows(board)
+  title = if rows.is_empty() { "empty" } else { "{board.muster.missing.size} missing" }
+  ui.panel("Muster: {title}", width: :fill, height: :fill, () => {
+    previous = rows.find_where(row => row.caught.number == desk.catch_number) else 0
+    selected = ui.table_list("people", muster_columns, rows.size, previous, (row, column) => {
+      muster_cell(rows[row], column, board, desk.local)
+    })
+
+    desk.catch_number = rows.get(selected)?.caught.number
+  })
+}
+
+fn muster_cell(row: MusterRow, column: Size, board: Board, local: Zone) {
+  match column {
+    0 => ui.text(row.name)
+    1 => ui.text("{local.format("%H:%M", row.caught.at)} {row.caught.tunnel}")
+    2 => ui.text(row.caught.cause)
+    else => match row.account {
+      some(account) => ui.text("{local.format("%H:%M", account.at)} {account.how.words()}")
+      none => ui.text("MISSING at {row.last_place(board)}", style: danger)
+    }
+  }
 }
 
 fn people_panel(edit desk: Desk, board: Board, people: [Person]) {

@@ -28,6 +28,14 @@ fn on_duty() -> Attendant {
   Attendant { board }
 }
 
+// Rosa and Juan are missing, and Inés was caught before them and has come out.
+fn at_a_muster() -> Attendant {
+  var attendant = on_duty()
+  hear(edit attendant.board, 2m, ["air east co 99", "tag 3 out portal"])
+  hear(edit attendant.board, 3m, ["fan main running"])
+  attendant
+}
+
 // Whether some line has these words, however they're spaced.
 fn has_line(frame: Frame, words: Str) -> Bool {
   frame.text().lines().any(line => line.words().list().join(" ").contains(words))
@@ -142,9 +150,10 @@ test "the selection follows a person who moves" {
 }
 
 test "a screen of any size can be drawn" (columns: u8, rows: u8) {
-  var attendant = on_duty()
+  var attendant = at_a_muster()
   attendant.session.resize((Int(columns), Int(rows)))
   _ = attendant.press("")
+  _ = attendant.press("m")
   _ = attendant.press("i")
   _ = attendant.press("Eva\r")
 }
@@ -324,4 +333,36 @@ test "a form carries on after Ctrl-C and Esc, and a box is canceled" {
   _ = attendant.press("\x1b")
   _ = attendant.press("!")
   expect attendant.requests == [:enter(:failed("adit", "Eva"))] and not attendant.session.has_quit()
+}
+
+test "m swaps the underground list for the muster, and back" {
+  var attendant = at_a_muster()
+  attendant.session.resize(each((80, 24), (160, 12)))
+  attendant.desk.local = bolivia()
+  below = attendant.press("").text()
+  frame = attendant.press("m")
+  expect has_line(frame, "Muster: 2 missing") and not has_line(frame, "Underground")
+  expect has_line(frame, "Juan 02:03 north fan main silent MISSING at north")
+  expect has_line(frame, "Inés 02:02 east co 99 at east 02:02 out by portal")
+  expect attendant.press("m").text() == below
+}
+
+test "x is for the muster's selected row, wherever that moves, unless they've come out" {
+  var attendant = at_a_muster()
+  expect ui.highlighted_text(attendant.press("\tm{down}")).contains("Rosa")
+  hear(edit attendant.board, 181s, ["tag 1 at portal"])
+  _ = attendant.press("xLuis\r!{up}xLuis\r!\x1b")
+  _ = attendant.press("mmxEva\r!")
+  expect attendant.requests == [:enter(:exit("1", "Luis")), :enter(:exit("2", "Eva"))]
+}
+
+test "at 80 by 24 every key is shown, however many alarms there are" {
+  var attendant = at_a_muster()
+  attendant.warnings = Warnings { count: 1, latest: "noise ".repeat(500) }
+  for tag in 10..99 { hear(edit attendant.board, 3m, ["tag {tag} at stope"]) }
+  attendant.board.tick(at(9h))
+  (keys, other_list) = each(("", "muster"), ("m", "underground"))
+  frame = attendant.press(keys)
+  expect has_line(frame, "Tab list i inspected f failed t tag in x out r roll call a seen q quit")
+  expect has_line(frame, "Arrows select m {other_list}")
 }
