@@ -9,6 +9,7 @@ import ./news { News }
 import ./readings { FanReport, GasReading, Sensor, is_adopted }
 import ./report { Event, Refused, Report, clock_tolerance }
 import ./roll { Roll }
+import ./roll_call
 import ./wording
 
 // What the attendant can record by hand. `began` is the tunnel's state when they began the entry.
@@ -17,6 +18,8 @@ pub type Entry =
   | failed(tunnel: Text, inspector: Name)
   | sighting(tag: Word, place: Text)
   | exit(tag: Text, witness: Name)
+  | found_safe(tag: Text, speaker: Name)
+  | close_muster(closer: Name)
 
 pub type Board {
   pub readonly mine: Mine,
@@ -525,7 +528,32 @@ pub fn Board.enter(edit self, entry: Entry) {
       at = max(now, @roll.below.get(tag)?.seen else now)
       @record_exit(tag, at, Account { at: now, how: :seen_out(witness) })
     }
+    // There's no news of these, since the entry's own line in the logbook says it all.
+    :found_safe(tag, speaker) => {
+      if @why_not_safe(tag) is some(reason) { fail Refused { reason } }
+      _ = @muster.account_for(tag, Account { at: now, how: :word_of(speaker) })
+    }
+    :close_muster(_) => {
+      if @why_muster_stays() is some(reason) { fail Refused { reason } }
+      @muster.close()
+    }
   }
+}
+
+// Why nobody's word can account for this person now, or none if it can.
+pub fn Board.why_not_safe(self, tag: Text) -> Text? {
+  if not @muster.missing.has(tag) { return "{roll_call.name_and_tag(@mine, tag)} isn't missing" }
+
+  working = try @air.closed_working(@roll.below[tag].place)
+  "{roll_call.name_and_tag(@mine, tag)} was last seen at {working.name}, which is CLOSED"
+}
+
+// Why the muster can't be closed now, or none if it can.
+pub fn Board.why_muster_stays(self) -> Text? {
+  if @muster.missing.is_empty() { return none }
+
+  names = roll_call.missing(self).map(row => row.name)
+  "{names.join(", ")} {if names.size == 1 { "is" } else { "are" }} still missing"
 }
 
 fn Board.find_working(self, tunnel: Str) -> Size {

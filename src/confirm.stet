@@ -10,6 +10,8 @@ import ./wording
 pub type Proposal =
   | pass(tunnel: Text, inspector: Name, began: State)
   | exit(tag: Text, witness: Name)
+  | found_safe(tag: Text, speaker: Name)
+  | close_muster(closer: Name)
   | acknowledge
   | quit
 
@@ -41,6 +43,11 @@ fn Proposal.words(self, board: Board) -> (Text, Text) {
       person = roll_call.name_and_tag(board.mine, tag)
       ("Exit by hand", "Take {person} off the list, as seen coming out by \"{witness}\"?")
     }
+    :found_safe(tag, speaker) => {
+      person = roll_call.name_and_tag(board.mine, tag)
+      ("Found safe", "Account for {person}, as found safe by \"{speaker}\"?")
+    }
+    :close_muster(closer) => ("Close the muster", "Empty the muster, as closed by \"{closer}\"?")
     :acknowledge =>
       ("Mark the warnings as seen?", "They leave the screen, and stay in the logbook.")
     :quit => (

@@ -15,6 +15,9 @@ pub type Question =
   | tag_seen_at(place: Text)
   | witness_for(tag: Text)
   | witness_for_nobody
+  | speaker_for(tag: Text)
+  | speaker_for_nobody
+  | muster_closed_by
 
 pub data Form { question: Question, answer: Text = "" }
 
@@ -45,6 +48,12 @@ fn Question.words(self, board: Board) -> (Text, Text) {
     :witness_for(tag) =>
       ("Exit by hand", "Who saw {roll_call.name_and_tag(board.mine, tag)} come out?")
     :witness_for_nobody => ("Exit by hand", "Nobody who is below is selected.")
+    :speaker_for(tag) => {
+      person = roll_call.name_and_tag(board.mine, tag)
+      ("Found safe", "Who has spoken to {person} and found them safe?")
+    }
+    :speaker_for_nobody => ("Found safe", "Nobody is selected.")
+    :muster_closed_by => ("Close the muster", "Who is closing the muster?")
   }
 }
 
@@ -56,7 +65,9 @@ fn Form.entry(self) -> Entry? {
     :failed_by(tunnel) => :failed(tunnel, try Name.of(answer))
     :tag_seen_at(place) => :sighting(try Word.of(answer), place)
     :witness_for(tag) => :exit(tag, try Name.of(answer))
-    :witness_for_nobody => none
+    :speaker_for(tag) => :found_safe(tag, try Name.of(answer))
+    :muster_closed_by => :close_muster(try Name.of(answer))
+    :witness_for_nobody | :speaker_for_nobody => none
   }
 }
 
@@ -66,7 +77,8 @@ fn Form.hint(self, board: Board) -> Text {
     :tag_seen_at(_) if @entry() is some(:sighting(tag, _)) =>
       roll_call.name_and_tag(board.mine, tag)
     :tag_seen_at(_) => "A tag is one word."
-    :witness_for_nobody => "Press Esc, and select the person first."
-    :failed_by(_) | :witness_for(_) => ""
+    :speaker_for(tag) => board.why_not_safe(tag) else ""
+    :witness_for_nobody | :speaker_for_nobody => "Press Esc, and select the person first."
+    :failed_by(_) | :witness_for(_) | :muster_closed_by => ""
   }
 }

@@ -358,7 +358,8 @@ test "with nobody below, Ctrl-Z suspends the board" {
 }
 
 test "no control key ends the watch, whatever is open, and even right after Esc" {
-  opening = each("", "i", "f", "t", "x", "iEva\r", "xEva\r", "a", "q") + each("", "\x1b")
+  opening = each("", "i", "f", "t", "x", "s", "c", "iEva\r", "xEva\r", "cEva\r", "a", "q")
+    + each("", "\x1b")
   at_the_mine(() => {
     send(["tag 3 at east", "nonsense"])
     board = start_board()
@@ -577,5 +578,56 @@ test "a sighting that's old, ahead, torn or by hand moves someone, and they stay
     run_with_booster_stopped(9)
     send(["tag 102 at portal"])
     expect shows(board, "MISSING (1): Pedro Choque") and shows(board, "portal Juan Quispe")
+  })
+}
+
+test "the muster outlasts a restart, and closes only by name and with nobody missing" {
+  with_crew_below(first => {
+    lose_juan(first)
+    press(first, "cEva\r!")
+    expect shows(first, "Not recorded: Juan Quispe is still missing.")
+    press(first, "mxLuis\r!")
+    expect logbook().contains("Juan Quispe (tag 102) is out, seen by Luis.")
+    expect logbook().ends_with("Juan Quispe (tag 102) is accounted for: seen out by Luis.\n")
+    first.signal(:kill)
+
+    board = start_board()
+    press(board, "mCarlos\r\x1b")
+    expect shows(board, "Muster: 0 missing") and screen(board).count("north-drive 09:01 ") == 3
+    press(board, "cEva\r!")
+    expect shows(board, "Muster: empty") and logbook().contains("The muster is closed by Eva")
+    page = roll_call(board).join("\n")
+    expect page.contains("1 below") and page.contains("Rosa") and not page.contains("Muster")
+  })
+}
+
+test "a named person's word accounts for someone once the air is back, until they're caught again" {
+  with_crew_below(board => {
+    run_with_booster_stopped(1)
+    press(board, "\t\x1b[BsLuis\r!")
+    expect shows(board, "Not recorded: Juan Quispe (tag 102) was last seen at deep-stope")
+
+    run_demo_fans(1)
+    press(board, "Samuel\r\x1b")
+    expect shows(board, "MISSING (2)")
+    press(board, "SLuis\r!")
+    expect shows(board, "MISSING (1): Pedro Choque") and shows(board, "deep-stope Juan Quispe")
+
+    send(["tag 101 at deep-stope"])
+    expect shows(board, "MISSING (1): Pedro Choque IN A SHUT TUNNEL: deep-stope (3)")
+
+    run_with_booster_stopped(1)
+    press(board, "m")
+    caught = "09:00 deep-stope fan booster stopped"
+    expect screen(board)
+      .replace("│", "")
+      .contains(
+        [
+          "Pedro Choque {caught} MISSING at deep-stope",
+          "Juan Quispe {caught} MISSING at deep-stope",
+          "Rosa Mamani {caught} MISSING at deep-stope",
+          "Juan Quispe {caught} 09:00 safe, says Luis",
+        ].join("  ")
+      )
   })
 }

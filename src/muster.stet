@@ -12,7 +12,11 @@ pub data Caught { number: Size, tag: Text, tunnel: Text, at: Moment, cause: Text
 // When and how someone was accounted for.
 pub data Account { at: Moment, how: How }
 
-pub type How = out_by(exit: Text) | seen_out(witness: Name) | seen_at(place: Text)
+pub type How =
+  | out_by(exit: Text)
+  | seen_out(witness: Name)
+  | seen_at(place: Text)
+  | word_of(speaker: Name)
 
 pub data Accounted { caught: Caught, account: Account }
 
@@ -53,10 +57,17 @@ pub fn Muster.account_for(edit self, tag: Text, account: Account) -> Bool {
   true
 }
 
+pub fn Muster.close(edit self) {
+  require @missing.is_empty()
+
+  @accounted.clear()
+}
+
 pub fn How.words(self) -> Text {
   match self {
     :out_by(exit) => "out by {exit}"
     :seen_out(witness) => "seen out by {witness}"
     :seen_at(place) => "seen at {place}"
+    :word_of(speaker) => "safe, says {speaker}"
   }
 }

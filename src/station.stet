@@ -8,6 +8,7 @@ import ./board { Board, Entry, has_no_good_news, opens_nothing }
 import ./feed { Position }
 import ./mine { Mine }
 import ./muster { Muster }
+import ./news { Happening }
 import ./readings { is_adopted }
 import ./report { Refused, Report, clock_tolerance }
 import ./roll { Roll }
@@ -331,18 +332,21 @@ pub fn Station.enter(edit self, entry: Entry) -> Text {
   words
 }
 
-// A failing disk mustn't keep anyone off the list or a tunnel open, so only an exit or a pass has
-// to reach the logbook before it counts.
+// A failing disk mustn't keep anyone off the list or a tunnel open, so only good news has to
+// reach the logbook before it counts.
 fn Station.record(edit self, entry: Entry, line: Str) {
   claim if fails { identical(@board, old @board) }
-  claim if succeeds and entry is :exit(_, _) | :passed(_, _, _) {
+  claim if succeeds
+      and entry is :exit(_, _) | :passed(_, _, _) | :found_safe(_, _) | :close_muster(_) {
     Station.write_logbook(_, line) returned _
   }
 
   var changed = copy @board
   changed.enter(entry)
   match entry {
-    :exit(_, _) | :passed(_, _, _) => @write_logbook(line) catch e {
+    :exit(_, _) | :passed(_, _, _) | :found_safe(_, _) | :close_muster(_) => @write_logbook(
+      line
+    ) catch e {
       fail Refused { reason: e.unquoted() }
     }
     :sighting(_, _) | :failed(_, _) => @unlogged += line
@@ -358,6 +362,8 @@ fn describe(entry: Entry, mine: Mine) -> Text {
     :failed(tunnel, inspector) => "{tunnel} failed inspection by {inspector}, and must clear again."
     :sighting(tag, place) => "{roll_call.name_and_tag(mine, tag)} is below, at {place}."
     :exit(tag, witness) => "{roll_call.name_and_tag(mine, tag)} is out, seen by {witness}."
+    :found_safe(tag, speaker) => Happening.accounted(tag, :word_of(speaker)).words(mine)
+    :close_muster(closer) => "The muster is closed by {closer}, with nobody missing."
   }
 }
 

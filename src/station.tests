@@ -407,3 +407,48 @@ test "after a power cut at any point, a catch and its end are on the muster and 
     "Inés (tag 3) is accounted for: seen at portal.",
   ]
 }
+
+// Inés is missing in the east tunnel, whose air is back.
+fn mustering_station() -> Station {
+  var station = ready_station()
+  send("fan east stopped")
+  _ = tasks.sleep(1s)
+  send("fan east running")
+  station.update()
+  station
+}
+
+test "s and c are judged by reports that came after the last update" {
+  var station = mustering_station()
+  send("air east co 99")
+  expect station.answer(:found_safe("3", "Luis"))
+    == "Inés (tag 3) was last seen at east, which is CLOSED"
+
+  send("tag 3 out portal")
+  expect station.answer(:found_safe("3", "Luis")) == "Inés (tag 3) isn't missing"
+
+  for tag in [1, 2] { send("tag {tag} at east") }
+  expect station.answer(:close_muster("Eva")) == "Rosa, Juan are still missing"
+}
+
+test "s and c count only once they're in the logbook, whenever the disk or the power fails" {
+  var station = mustering_station()
+  is_closing = each(false, true)
+  if is_closing { _ = station.enter(:found_safe("3", "Luis")) }
+  (entry, line) = if is_closing {
+    (Entry.close_muster("Eva"), "The muster is closed by Eva, with nobody missing.")
+  } else {
+    (Entry.found_safe("3", "Luis"), "Inés (tag 3) is accounted for: safe, says Luis.")
+  }
+
+  before = copy station.board.muster
+  Fs.free_bytes = 0
+  expect station.enter(entry) fails _
+  expect station.board.muster == before
+
+  Fs.free_bytes = 1 << 20
+  Disk.power_loss_after = each(0..30)
+  _ = station.answer(entry)
+  Disk.restart(each(0..3))
+  expect reopened().board.muster == before or logbook().count(logged => logged == line) == 1
+}

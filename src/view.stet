@@ -78,7 +78,9 @@ table fan_style(status: FanStatus) -> Style {
 }
 
 spec fn needs_confirming(request: Request?) -> Bool {
-  request is some(:acknowledge | :enter(:passed(_, _, _) | :exit(_, _)))
+  request is some(
+    :acknowledge | :enter(:passed(_, _, _) | :exit(_, _) | :found_safe(_, _) | :close_muster(_))
+  )
 }
 
 spec fn is_confirmed() -> Bool {
@@ -87,8 +89,8 @@ spec fn is_confirmed() -> Bool {
 
 // This runs several times for each key or timer, so it changes things only inside a handler.
 pub fn show(edit desk: Desk, board: Board, problems: [Text], warnings: Warnings?) -> Request? {
-  // No key but ! opens a tunnel, takes anyone off the list, clears a warning, or quits with anyone
-  // below.
+  // No key but ! opens a tunnel, takes anyone off the list, accounts for anyone, closes the muster,
+  // clears a warning, or quits with anyone below.
   claim if needs_confirming(result) { is_confirmed() }
   claim before ui.quit() { board.roll.below.is_empty() or is_confirmed() }
 
@@ -121,7 +123,7 @@ pub fn show(edit desk: Desk, board: Board, problems: [Text], warnings: Warnings?
     if people.is_empty() { ui.quit() } else { desk.proposal = :quit }
   }
 
-  muster_keys(edit desk)
+  muster_keys(edit desk, board)
   notice_line(edit desk)
   if desk.form is none and desk.proposal is none { help_lines(desk) }
 
@@ -144,6 +146,8 @@ fn help_lines(desk: Desk) {
   ui.row(gap: 2, () => {
     key_label("Arrows", "select")
     key_label("m", if desk.shows_muster { "underground" } else { "muster" })
+    key_label("s", "found safe")
+    key_label("c", "close muster")
   })
 }
 
@@ -163,6 +167,8 @@ fn form_dialog(edit desk: Desk, board: Board) -> Entry? {
   match entry {
     :passed(tunnel, inspector, began) => desk.proposal = :pass(tunnel, inspector, began)
     :exit(tag, witness) => desk.proposal = :exit(tag, witness)
+    :found_safe(tag, speaker) => desk.proposal = :found_safe(tag, speaker)
+    :close_muster(closer) => desk.proposal = :close_muster(closer)
     :failed(_, _) | :sighting(_, _) => return entry
   }
 
@@ -177,6 +183,8 @@ fn confirm_dialog(edit desk: Desk, board: Board) -> Request? {
   match proposal {
     :pass(tunnel, inspector, began) => :enter(:passed(tunnel, inspector, began))
     :exit(tag, witness) => :enter(:exit(tag, witness))
+    :found_safe(tag, speaker) => :enter(:found_safe(tag, speaker))
+    :close_muster(closer) => :enter(:close_muster(closer))
     :acknowledge => :acknowledge
     :quit => {
       ui.quit()
@@ -214,15 +222,26 @@ fn entry_keys(edit desk: Desk, board: Board) {
   }
 }
 
-fn muster_keys(edit desk: Desk) {
+fn muster_keys(edit desk: Desk, board: Board) {
   if is_command('m') {
     (desk.shows_muster, desk.catch_number) = (not desk.shows_muster, none)
   }
+
+  if is_command('s') {
+    desk.ask(match desk.selected_tag(board) {
+      some(tag) => :speaker_for(tag)
+      none => :speaker_for_nobody
+    })
+  }
+
+  if is_command('c') { desk.ask(:muster_closed_by) }
 }
 
 // Who is selected in the list that's on the screen.
 fn Desk.selected_tag(self, board: Board) -> Text? {
-  if not @shows_muster { return @tag }
+  if not @shows_muster {
+    return if board.roll.below.has(try @tag) { @tag } else { none }
+  }
 
   rows = roll_call.muster_rows(board)
   rows.first_where(row => row.caught.number == @catch_number)?.caught.tag
@@ -233,7 +252,7 @@ fn Desk.ask(edit self, take question: Question) { (@form, @notice) = (Form { que
 // A refusal stays until the next request, so that it can't be missed.
 fn notice_line(edit desk: Desk) {
   match desk.notice else return {
-    :refused(text) => ui.text(text, style: danger)
+    :refused(text) => short_text(text, danger, max_rows: 3)
     :done(text) => {
       ui.text(text, style: Style { color: :green })
       if ui.after(text, notice_time) { desk.notice = none }

@@ -172,7 +172,7 @@ test "each key asks for a name or a tag, and makes one entry" {
 
 test "nothing is entered without a name, or after Esc" {
   var attendant = on_duty()
-  _ = attendant.press(each("i", "f", "t", "x") + each("\r", "  \r", "Eva\x1b"))
+  _ = attendant.press(each("i", "f", "t", "x", "s", "c") + each("\r", "  \r", "Eva\x1b"))
   _ = attendant.press("\r!")
   expect attendant.requests.is_empty()
 }
@@ -215,7 +215,7 @@ test "an exit never passes to the next person when the selected one has just com
 type Tag = Int where 1 <= it <= 3
 type Happening = seen(Tag, is_deep: Bool) | came_out(Tag) | all_came_out | arrow(is_down: Bool)
 type Happenings = List<Happening> where it.size <= 8
-type CommandLetter = i | f | t | x | r | a | q | y | n
+type CommandLetter = i | f | t | x | r | a | q | m | s | c | h | y | n
 
 test "a key and a name make only the entry that was meant, whoever has come and gone" (
   happenings: Happenings,
@@ -277,8 +277,10 @@ fn TypedKey.sent(self) -> Text {
   }
 }
 
-test "letters, spaces and Enter never open, remove, clear or quit" (typing: [TypedKey; 10]) {
-  var attendant = on_duty()
+test "letters, spaces and Enter never open, remove, account, close, clear or quit" (
+  typing: [TypedKey; 10],
+) {
+  var attendant = at_a_muster()
   attendant.warnings = Warnings { count: 1, latest: "noise" }
   _ = attendant.press(each(CommandLetter.all).name + typing.map(key => key.sent()).join("") + "\r")
   for request in attendant.requests {
@@ -291,7 +293,7 @@ test "letters, spaces and Enter never open, remove, clear or quit" (typing: [Typ
 test "a box ignores every key but ! and Esc, and Esc records nothing" {
   var attendant = on_duty()
   attendant.warnings = Warnings { count: 1, latest: "noise" }
-  asking = attendant.press(each("iEva\r", "xEva\r", "a", "q")).text()
+  asking = attendant.press(each("iEva\r", "xEva\r", "sEva\r", "cEva\r", "a", "q")).text()
   expect asking.contains("! to confirm, Esc to cancel")
   for key in ["y", "n", "\r", " ", "1", "r", "f", "a", "q", "\t", down] {
     expect attendant.press(key).text() == asking
@@ -359,10 +361,36 @@ test "x is for the muster's selected row, wherever that moves, unless they've co
 test "at 80 by 24 every key is shown, however many alarms there are" {
   var attendant = at_a_muster()
   attendant.warnings = Warnings { count: 1, latest: "noise ".repeat(500) }
+  attendant.desk.notice = :refused("Juan, ".repeat(500))
   for tag in 10..99 { hear(edit attendant.board, 3m, ["tag {tag} at stope"]) }
   attendant.board.tick(at(9h))
   (keys, other_list) = each(("", "muster"), ("m", "underground"))
   frame = attendant.press(keys)
   expect has_line(frame, "Tab list i inspected f failed t tag in x out r roll call a seen q quit")
-  expect has_line(frame, "Arrows select m {other_list}")
+  expect has_line(frame, "Arrows select m {other_list} s found safe c close muster")
+}
+
+test "s is for the selected person in either list, even if the list changes under its form" {
+  var attendant = at_a_muster()
+  hear(edit attendant.board, 3m, ["air north co 99"])
+  asking = attendant.press("\t{each("", "m")}{down}s")
+  expect has_line(asking, "Who has spoken to Rosa (tag 1) and found them safe?")
+  expect has_line(asking, "Rosa (tag 1) was last seen at north, which is CLOSED")
+
+  hear(edit attendant.board, 181s, ["tag 1 out portal"])
+  _ = attendant.press("Luis\r!cEva\r!")
+  expect attendant.requests == [:enter(:found_safe("1", "Luis")), :enter(:close_muster("Eva"))]
+}
+
+test "s is for nobody on an empty muster, or when the selected person has just come out" {
+  var attendant = on_duty()
+  _ = attendant.press("")
+  if each(true, false) {
+    _ = attendant.press("m")
+  } else {
+    hear(edit attendant.board, 2m, ["tag 2 out portal"])
+  }
+
+  _ = attendant.press("sLuis\r!")
+  expect attendant.requests == []
 }
