@@ -2,6 +2,7 @@
 import extra/term_ui as ui
 import extra/tui { Style }
 import ./air { State }
+import ./bell { Hush }
 import ./board { Board }
 import ./mine { Name }
 import ./roll_call
@@ -12,8 +13,11 @@ pub type Proposal =
   | exit(tag: Text, witness: Name)
   | found_safe(tag: Text, speaker: Name)
   | close_muster(closer: Name)
+  | hush(Hush)
   | acknowledge
   | quit
+
+const max_rows = 10
 
 pub type Answer = pending | canceled | confirmed
 
@@ -22,7 +26,8 @@ pub fn Proposal.show(self, board: Board) -> Answer {
   var answer = Answer.pending
   (title, words) = @words(board)
   ui.dialog("confirm", title, width: :fixed(60), () => {
-    ui.text(words)
+    // A hush may name a whole shift, which mustn't push the keys out of the box.
+    ui.column(height: :at_most(max_rows), () => ui.text(words))
     if self is :pass(tunnel, _, began) {
       ui.text(wording.pass_hint(board.air, tunnel, began), style: Style { color: :yellow })
     }
@@ -48,6 +53,7 @@ fn Proposal.words(self, board: Board) -> (Text, Text) {
       ("Found safe", "Account for {person}, as found safe by \"{speaker}\"?")
     }
     :close_muster(closer) => ("Close the muster", "Empty the muster, as closed by \"{closer}\"?")
+    :hush(hush) => ("Hush the bell?", "The alarms stay on the screen for {hush.names(board.mine)}.")
     :acknowledge =>
       ("Mark the warnings as seen?", "They leave the screen, and stay in the logbook.")
     :quit => (

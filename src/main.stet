@@ -5,9 +5,11 @@ import cli
 import io
 import screen_io { ScreenIo }
 import system
+import tasks
 import terminal
 import zone
 import extra/term_ui as ui
+import ./bell { Bell }
 import ./board { Entry }
 import ./station { Station }
 import ./view { Notice }
@@ -23,17 +25,41 @@ const time_to_stop = 5s
 
 const tick = 250ms
 
-type App { station: Station, desk: view.Desk }
+const ring_every = 5s
+
+type App { station: Station, bell: Bell, desk: view.Desk }
 
 fn step(edit app: App) {
   edit station = app.station
-  if ui.every("tick", tick) { station.update() }
-  request =
-    view.show(edit app.desk, station.board, station.problems(), station.warnings) else return
+  if ui.every("tick", tick) {
+    station.update()
+    app.bell.watch(station.board)
+  }
+
+  sound(app.bell)
+  request = view.show(edit app.desk, station.board, app.bell, station.problems(), station.warnings)
+    else return
   match request {
     :acknowledge => station.acknowledge()
     :enter(entry) => app.desk.notice = enter(edit station, entry)
     :save_roll_call => app.desk.notice = save_roll_call(edit station, app.desk.local)
+    :hush(hush) => {
+      app.bell.hush(hush)
+      station.note("The bell is hushed for {hush.names(station.board.mine)}.")
+    }
+  }
+
+  app.bell.watch(station.board)
+}
+
+// The timers are named for the latest alarm, so each new one rings at once.
+fn sound(bell: Bell) {
+  if not bell.is_ringing() { return }
+
+  is_new = ui.after("first ring {bell.raised}", 0s)
+  if ui.every("ring {bell.raised}", ring_every) or is_new {
+    // A terminal that has stopped taking output mustn't keep the board from its reports.
+    _ = tasks.limit_waits(tick, () => ScreenIo.draw("\x07"))
   }
 }
 
@@ -77,7 +103,8 @@ fn main() -> u8 {
   var station = Station.open(folder) catch e { return report(e.reason) }
   local = zone.local(system.time_zone()) catch e { return report("{e}") }
   station.update()
-  var app = App { station, desk: view.Desk { local } }
+  var app = App { station, bell: Bell.new(), desk: view.Desk { local } }
+  app.bell.watch(app.station.board)
   ending = run_on_screen(edit app) catch e { return report("can't use the terminal: {e}") }
 
   app.station.save()

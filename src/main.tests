@@ -358,6 +358,7 @@ test "with nobody below, Ctrl-Z suspends the board" {
 }
 
 test "no control key ends the watch, whatever is open, and even right after Esc" {
+  set_time_limit(120s)
   opening = each("", "i", "f", "t", "x", "s", "c", "iEva\r", "xEva\r", "cEva\r", "a", "q")
     + each("", "\x1b")
   at_the_mine(() => {
@@ -516,16 +517,26 @@ fn run_with_booster_stopped(seconds: Int) {
   }
 }
 
+fn rings(board: HostProcess) -> Int { board.terminal_output().count("\x07") }
+
+fn rings_during(board: HostProcess, action: fn()) -> Int {
+  before = rings(board)
+  action()
+  rings(board) - before
+}
+
 // Bad air catches all three, and a minute later only Juan is missing.
 fn lose_juan(board: HostProcess) {
   send(["air north-drive co 400"])
   expect shows(board, "MISSING (3): Juan Quispe, Pedro Choque, Rosa Mamani IN A SHUT TUNNEL")
+  expect rings(board) == 1
   expect logbook().count("is closed: co 400 at north-drive.") == 3
   expect logbook().count("by co 400 at north-drive.") == 3
 
   run_demo_fans(60)
   send(["tag 101 at main-adit", "tag 102 at old-raise", "tag 103 out portal"])
   expect shows(board, "MISSING (1): Juan Quispe Fans:")
+  expect rings_during(board, () => run_demo_fans(10)) == 2
 }
 
 test "bad air musters everyone downstream, and someone who's seen off the map stays missing" {
@@ -589,6 +600,7 @@ test "the muster outlasts a restart, and closes only by name and with nobody mis
     press(first, "mxLuis\r!")
     expect logbook().contains("Juan Quispe (tag 102) is out, seen by Luis.")
     expect logbook().ends_with("Juan Quispe (tag 102) is accounted for: seen out by Luis.\n")
+    expect rings_during(first, () => run_demo_fans(10)) == 0
     first.signal(:kill)
 
     board = start_board()
@@ -629,5 +641,84 @@ test "a named person's word accounts for someone once the air is back, until the
           "Juan Quispe {caught} 09:00 safe, says Luis",
         ].join("  ")
       )
+  })
+}
+
+test "the bell rings at once and every 5 seconds, even with a form or a box open" {
+  keys = each("", "i", "q")
+  with_crew_below(board => {
+    press(board, keys)
+    expect rings(board) == 0
+    for second in 0..11 {
+      expect rings_during(board, () => run_with_booster_stopped(1))
+        == if second % 5 == 0 { 1 } else { 0 }
+    }
+  })
+}
+
+test "h hushes just the alarms that stood when it was pressed, until a restart" {
+  with_crew_below(board => {
+    run_with_booster_stopped(1)
+    press(board, "Hugo\r\x1b")
+    expect rings_during(board, () => run_with_booster_stopped(5)) == 1
+
+    press(board, "h")
+    send(["tag 101 at return-way"])
+    expect rings_during(board, () => run_with_booster_stopped(1)) == 1
+    press(board, "!")
+    expect rings_during(board, () => run_with_booster_stopped(5)) == 1
+    expect logbook().ends_with("hushed for Juan Quispe (tag 102), Pedro Choque (tag 103).\n")
+
+    press(board, "h!")
+    expect rings_during(board, () => run_with_booster_stopped(10)) == 0
+    expect shows(board, "MISSING (3): Juan Quispe, Pedro Choque, Rosa Mamani")
+    expect logbook().ends_with("The bell is hushed for Rosa Mamani (tag 101).\n")
+
+    board.signal(:kill)
+    restarted = start_board()
+    wait(100ms)
+    expect rings(restarted) == 1
+  })
+}
+
+test "someone who is overdue rings the bell, and again when they're caught, until they come out" {
+  with_crew_below(board => {
+    send(["tag 201 at east-drive"])
+    expect rings_during(board, () => run_demo_fans(91)) == 1
+    press(board, "mh!")
+    expect shows(board, "OVERDUE: Puma (1)") and shows(board, "Muster: empty")
+    expect rings_during(board, () => run_demo_fans(6)) == 0
+
+    for _ in 0..7 {
+      send(["fan main running", "fan booster running"])
+      wait(1s)
+    }
+
+    expect shows(board, "east-drive fan east silent MISSING") and rings(board) == 2
+    send(["tag 201 out ladderway"])
+    expect rings_during(board, () => run_demo_fans(10)) == 0
+    expect shows(board, "Inés Condori 09:01 east-drive fan east silent 09:01 out by ladderway")
+  })
+}
+
+test "with a full disk s is refused, but h works, and a catch is kept for when it's mended" {
+  with_crew_below(board => {
+    run_with_booster_stopped(1)
+    run_demo_fans(1)
+    set_disk_fault(:full)
+    press(board, "msLuis\r!")
+    expect shows(board, "Not recorded") and shows(board, "MISSING (2)")
+    press(board, "h!")
+    expect rings_during(board, () => run_demo_fans(6)) == 0
+
+    send(["air north-drive co 99"])
+    expect rings_during(board, () => run_demo_fans(1)) == 1
+    set_disk_fault(:ok)
+    run_demo_fans(1)
+    expect logbook().contains("Rosa Mamani (tag 101) is missing, caught at north-drive by co 99")
+    expect logbook().contains("hushed") and not logbook().contains("Luis")
+
+    board.signal(:kill)
+    expect shows(start_board(), "MISSING (3)")
   })
 }

@@ -304,6 +304,12 @@ fn Station.log(edit self, at: Moment, words: Str) {
 
 fn logbook_line(at: Moment, words: Str) -> Text { "{at} {printf.replace_control_chars(words)}\n" }
 
+// Adds a line to the logbook, now or once the disk works.
+pub fn Station.note(edit self, words: Str) {
+  @log(@board.now(), words)
+  @save()
+}
+
 pub fn Station.acknowledge(edit self) { (@warnings, @has_unsaved_changes) = (none, true) }
 
 // Records what the attendant has entered, and returns the logbook's words for it.

@@ -3,6 +3,7 @@
 import zone { Zone }
 import extra/term_ui as ui
 import extra/tui { Run, Style }
+import ./bell { Bell, Hush }
 import ./board { Board, Entry }
 import ./confirm { Proposal }
 import ./form { Form, Question }
@@ -31,7 +32,7 @@ pub data Desk {
 }
 
 // What the attendant has asked for. The view changes nothing but its Desk, so the caller does it.
-pub type Request = acknowledge | enter(Entry) | save_roll_call
+pub type Request = acknowledge | enter(Entry) | hush(Hush) | save_roll_call
 
 const plain = Style {}
 const danger = Style { color: :red, bold: true }
@@ -79,7 +80,9 @@ table fan_style(status: FanStatus) -> Style {
 
 spec fn needs_confirming(request: Request?) -> Bool {
   request is some(
-    :acknowledge | :enter(:passed(_, _, _) | :exit(_, _) | :found_safe(_, _) | :close_muster(_))
+    :acknowledge
+      | :hush(_)
+      | :enter(:passed(_, _, _) | :exit(_, _) | :found_safe(_, _) | :close_muster(_))
   )
 }
 
@@ -88,9 +91,15 @@ spec fn is_confirmed() -> Bool {
 }
 
 // This runs several times for each key or timer, so it changes things only inside a handler.
-pub fn show(edit desk: Desk, board: Board, problems: [Text], warnings: Warnings?) -> Request? {
+pub fn show(
+  edit desk: Desk,
+  board: Board,
+  bell: Bell,
+  problems: [Text],
+  warnings: Warnings?,
+) -> Request? {
   // No key but ! opens a tunnel, takes anyone off the list, accounts for anyone, closes the muster,
-  // clears a warning, or quits with anyone below.
+  // hushes the bell, clears a warning, or quits with anyone below.
   claim if needs_confirming(result) { is_confirmed() }
   claim before ui.quit() { board.roll.below.is_empty() or is_confirmed() }
 
@@ -124,8 +133,9 @@ pub fn show(edit desk: Desk, board: Board, problems: [Text], warnings: Warnings?
   }
 
   muster_keys(edit desk, board)
+  if bell.is_ringing() and is_command('h') { desk.proposal = :hush(bell.ringing_now()) }
   notice_line(edit desk)
-  if desk.form is none and desk.proposal is none { help_lines(desk) }
+  if desk.form is none and desk.proposal is none { help_lines(desk, bell) }
 
   // A form that Ctrl-C interrupted waits until the box is answered.
   if desk.proposal is none and form_dialog(edit desk, board) is some(entry) {
@@ -137,7 +147,7 @@ pub fn show(edit desk: Desk, board: Board, problems: [Text], warnings: Warnings?
 
 // Tab and the arrows belong to the widgets, so `key_help` doesn't list them. The muster's keys are
 // kept out of it too, since they need a second row at 80 columns.
-fn help_lines(desk: Desk) {
+fn help_lines(desk: Desk, bell: Bell) {
   ui.row(gap: 2, () => {
     key_label("Tab", "list")
     ui.key_help()
@@ -148,6 +158,7 @@ fn help_lines(desk: Desk) {
     key_label("m", if desk.shows_muster { "underground" } else { "muster" })
     key_label("s", "found safe")
     key_label("c", "close muster")
+    if bell.is_ringing() { key_label("h", "hush") }
   })
 }
 
@@ -185,6 +196,7 @@ fn confirm_dialog(edit desk: Desk, board: Board) -> Request? {
     :exit(tag, witness) => :enter(:exit(tag, witness))
     :found_safe(tag, speaker) => :enter(:found_safe(tag, speaker))
     :close_muster(closer) => :enter(:close_muster(closer))
+    :hush(hush) => :hush(hush)
     :acknowledge => :acknowledge
     :quit => {
       ui.quit()

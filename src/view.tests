@@ -8,6 +8,7 @@ const down = "\x1b[B"
 
 type Attendant {
   board: Board,
+  bell: Bell = Bell.new(),
   requests: List<Request> = [],
   warnings: Warnings? = none,
   desk: Desk = Desk { local: Zone.new_utc() },
@@ -15,9 +16,10 @@ type Attendant {
 }
 
 fn Attendant.press(edit self, keys: Str) -> Frame {
+  @bell.watch(@board)
   @session.send_keys(keys)
   @session.render((edit provider) => with ui.View = edit provider {
-    if show(edit @desk, @board, [], @warnings) is some(request) { @requests.push(request) }
+    if show(edit @desk, @board, @bell, [], @warnings) is some(request) { @requests.push(request) }
   })
 }
 
@@ -277,7 +279,7 @@ fn TypedKey.sent(self) -> Text {
   }
 }
 
-test "letters, spaces and Enter never open, remove, account, close, clear or quit" (
+test "letters, spaces and Enter never open, remove, account, close, hush, clear or quit" (
   typing: [TypedKey; 10],
 ) {
   var attendant = at_a_muster()
@@ -291,9 +293,9 @@ test "letters, spaces and Enter never open, remove, account, close, clear or qui
 }
 
 test "a box ignores every key but ! and Esc, and Esc records nothing" {
-  var attendant = on_duty()
+  var attendant = at_a_muster()
   attendant.warnings = Warnings { count: 1, latest: "noise" }
-  asking = attendant.press(each("iEva\r", "xEva\r", "sEva\r", "cEva\r", "a", "q")).text()
+  asking = attendant.press(each("iEva\r", "xEva\r", "sEva\r", "cEva\r", "h", "a", "q")).text()
   expect asking.contains("! to confirm, Esc to cancel")
   for key in ["y", "n", "\r", " ", "1", "r", "f", "a", "q", "\t", down] {
     expect attendant.press(key).text() == asking
@@ -317,7 +319,7 @@ test "every letter does the same in either case" {
   letter = "{Char(u8(each(97..=122)))}"
   var outcomes = List<(List<Request>, Bool, Text)>()
   for key in [letter, letter.upper_ascii()] {
-    var attendant = on_duty()
+    var attendant = at_a_muster()
     attendant.warnings = Warnings { count: 1, latest: "noise" }
     shown = attendant.press(key).text()
     _ = attendant.press("7\r!")
@@ -367,7 +369,8 @@ test "at 80 by 24 every key is shown, however many alarms there are" {
   (keys, other_list) = each(("", "muster"), ("m", "underground"))
   frame = attendant.press(keys)
   expect has_line(frame, "Tab list i inspected f failed t tag in x out r roll call a seen q quit")
-  expect has_line(frame, "Arrows select m {other_list} s found safe c close muster")
+  expect has_line(frame, "Arrows select m {other_list} s found safe c close muster h hush")
+  expect has_line(attendant.press("h"), "! to confirm, Esc to cancel")
 }
 
 test "s is for the selected person in either list, even if the list changes under its form" {
