@@ -1,5 +1,7 @@
+import ./air { State }
 import ./board { Board }
 import ./report { Report }
+import ./roll_call
 import ./samples { at, dated, hear, pass, sample_mine, ventilated_board }
 
 // Five minutes into the shift, every tunnel is open, Rosa is in the north and Juan in the stope.
@@ -93,4 +95,135 @@ test "a map edit accounts for nobody, and catches those whose tunnel it closes" 
   resumed = Board.resume(mine, board.roll, board.air, board.muster)
   expect resumed.muster.missing.map((_, caught) => caught.cause)
     == ["fan booster stopped", "co 20 at north"]
+}
+
+type Tag = Int where 1 <= it <= 2
+type Place = Int where 0 <= it < 5
+type Skew = Int where -8 <= it <= 8
+type Source = reader | torn_line | hand
+
+type Step =
+  | sighting(Tag, Place, Skew, Source)
+  | exit(Tag, Skew, is_by_hand: Bool)
+  | booster(is_running: Bool)
+  | north_air(is_safe: Bool)
+  | silence
+  | reopening
+  | word(Tag)
+  | closing
+  | restart
+
+type ModelRow { tag: Text, tunnel: Text, at: Moment, is_missing: Bool = true }
+
+// The muster by the ticket's words. It takes the list and the tunnels from the board.
+type Model { rows: List<ModelRow> = [] }
+
+fn state_at(board: Board, tag: Text) -> State? {
+  place = try board.roll.below.get(tag)?.place
+  board.air.workings.first_where(working => working.name == place)?.state
+}
+
+fn Model.caught_at(self, tag: Text) -> Moment? {
+  @rows.first_where(row => row.tag == tag and row.is_missing)?.at
+}
+
+fn Model.look(edit self, board: Board) {
+  for tag, presence in board.roll.below {
+    if state_at(board, tag) is some(:closed) and @caught_at(tag) is none {
+      @rows.push(ModelRow { tag, tunnel: presence.place, at: board.now() })
+    }
+  }
+}
+
+fn Model.account_for(edit self, tag: Text) {
+  for edit row in @rows {
+    if row.tag == tag { row.is_missing = false }
+  }
+}
+
+fn Model.play(edit self, edit board: Board, step: Step) {
+  now = board.now()
+  match step {
+    :sighting(number, index, skew, source) => {
+      (tag, place) = ("{number}", ["portal", "adit", "north", "stope", "dump"][index])
+      sent = now + 1s * skew
+      is_latest = sent >= (board.roll.below.get(tag)?.seen else sent)
+      if source is :hand {
+        board.enter(:sighting(tag, place))
+      } else {
+        board.apply(Report.parse("{sent} tag {tag} at {place}"), now, source is :torn_line)
+      }
+
+      is_safe = place == "portal" or state_at(board, tag) is some(:open(_))
+      is_later = @caught_at(tag) is some(caught) and sent > caught
+      if source is :reader and skew <= 5 and is_latest and is_later and is_safe {
+        @account_for(tag)
+      }
+    }
+    :exit(tag, _, true) => {
+      board.enter(:exit("{tag}", "Luis")) catch _ { return }
+      @account_for("{tag}")
+    }
+    :exit(tag, skew, false) => {
+      board.apply(Report.parse("{now + 1s * skew} tag {tag} out portal"), now) catch _ { return }
+      @account_for("{tag}")
+    }
+    :booster(true) => board.apply(Report.parse("{now} fan booster running"), now)
+    :booster(false) => board.apply(Report.parse("{now} fan booster stopped"), now)
+    :north_air(true) => board.apply(Report.parse("{now} air north co 1"), now)
+    :north_air(false) => board.apply(Report.parse("{now} air north co 99"), now)
+    :silence => board.tick(now + 1m)
+    :reopening => {
+      for beat in 1..=11 {
+        for words in ["fan main running", "fan booster running", "air north co 1"] {
+          board.tick(now + 30s * beat)
+          @look(board)
+          board.apply(Report.parse("{board.now()} {words}"), board.now())
+        }
+      }
+
+      for tunnel in ["adit", "north", "stope"] {
+        board.enter(pass(board, tunnel)) catch _ {}
+      }
+    }
+    :word(number) => {
+      tag = "{number}"
+      if @caught_at(tag) is none or state_at(board, tag) is some(:closed) {
+        expect board.enter(:found_safe(tag, "Luis")) fails _
+      } else {
+        board.enter(:found_safe(tag, "Luis"))
+        @account_for(tag)
+      }
+    }
+    :closing => if @rows.any(row => row.is_missing) {
+      expect board.enter(:close_muster("Eva")) fails _
+    } else {
+      board.enter(:close_muster("Eva"))
+      @rows.clear()
+    }
+    :restart => {
+      saved = json.decode<Muster>(json.encode(board.muster))
+      board = Board.resume(sample_mine(), board.roll, board.air, saved)
+    }
+  }
+}
+
+test "the muster agrees with a model that looks at everyone after every step" (steps: List<Step>) {
+  var board = working_board(), model = Model {}
+  for step in steps {
+    board.tick(board.now() + 1s)
+    model.look(board)
+    model.play(edit board, step)
+    model.look(board)
+
+    rows = roll_call.muster_rows(board).map(row => ModelRow {
+      tag: row.caught.tag,
+      tunnel: row.caught.tunnel,
+      at: row.caught.at,
+      is_missing: row.account is none,
+    })
+
+    // Juan has tag 2, and comes before Rosa.
+    expect rows == model.rows.sorted_by(row => (not row.is_missing, row.at, row.tag != "2"))
+  }
 }
