@@ -21,11 +21,15 @@ play_shift() {
       30) send "tag 101 at north-drive" "tag 102 at deep-stope" "tag 103 at deep-stope" ;;
       33) send "tag 201 at east-drive" "tag 202 at east-drive" ;;
       45) booster=stopped ;;
-      52) send "tag 102 at north-drive" "tag 103 at north-drive" ;;
+      # The stop has caught Juan and Pedro. Juan reaches an exit, and Pedro waits to be spoken to.
+      52) send "tag 102 at portal" ;;
       55) booster=running ;;
       70) send "air east-drive co 85" ;;
       76) send "tag 201 out ladderway" ;;
       85) send "air east-drive co 4" ;;
+      # The main fan's silence has caught Rosa too. Once everyone is out, the muster can be closed.
+      150) send "tag 101 out portal" "tag 102 out portal" "tag 103 out portal" ;;
+      155) send "tag 202 out ladderway" ;;
     esac
     send "fan booster $booster" "fan east running"
     # The main fan says nothing for a quarter of a minute.

@@ -55,10 +55,16 @@ fn main() {
   wait_for(terminal, edit screen, "1 of 1 open")
   io.append_lines("pit/reports.log", "{Clock.now()} fan main stopped\n")
   wait_for(terminal, edit screen, "fan main stopped")
+  wait_for(terminal, edit screen, "MISSING (1): Rosa")
+  terminal.add("h!".bytes)
   terminal.add("r".bytes)
   wait_for(terminal, edit screen, "Saved roll-call-")
   terminal.add("xLuis\r!".bytes)
   wait_for(terminal, edit screen, "0 below")
+  terminal.add("m".bytes)
+  wait_for(terminal, edit screen, "seen out by Luis")
+  terminal.add("cEva\r!".bytes)
+  wait_for(terminal, edit screen, "Muster: empty")
   terminal.add("q".bytes)
 
   // Read to the end, since it can't end while the terminal's buffer is full.
