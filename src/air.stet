@@ -141,6 +141,13 @@ fn Working.has_plan_of(self, other: Working) -> Bool {
     and @upstream == other.upstream
 }
 
+// No tunnel closes without a word to the caller.
+spec fn reports_closings(before: [Working], after: [Working], closed: [Working]) -> Bool {
+  closed.size > 0 or every index, working in after {
+    if working.state is :closed { before.get(index)?.state is some(:closed) }
+  }
+}
+
 // Closes the tunnels that have lost their air, and starts the timers of those that have it back.
 // Returns the ones that it closed, as do the methods that call it.
 fn settle(edit workings: List<Working>, readings: Readings, now: Moment) -> List<Working> {
@@ -152,6 +159,8 @@ fn settle(edit workings: List<Working>, readings: Readings, now: Moment) -> List
   claim every working in workings {
     (working.state is :closed) == not readings.is_ventilated(working.upstream, now)
   }
+
+  claim reports_closings(old workings, workings, result)
 
   var closed = List<Working>()
   for edit working in workings {

@@ -4,7 +4,7 @@ import ./air {
   Air, Inspection, State, Working, follows_map, gains_nothing, has_fresh_timers, is_carried_over,
 }
 import ./mine { Mine, Name, Word }
-import ./muster { Account, Muster }
+import ./muster { Account, Muster, accounts_for_nobody, is_closed, keeps_rows, overlooks_nobody }
 import ./news { News }
 import ./readings { FanReport, GasReading, Sensor, is_adopted }
 import ./report { Event, Refused, Report, clock_tolerance }
@@ -27,7 +27,7 @@ pub type Board {
   pub readonly air: Air,
   pub readonly muster: Muster,
   // What has happened since `take_news` was last called.
-  news: List<News> = [],
+  pub readonly news: List<News> = [],
 }
   // The air is always judged by the map that the board was started with, and never an earlier one.
   claim follows_map(@air, @mine)
@@ -35,6 +35,13 @@ pub type Board {
 
   // Neither a report nor the passing of time opens a tunnel.
   claim every pub method except [enter] { opens_nothing(old @air, @air) }
+
+  // Anyone whose last place is closed is missing. Only an entry takes a row off the muster, and
+  // only a report or an entry accounts for anyone.
+  claim @muster.is_new or overlooks_nobody(@muster, @roll, @air)
+  claim every pub method { old @muster.is_new or not @muster.is_new }
+  claim every pub method except [enter] { keeps_rows(old @muster, @muster) }
+  claim every pub method except [apply, enter] { accounts_for_nobody(old @muster, @muster) }
 
 pub spec fn opens_nothing(before: Air, after: Air) -> Bool {
   after.workings.size == before.workings.size and every index, working in after.workings {
@@ -142,6 +149,11 @@ pub spec fn has_no_good_news(before: Board, after: Board) -> Bool {
     })
 }
 
+spec fn is_safe_place(board: Board, place: Text) -> Bool {
+  board.mine.has_exit(place)
+    or any working in board.air.workings { working.name == place and working.state is :open(_) }
+}
+
 spec fn is_safe_air(mine: Mine, gas: Text, value: Text) -> Bool {
   mine.gas(gas) is some(limits) and limits.is_safe(value)
 }
@@ -166,6 +178,7 @@ pub fn Board.resume(take mine: Mine, take roll: Roll, saved: Air, take muster: M
   claim result.now() == saved.now
   claim every working in result.air.workings { is_carried_over(working, saved) }
   claim is_adopted(result.air.readings, saved.readings, result.mine)
+  claim keeps_rows(old muster, result.muster) and accounts_for_nobody(old muster, result.muster)
 
   air = Air.resume(mine, saved)
   var news = closings(air.closed_since(saved), air)
@@ -175,11 +188,17 @@ pub fn Board.resume(take mine: Mine, take roll: Roll, saved: Air, take muster: M
 
 // A new board has read the waiting reports.
 pub fn Board.begin_muster(edit self) {
+  claim identical(@roll, old @roll) and identical(@air, old @air) and not @muster.is_new
+
   @muster.check_everyone(@roll, @air, edit @news)
   @muster.begin()
 }
 
-pub fn Board.take_news(edit self) -> List<News> { replace(edit @news, []) }
+pub fn Board.take_news(edit self) -> List<News> {
+  claim identical(result, old @news) and identical(self, Board { ..old self, news: [] })
+
+  replace(edit @news, [])
+}
 
 fn closings(closed: [Working], air: Air) -> List<News> {
   closed.map(working => News {
@@ -196,6 +215,12 @@ fn note_closed(
   edit muster: Muster,
   edit news: List<News>,
 ) {
+  claim muster.is_new == old muster.is_new
+  claim keeps_rows(old muster, muster) and accounts_for_nobody(old muster, muster)
+  claim identical(muster, old muster) or not news.is_empty()
+  claim if closed.is_empty() { identical(muster, old muster) }
+  claim closed.is_empty() or muster.is_new or overlooks_nobody(muster, roll, air)
+
   if closed.is_empty() { return }
 
   news.append(closings(closed, air))
@@ -227,15 +252,28 @@ fn Board.shows_safe(self, tag: Text, place: Text, at: Moment) -> Bool {
 
 // `at` is none if the report's own date can't be used.
 fn Board.report_sighting(edit self, tag: Text, place: Text, at: Moment?, is_torn: Bool) {
+  claim identical(@air, old @air) and identical(@mine, old @mine)
+  claim @muster.is_new == old @muster.is_new and keeps_rows(old @muster, @muster)
+  claim every other, caught in old @muster.missing {
+    @muster.missing.get(other) == some(caught)
+      or (other == tag
+        and not is_torn
+        and at is some(sent)
+        and caught.at < sent
+        and @roll.below.get(tag)?.place == place
+        and is_safe_place(self, place))
+  }
+
+  now = @now()
   if at is some(sent) {
     if not is_torn and @shows_safe(tag, place, sent) {
       account = Account { at: sent, how: :seen_at(place) }
-      account_for(tag, account, @air.now, edit @muster, edit @news)
+      account_for(tag, account, now, edit @muster, edit @news)
     }
 
-    @roll.record_sighting(tag, place, sent, @now())
+    @roll.record_sighting(tag, place, sent, now)
   } else {
-    @roll.record_undated_sighting(tag, place, @now())
+    @roll.record_undated_sighting(tag, place, now)
   }
 
   if not @muster.is_new { @muster.check(tag, @roll.below[tag].place, @air, edit @news) }
@@ -269,6 +307,8 @@ pub fn Board.tick(edit self, clock: Moment) {
   claim identical(@roll, old @roll)
   claim 0s <= @now() - clock <= 5s
   claim @now() == clock or @now() == old @now()
+  claim overlooks_nobody(@muster, @roll, @air)
+  claim identical(@muster, old @muster) or not @news.is_empty()
   claim hides_no_break(old @air, @air)
 
   // Time alone neither renews a fan's report nor ends bad air or a stop.
@@ -412,6 +452,20 @@ pub fn Board.apply(edit self, report: Report, clock: Moment, is_torn: Bool = fal
 
   claim hides_no_break(old @air, @air)
 
+  // A report accounts for someone only if it's their own accepted exit, or a later sighting on a
+  // whole line that puts them in a safe place.
+  claim every tag, caught in old @muster.missing {
+    @muster.missing.get(tag) == some(caught)
+      or (report.event is :exit(leaver, _) and leaver == tag and succeeds)
+      or (report.event is :sighting(seen, place)
+        and seen == tag
+        and not is_torn
+        and caught.at < report.at
+        and report.at - @now() <= 5s
+        and @roll.below.get(tag)?.place == place
+        and is_safe_place(self, place))
+  }
+
   now = @time_by(clock)
   is_postdated = report.at - now > clock_tolerance
   at = min(report.at, now)
@@ -509,6 +563,33 @@ pub fn Board.enter(edit self, entry: Entry) {
   claim restarts_no_shift(old @roll, @roll)
   claim delays_no_alarm(old @roll, @roll, @now())
   claim backdates_nobody(old @roll, @roll, @now())
+
+  // Nobody in a closed tunnel is overlooked. Only their own exit or someone's word accounts for
+  // them, and that word counts exactly when they're missing and their last place isn't closed.
+  claim if overlooks_nobody(old @muster, old @roll, old @air) {
+    overlooks_nobody(@muster, @roll, @air)
+  }
+
+  claim every tag, caught in old @muster.missing {
+    @muster.missing.get(tag) == some(caught)
+      or (entry is :exit(named, _) | :found_safe(named, _) and named == tag and succeeds)
+  }
+
+  claim if entry is :found_safe(tag, _) and (old @roll).below.get(tag) is some(presence) {
+    succeeds == ((old @muster).missing.has(tag) and not is_closed(old @air, presence.place))
+  }
+
+  claim if succeeds and entry is :exit(tag, _) | :found_safe(tag, _) {
+    not @muster.missing.has(tag)
+  }
+
+  // The muster loses rows only when it's closed, which it can be exactly when nobody is missing.
+  claim if entry is :close_muster(_) { succeeds == (old @muster).missing.is_empty() }
+  claim if succeeds and entry is :close_muster(_) {
+    @muster.missing.is_empty() and @muster.accounted.is_empty()
+  } else {
+    keeps_rows(old @muster, @muster)
+  }
 
   now = @now()
   match entry {

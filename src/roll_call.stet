@@ -121,6 +121,16 @@ pub fn missing(board: Board) -> List<MusterRow> {
 }
 
 pub fn muster_rows(board: Board) -> List<MusterRow> {
+  // Every catch has a row, with its account if it has one, and there are no others.
+  claim result.size == board.muster.missing.size + board.muster.accounted.size
+  claim every _, caught in board.muster.missing {
+    result.any(row => row.caught == caught and row.account is none)
+  }
+
+  claim every kept in board.muster.accounted {
+    result.any(row => row.caught == kept.caught and row.account == some(kept.account))
+  }
+
   accounted = board.muster.accounted.map(row => muster_row(board.mine, row.caught, row.account))
   missing(board) + by_catch(accounted)
 }

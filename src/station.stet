@@ -7,7 +7,7 @@ import ./air { Air, Working, has_fresh_timers, is_carried_over }
 import ./board { Board, Entry, has_no_good_news, opens_nothing }
 import ./feed { Position }
 import ./mine { Mine }
-import ./muster { Muster }
+import ./muster { Muster, accounts_for_nobody, keeps_rows, overlooks_nobody }
 import ./news { Happening }
 import ./readings { is_adopted }
 import ./report { Refused, Report, clock_tolerance }
@@ -47,6 +47,7 @@ pub type Station {
   // list.
   claim every pub method except [enter] { loses_only_leavers(old @board.roll, @board.roll) }
   claim every pub method except [enter] { opens_nothing(old @board.air, @board.air) }
+  claim every pub method except [enter] { keeps_rows(old @board.muster, @board.muster) }
 
 pub data CannotStart { reason: Text }
 
@@ -77,6 +78,8 @@ pub fn Station.open(take folder: Path) -> Station {
 
 spec fn Station.carries_on_from(self, saved: Saved) -> Bool {
   identical(@board.roll, saved.roll)
+    and keeps_rows(saved.muster, @board.muster)
+    and accounts_for_nobody(saved.muster, @board.muster)
     and @position == saved.position
     and is_adopted(@board.air.readings, saved.air.readings, @board.mine)
     and every working in @board.air.workings { is_carried_over(working, saved.air) }
@@ -118,15 +121,17 @@ pub fn Station.problems(self) -> List<Text> {
 
 spec fn has_same_states(one: Board, other: Board) -> Bool {
   identical(one.roll, other.roll)
+    and identical(one.muster, other.muster)
     and one.air.workings.map(working => working.state)
       == other.air.workings.map(working => working.state)
 }
 
-// The last thing that this call saved has the board's list and air.
+// The last thing that this call saved has the board's list, air and muster.
 spec fn is_saved(board: Board) -> Bool {
   last store(_, saved) returned _
     and identical(saved.roll, board.roll)
     and identical(saved.air, board.air)
+    and identical(saved.muster, board.muster)
 }
 
 spec fn Station.is_save_failing(self) -> Bool { @has_unsaved_changes and @save_problem is not none }
@@ -142,14 +147,15 @@ spec fn loses_only_leavers(before: Roll, after: Roll) -> Bool {
 
 // Takes in the new reports, and brings the board up to the present.
 pub fn Station.update(edit self) {
-  // Any change to the list or a tunnel is saved at once, even if only the clock caused it, or else
-  // the fault is recorded.
+  // Any change to the list, a tunnel or the muster is saved at once, even if only the clock caused
+  // it, or else the fault is recorded.
   claim if not has_same_states(@board, old @board) { is_saved(@board) or @is_save_failing() }
 
   // Time passes, and so fans fall silent, even while the reports can't be read.
   claim any Clock.now() returned clock { 0s <= @board.now() - clock <= 5s }
 
   claim has_fresh_timers(@board.air, old @untimed)
+  claim overlooks_nobody(@board.muster, @board.roll, @board.air)
 
   untimed = replace(edit @untimed, [])
   clock = Clock.now()
@@ -269,6 +275,7 @@ fn Station.take_line(edit self, line: [u8], clock: Moment) {
 
   // A line that's refused or garbled never makes the mine look safer, whatever it holds.
   claim if Station.warn called { has_no_good_news(old @board, @board) }
+  claim if Station.warn called { accounts_for_nobody(old @board.muster, @board.muster) }
 
   {
     report = Report.parse(line)
@@ -293,6 +300,10 @@ fn Station.warn(edit self, warning: Str) {
 }
 
 fn Station.log_news(edit self) {
+  claim @has_unsaved_changes == (old @has_unsaved_changes or not old @board.news.is_empty())
+  claim identical(@board.roll, old @board.roll) and identical(@board.air, old @board.air)
+  claim identical(@board.muster, old @board.muster) and identical(@board.mine, old @board.mine)
+
   for item in @board.take_news() { @log(item.at, item.happening.words(@board.mine)) }
 }
 
@@ -325,6 +336,9 @@ pub fn Station.enter(edit self, entry: Entry) -> Text {
       or has_read_exit(tag)
       or (entry is :exit(leaver, _) and leaver == tag)
   }
+
+  claim entry is :close_muster(_) or keeps_rows(old @board.muster, @board.muster)
+  claim overlooks_nobody(@board.muster, @board.roll, @board.air)
 
   // A fan may have stopped since the screen was drawn.
   @update()
