@@ -34,7 +34,7 @@
 - A sighting that arrives after the same tag's exit lists them again, whatever its date, until another exit is recorded.
 - A tag's exit counts only at one of the map's exits, and only if it's no earlier than the tag's last sighting. `at` an exit is just a sighting.
 - When the selected person comes out, nobody is selected, and `x` records nothing until the attendant selects someone.
-- An alarm names each tunnel that isn't open and has someone in it, even if that's the inspector. An alarm that needs over three rows ends in …, and the lists and the roll call have the rest.
+- An alarm names each tunnel that isn't open and has someone in it, even if that's the inspector. An alarm or a refusal that needs over three rows ends in …, and the lists and the roll call have the rest.
 
 ### Air
 - A tunnel closes when any fan upstream of it stops, even if it has another.
@@ -53,6 +53,7 @@
 - A catch has the board's time, and every cause that the tunnel had then. A silence among the waiting reports is found, and dated, at the next report of any kind.
 - A new board catches nobody while it reads the waiting reports, and then catches whoever is in a CLOSED tunnel. A board.json with no muster opens with an empty one, and does the same at once. So does a map edit that closes a tunnel.
 - Only an accepted exit, a reader's sighting or `s` accounts for someone. The sighting has to be dated after the catch, and itself make their last place an exit or an open tunnel. One from a torn line, from over 5 seconds ahead or by `t` never does.
+- `c` is accepted on an empty muster too.
 - A row that a reader accounted for shows the report's date. So a late exit may be earlier than the catch.
 - `s` is refused if the person isn't missing, or their last place is CLOSED. `c` is refused while anyone is missing. Both are judged when they're confirmed, and count only once they're in the logbook.
 - The missing come first, then it's by time caught, then by name. `m` opens the muster at its first row, and the selection then follows that row.
