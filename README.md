@@ -39,7 +39,7 @@ The row stays until the muster is closed, even if they've come out, since they m
 
 The terminal's bell rings every 5 seconds while anyone is missing or overdue. `h` hushes the alarms that stood when it was pressed, and a new one or a restart rings again. Check that your terminal makes a sound.
 
-**The board goes by what it knew as each report was read.** A late report doesn't rewrite the muster. So someone is missed if they were in a tunnel during a break, and the report of either came only after the break was over or they had moved on. A new board catches nobody until it has read the waiting reports, so it knows of no earlier catch.
+**The board goes by what it knew as each report was read.** A late report doesn't rewrite the muster. So someone is missed if the sighting that puts them in a tunnel arrives after its air is back, or if a stop or bad air is reported only after they've been seen elsewhere. A new board catches nobody until it has read the waiting reports, so it knows of no earlier catch.
 
 ## The folder
 | File | Written by | What it holds |
