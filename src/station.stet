@@ -232,6 +232,8 @@ fn Station.write_logbook(edit self, line: Str) {
 fn Station.read_reports(edit self, clock: Moment) {
   claim @has_unsaved_changes or identical(@board, old @board)
   claim loses_only_leavers(old @board.roll, @board.roll)
+  claim opens_nothing(old @board.air, @board.air)
+  claim keeps_rows(old @board.muster, @board.muster)
 
   // Every line that's read is taken, and that's the only way for a report to reach the board.
   claim after Position.next_line(_, _, _) returned some(line) {
@@ -256,6 +258,8 @@ fn Station.read_reports(edit self, clock: Moment) {
 
 fn Station.take_line(edit self, line: [u8], clock: Moment) {
   claim loses_only_leavers(old @board.roll, @board.roll)
+  claim opens_nothing(old @board.air, @board.air)
+  claim keeps_rows(old @board.muster, @board.muster)
 
   // The board gets the line's report and any bad news at its end, and none that's altered.
   claim after Report.parse(parsed) returned report {
