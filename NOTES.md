@@ -1,8 +1,7 @@
 # Notes
 
 ## Open questions for the owner
-- **Should `t` catch someone on a new board that can't read reports.log?** It hasn't read the waiting reports, but their last place is CLOSED. To keep rule 11, they're caught.
-- **Should a sighting account for someone whose catch is in the future, after the clock is set back?** It came later, but isn't dated later. They stay missing, and `s` or an exit still accounts for them.
+- **Should `w` account for a crew member whose last place is still CLOSED?** The ticket says that it accounts for all who were missing, but rule 11 keeps anyone there missing, and `s` is refused for them. So they stay missing, the box says so, and the rest of the crew are accounted for.
 
 ## Rules that must always hold
 1. Nobody leaves the underground list without a recorded exit.
@@ -18,6 +17,8 @@
 11. Anyone whose last place is CLOSED is missing, and stays so until their own exit, a later sighting in safety or a named person's word.
 12. Nobody leaves the muster until it's closed with nobody missing, even across a restart or a power cut.
 13. No run of letters, spaces and Enter accounts for anyone, closes the muster or hushes the bell.
+14. `w` accounts for nobody outside the selected person's crew.
+15. `w` accounts for nobody until their line is in the logbook.
 
 ## Other rules
 ### The map
@@ -51,11 +52,13 @@
 ### The muster
 - Someone is caught whenever their last place is CLOSED, however briefly, even among the reports that were waiting at a restart. CLEARING and INSPECT catch nobody. They get no second row while they're missing, and a new one if they're caught afterwards.
 - A catch has the board's time, and every cause that the tunnel had then. A silence among the waiting reports is found, and dated, at the next report of any kind.
-- A new board catches nobody while it reads the waiting reports, and then catches whoever is in a CLOSED tunnel. A board.json with no muster opens with an empty one, and does the same at once. So does a map edit that closes a tunnel.
-- Only an accepted exit, a reader's sighting or `s` accounts for someone. The sighting has to be dated after the catch, and itself make their last place an exit or an open tunnel. One from a torn line, from over 5 seconds ahead or by `t` never does.
+- A new board catches nobody while it reads the waiting reports, and then catches whoever is in a CLOSED tunnel. A board.json with no muster opens with an empty one, and does the same at once. So does a map edit that closes a tunnel. A tag that's entered by `t` in a CLOSED tunnel is caught even on a new board that can't read reports.log.
+- Only an accepted exit, a reader's sighting, `s` or `w` accounts for someone. The sighting has to be dated after the catch, even if the clock has been set back since, and itself make their last place an exit or an open tunnel. One from a torn line, from over 5 seconds ahead or by `t` never does.
 - `c` is accepted on an empty muster too.
 - A row that a reader accounted for shows the report's date. So a late exit may be earlier than the catch.
 - `s` is refused if the person isn't missing, or their last place is CLOSED. `c` is refused while anyone is missing. Both are judged when they're confirmed, and count only once they're in the logbook.
+- `w` does what `s` would for each of the selected person's crew who was missing when `w` was pressed, and is still missing on that same row. So someone who's accounted for and caught again meanwhile stays missing. Whether their last place is CLOSED is judged at `!`. It's refused if that leaves nobody, or if their lines can't all be written to the logbook.
+- For `w`, the selected person needn't be missing, or even below. A tag that isn't on the map is a crew of one.
 - The missing come first, then it's by time caught, then by name. `m` opens the muster at its first row, and the selection then follows that row.
 - The logbook has a line for each closing of a tunnel, catch, person accounted for, hush and closing of the muster. A tunnel that's closed from its first moment on the board has no closing.
 
@@ -81,6 +84,6 @@
 - No inspection can pass while reports.log can't be read.
 - A roll call says so if reports.log can't be read, or there are warnings that haven't been seen.
 - If the disk fails, the board shows an alarm and carries on. A sighting, a catch or a failed inspection still counts, and is saved once the disk works. Until then a restart would lose it, so on quitting the board prints its roll call and exits with 1.
-- After a power cut, the logbook may have a line twice, or an exit, a pass, an `s` or a `c` that the screen never confirmed and that has to be entered again.
+- After a power cut, the logbook may have a line twice, or an exit, a pass, an `s`, a `w` or a `c` that the screen never confirmed and that has to be entered again.
 - The board won't start on a damaged board.json. If that's moved away, it rebuilds the list from reports.log alone, without the entries made by hand or the muster.
 - Only one board can use a folder at a time.
