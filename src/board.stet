@@ -3,6 +3,7 @@
 import ./air {
   Air, Inspection, State, Working, follows_map, gains_nothing, has_fresh_timers, is_carried_over,
 }
+import ./crew { CrewCall }
 import ./mine { Mine, Name, Word }
 import ./muster { Account, Muster, accounts_for_nobody, is_closed, keeps_rows, overlooks_nobody }
 import ./news { News }
@@ -19,6 +20,7 @@ pub type Entry =
   | sighting(tag: Word, place: Text)
   | exit(tag: Text, witness: Name)
   | found_safe(tag: Text, speaker: Name)
+  | crew_safe(CrewCall, speaker: Name)
   | close_muster(closer: Name)
 
 pub type Board {
@@ -613,6 +615,13 @@ pub fn Board.enter(edit self, entry: Entry) {
     :found_safe(tag, speaker) => {
       if @why_not_safe(tag) is some(reason) { fail Refused { reason } }
       _ = @muster.account_for(tag, Account { at: now, how: :word_of(speaker) })
+    }
+    :crew_safe(call, speaker) => {
+      tags = call.covered(self)
+      if tags.is_empty() { fail Refused { reason: call.refusal(self) } }
+      for tag in tags {
+        _ = @muster.account_for(tag, Account { at: now, how: :word_of(speaker) })
+      }
     }
     :close_muster(_) => {
       if @why_muster_stays() is some(reason) { fail Refused { reason } }

@@ -23,7 +23,7 @@ pub data Accounted { caught: Caught, account: Account }
 pub type Muster {
   pub readonly missing: Map<Text, Caught> = Map(),
   pub readonly accounted: List<Accounted> = [],
-  catches: Size = 0,
+  pub readonly catches: Size = 0,
   // Until a new board has read the waiting reports, it knows nothing of the air at their dates.
   pub readonly is_new: Bool = false,
 }

@@ -6,7 +6,7 @@ import zone { Zone }
 import ./air { Air, Working, has_fresh_timers, is_carried_over }
 import ./board { Board, Entry, has_no_good_news, opens_nothing }
 import ./feed { Position }
-import ./mine { Mine }
+import ./mine { Mine, Name }
 import ./muster { Muster, accounts_for_nobody, keeps_rows, overlooks_nobody }
 import ./news { Happening }
 import ./readings { is_adopted }
@@ -221,11 +221,11 @@ fn Station.snapshot(self) -> Saved {
   }
 }
 
-// Writes the lines that are waiting, and then this one, which isn't kept if that fails.
-fn Station.write_logbook(edit self, line: Str) {
+// Writes the lines that are waiting, and then these, which aren't kept if that fails.
+fn Station.write_logbook(edit self, lines: Str) {
   claim if succeeds { io.append_lines returned _ }
 
-  io.append_lines("{@folder}/logbook.txt", @unlogged + line, wait: 1s)
+  io.append_lines("{@folder}/logbook.txt", @unlogged + lines, wait: 1s)
   @unlogged.clear()
 }
 
@@ -327,7 +327,7 @@ pub fn Station.note(edit self, words: Str) {
 
 pub fn Station.acknowledge(edit self) { (@warnings, @has_unsaved_changes) = (none, true) }
 
-// Records what the attendant has entered, and returns the logbook's words for it.
+// Records what the attendant has entered, and returns the words that confirm it.
 pub fn Station.enter(edit self, entry: Entry) -> Text {
   // It's judged after an update, and saved before it's confirmed unless the disk fails.
   claim before Station.record(_, _, _) { Station.update returned _ }
@@ -350,43 +350,62 @@ pub fn Station.enter(edit self, entry: Entry) -> Text {
     fail Refused { reason: "the latest reports can't be read" }
   }
 
-  words = describe(entry, @board.mine)
-  @record(entry, logbook_line(@board.now(), words))
+  words = describe(entry, @board)
+  @record(entry, logbook_lines(entry, @board))
   @save()
   words
 }
 
 // A failing disk mustn't keep anyone off the list or a tunnel open, so only good news has to
 // reach the logbook before it counts.
-fn Station.record(edit self, entry: Entry, line: Str) {
+fn Station.record(edit self, entry: Entry, lines: Str) {
   claim if fails { identical(@board, old @board) }
   claim if succeeds
-      and entry is :exit(_, _) | :passed(_, _, _) | :found_safe(_, _) | :close_muster(_) {
-    Station.write_logbook(_, line) returned _
+      and entry is :exit(_, _)
+        | :passed(_, _, _)
+        | :found_safe(_, _)
+        | :crew_safe(_, _)
+        | :close_muster(_) {
+    Station.write_logbook(_, lines) returned _
   }
 
   var changed = copy @board
   changed.enter(entry)
   match entry {
-    :exit(_, _) | :passed(_, _, _) | :found_safe(_, _) | :close_muster(_) => @write_logbook(
-      line
-    ) catch e {
-      fail Refused { reason: e.unquoted() }
+    :exit(_, _) | :passed(_, _, _) | :found_safe(_, _) | :crew_safe(_, _) | :close_muster(_) => {
+      @write_logbook(lines) catch e { fail Refused { reason: e.unquoted() } }
     }
-    :sighting(_, _) | :failed(_, _) => @unlogged += line
+    :sighting(_, _) | :failed(_, _) => @unlogged += lines
   }
 
   (@board, @has_unsaved_changes) = (changed, true)
   @log_news()
 }
 
-fn describe(entry: Entry, mine: Mine) -> Text {
+// Each member of a crew gets the line that they would have got alone.
+fn logbook_lines(entry: Entry, board: Board) -> Text {
+  :crew_safe(call, speaker) = entry else return logbook_line(board.now(), describe(entry, board))
+  call.covered(board)
+    .map(tag => logbook_line(board.now(), found_safe(board.mine, tag, speaker)))
+    .join("")
+}
+
+fn found_safe(mine: Mine, tag: Text, speaker: Name) -> Text {
+  Happening.accounted(tag, :word_of(speaker)).words(mine)
+}
+
+fn describe(entry: Entry, board: Board) -> Text {
+  mine = board.mine
   match entry {
     :passed(tunnel, inspector, _) => "{tunnel} passed inspection by {inspector}, and is open."
     :failed(tunnel, inspector) => "{tunnel} failed inspection by {inspector}, and must clear again."
     :sighting(tag, place) => "{roll_call.name_and_tag(mine, tag)} is below, at {place}."
     :exit(tag, witness) => "{roll_call.name_and_tag(mine, tag)} is out, seen by {witness}."
-    :found_safe(tag, speaker) => Happening.accounted(tag, :word_of(speaker)).words(mine)
+    :found_safe(tag, speaker) => found_safe(mine, tag, speaker)
+    :crew_safe(call, speaker) => {
+      count = call.covered(board).size
+      "Accounted for {count} of the crew {call.crew_name(mine)}, on the word of {speaker}."
+    }
     :close_muster(closer) => "The muster is closed by {closer}, with nobody missing."
   }
 }

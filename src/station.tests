@@ -1,6 +1,7 @@
 import system { FakeDisk }
 import tasks
 import time
+import ./crew { CrewCall }
 import ./samples { pass, sample_map }
 
 with Fs, Disk, FileInfo, FileControl = FakeDisk.new()
@@ -451,4 +452,51 @@ test "s and c count only once they're in the logbook, whenever the disk or the p
   _ = station.answer(entry)
   Disk.restart(each(0..3))
   expect reopened().board.muster == before or logbook().count(logged => logged == line) == 1
+}
+
+// Rosa and Juan are missing there too.
+fn station_missing_a_crew() -> Station {
+  var station = ready_station()
+  for words in ["tag 1 at east", "tag 2 at east", "fan east stopped"] { send(words) }
+  _ = tasks.sleep(1s)
+  send("fan east running")
+  station.update()
+  station
+}
+
+fn words_of_luis() -> List<Text> { logbook().filter(line => line.contains("Luis")) }
+
+const crew_lines: List<Text> = [
+  "Rosa (tag 1) is accounted for: safe, says Luis.",
+  "Juan (tag 2) is accounted for: safe, says Luis.",
+]
+
+test "w is judged by reports that came after the last update, and logs just whom it accounts for" {
+  var station = station_missing_a_crew()
+  call = CrewCall.begin(station.board, "2")
+  send(each("tag 2 out portal", "tag 2 at adit"))
+  expect station.answer(:crew_safe(call, "Luis"))
+    == "Accounted for 1 of the crew Condor, on the word of Luis."
+  expect words_of_luis() == crew_lines[..1]
+}
+
+test "w accounts for the whole crew or for nobody, however little room the disk has" {
+  var station = station_missing_a_crew()
+  (room, fits) = each((0, false), (40, false), (100, false), (200, true))
+  Fs.free_bytes = room
+  _ = station.answer(:crew_safe(CrewCall.begin(station.board, "1"), "Luis"))
+
+  Fs.free_bytes = 1 << 20
+  station.update()
+  expect station.board.muster.accounted.size == if fits { 2 } else { 0 }
+  expect words_of_luis() == if fits { crew_lines } else { [] }
+}
+
+test "after a power cut at any point, w has accounted for nobody who isn't in the logbook" {
+  var station = station_missing_a_crew()
+  before = copy station.board.muster
+  Disk.power_loss_after = each(0..30)
+  _ = station.answer(:crew_safe(CrewCall.begin(station.board, "1"), "Luis"))
+  Disk.restart(each(0..3))
+  expect reopened().board.muster == before or words_of_luis() == crew_lines
 }

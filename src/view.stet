@@ -180,6 +180,7 @@ fn form_dialog(edit desk: Desk, board: Board) -> Entry? {
     :exit(tag, witness) => desk.proposal = :exit(tag, witness)
     :found_safe(tag, speaker) => desk.proposal = :found_safe(tag, speaker)
     :close_muster(closer) => desk.proposal = :close_muster(closer)
+    :crew_safe(_, _) => panic("no form asks for a crew")
     :failed(_, _) | :sighting(_, _) => return entry
   }
 

@@ -1,0 +1,50 @@
+// Whom one person's word answers for, when they've spoken to a whole crew.
+import ./board { Board }
+import ./mine { Crew, Mine }
+import ./roll_call
+
+// A call to the crew of whoever carries `tag`. Catches are numbered in order, and the call answers
+// for those that came before it began, since it can't vouch for anyone who's caught afterwards.
+pub data CrewCall { tag: Text, catches: Size }
+
+pub fn CrewCall.begin(board: Board, take tag: Text) -> CrewCall {
+  CrewCall { tag, catches: board.muster.catches }
+}
+
+fn CrewCall.crew(self, mine: Mine) -> read Crew? {
+  mine.crews.first_where(crew => crew.members.any(miner => miner.tag == @tag))
+}
+
+pub fn CrewCall.crew_name(self, mine: Mine) -> Text {
+  crew = @crew(mine) else return roll_call.name_and_tag(mine, @tag)
+  crew.name
+}
+
+// A tag that isn't on the map is a crew of one.
+fn CrewCall.members(self, mine: Mine) -> List<Text> {
+  crew = @crew(mine) else return [@tag]
+  crew.members.map(miner => "{miner.tag}")
+}
+
+// The members who have been missing ever since the call began.
+fn CrewCall.awaited(self, board: Board) -> List<Text> {
+  @members(board.mine).filter(tag => {
+    board.muster.missing.get(tag) is some(caught) and caught.number < @catches
+  })
+}
+
+// The tags that it would account for now. As with one person, nobody's word counts for someone
+// whose last place is closed.
+pub fn CrewCall.covered(self, board: Board) -> List<Text> {
+  @awaited(board).filter(tag => board.why_not_safe(tag) is none)
+}
+
+// Why it accounts for nobody, when `covered` is empty.
+pub fn CrewCall.refusal(self, board: Board) -> Text {
+  name = @crew_name(board.mine)
+  if @awaited(board).is_empty() {
+    "nobody in the crew {name} has been missing since w was pressed"
+  } else {
+    "the missing of the crew {name} were last seen in a tunnel that's CLOSED"
+  }
+}
