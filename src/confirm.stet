@@ -4,6 +4,7 @@ import extra/tui { Style }
 import ./air { State }
 import ./bell { Hush }
 import ./board { Board }
+import ./crew { CrewCall }
 import ./mine { Name }
 import ./roll_call
 import ./wording
@@ -12,6 +13,7 @@ pub type Proposal =
   | pass(tunnel: Text, inspector: Name, began: State)
   | exit(tag: Text, witness: Name)
   | found_safe(tag: Text, speaker: Name)
+  | crew_safe(CrewCall, speaker: Name)
   | close_muster(closer: Name)
   | hush(Hush)
   | acknowledge
@@ -26,11 +28,13 @@ pub fn Proposal.show(self, board: Board) -> Answer {
   var answer = Answer.pending
   (title, words) = @words(board)
   ui.dialog("confirm", title, width: :fixed(60), () => {
-    // A hush may name a whole shift, which mustn't push the keys out of the box.
+    // A hush or a crew may name a whole shift, which mustn't push the keys out of the box.
     ui.column(height: :at_most(max_rows), () => ui.text(words))
     if self is :pass(tunnel, _, began) {
       ui.text(wording.pass_hint(board.air, tunnel, began), style: Style { color: :yellow })
     }
+
+    if self is :crew_safe(call, _) { ui.text(call.hint(board), style: Style { color: :yellow }) }
 
     ui.label("! to confirm, Esc to cancel", style: Style { dim: true })
     if ui.is_pressed(:char('!')) { answer = :confirmed }
@@ -51,6 +55,11 @@ fn Proposal.words(self, board: Board) -> (Text, Text) {
     :found_safe(tag, speaker) => {
       person = roll_call.name_and_tag(board.mine, tag)
       ("Found safe", "Account for {person}, as found safe by \"{speaker}\"?")
+    }
+    :crew_safe(call, speaker) => {
+      names = call.covered(board).map(tag => roll_call.holder_of(board.mine, tag).name)
+      who = "{names.size} of the crew {call.crew_name(board.mine)}"
+      ("Crew found safe", "Account for {who}, as found safe by \"{speaker}\"?\n{names.join(", ")}")
     }
     :close_muster(closer) => ("Close the muster", "Empty the muster, as closed by \"{closer}\"?")
     :hush(hush) => ("Hush the bell?", "The alarms stay on the screen for {hush.names(board.mine)}.")

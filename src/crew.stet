@@ -39,6 +39,15 @@ pub fn CrewCall.covered(self, board: Board) -> List<Text> {
   @awaited(board).filter(tag => board.why_not_safe(tag) is none)
 }
 
+// Why it would be refused now or leave someone out, or nothing if it would do neither.
+pub fn CrewCall.hint(self, board: Board) -> Text {
+  covered = @covered(board).size
+  if covered == 0 { return @refusal(board) }
+
+  left = @awaited(board).size - covered
+  if left == 0 { "" } else { "{left} will stay MISSING, as their last place is CLOSED" }
+}
+
 // Why it accounts for nobody, when `covered` is empty.
 pub fn CrewCall.refusal(self, board: Board) -> Text {
   name = @crew_name(board.mine)

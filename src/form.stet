@@ -3,6 +3,7 @@ import extra/term_ui as ui
 import extra/tui { Style }
 import ./air { State }
 import ./board { Board, Entry }
+import ./crew { CrewCall }
 import ./mine { Name, Word }
 import ./roll_call
 import ./wording
@@ -16,6 +17,7 @@ pub type Question =
   | witness_for(tag: Text)
   | witness_for_nobody
   | speaker_for(tag: Text)
+  | speaker_for_crew(CrewCall)
   | speaker_for_nobody
   | muster_closed_by
 
@@ -52,6 +54,10 @@ fn Question.words(self, board: Board) -> (Text, Text) {
       person = roll_call.name_and_tag(board.mine, tag)
       ("Found safe", "Who has spoken to {person} and found them safe?")
     }
+    :speaker_for_crew(call) => {
+      name = call.crew_name(board.mine)
+      ("Crew found safe", "Who has spoken to the crew {name} and found them safe?")
+    }
     :speaker_for_nobody => ("Found safe", "Nobody is selected.")
     :muster_closed_by => ("Close the muster", "Who is closing the muster?")
   }
@@ -66,6 +72,7 @@ fn Form.entry(self) -> Entry? {
     :tag_seen_at(place) => :sighting(try Word.of(answer), place)
     :witness_for(tag) => :exit(tag, try Name.of(answer))
     :speaker_for(tag) => :found_safe(tag, try Name.of(answer))
+    :speaker_for_crew(call) => :crew_safe(call, try Name.of(answer))
     :muster_closed_by => :close_muster(try Name.of(answer))
     :witness_for_nobody | :speaker_for_nobody => none
   }
@@ -78,6 +85,7 @@ fn Form.hint(self, board: Board) -> Text {
       roll_call.name_and_tag(board.mine, tag)
     :tag_seen_at(_) => "A tag is one word."
     :speaker_for(tag) => board.why_not_safe(tag) else ""
+    :speaker_for_crew(call) => call.hint(board)
     :witness_for_nobody | :speaker_for_nobody => "Press Esc, and select the person first."
     :failed_by(_) | :witness_for(_) | :muster_closed_by => ""
   }

@@ -359,7 +359,7 @@ test "with nobody below, Ctrl-Z suspends the board" {
 
 test "no control key ends the watch, whatever is open, and even right after Esc" {
   set_time_limit(120s)
-  opening = each("", "i", "f", "t", "x", "s", "c", "iEva\r", "xEva\r", "cEva\r", "a", "q")
+  opening = each("", "i", "f", "t", "x", "s", "w", "c", "iEva\r", "xEva\r", "cEva\r", "a", "q")
     + each("", "\x1b")
   at_the_mine(() => {
     send(["tag 3 at east", "nonsense"])

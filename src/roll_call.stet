@@ -23,7 +23,7 @@ spec fn carries(holder: Holder, tag: Str, mine: Mine) -> Bool {
   }
 }
 
-fn holder_of(mine: Mine, tag: Str) -> Holder {
+pub fn holder_of(mine: Mine, tag: Str) -> Holder {
   claim carries(result, tag, mine)
 
   for crew in mine.crews {

@@ -6,6 +6,7 @@ import extra/tui { Run, Style }
 import ./bell { Bell, Hush }
 import ./board { Board, Entry }
 import ./confirm { Proposal }
+import ./crew { CrewCall }
 import ./form { Form, Question }
 import ./readings { FanStatus }
 import ./roll_call { MusterRow, Person }
@@ -82,7 +83,8 @@ spec fn needs_confirming(request: Request?) -> Bool {
   request is some(
     :acknowledge
       | :hush(_)
-      | :enter(:passed(_, _, _) | :exit(_, _) | :found_safe(_, _) | :close_muster(_))
+      | :enter(:passed(_, _, _) | :exit(_, _) | :close_muster(_))
+      | :enter(:found_safe(_, _) | :crew_safe(_, _))
   )
 }
 
@@ -157,6 +159,7 @@ fn help_lines(desk: Desk, bell: Bell) {
     key_label("Arrows", "select")
     key_label("m", if desk.shows_muster { "underground" } else { "muster" })
     key_label("s", "found safe")
+    key_label("w", "crew safe")
     key_label("c", "close muster")
     if bell.is_ringing() { key_label("h", "hush") }
   })
@@ -179,8 +182,8 @@ fn form_dialog(edit desk: Desk, board: Board) -> Entry? {
     :passed(tunnel, inspector, began) => desk.proposal = :pass(tunnel, inspector, began)
     :exit(tag, witness) => desk.proposal = :exit(tag, witness)
     :found_safe(tag, speaker) => desk.proposal = :found_safe(tag, speaker)
+    :crew_safe(call, speaker) => desk.proposal = :crew_safe(call, speaker)
     :close_muster(closer) => desk.proposal = :close_muster(closer)
-    :crew_safe(_, _) => panic("no form asks for a crew")
     :failed(_, _) | :sighting(_, _) => return entry
   }
 
@@ -196,6 +199,7 @@ fn confirm_dialog(edit desk: Desk, board: Board) -> Request? {
     :pass(tunnel, inspector, began) => :enter(:passed(tunnel, inspector, began))
     :exit(tag, witness) => :enter(:exit(tag, witness))
     :found_safe(tag, speaker) => :enter(:found_safe(tag, speaker))
+    :crew_safe(call, speaker) => :enter(:crew_safe(call, speaker))
     :close_muster(closer) => :enter(:close_muster(closer))
     :hush(hush) => :hush(hush)
     :acknowledge => :acknowledge
@@ -243,6 +247,13 @@ fn muster_keys(edit desk: Desk, board: Board) {
   if is_command('s') {
     desk.ask(match desk.selected_tag(board) {
       some(tag) => :speaker_for(tag)
+      none => :speaker_for_nobody
+    })
+  }
+
+  if is_command('w') {
+    desk.ask(match desk.selected_tag(board) {
+      some(tag) => :speaker_for_crew(CrewCall.begin(board, tag))
       none => :speaker_for_nobody
     })
   }

@@ -1,6 +1,6 @@
 // A Session runs the view with no terminal.
 import extra/tui { Color, Frame }
-import ./mine { Tunnel }
+import ./mine { Miner, Tunnel }
 import ./samples { at, bolivia, hear, pass, sample_mine, ventilated_board }
 
 const up = "\x1b[A"
@@ -174,7 +174,7 @@ test "each key asks for a name or a tag, and makes one entry" {
 
 test "nothing is entered without a name, or after Esc" {
   var attendant = on_duty()
-  _ = attendant.press(each("i", "f", "t", "x", "s", "c") + each("\r", "  \r", "Eva\x1b"))
+  _ = attendant.press(each("i", "f", "t", "x", "s", "w", "c") + each("\r", "  \r", "Eva\x1b"))
   _ = attendant.press("\r!")
   expect attendant.requests.is_empty()
 }
@@ -217,7 +217,7 @@ test "an exit never passes to the next person when the selected one has just com
 type Tag = Int where 1 <= it <= 3
 type Happening = seen(Tag, is_deep: Bool) | came_out(Tag) | all_came_out | arrow(is_down: Bool)
 type Happenings = List<Happening> where it.size <= 8
-type CommandLetter = i | f | t | x | r | a | q | m | s | c | h | y | n
+type CommandLetter = i | f | t | x | r | a | q | m | s | w | c | h | y | n
 
 test "a key and a name make only the entry that was meant, whoever has come and gone" (
   happenings: Happenings,
@@ -295,7 +295,8 @@ test "letters, spaces and Enter never open, remove, account, close, hush, clear 
 test "a box ignores every key but ! and Esc, and Esc records nothing" {
   var attendant = at_a_muster()
   attendant.warnings = Warnings { count: 1, latest: "noise" }
-  asking = attendant.press(each("iEva\r", "xEva\r", "sEva\r", "cEva\r", "h", "a", "q")).text()
+  asking =
+    attendant.press(each("iEva\r", "xEva\r", "sEva\r", "wEva\r", "cEva\r", "h", "a", "q")).text()
   expect asking.contains("! to confirm, Esc to cancel")
   for key in ["y", "n", "\r", " ", "1", "r", "f", "a", "q", "\t", down] {
     expect attendant.press(key).text() == asking
@@ -369,7 +370,10 @@ test "at 80 by 24 every key is shown, however many alarms there are" {
   (keys, other_list) = each(("", "muster"), ("m", "underground"))
   frame = attendant.press(keys)
   expect has_line(frame, "Tab list i inspected f failed t tag in x out r roll call a seen q quit")
-  expect has_line(frame, "Arrows select m {other_list} s found safe c close muster h hush")
+  expect has_line(
+    frame,
+    "Arrows select m {other_list} s found safe w crew safe c close muster h hush",
+  )
   expect has_line(attendant.press("h"), "! to confirm, Esc to cancel")
 }
 
@@ -385,7 +389,7 @@ test "s is for the selected person in either list, even if the list changes unde
   expect attendant.requests == [:enter(:found_safe("1", "Luis")), :enter(:close_muster("Eva"))]
 }
 
-test "s is for nobody on an empty muster, or when the selected person has just come out" {
+test "s and w are for nobody on an empty muster, or when the selected person has just come out" {
   var attendant = on_duty()
   _ = attendant.press("")
   if each(true, false) {
@@ -394,6 +398,37 @@ test "s is for nobody on an empty muster, or when the selected person has just c
     hear(edit attendant.board, 2m, ["tag 2 out portal"])
   }
 
-  _ = attendant.press("sLuis\r!")
+  _ = attendant.press("{each("s", "w")}Luis\r!")
   expect attendant.requests == []
+}
+
+test "w is for the selected person's crew in either list, and its box says who is left out" {
+  var attendant = at_a_muster()
+  hear(edit attendant.board, 3m, ["air north co 99"])
+  attendant.board.enter(:sighting("1", "portal"))
+  asking = attendant.press("{each("", "m")}w")
+  expect has_line(asking, "Who has spoken to the crew Condor and found them safe?")
+
+  box = attendant.press("Luis\r")
+  expect has_line(box, "Account for 1 of the crew Condor") and has_line(box, "│ Rosa │")
+  expect has_line(box, "1 will stay MISSING, as their last place is CLOSED")
+
+  hear(edit attendant.board, 181s, ["air north co 1"])
+  later = attendant.press("")
+  expect has_line(later, "Account for 2 of the crew Condor") and not has_line(later, "will stay")
+}
+
+test "a crew with more names than fit leaves the count, the speaker and the keys in its box" {
+  var mine = sample_mine()
+  mine.crews[0].members =
+    List.filled_by(150, index => Miner { tag: "m{index}", name: "Miner {index}" })
+  var attendant = Attendant { board: Board.new(mine, at(0s)) }
+  attendant.board.begin_muster()
+  for index in 0..150 { hear(edit attendant.board, 0s, ["tag m{index} at adit"]) }
+  hear(edit attendant.board, 1s, ["fan main running"])
+
+  box = attendant.press("wLuis\r")
+  for words in ["150 of the crew Condor", "Luis", "Miner 0, Miner 1,", "! to confirm"] {
+    expect has_line(box, words)
+  }
 }
