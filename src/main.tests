@@ -722,3 +722,104 @@ test "with a full disk s is refused, but h works, and a catch is kept for when i
     expect shows(start_board(), "MISSING (3)")
   })
 }
+
+// The fan is stopped for a second.
+fn blip(fan: Str) {
+  send(["fan {fan} stopped"])
+  wait(1s)
+  run_demo_fans(1)
+}
+
+fn is_ringing(board: HostProcess) -> Bool { rings_during(board, () => run_demo_fans(6)) > 0 }
+
+test "w accounts for a crew that a blip caught, who stay below and on the muster" {
+  with_crew_below(board => {
+    blip("main")
+    before = logbook().lines().size
+    press(board, "\t\x1b[FwLuis\r")
+    expect shows(board, "MISSING (3)") and shows(board, "Account for 3 of the crew Cóndor")
+    expect shows(board, `"Luis"?`) and shows(board, "│ Rosa Mamani, Juan Quispe, Pedro Choque │")
+
+    press(board, "!")
+    expect not is_ringing(board) and logbook().lines().size == before + 3
+    expect logbook().contains("Juan Quispe (tag 102) is accounted for: safe, says Luis.\n")
+    expect shows(board, "3 below") and shows(board, "SHUT TUNNEL: north-drive (1), deep-stope (2)")
+    expect roll_call(board).count(line => line.ends_with("safe, says Luis, 08 Jan 09:00")) == 3
+    board.signal(:kill)
+
+    restarted = start_board()
+    press(restarted, "m")
+    expect shows(restarted, "Muster: 0 missing")
+    expect screen(restarted).count("09:00 safe, says Luis") == 3
+  })
+}
+
+test "w works from a member who isn't missing, even after a restart, until nobody is left" {
+  is_restarted = each(false, true)
+  with_crew_below(first => {
+    blip("booster")
+    if is_restarted { first.signal(:kill) }
+    board = if is_restarted { start_board() } else { first }
+    press(board, "WEva\r!m")
+    expect screen(board).count("safe, says Eva") == 2 and not screen(board).contains("Rosa")
+
+    before = logbook()
+    press(board, "mWEva\r!")
+    expect shows(board, "Not recorded: nobody in the crew Cóndor") and logbook() == before
+  })
+}
+
+test "w leaves other crews and other unknown tags missing" {
+  with_crew_below(board => {
+    for tag in [201, 998, 999] { send_line("2027-01-08T08:59:50Z tag {tag} at deep-stope") }
+    blip("booster")
+    expect shows(board, "MISSING (5)")
+    press(board, "\t\x1b[B\x1b[BwLuis\r!")
+    expect shows(board, "MISSING (3): Inés Condori, Unknown tag 998, Unknown tag 999")
+    press(board, "\x1b[B\x1b[BwLuis\r!")
+    expect shows(board, "MISSING (2): Inés Condori, Unknown tag 999") and is_ringing(board)
+  })
+}
+
+test "someone who comes out while w's box is open keeps that account" {
+  with_crew_below(board => {
+    blip("main")
+    press(board, "mwLuis\r")
+    send(["tag 103 out portal"])
+    expect shows(board, "Account for 2 of the crew")
+      and shows(board, "│ Rosa Mamani, Juan Quispe │")
+    press(board, "!")
+    expect shows(board, "Pedro Choque 09:00 deep-stope fan main stopped 09:00 out by portal")
+    expect shows(board, "Muster: 0 missing") and screen(board).count("safe, says Luis") == 2
+    expect logbook().count("Pedro Choque (tag 103) is accounted for") == 1
+  })
+}
+
+test "someone who is caught while w's form is open stays missing until another w" {
+  with_crew_below(board => {
+    blip("booster")
+    press(board, "\t\x1b[Bw")
+    send(["tag 101 at east-drive"])
+    blip("east")
+    press(board, "Luis\r!")
+    expect shows(board, "MISSING (1): Rosa Mamani") and is_ringing(board)
+    press(board, "wLuis\r!")
+    expect logbook().ends_with("Rosa Mamani (tag 101) is accounted for: safe, says Luis.\n")
+    expect logbook().count("safe, says Luis") == 3 and not is_ringing(board)
+  })
+}
+
+test "neither a stray name nor w with a full disk accounts for a crew, even once it's mended" {
+  with_crew_below(board => {
+    blip("booster")
+    before = logbook()
+    press(board, "\t\x1b[BWalter\r\x1b")
+    expect shows(board, "MISSING (2)") and logbook() == before
+
+    set_disk_fault(:full)
+    press(board, "wLuis\r!")
+    expect shows(board, "Not recorded: pit/logbook.txt") and shows(board, "MISSING (2)")
+    set_disk_fault(:ok)
+    expect is_ringing(board) and shows(board, "MISSING (2)") and logbook() == before
+  })
+}
