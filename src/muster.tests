@@ -1,5 +1,6 @@
 import ./air { State }
-import ./board { Board }
+import ./board { Board, Entry }
+import ./crew { CrewCall }
 import ./report { Report }
 import ./roll_call
 import ./samples { at, dated, hear, pass, sample_mine, ventilated_board }
@@ -97,7 +98,7 @@ test "a map edit accounts for nobody, and catches those whose tunnel it closes" 
     == ["fan booster stopped", "co 20 at north"]
 }
 
-type Tag = Int where 1 <= it <= 2
+type Tag = Int where 1 <= it <= 3
 type Place = Int where 0 <= it < 5
 type Skew = Int where -8 <= it <= 8
 type Source = reader | torn_line | hand
@@ -110,13 +111,22 @@ type Step =
   | silence
   | reopening
   | word(Tag)
+  | call_crew(Tag)
+  | confirm_crew
   | closing
   | restart
 
-type ModelRow { tag: Text, tunnel: Text, at: Moment, is_missing: Bool = true }
+// `is_called` marks the crew's rows that were missing when w was last pressed.
+type ModelRow {
+  tag: Text,
+  tunnel: Text,
+  at: Moment,
+  is_missing: Bool = true,
+  is_called: Bool = false,
+}
 
 // The muster by the ticket's words. It takes the list and the tunnels from the board.
-type Model { rows: List<ModelRow> = [] }
+type Model { rows: List<ModelRow> = [], call: CrewCall? = none }
 
 fn state_at(board: Board, tag: Text) -> State? {
   place = try board.roll.below.get(tag)?.place
@@ -195,6 +205,23 @@ fn Model.play(edit self, edit board: Board, step: Step) {
         @account_for(tag)
       }
     }
+    :call_crew(number) => {
+      @call = CrewCall.begin(board, "{number}")
+
+      // Inés has tag 3, and is alone in her crew.
+      for edit row in @rows {
+        row.is_called = row.is_missing and (row.tag == "3") == (number == 3)
+      }
+    }
+    :confirm_crew => {
+      entry = Entry.crew_safe(@call else return, "Luis")
+      safe = @rows.filter(row => {
+        row.is_called and row.is_missing and state_at(board, row.tag) is not some(:closed)
+      })
+
+      if safe.is_empty() { expect board.enter(entry) fails _ } else { board.enter(entry) }
+      for row in safe { @account_for(row.tag) }
+    }
     :closing => if @rows.any(row => row.is_missing) {
       expect board.enter(:close_muster("Eva")) fails _
     } else {
@@ -223,7 +250,9 @@ test "the muster agrees with a model that looks at everyone after every step" (s
       is_missing: row.account is none,
     })
 
-    // Juan has tag 2, and comes before Rosa.
-    expect rows == model.rows.sorted_by(row => (not row.is_missing, row.at, row.tag != "2"))
+    // By name, Inés (3) comes before Juan (2), and he comes before Rosa (1).
+    expect rows == model.rows
+      .map(row => ModelRow { ..row, is_called: false })
+      .sorted_by(row => (not row.is_missing, row.at, row.tag != "3", row.tag != "2"))
   }
 }

@@ -59,6 +59,12 @@ fn main() {
   terminal.add("h!".bytes)
   terminal.add("r".bytes)
   wait_for(terminal, edit screen, "Saved roll-call-")
+  io.append_lines("pit/reports.log", "{Clock.now()} fan main running\n")
+  wait_for(terminal, edit screen, "main running")
+  terminal.add("wLuis\r!".bytes)
+  wait_for(terminal, edit screen, "Accounted for 1 of the crew Condor")
+  io.append_lines("pit/reports.log", "{Clock.now()} fan main stopped\n")
+  wait_for(terminal, edit screen, "MISSING (1): Rosa")
   terminal.add("xLuis\r!".bytes)
   wait_for(terminal, edit screen, "0 below")
   terminal.add("m".bytes)
