@@ -3,7 +3,7 @@
 import ./air {
   Air, Inspection, State, Working, follows_map, gains_nothing, has_fresh_timers, is_carried_over,
 }
-import ./crew { CrewCall }
+import ./crew { CrewCall, are_crewmates }
 import ./mine { Mine, Name, Word }
 import ./muster { Account, Muster, accounts_for_nobody, is_closed, keeps_rows, overlooks_nobody }
 import ./news { News }
@@ -575,6 +575,7 @@ pub fn Board.enter(edit self, entry: Entry) {
   claim every tag, caught in old @muster.missing {
     @muster.missing.get(tag) == some(caught)
       or (entry is :exit(named, _) | :found_safe(named, _) and named == tag and succeeds)
+      or (entry is :crew_safe(call, _) and call.answers_for(old self, tag) and succeeds)
   }
 
   claim if entry is :found_safe(tag, _) and (old @roll).below.get(tag) is some(presence) {
@@ -583,6 +584,24 @@ pub fn Board.enter(edit self, entry: Entry) {
 
   claim if succeeds and entry is :exit(tag, _) | :found_safe(tag, _) {
     not @muster.missing.has(tag)
+  }
+
+  // A word for a crew accounts for all whom it answers for, and for nobody in any other crew. It's
+  // refused exactly when there's nobody.
+  claim if entry is :crew_safe(call, _) {
+    every tag, _ in old @muster.missing {
+      @muster.missing.has(tag) == not call.answers_for(old self, tag)
+    }
+  }
+
+  claim if entry is :crew_safe(call, _) {
+    every tag, _ in old @muster.missing {
+      @muster.missing.has(tag) or are_crewmates(@mine, call.tag, tag)
+    }
+  }
+
+  claim if entry is :crew_safe(call, _) {
+    succeeds == any tag, _ in old @muster.missing { call.answers_for(old self, tag) }
   }
 
   // The muster loses rows only when it's closed, which it can be exactly when nobody is missing.
@@ -619,15 +638,23 @@ pub fn Board.enter(edit self, entry: Entry) {
     :crew_safe(call, speaker) => {
       tags = call.covered(self)
       if tags.is_empty() { fail Refused { reason: call.refusal(self) } }
-      for tag in tags {
-        _ = @muster.account_for(tag, Account { at: now, how: :word_of(speaker) })
-      }
+      account_for_each(tags, Account { at: now, how: :word_of(speaker) }, edit @muster)
     }
     :close_muster(_) => {
       if @why_muster_stays() is some(reason) { fail Refused { reason } }
       @muster.close()
     }
   }
+}
+
+fn account_for_each(tags: [Text], account: Account, edit muster: Muster) {
+  claim muster.is_new == old muster.is_new and keeps_rows(old muster, muster)
+  claim every tag in tags { not muster.missing.has(tag) }
+  claim every tag: Text {
+    tags.has(tag) or muster.missing.get(tag) == (old muster).missing.get(tag)
+  }
+
+  for tag in tags { _ = muster.account_for(tag, account) }
 }
 
 // Why nobody's word can account for this person now, or none if it can.

@@ -1,18 +1,33 @@
 // Whom one person's word answers for, when they've spoken to a whole crew.
 import ./board { Board }
 import ./mine { Crew, Mine }
+import ./muster { is_closed }
 import ./roll_call
 
 // A call to the crew of whoever carries `tag`. Catches are numbered in order, and the call answers
 // for those that came before it began, since it can't vouch for anyone who's caught afterwards.
 pub data CrewCall { tag: Text, catches: Size }
 
+pub spec fn are_crewmates(mine: Mine, one: Text, other: Text) -> Bool {
+  one == other or any crew in mine.crews {
+    crew.members.any(miner => miner.tag == one) and crew.members.any(miner => miner.tag == other)
+  }
+}
+
+// They're in the crew, they're missing by a catch from before the call, and their last place isn't
+// closed.
+pub spec fn CrewCall.answers_for(self, board: Board, tag: Text) -> Bool {
+  (if @crew(board.mine) is some(crew) { crew.has_tag(tag) } else { tag == @tag })
+    and (board.muster.missing.get(tag) is some(caught) and caught.number < @catches)
+    and (board.roll.below.get(tag) is some(presence) and not is_closed(board.air, presence.place))
+}
+
 pub fn CrewCall.begin(board: Board, take tag: Text) -> CrewCall {
   CrewCall { tag, catches: board.muster.catches }
 }
 
 fn CrewCall.crew(self, mine: Mine) -> read Crew? {
-  mine.crews.first_where(crew => crew.members.any(miner => miner.tag == @tag))
+  mine.crews.first_where(crew => crew.has_tag(@tag))
 }
 
 pub fn CrewCall.crew_name(self, mine: Mine) -> Text {
@@ -36,6 +51,8 @@ fn CrewCall.awaited(self, board: Board) -> List<Text> {
 // The tags that it would account for now. As with one person, nobody's word counts for someone
 // whose last place is closed.
 pub fn CrewCall.covered(self, board: Board) -> List<Text> {
+  claim every tag: Text { result.has(tag) == @answers_for(board, tag) }
+
   @awaited(board).filter(tag => board.why_not_safe(tag) is none)
 }
 

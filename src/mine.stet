@@ -57,6 +57,7 @@ pub fn Mine.has_fan(self, name: Str) -> Bool { @fans.any(fan => fan == name) }
 pub fn Mine.has_exit(self, name: Str) -> Bool { @exits.any(exit => exit == name) }
 pub fn Mine.has_tunnel(self, name: Str) -> Bool { @tunnels.any(tunnel => tunnel.name == name) }
 pub fn Mine.gas(self, name: Str) -> read Gas? { @gases.first_where(gas => gas.name == name) }
+pub fn Crew.has_tag(self, tag: Str) -> Bool { @members.any(miner => miner.tag == tag) }
 
 // Every place that has a checkpoint: the exits, and then the tunnels, in the map's order.
 pub fn Mine.places(self) -> List<Text> {

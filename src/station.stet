@@ -200,7 +200,7 @@ pub fn Station.save(edit self) {
   store(@folder, @snapshot()) catch e { @save_problem = e.unquoted() }
   if not @unlogged.is_empty() {
     {
-      @write_logbook("")
+      @write_logbook([])
       store(@folder, @snapshot())
     } catch e {
       @save_problem = e.unquoted()
@@ -222,10 +222,14 @@ fn Station.snapshot(self) -> Saved {
 }
 
 // Writes the lines that are waiting, and then these, which aren't kept if that fails.
-fn Station.write_logbook(edit self, lines: Str) {
-  claim if succeeds { io.append_lines returned _ }
+fn Station.write_logbook(edit self, lines: [Text]) {
+  claim if succeeds {
+    any io.append_lines(_, written, _, _) returned _ {
+      written == (old @unlogged + lines.join("")).bytes
+    }
+  }
 
-  io.append_lines("{@folder}/logbook.txt", @unlogged + lines, wait: 1s)
+  io.append_lines("{@folder}/logbook.txt", @unlogged + lines.join(""), wait: 1s)
   @unlogged.clear()
 }
 
@@ -330,7 +334,7 @@ pub fn Station.acknowledge(edit self) { (@warnings, @has_unsaved_changes) = (non
 // Records what the attendant has entered, and returns the words that confirm it.
 pub fn Station.enter(edit self, entry: Entry) -> Text {
   // It's judged after an update, and saved before it's confirmed unless the disk fails.
-  claim before Station.record(_, _, _) { Station.update returned _ }
+  claim before Station.record(_, _) { Station.update returned _ }
   claim if succeeds { is_saved(@board) or @is_save_failing() }
 
   // Only a pass opens a tunnel, and only an exit shortens the list.
@@ -351,14 +355,14 @@ pub fn Station.enter(edit self, entry: Entry) -> Text {
   }
 
   words = describe(entry, @board)
-  @record(entry, logbook_lines(entry, @board))
+  @record(entry)
   @save()
   words
 }
 
 // A failing disk mustn't keep anyone off the list or a tunnel open, so only good news has to
 // reach the logbook before it counts.
-fn Station.record(edit self, entry: Entry, lines: Str) {
+fn Station.record(edit self, entry: Entry) {
   claim if fails { identical(@board, old @board) }
   claim if succeeds
       and entry is :exit(_, _)
@@ -366,32 +370,41 @@ fn Station.record(edit self, entry: Entry, lines: Str) {
         | :found_safe(_, _)
         | :crew_safe(_, _)
         | :close_muster(_) {
-    Station.write_logbook(_, lines) returned _
+    Station.write_logbook(_, logbook_lines(entry, old @board)) returned _
   }
 
+  // Nobody is accounted for with their crew unless their own line was written.
+  claim if entry is :crew_safe(_, speaker) {
+    every tag, _ in old @board.muster.missing {
+      @board.muster.missing.has(tag)
+        or any Station.write_logbook(_, written) returned _ {
+          written.has(found_safe_line(old @board, tag, speaker))
+        }
+    }
+  }
+
+  lines = logbook_lines(entry, @board)
   var changed = copy @board
   changed.enter(entry)
   match entry {
     :exit(_, _) | :passed(_, _, _) | :found_safe(_, _) | :crew_safe(_, _) | :close_muster(_) => {
       @write_logbook(lines) catch e { fail Refused { reason: e.unquoted() } }
     }
-    :sighting(_, _) | :failed(_, _) => @unlogged += lines
+    :sighting(_, _) | :failed(_, _) => @unlogged += lines.join("")
   }
 
   (@board, @has_unsaved_changes) = (changed, true)
   @log_news()
 }
 
-// Each member of a crew gets the line that they would have got alone.
-fn logbook_lines(entry: Entry, board: Board) -> Text {
-  :crew_safe(call, speaker) = entry else return logbook_line(board.now(), describe(entry, board))
-  call.covered(board)
-    .map(tag => logbook_line(board.now(), found_safe(board.mine, tag, speaker)))
-    .join("")
+fn logbook_lines(entry: Entry, board: Board) -> List<Text> {
+  :crew_safe(call, speaker) = entry else return [logbook_line(board.now(), describe(entry, board))]
+  call.covered(board).map(tag => found_safe_line(board, tag, speaker))
 }
 
-fn found_safe(mine: Mine, tag: Text, speaker: Name) -> Text {
-  Happening.accounted(tag, :word_of(speaker)).words(mine)
+// Each member of a crew gets the line that they would have got alone.
+fn found_safe_line(board: Board, tag: Text, speaker: Name) -> Text {
+  logbook_line(board.now(), describe(:found_safe(tag, speaker), board))
 }
 
 fn describe(entry: Entry, board: Board) -> Text {
@@ -401,7 +414,7 @@ fn describe(entry: Entry, board: Board) -> Text {
     :failed(tunnel, inspector) => "{tunnel} failed inspection by {inspector}, and must clear again."
     :sighting(tag, place) => "{roll_call.name_and_tag(mine, tag)} is below, at {place}."
     :exit(tag, witness) => "{roll_call.name_and_tag(mine, tag)} is out, seen by {witness}."
-    :found_safe(tag, speaker) => found_safe(mine, tag, speaker)
+    :found_safe(tag, speaker) => Happening.accounted(tag, :word_of(speaker)).words(mine)
     :crew_safe(call, speaker) => {
       count = call.covered(board).size
       "Accounted for {count} of the crew {call.crew_name(mine)}, on the word of {speaker}."
