@@ -34,9 +34,9 @@ The keys work in either case. A box asks before a passed inspection, an exit by 
 Anyone whose last place is a CLOSED tunnel is caught, however brief the break. They get a row on the muster, and are **MISSING** until one of these accounts for them:
 - Their exit, by reader or by hand.
 - A reader's sighting at an exit or in an open tunnel, dated after the catch. One from a torn line, from over 5 seconds ahead or by `t` doesn't count.
-- Someone's word, by `s`, once their last place isn't CLOSED. `w` gives that word for everyone in a crew who was missing when it was pressed. Anyone who's caught after that, or whose last place is still CLOSED, stays missing.
+- Someone's word, by `s`, once their last place isn't CLOSED. `w` gives that word for everyone in a crew who was missing when it was pressed. Anyone who gets a new row after that, or whose last place is still CLOSED, stays missing.
 
-The row stays until the muster is closed, even if they've come out, since they may need a doctor.
+The row stays until the muster is closed, even if they've come out, since they may need a doctor. **A second break adds nothing for someone who's still missing:** their row keeps its first cause, a hushed bell stays quiet, and a `w` that was begun before that break still accounts for them.
 
 The terminal's bell rings every 5 seconds while anyone is missing or overdue. `h` hushes the alarms that stood when it was pressed, and a new one or a restart rings again. Check that your terminal makes a sound.
 
@@ -72,18 +72,25 @@ A line that's cut short may have the next report added straight onto it. If a re
 NOTES.md has the finer rules, and the questions that the spec leaves open.
 
 ## What's proved
-- **The list** (src/roll.stet, src/board.stet, src/station.stet). No report, entry, file fault or passing of time takes anyone off a running board's underground list, except that person's own exit. A reader's exit doesn't count if it's dated before the last sighting on record. That sighting keeps its date unless it's over 5 seconds ahead of the clock. Every sighting puts its tag on the list, and gives their place unless it's older than the one on record. An exit or a passed inspection that's entered by hand counts only after a write to the logbook has succeeded.
-- **Shifts** (src/roll.stet, src/board.stet). A sighting that's dated after a tag's latest exit on record, and isn't over 5 seconds ahead, leaves their shift starting no later than that date. A start never moves later, or back as far as that exit, and no report or entry delays the overdue alarm of anyone who's still below. Each accepted exit is put on record, unless a later one is there already.
-- **Closing** (src/readings.stet, src/air.stet, src/board.stet). A tunnel is closed exactly when a fan upstream is stopped or silent, or a reading upstream is bad. A stop, or a reading that isn't a number within the map's limits, closes everything downstream whatever its date. Only a fan's own report keeps it from being silent. On a running board, a stop or bad air ends only with good news from the same fan or sensor that's dated after it, where a date in the future may count as the present. That good reports are accepted is only tested.
-- **The map** (src/mine.stet, src/board.stet). The limit on silence, and each tunnel's period and airflow, are always those of the map that the board was started with. No tunnel or fan upstream is missed. That nothing extra is found, and that a map with a repeated name or another slip is refused, is only tested.
-- **Reopening** (src/air.stet, src/board.stet, src/station.stet). Only a named person's inspection opens a tunnel, and the rule accepts one exactly when the map's full period has run, on a timer with the same start as when the entry began. A failed one shuts it and restarts its timer. A timer never starts before the air is back, and neither a timer nor an inspection outlasts a break, even one between two ticks or among the reports that were waiting at a restart. All this is by the computer's clock. That setting it forward restarts the timers, and that an entry begins when `i` is pressed, is only tested.
-- **The muster** (src/muster.stet, src/board.stet, src/station.stet, src/roll_call.stet). After each update and entry, anyone whose last place is CLOSED is missing. That also holds after each single report, once a new board has read the waiting ones. They stay missing until their own accepted exit, a named person's word, or a reader's sighting that's dated after the catch, isn't over 5 seconds ahead of the board's time, and leaves them at an exit or in an open tunnel. A line that raises a warning accounts for nobody. An `s` is accepted exactly when they're missing and their last place isn't CLOSED. No row is lost until the muster is closed, which is accepted exactly when nobody is missing. `s` and `c` count only after a write to the logbook has succeeded. The list for the screen and the roll call has every row. That nobody else is caught, that a silence catches even when the next report ends it, that a reader's good sighting or exit does account for someone, and the rows' causes and order, is only tested. So is the bell.
-- **A crew's word** (src/crew.stet, src/board.stet, src/station.stet). `w` accounts for nobody outside the crew of the person that it was entered for, and for nobody until a write of their own line to the logbook has succeeded. The rule accounts for exactly those members whose catch is numbered before the entry began and whose last place isn't CLOSED, and refuses exactly when there are none. That the entry is for the selected person, that those are the rows that were missing when `w` was pressed, and the words of each row and line, is only tested.
-- **Who is overdue, and the roll call** (src/roll_call.stet). Its list has everyone below, once each, in the map's order of places. It marks someone overdue exactly when they're past the shift that the map gives them, or the clock is earlier than their entry, or than a start that was moved back while it was in the future.
-- **Reports** (src/report.stet, src/station.stet). A line that's accepted becomes a report with just that date and those words, except that a garbled reading's value is "garbled". The board is given every such report, unaltered. It's also given any bad news that's found at the end of a torn line. A line that raises a warning never takes anyone off the list, ends a stop or bad air, or renews a fan's report that it's running. That every good or garbled line is accepted, and is read whole and once, is only tested, and so is finding the bad news at a torn line's end.
-- **Saving and restarts** (src/station.stet, src/board.stet). Each update or entry that changes the list, a tunnel's state or the muster either saves the board, or records a fault for the screen. A restart keeps the list and the muster's rows that it loaded, accounts for nobody, and keeps each fan's last report, and any bad air whose tunnel and gas are still on the map. It keeps a timer or an inspection only if the tunnel's period, its own airways and the fans and tunnels upstream are the same. It starts afresh only if a read finds the saved board missing. That it loads what was last saved, even after a power cut or a full disk, is only tested.
-- **Confirming** (src/view.stet). The screen asks for a pass, an exit, someone's word for a person or a crew, the closing of the muster, a hush or the clearing of the warnings, or quits with anyone below, only when `!` is pressed. That it's the thing that the box showed, and what Ctrl-C and Ctrl-Z do, is only tested.
+The board knows only what it's told, so all of this rests on a true map, working equipment and a right clock. Times are by the computer's clock. "In the future" means over 5 seconds ahead of it.
 
-The rest is only tested: reading the map, passing each entry to these rules, refusing reports from the future, the words of the logbook and the roll call, the screen and the other keys. One test plays generated shifts with power cuts, and compares the board with one that never stopped. Another compares the muster with a simple model. The rule for when a tunnel is closed is also checked at run time, on board.json as it's read.
+- **The list** (src/roll.stet, src/board.stet, src/station.stet). Only a person's own exit takes them off a running board's underground list. A reader's exit doesn't count if it's dated before their last sighting, and that sighting's date never moves back unless it's in the future. Every sighting puts its tag on the list, and gives their place unless it's older than the last one.
+- **Shifts** (src/roll.stet, src/board.stet). A shift starts no later than any sighting that's dated after the person's latest exit and isn't in the future. Its start never moves later, or back as far as that exit. No report or entry delays the moment when someone who's still below becomes overdue.
+- **Closing** (src/readings.stet, src/air.stet, src/board.stet). A tunnel is CLOSED exactly when a fan upstream is stopped or silent, or a reading upstream is bad. For the fans, tunnels and gases on the map, a stop or a reading that isn't a number within the limits closes everything downstream, whatever its date. Only a fan's own report keeps it from being silent. On a running board, a stop or bad air ends only with later good news from the same fan or sensor. Bad news that's dated ahead of the clock may count as of now.
+- **The map** (src/mine.stet, src/board.stet). The board always uses the limit on silence, the periods and the airflow of the map that it was started with. No tunnel or fan upstream is missed. That nothing extra is found is only tested.
+- **Reopening** (src/air.stet, src/board.stet, src/station.stet). Only a named person's inspection opens a tunnel. It counts only if the full period has run by the time it's confirmed, and the timer hasn't restarted since the entry began. A failed one shuts the tunnel and restarts its timer. A timer never starts before the air is back, and neither a timer nor an inspection outlasts a break, however brief, even among the reports that were waiting at a restart. **Those reports are judged by the new map,** so if a gas is renamed or taken off it, a timer may count time when that gas was bad. That setting the clock forward restarts the timers is only tested.
+- **The muster** (src/muster.stet, src/board.stet, src/station.stet, src/roll_call.stet). Anyone whose last place is CLOSED is missing. That holds after every entry and every single report, once a new board has read the waiting ones. They stay missing until their own exit, a named person's word, or a reader's sighting that's dated after the catch and isn't in the future. The sighting has to put them at an exit, or in a tunnel that's open when the report is read. A line that raises a warning accounts for nobody. `s` counts only for someone who's missing and whose last place isn't CLOSED. No row is lost until the muster is closed, and that needs nobody to be missing. That nobody else is caught, that a silence catches people even when the next report ends it, and each row's cause, is only tested.
+- **A crew's word** (src/crew.stet, src/board.stet, src/station.stet). `w` accounts for nobody outside the crew of the person that it was entered for, and for nobody whose last place is CLOSED. That it finds the whole crew, and takes just the rows that were missing when `w` was pressed, is only tested.
+- **The logbook** (src/station.stet). An exit by hand, a passed inspection, `s`, `w` and `c` count only after a write to the logbook has succeeded. For `w`, that write has a line for each person.
+- **Who is overdue, and the roll call** (src/roll_call.stet). The lists that the screen and the roll call are drawn from have every row of the muster, and everyone below, once each, in the map's order of places. Someone is overdue exactly when they're past the shift that the map gives them, or the clock has been set back to before the start that was recorded for them.
+- **Reports** (src/report.stet, src/station.stet). A line that's accepted reaches the board with just its own date and words, except that a garbled one becomes a stop or a bad reading. So does any bad news that's found at the end of a torn line. A line that raises a warning never takes anyone off the list, ends a stop or bad air, or counts as a fan's report that it's running. Finding the bad news in a torn line is only tested.
+- **Saving and restarts** (src/station.stet, src/board.stet). Any change to the list, a tunnel's state or the muster is saved at once, or else a fault is recorded for the screen. Loading a saved board keeps its list, its muster and each fan's last report, and accounts for nobody. It keeps any bad air whose tunnel and gas are still on the map. It keeps a timer or an inspection only if the tunnel's period and airflow are unchanged. The board starts afresh only if board.json is missing. That it loads what was last saved, even after a power cut or a full disk, is only tested.
+- **Confirming** (src/view.stet). No key but `!` enters a passed inspection, an exit by hand, `s`, `w` or `c`, hushes the bell, clears the warnings, or quits with anyone below. What Ctrl-C and Ctrl-Z do is only tested.
 
-The board knows only what it's told, so all of this rests on a true map, working equipment and a right clock.
+The rest is only tested:
+- That each line of reports.log is read whole and once, that good news in it is accepted and acted on, and that good news from the future is refused.
+- That an entry is for the row that was selected, begins when its key is pressed, and is what the box showed.
+- Reading the map, and refusing one with a slip in it.
+- The bell, the other keys, what the screen shows, and the words of the logbook and the roll call.
+
+One test plays generated shifts with power cuts, and compares the board with one that never stopped. Another compares the muster with a simple model. The rule for when a tunnel is CLOSED is also checked on board.json each time it's read.
