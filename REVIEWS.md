@@ -38,3 +38,48 @@ I saw each of these. Each follows the ticket or the notes, but could hurt someon
 14. **A name that's typed with no form open can make an entry.** `Mateo` and Enter list the unknown tag "eo", and `Rafael` and Enter fail the selected tunnel's inspection.
 
 On the open question in NOTES.md: `w` leaves a crewmate in a CLOSED tunnel missing, and the box says so. That seems the safer reading.
+
+## 2027-01-08, a second review, at a42b88f
+The code hasn't changed since the review above, so I didn't repeat its cases. I moved the computer's clock, on the real `main` in the simulator, both while the board ran and while it was off. In a real terminal I compared a running board with one that read the same reports at a restart. I also tried dates from the year 0 to 9999, time zones, odd periods, long and accented names, pastes, control keys, resizing, pipes in place of files, a locked logbook and more edits to the map. A muster of 15,000 rows stayed quick, and a month's log with 1.3 million refused reports started in about a second, with 600 MB.
+
+I found nothing that breaks the ticket's two rules. The cases start as those above do, and in the real terminal each period was cut to 1s.
+
+### Bugs, worst first
+1. **A reader whose clock is a little fast hides someone from the muster, if the board is off for a moment.**
+   - Input: quit the board. `tag 101 at portal` arrives, dated 15 s ahead. Two seconds later comes `tag 101 at deep-stope`, and then `air deep-stope co 400`, both rightly dated. Start the board once the first date has passed.
+   - Right: Rosa is MISSING at deep-stope, as she is on a board that kept running. NOTES.md says that "a sighting from the future that waited while the board was off is taken as of the report before it".
+   - Seen: the screen and the roll call put her at the portal, with no row on the muster and no warning.
+   - It raises a false alarm too. With the demo's `fan_silence` of 6s, and every fan reporting each second, one waiting `tag 201 at ladderway` that was 15 s ahead closed all five tunnels for silent fans, and made three people missing. A running board left all five open.
+2. **If the clock is set back while the board is off, it misses a silence and a sighting.**
+   - Input: on the demo's own map, quit at 09:00:24 and set the clock back 2 minutes. The equipment goes by the same clock. The fans report for 5 s, Rosa is seen at deep-stope, and every fan is silent for 90 s. They report for another 40 s, and then the board is started.
+   - Right: every tunnel is shut, and Rosa is MISSING at deep-stope, as happens when the clock is left alone. The spec treats a silent fan as stopped. NOTES.md says that setting the clock back "closes every tunnel", and that an open tunnel outlasts a restart only if the reports show no break.
+   - Seen: "5 of 5 open", Rosa at north-drive, nobody missing, and no warning.
+3. **Tunnels whose names begin alike can't be told apart.**
+   - Input: nivel-240-galeria-norte, nivel-240-galeria-sur and nivel-240-galeria-este each have a fan. The second is empty, and its fan stops.
+   - Right: the screen says which working is closed, and where each person is, as the spec asks.
+   - Seen: at 80 columns, and again at 160, every row of both lists reads "nivel-240-gale…", though Detail has room to spare. The names are whole at 120 columns, and in the roll call. Ten-digit tags are cut to "0004512…" at 80.
+4. **While the logbook is locked, Esc may not cancel.** This one is small, since the form stays on the screen.
+   - Input: another program holds a flock on logbook.txt, and main stops. The attendant opens `x` by mistake, presses Esc, and presses `s` 0.4 s later.
+   - Right: the form closes, and `s` opens its own.
+   - Seen: both keys were lost, three times out of three, and "Who saw Rosa Mamani (tag 101) come out?" stayed open for the name that comes next. Other keys took about 2 s to show.
+5. **A name that begins with an accent comes after Z.** This one is small too.
+   - Input: Álvaro, Beatriz, Óscar and Zenón are in one tunnel.
+   - Right: that order, since NOTES.md says that it's by name.
+   - Seen: Beatriz, Zenón, Álvaro, Óscar, on the list, the muster and the roll call.
+
+### For the owner to decide
+I saw each of these. Each follows the notes or isn't settled by them, but could hurt someone.
+
+1. **Setting the clock back ends an overdue alarm.** Rosa has been listed for 8 h 10 m, and the running board's clock goes back an hour. OVERDUE goes, and the bell stops. There's no warning, as there is for a jump forward, and the logbook blames silent fans for the closings. Should it warn, and keep her overdue?
+2. **A wrong clock leaves its mark after it's put right.** If the board starts with its clock a day slow, a waiting exit is refused for good, so that person is missing, and someone who has just gone in stays overdue. After a moment of being a day fast, Rosa's sighting at the portal doesn't account for her, as NOTES.md says.
+3. **Lost reports count as good air.** While the board is off, booster stops for a second, east-drive reads `co 400`, and reports.log is rotated. Started within `fan_silence`, it shows all five tunnels open. It warns, but says only to check the underground list. Should it shut them?
+4. **Renaming a tunnel on the map strands the people in it.** deep-stope is CLOSED by `co 400`, and is renamed deep-stope-1. The gas is forgotten, as NOTES.md says. But the tunnel also shows nobody in it, `w` accounts for Juan and Pedro, and booster's next stop doesn't catch them. Nothing warns.
+5. **A gas that's added to the map starts out safe.** `air deep-stope h2s 90` is refused, so the owner adds `h2s` with a `max` of 5, and restarts. deep-stope stays open until that sensor reports again. Since a silent sensor closes nothing, one that has died never closes it.
+6. **The map may list a fan that feeds no tunnel.** With `"fans": ["booster"]` left out of deep-stope, the map is accepted, and booster's stop closes nothing. Should it be refused, like a tunnel with no fan?
+7. **`t` overrides a newer sighting, with no box.** `t101` is typed for north-drive, a reader sees Rosa at deep-stope, and then Enter is pressed. She's back at north-drive, and booster's stop doesn't catch her.
+8. **A mistaken `x` can't be undone.** Rosa is an hour overdue when she's taken off the list. `t` puts her back with eight more hours, and no alarm.
+9. **A catch that's over before the board looks gives no sign.** `co 400` and the exits of Juan and Pedro are read together, as at a restart. No bell rings, and only `m`, a roll call or the logbook shows that they may need a doctor.
+10. **Walking into a CLEARING tunnel rings no bell,** as NOTES.md says, even with nearly all of a 30-minute period to go. There's only IN A SHUT TUNNEL.
+11. **A failed inspection can be lost though it's in the logbook,** as NOTES.md allows. If only board.json can't be written, and the board is killed, the tunnel is open again after the restart, with no warning.
+12. **Giving a tag to someone else renames its rows.** Juan is missing when the map swaps his tag with Mateo's. The muster then says that Mateo was caught, and doesn't name Juan.
+13. **With nobody below, a stray `Quispe` ends the watch,** with no box.
