@@ -823,3 +823,83 @@ test "neither a stray name nor w with a full disk accounts for a crew, even once
     expect is_ringing(board) and shows(board, "MISSING (2)") and logbook() == before
   })
 }
+
+test "gas catches the missing again, and a changed reading or a move within it doesn't" {
+  with_crew_below(board => {
+    run_with_booster_stopped(1)
+    press(board, "h!")
+    expect rings_during(board, () => run_with_booster_stopped(18)) == 0
+
+    send(["air deep-stope co 400"])
+    expect rings_during(board, () => run_with_booster_stopped(1)) == 1
+    for name in ["Juan Quispe", "Pedro Choque"] {
+      expect logbook().lines().count(line => line.contains(name) and line.contains("co 400")) == 1
+    }
+
+    press(board, "h!")
+    before = logbook()
+    send(["air deep-stope co 450", "tag 102 at return-way"])
+    expect rings_during(board, () => run_with_booster_stopped(6)) == 0 and logbook() == before
+
+    caught = "deep-stope 08 Jan 09:00 fan booster stopped, co 400 at deep-stope"
+    muster: List<Text> = [
+      "Muster: 2 missing",
+      "Name Tag Caught at When Cause Status",
+      "Juan Quispe 102 {caught} MISSING, last place return-way",
+      "Pedro Choque 103 {caught} MISSING, last place deep-stope",
+      "",
+    ]
+    expect roll_call(board)[8..13] == muster
+    board.signal(:kill)
+    expect roll_call(start_board())[8..13] == muster and logbook() == before
+  })
+}
+
+test "a word that was begun before gas came and went is refused, and a fresh one counts" {
+  (key, left) = each(("w", "Muster: 0 missing"), ("s", "MISSING (1): Pedro Choque"))
+  with_crew_below(board => {
+    blip("booster")
+    run_demo_fans(3)
+    press(board, "\t\x1b[B{key}")
+    for reading in [400, 2] {
+      send(["air deep-stope co {reading}"])
+      run_demo_fans(1)
+    }
+
+    press(board, "Luis\r!")
+    expect shows(board, "Not recorded") and shows(board, "MISSING (2)")
+    expect not logbook().contains("Luis")
+    press(board, "{key}Luis\r!m")
+    expect shows(board, left)
+  })
+}
+
+test "an s that's pressed before someone is caught doesn't account for them" {
+  with_crew_below(board => {
+    press(board, "\t\x1b[Bs")
+    blip("booster")
+    press(board, "Luis\r!")
+    expect shows(board, "Not recorded") and shows(board, "MISSING (2)")
+  })
+}
+
+test "neither w nor a sighting from between two blips accounts for someone whom both caught" {
+  with_crew_below(board => {
+    blip("main")
+    run_demo_fans(2)
+    press(board, "\t\x1b[Bw")
+    run_demo_fans(5)
+    blip("booster")
+    run_demo_fans(1)
+    press(board, "Luis\r!")
+    expect shows(board, "MISSING (2): Juan Quispe, Pedro Choque")
+    expect logbook().ends_with("Rosa Mamani (tag 101) is accounted for: safe, says Luis.\n")
+
+    run_demo_fans(2)
+    send_line("2027-01-08T09:00:08Z tag 103 at portal")
+    expect shows(board, "portal Pedro Choque") and shows(board, "MISSING (2)")
+    run_demo_fans(1)
+    send(["tag 103 at portal"])
+    expect shows(board, "MISSING (1): Juan Quispe")
+  })
+}
