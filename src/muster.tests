@@ -1,9 +1,10 @@
 import ./air { State }
+import ./bell { Bell }
 import ./board { Board, Entry }
 import ./crew { CrewCall }
 import ./report { Report }
 import ./roll_call
-import ./samples { at, dated, hear, pass, sample_mine, ventilated_board }
+import ./samples { at, dated, hear, pass, sample_mine, ventilated_board, word_for }
 
 // Five minutes into the shift, every tunnel is open, Rosa is in the north and Juan in the stope.
 fn working_board() -> Board {
@@ -99,48 +100,105 @@ test "a map edit accounts for nobody, and catches those whose tunnel it closes" 
 }
 
 type Tag = Int where 1 <= it <= 3
-type Place = Int where 0 <= it < 5
+type Place = Int where 0 <= it < 6
 type Skew = Int where -8 <= it <= 8
-type Source = reader | torn_line | hand
+type Origin = reader | torn_line | hand
+
+// What a fan or a sensor reports.
+table Equipment | subject: Str   | good: Str | bad: Str  | worse: Str {
+  main          | "fan main"     | "running" | "stopped" | "fault"
+  booster       | "fan booster"  | "running" | "stopped" | "fault"
+  east          | "fan east"     | "running" | "stopped" | "fault"
+  north_co      | "air north co" | "1"       | "99"      | "400"
+  stope_co      | "air stope co" | "1"       | "99"      | "400"
+  stope_o2      | "air stope o2" | "21"      | "17"      | "ERR"
+}
 
 type Step =
-  | sighting(Tag, Place, Skew, Source)
+  | sighting(Tag, Place, Skew, Origin)
   | exit(Tag, Skew, is_by_hand: Bool)
-  | booster(is_running: Bool)
-  | north_air(is_safe: Bool)
+  | good_news(Equipment)
+  | bad_news(Equipment, is_worse: Bool)
+  | blip(Equipment)
   | silence
   | reopening
-  | word(Tag)
+  | call(Tag)
+  | confirm
   | call_crew(Tag)
   | confirm_crew
   | closing
   | restart
 
-// `is_called` marks the crew's rows that were missing when w was last pressed.
+// A cause's name leaves out the reading or the fan's status, and its words have them.
+type ModelCause { name: Text, words: Text }
+
+// `is_called` and `is_crew_called` mark the rows that s and w were last pressed for, unless they've
+// been caught since.
 type ModelRow {
   tag: Text,
   tunnel: Text,
   at: Moment,
+  last_caught: Moment,
+  causes: List<ModelCause> = [],
+  causes_before: List<Text> = [],
   is_missing: Bool = true,
   is_called: Bool = false,
+  is_crew_called: Bool = false,
 }
 
-// The muster by the ticket's words. It takes the list and the tunnels from the board.
-type Model { rows: List<ModelRow> = [], call: CrewCall? = none }
+// The muster by the ticket's words. It takes the list, the tunnels and the readings from the board.
+// `catches` has a tag for each catch in this step.
+type Model {
+  rows: List<ModelRow> = [],
+  word: (Text, Entry)? = none,
+  call: CrewCall? = none,
+  catches: List<Text> = [],
+}
 
 fn state_at(board: Board, tag: Text) -> State? {
   place = try board.roll.below.get(tag)?.place
   board.air.workings.first_where(working => working.name == place)?.state
 }
 
-fn Model.caught_at(self, tag: Text) -> Moment? {
-  @rows.first_where(row => row.tag == tag and row.is_missing)?.at
+fn causes_at(board: Board, place: Text) -> List<ModelCause> {
+  working = board.air.workings.first_where(listed => listed.name == place) else return []
+  var found = List<ModelCause>()
+  for sensor, reading in board.air.readings.gases {
+    if reading.is_safe or not working.upstream.tunnels.has(sensor.tunnel) { continue }
+    words = "{sensor.gas} {reading.value} at {sensor.tunnel}"
+    found.push(ModelCause { name: "{sensor.gas} {sensor.tunnel}", words })
+  }
+
+  for fan in working.upstream.fans {
+    status = board.air.readings.fan_status(fan, board.now())
+    if status is :running { continue }
+    found.push(ModelCause { name: fan, words: "fan {fan} {status.name}" })
+  }
+
+  found
+}
+
+fn Model.last_caught(self, tag: Text) -> Moment? {
+  @rows.first_where(row => row.tag == tag and row.is_missing)?.last_caught
 }
 
 fn Model.look(edit self, board: Board) {
+  now = board.now()
   for tag, presence in board.roll.below {
-    if state_at(board, tag) is some(:closed) and @caught_at(tag) is none {
-      @rows.push(ModelRow { tag, tunnel: presence.place, at: board.now() })
+    if state_at(board, tag) is some(:closed) and @last_caught(tag) is none {
+      @rows.push(ModelRow { tag, tunnel: presence.place, at: now, last_caught: now })
+    }
+
+    edit row = @rows.first_where(listed => listed.tag == tag and listed.is_missing) else continue
+    causes = causes_at(board, presence.place)
+    if causes.any(cause => not row.causes_before.has(cause.name)) {
+      (row.last_caught, row.is_called, row.is_crew_called) = (now, false, false)
+      @catches.push(tag)
+    }
+
+    row.causes_before = causes.map(cause => cause.name)
+    for cause in causes {
+      if row.causes.all(listed => listed.name != cause.name) { row.causes.push(cause) }
     }
   }
 }
@@ -151,22 +209,32 @@ fn Model.account_for(edit self, tag: Text) {
   }
 }
 
+fn Model.tick(edit self, edit board: Board, elapsed: Duration) {
+  board.tick(board.now() + elapsed)
+  @look(board)
+}
+
+fn Model.hear(edit self, edit board: Board, equipment: Equipment, word: Str) {
+  board.apply(Report.parse("{board.now()} {equipment.subject} {word}"), board.now())
+  @look(board)
+}
+
 fn Model.play(edit self, edit board: Board, step: Step) {
   now = board.now()
   match step {
-    :sighting(number, index, skew, source) => {
-      (tag, place) = ("{number}", ["portal", "adit", "north", "stope", "dump"][index])
+    :sighting(number, index, skew, origin) => {
+      (tag, place) = ("{number}", ["portal", "adit", "north", "stope", "east", "dump"][index])
       sent = now + 1s * skew
       is_latest = sent >= (board.roll.below.get(tag)?.seen else sent)
-      if source is :hand {
+      if origin is :hand {
         board.enter(:sighting(tag, place))
       } else {
-        board.apply(Report.parse("{sent} tag {tag} at {place}"), now, source is :torn_line)
+        board.apply(Report.parse("{sent} tag {tag} at {place}"), now, origin is :torn_line)
       }
 
       is_safe = place == "portal" or state_at(board, tag) is some(:open(_))
-      is_later = @caught_at(tag) is some(caught) and sent > caught
-      if source is :reader and skew <= 5 and is_latest and is_later and is_safe {
+      is_later = @last_caught(tag) is some(caught) and sent > caught
+      if origin is :reader and skew <= 5 and is_latest and is_later and is_safe {
         @account_for(tag)
       }
     }
@@ -178,45 +246,50 @@ fn Model.play(edit self, edit board: Board, step: Step) {
       board.apply(Report.parse("{now + 1s * skew} tag {tag} out portal"), now) catch _ { return }
       @account_for("{tag}")
     }
-    :booster(true) => board.apply(Report.parse("{now} fan booster running"), now)
-    :booster(false) => board.apply(Report.parse("{now} fan booster stopped"), now)
-    :north_air(true) => board.apply(Report.parse("{now} air north co 1"), now)
-    :north_air(false) => board.apply(Report.parse("{now} air north co 99"), now)
-    :silence => board.tick(now + 1m)
+    :good_news(equipment) => @hear(edit board, equipment, equipment.good)
+    :bad_news(equipment, false) => @hear(edit board, equipment, equipment.bad)
+    :bad_news(equipment, true) => @hear(edit board, equipment, equipment.worse)
+    :blip(equipment) => {
+      @hear(edit board, equipment, equipment.bad)
+      @tick(edit board, 1s)
+      @hear(edit board, equipment, equipment.good)
+    }
+    :silence => @tick(edit board, 1m)
     :reopening => {
-      for beat in 1..=11 {
-        for words in ["fan main running", "fan booster running", "air north co 1"] {
-          board.tick(now + 30s * beat)
-          @look(board)
-          board.apply(Report.parse("{board.now()} {words}"), board.now())
-        }
+      for _ in 0..11 {
+        @tick(edit board, 30s)
+        for equipment in Equipment.all { @hear(edit board, equipment, equipment.good) }
       }
 
       for tunnel in ["adit", "north", "stope"] {
         board.enter(pass(board, tunnel)) catch _ {}
       }
     }
-    :word(number) => {
+    :call(number) => {
       tag = "{number}"
-      if @caught_at(tag) is none or state_at(board, tag) is some(:closed) {
-        expect board.enter(:found_safe(tag, "Luis")) fails _
-      } else {
-        board.enter(:found_safe(tag, "Luis"))
+      @word = (tag, word_for(board, tag))
+      for edit row in @rows { row.is_called = row.tag == tag }
+    }
+    :confirm => {
+      (tag, entry) = copy @word else return
+      is_awaited = @rows.any(row => row.is_called and row.is_missing)
+      if is_awaited and state_at(board, tag) is not some(:closed) {
+        board.enter(entry)
         @account_for(tag)
+      } else {
+        expect board.enter(entry) fails _
       }
     }
     :call_crew(number) => {
       @call = CrewCall.begin(board, "{number}")
 
       // Inés has tag 3, and is alone in her crew.
-      for edit row in @rows {
-        row.is_called = row.is_missing and (row.tag == "3") == (number == 3)
-      }
+      for edit row in @rows { row.is_crew_called = (row.tag == "3") == (number == 3) }
     }
     :confirm_crew => {
       entry = Entry.crew_safe(@call else return, "Luis")
       safe = @rows.filter(row => {
-        row.is_called and row.is_missing and state_at(board, row.tag) is not some(:closed)
+        row.is_crew_called and row.is_missing and state_at(board, row.tag) is not some(:closed)
       })
 
       if safe.is_empty() { expect board.enter(entry) fails _ } else { board.enter(entry) }
@@ -235,24 +308,42 @@ fn Model.play(edit self, edit board: Board, step: Step) {
   }
 }
 
+fn Model.check_rows(self, board: Board) {
+  // By name, Inés (3) comes before Juan (2), and he comes before Rosa (1).
+  expected = @rows.sorted_by(row => (not row.is_missing, row.at, row.tag != "3", row.tag != "2"))
+  rows = roll_call.muster_rows(board)
+  expect rows.map(row => (row.caught.tag, row.caught.tunnel, row.caught.at, row.account is none))
+    == expected.map(row => (row.tag, row.tunnel, row.at, row.is_missing))
+  expect rows.map(row => row.caught.cause)
+    == expected.map(row => row.causes.map(cause => cause.words).join(", "))
+}
+
+// Each catch has a line for the logbook, and rings a bell that was hushed. Nothing else does, apart
+// from someone who's overdue.
+fn Model.check_alarms(edit self, edit board: Board, edit bell: Bell) {
+  catches = replace(edit @catches, [])
+  lines = board.take_news().map(item => item.happening.words(board.mine))
+  expect lines.count(line => line.contains(" is missing, caught ")) == catches.size
+
+  bell.watch(board)
+  if roll_call.people(board).all(person => not person.is_overdue) {
+    expect bell.is_ringing() == catches.any(tag => board.muster.missing.has(tag))
+  }
+
+  bell.hush(bell.ringing_now())
+}
+
 test "the muster agrees with a model that looks at everyone after every step" (steps: List<Step>) {
-  var board = working_board(), model = Model {}
-  for step in steps {
-    board.tick(board.now() + 1s)
-    model.look(board)
+  var board = working_board(), model = Model {}, bell = Bell.new()
+
+  // Generated steps would seldom fit a whole break inside a call, so half the runs begin in one.
+  opening = each(List<Step>(), [:blip(:main), :call(2), :call_crew(2)])
+  for step in opening + steps {
+    model.tick(edit board, 1s)
+    model.check_alarms(edit board, edit bell)
     model.play(edit board, step)
     model.look(board)
-
-    rows = roll_call.muster_rows(board).map(row => ModelRow {
-      tag: row.caught.tag,
-      tunnel: row.caught.tunnel,
-      at: row.caught.at,
-      is_missing: row.account is none,
-    })
-
-    // By name, Inés (3) comes before Juan (2), and he comes before Rosa (1).
-    expect rows == model.rows
-      .map(row => ModelRow { ..row, is_called: false })
-      .sorted_by(row => (not row.is_missing, row.at, row.tag != "3", row.tag != "2"))
+    model.check_rows(board)
+    model.check_alarms(edit board, edit bell)
   }
 }

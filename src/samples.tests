@@ -49,6 +49,9 @@ pub fn pass(board: Board, tunnel: Text, inspector: Name = "Eva") -> Entry {
   :passed(tunnel, inspector, working.state)
 }
 
+// Luis's word for one person, in an entry that begins now.
+pub fn word_for(_board: Board, tag: Text) -> Entry { :found_safe(tag, "Luis") }
+
 // Every fan has run since the shift began, `minutes` ago.
 pub fn ventilated_board(minutes: Int) -> Board {
   var board = Board.new(sample_mine(), at(0s))
