@@ -1,8 +1,5 @@
 # Notes
 
-## Open questions for the owner
-- **Should `w` account for a crew member whose last place is still CLOSED?** The ticket says that it accounts for all who were missing, but rule 11 keeps anyone there missing, and `s` is refused for them. So they stay missing, the box says so, and the rest of the crew are accounted for.
-
 ## Rules that must always hold
 1. Nobody leaves the underground list without a recorded exit.
 2. A tunnel reopens only after its full unbroken ventilation period and a person's inspection.
@@ -19,6 +16,7 @@
 13. No run of letters, spaces and Enter accounts for anyone, closes the muster or hushes the bell.
 14. `w` accounts for nobody outside the selected person's crew.
 15. `w` accounts for nobody until their line is in the logbook.
+16. No `s`, `w` or sighting from before someone's latest catch accounts for them.
 
 ## Other rules
 ### The map
@@ -51,15 +49,17 @@
 
 ### The muster
 - Someone is caught whenever their last place is CLOSED, however briefly, even among the reports that were waiting at a restart. CLEARING and INSPECT catch nobody. They get no second row while they're missing, and a new one if they're caught afterwards.
+- Someone who's missing is caught again if a cause begins at their last place, or they're seen in a tunnel with a cause that the place they left doesn't have. That holds even if it's on their row already, as with a second stop of the same fan. The logbook's line names just the new causes.
+- An older board.json may have a row that lacks a cause of that person's last place. They're caught again by it when the board starts.
 - A catch has the board's time, and every cause that the tunnel had then. A silence among the waiting reports is found, and dated, at the next report of any kind.
 - A new board catches nobody while it reads the waiting reports, and then catches whoever is in a CLOSED tunnel. A board.json with no muster opens with an empty one, and does the same at once. So does a map edit that closes a tunnel. A tag that's entered by `t` in a CLOSED tunnel is caught even on a new board that can't read reports.log.
-- Only an accepted exit, a reader's sighting, `s` or `w` accounts for someone. The sighting has to be dated after the catch, even if the clock has been set back since, and itself make their last place an exit or an open tunnel. One from a torn line, from over 5 seconds ahead or by `t` never does.
+- Only an accepted exit, a reader's sighting, `s` or `w` accounts for someone. The sighting has to be dated after every catch on their row, even if the clock has been set back since, and itself make their last place an exit or an open tunnel. One from a torn line, from over 5 seconds ahead or by `t` never does.
 - `c` is accepted on an empty muster too.
 - A row that a reader accounted for shows the report's date. So a late exit may be earlier than the catch.
-- `s` is refused if the person isn't missing, or their last place is CLOSED. `c` is refused while anyone is missing. Both are judged when they're confirmed, and count only once they're in the logbook.
-- `w` does what `s` would for each of the selected person's crew who was missing when `w` was pressed, and is still missing on that same row. So someone who's accounted for and caught again meanwhile stays missing. Whether their last place is CLOSED is judged at `!`. It's refused if that leaves nobody, or if their lines can't all be written to the logbook.
+- `s` is refused if the person isn't missing, their last place is CLOSED, or they've been caught since it was pressed. `c` is refused while anyone is missing. Both are judged when they're confirmed, and count only once they're in the logbook.
+- `w` does what `s` would for each of the selected person's crew who is missing, and hasn't been caught since `w` was pressed. Anyone whose last place is CLOSED at `!` stays missing, and the box says so. It's refused if that leaves nobody, or if their lines can't all be written to the logbook.
 - For `w`, the selected person needn't be missing, or even below. A tag that isn't on the map is a crew of one.
-- The missing come first, then it's by time caught, then by name. `m` opens the muster at its first row, and the selection then follows that row.
+- The missing come first, then it's by time first caught, then by name. `m` opens the muster at its first row, and the selection then follows that row.
 - The logbook has a line for each closing of a tunnel, catch, person accounted for, hush and closing of the muster. A tunnel that's closed from its first moment on the board has no closing.
 
 ### The bell

@@ -33,10 +33,12 @@ The keys work in either case. A box asks before a passed inspection, an exit by 
 ## The muster
 Anyone whose last place is a CLOSED tunnel is caught, however brief the break. They get a row on the muster, and are **MISSING** until one of these accounts for them:
 - Their exit, by reader or by hand.
-- A reader's sighting at an exit or in an open tunnel, dated after the catch. One from a torn line, from over 5 seconds ahead or by `t` doesn't count.
-- Someone's word, by `s`, once their last place isn't CLOSED. `w` gives that word for everyone in a crew who was missing when it was pressed. Anyone who gets a new row after that, or whose last place is still CLOSED, stays missing.
+- A reader's sighting at an exit or in an open tunnel, dated after their latest catch. One from a torn line, from over 5 seconds ahead or by `t` doesn't count.
+- Someone's word, by `s`, or by `w` for a whole crew. Anyone who has been caught since that key was pressed, or whose last place is still CLOSED, stays missing.
 
-The row stays until the muster is closed, even if they've come out, since they may need a doctor. **A second break adds nothing for someone who's still missing:** their row keeps its first cause, a hushed bell stays quiet, and a `w` that was begun before that break still accounts for them.
+The row stays until the muster is closed, even if they've come out, since they may need a doctor.
+
+Someone who's missing is caught again whenever their last place has a cause that it didn't have a moment before. A cause is one fan, or one gas in one tunnel, so a changed reading isn't a new one. The bell rings and the logbook gains a line. Their row keeps its first time and place, and lists each cause once, as it was first seen. The roll call gives them all.
 
 The terminal's bell rings every 5 seconds while anyone is missing or overdue. `h` hushes the alarms that stood when it was pressed, and a new one or a restart rings again. Check that your terminal makes a sound.
 

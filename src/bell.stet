@@ -3,8 +3,8 @@ import ./board { Board }
 import ./mine { Mine }
 import ./roll_call
 
-// Someone may be accounted for and caught again, or come out and be listed again, between two looks
-// at the board. Each case's value tells that alarm from the one before.
+// Someone may be caught again, or come out and be listed again, between two looks at the board.
+// Each case's value tells that alarm from the one before.
 type Kind = missing(catch_number: Size) | overdue(last_exit: Moment?)
 
 type Alarm { tag: Text, kind: Kind }
@@ -23,7 +23,7 @@ pub fn Bell.new() -> Bell { Bell {} }
 
 fn alarms(board: Board) -> List<Alarm> {
   var found =
-    board.muster.missing.map((tag, caught) => Alarm { tag, kind: :missing(caught.number) })
+    board.muster.missing.map((tag, caught) => Alarm { tag, kind: :missing(caught.latest.number) })
   for person in roll_call.people(board) {
     if person.is_overdue {
       found.push(Alarm { tag: person.tag, kind: :overdue(board.roll.exits.get(person.tag)) })

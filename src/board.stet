@@ -5,21 +5,24 @@ import ./air {
 }
 import ./crew { CrewCall, are_crewmates }
 import ./mine { Mine, Name, Word }
-import ./muster { Account, Muster, accounts_for_nobody, is_closed, keeps_rows, overlooks_nobody }
+import ./muster {
+  Account, Muster, accounts_for_nobody, is_closed, is_still_missing, keeps_rows, overlooks_nobody,
+}
 import ./news { News }
-import ./readings { FanReport, GasReading, Sensor, is_adopted }
+import ./readings { FanReport, GasReading, Sensor, Source, is_adopted }
 import ./report { Event, Refused, Report, clock_tolerance }
 import ./roll { Roll }
 import ./roll_call
 import ./wording
 
-// What the attendant can record by hand. `began` is the tunnel's state when they began the entry.
+// What the attendant can record by hand. `began` is the tunnel's state when they began the entry,
+// and `catches` is how many catches there had been by then.
 pub type Entry =
   | passed(tunnel: Text, inspector: Name, began: State)
   | failed(tunnel: Text, inspector: Name)
   | sighting(tag: Word, place: Text)
   | exit(tag: Text, witness: Name)
-  | found_safe(tag: Text, speaker: Name)
+  | found_safe(tag: Text, speaker: Name, catches: Size)
   | crew_safe(CrewCall, speaker: Name)
   | close_muster(closer: Name)
 
@@ -184,7 +187,7 @@ pub fn Board.resume(take mine: Mine, take roll: Roll, saved: Air, take muster: M
 
   air = Air.resume(mine, saved)
   var news = closings(air.closed_since(saved), air)
-  muster.check_everyone(roll, air, edit news)
+  muster.check_everyone(roll, air, edit news, (place, source) => not saved.has_cause(place, source))
   Board { mine, roll, air, muster, news }
 }
 
@@ -192,7 +195,7 @@ pub fn Board.resume(take mine: Mine, take roll: Roll, saved: Air, take muster: M
 pub fn Board.begin_muster(edit self) {
   claim identical(@roll, old @roll) and identical(@air, old @air) and not @muster.is_new
 
-  @muster.check_everyone(@roll, @air, edit @news)
+  @muster.check_everyone(@roll, @air, edit @news, (_, _) => false)
   @muster.begin()
 }
 
@@ -205,13 +208,15 @@ pub fn Board.take_news(edit self) -> List<News> {
 fn closings(closed: [Working], air: Air) -> List<News> {
   closed.map(working => News {
     at: air.now,
-    happening: :closing(working.name, wording.cause(air, working)),
+    happening: :closing(working.name, wording.causes(air, working)),
   })
 }
 
-// This follows each change to the air, since the very next one may end the break.
-fn note_closed(
+// This follows each change to the air, since the very next one may end the break. A source may
+// have `failed` and closed nothing, because its tunnels were closed already.
+fn note_break(
   closed: [Working],
+  failed: [Source],
   air: Air,
   roll: Roll,
   edit muster: Muster,
@@ -220,34 +225,58 @@ fn note_closed(
   claim muster.is_new == old muster.is_new
   claim keeps_rows(old muster, muster) and accounts_for_nobody(old muster, muster)
   claim identical(muster, old muster) or not news.is_empty()
-  claim if closed.is_empty() { identical(muster, old muster) }
+  claim if closed.is_empty() and failed.is_empty() { identical(muster, old muster) }
   claim closed.is_empty() or muster.is_new or overlooks_nobody(muster, roll, air)
 
-  if closed.is_empty() { return }
+  if closed.is_empty() and failed.is_empty() { return }
 
   news.append(closings(closed, air))
-  if not muster.is_new { muster.check_everyone(roll, air, edit news) }
+  if not muster.is_new {
+    muster.check_everyone(roll, air, edit news, (_, source) => failed.has(source))
+  }
 }
 
 fn Board.set_clock(edit self, now: Moment) {
+  failed = @air.readings.silenced(@now(), now)
   closed = @air.set_clock(now)
-  note_closed(closed, @air, @roll, edit @muster, edit @news)
+  note_break(closed, failed, @air, @roll, edit @muster, edit @news)
 }
 
 fn Board.report_fan(edit self, fan: Text, report: FanReport) {
+  failed = if report.is_running { [] } else { @unless_faulty(:fan(fan)) }
   closed = @air.report_fan(fan, report)
-  note_closed(closed, @air, @roll, edit @muster, edit @news)
+  note_break(closed, failed, @air, @roll, edit @muster, edit @news)
 }
 
 fn Board.report_gas(edit self, sensor: Sensor, reading: GasReading) {
+  failed = if reading.is_safe { [] } else { @unless_faulty(:gas(sensor)) }
   closed = @air.report_gas(sensor, reading)
-  note_closed(closed, @air, @roll, edit @muster, edit @news)
+  note_break(closed, failed, @air, @roll, edit @muster, edit @news)
 }
 
-// Whether a sighting is later than this person's catch, and makes their last place a safe one.
+// More bad news from a source that's faulty already isn't a new cause.
+fn Board.unless_faulty(self, take source: Source) -> List<Source> {
+  if @air.readings.is_faulty(source, @now()) { [] } else { [source] }
+}
+
+// This follows each sighting. `left` was their last place before it.
+fn note_move(
+  tag: Text,
+  left: Text?,
+  air: Air,
+  roll: Roll,
+  edit muster: Muster,
+  edit news: List<News>,
+) {
+  muster.check(tag, roll.below[tag].place, air, edit news, source => {
+    not (left is some(place) and air.has_cause(place, source))
+  })
+}
+
+// Whether a sighting is after this person's latest catch, and makes their last place a safe one.
 fn Board.shows_safe(self, tag: Text, place: Text, at: Moment) -> Bool {
   @muster.missing.get(tag) is some(caught)
-    and at > caught.at
+    and at > caught.latest.at
     and @roll.is_latest(tag, at, @now())
     and (@mine.has_exit(place) or @air.is_open(place))
 }
@@ -257,16 +286,16 @@ fn Board.report_sighting(edit self, tag: Text, place: Text, at: Moment?, is_torn
   claim identical(@air, old @air) and identical(@mine, old @mine)
   claim @muster.is_new == old @muster.is_new and keeps_rows(old @muster, @muster)
   claim every other, caught in old @muster.missing {
-    @muster.missing.get(other) == some(caught)
+    is_still_missing(@muster, other, caught)
       or (other == tag
         and not is_torn
         and at is some(sent)
-        and caught.at < sent
+        and caught.latest.at < sent
         and @roll.below.get(tag)?.place == place
         and is_safe_place(self, place))
   }
 
-  now = @now()
+  (now, left) = (@now(), @roll.last_place(tag))
   if at is some(sent) {
     if not is_torn and @shows_safe(tag, place, sent) {
       account = Account { at: sent, how: :seen_at(place) }
@@ -278,7 +307,7 @@ fn Board.report_sighting(edit self, tag: Text, place: Text, at: Moment?, is_torn
     @roll.record_undated_sighting(tag, place, now)
   }
 
-  if not @muster.is_new { @muster.check(tag, @roll.below[tag].place, @air, edit @news) }
+  if not @muster.is_new { note_move(tag, left, @air, @roll, edit @muster, edit @news) }
 }
 
 fn Board.record_exit(edit self, tag: Text, at: Moment, account: Account) {
@@ -326,7 +355,9 @@ pub fn Board.tick(edit self, clock: Moment) {
   @set_clock(@time_by(clock))
 
   // A new board may be unable to read its reports, and can't leave anyone in a closed tunnel.
-  if @muster.is_new { @muster.check_everyone(@roll, @air, edit @news) }
+  if @muster.is_new {
+    @muster.check_everyone(@roll, @air, edit @news, (_, _) => false)
+  }
 }
 
 pub fn Board.restart_timers(edit self, tunnels: [Text]) {
@@ -457,12 +488,12 @@ pub fn Board.apply(edit self, report: Report, clock: Moment, is_torn: Bool = fal
   // A report accounts for someone only if it's their own accepted exit, or a later sighting on a
   // whole line that puts them in a safe place.
   claim every tag, caught in old @muster.missing {
-    @muster.missing.get(tag) == some(caught)
+    is_still_missing(@muster, tag, caught)
       or (report.event is :exit(leaver, _) and leaver == tag and succeeds)
       or (report.event is :sighting(seen, place)
         and seen == tag
         and not is_torn
-        and caught.at < report.at
+        and caught.latest.at < report.at
         and report.at - @now() <= 5s
         and @roll.below.get(tag)?.place == place
         and is_safe_place(self, place))
@@ -567,22 +598,26 @@ pub fn Board.enter(edit self, entry: Entry) {
   claim backdates_nobody(old @roll, @roll, @now())
 
   // Nobody in a closed tunnel is overlooked. Only their own exit or someone's word accounts for
-  // them, and that word counts exactly when they're missing and their last place isn't closed.
+  // them, and that word counts exactly when they're missing, haven't been caught since it began,
+  // and their last place isn't closed.
   claim if overlooks_nobody(old @muster, old @roll, old @air) {
     overlooks_nobody(@muster, @roll, @air)
   }
 
   claim every tag, caught in old @muster.missing {
-    @muster.missing.get(tag) == some(caught)
-      or (entry is :exit(named, _) | :found_safe(named, _) and named == tag and succeeds)
+    is_still_missing(@muster, tag, caught)
+      or (entry is :exit(named, _) | :found_safe(named, _, _) and named == tag and succeeds)
       or (entry is :crew_safe(call, _) and call.answers_for(old self, tag) and succeeds)
   }
 
-  claim if entry is :found_safe(tag, _) and (old @roll).below.get(tag) is some(presence) {
-    succeeds == ((old @muster).missing.has(tag) and not is_closed(old @air, presence.place))
+  claim if entry is :found_safe(tag, _, catches) and (old @roll).below.get(tag) is some(presence) {
+    succeeds
+      == ((old @muster).missing.get(tag) is some(caught)
+        and caught.latest.number < catches
+        and not is_closed(old @air, presence.place))
   }
 
-  claim if succeeds and entry is :exit(tag, _) | :found_safe(tag, _) {
+  claim if succeeds and entry is :exit(tag, _) | :found_safe(tag, _, _) {
     not @muster.missing.has(tag)
   }
 
@@ -622,8 +657,9 @@ pub fn Board.enter(edit self, entry: Entry) {
     }
     :failed(tunnel, _) => @air.fail_inspection(@find_working(tunnel))
     :sighting(tag, place) => {
+      left = @roll.last_place(tag)
       @roll.record_undated_sighting(tag, place, now)
-      @muster.check(tag, place, @air, edit @news)
+      note_move(tag, left, @air, @roll, edit @muster, edit @news)
     }
     :exit(tag, witness) => {
       // A witness is believed even if the clock has been set back to before the last sighting.
@@ -631,8 +667,8 @@ pub fn Board.enter(edit self, entry: Entry) {
       @record_exit(tag, at, Account { at: now, how: :seen_out(witness) })
     }
     // There's no news of these, since the entry's own line in the logbook says it all.
-    :found_safe(tag, speaker) => {
-      if @why_not_safe(tag) is some(reason) { fail Refused { reason } }
+    :found_safe(tag, speaker, catches) => {
+      if @why_not_safe(tag, catches) is some(reason) { fail Refused { reason } }
       _ = @muster.account_for(tag, Account { at: now, how: :word_of(speaker) })
     }
     :crew_safe(call, speaker) => {
@@ -657,12 +693,16 @@ fn account_for_each(tags: [Text], account: Account, edit muster: Muster) {
   for tag in tags { _ = muster.account_for(tag, account) }
 }
 
-// Why nobody's word can account for this person now, or none if it can.
-pub fn Board.why_not_safe(self, tag: Text) -> Text? {
-  if not @muster.missing.has(tag) { return "{roll_call.name_and_tag(@mine, tag)} isn't missing" }
+// Why a word that was begun after this many catches can't account for this person now, or none if
+// it can.
+pub fn Board.why_not_safe(self, tag: Text, catches: Size) -> Text? {
+  caught = @muster.missing.get(tag) else return "{roll_call.name_and_tag(@mine, tag)} isn't missing"
+  if @air.closed_working(@roll.below[tag].place) is some(working) {
+    return "{roll_call.name_and_tag(@mine, tag)} was last seen at {working.name}, which is CLOSED"
+  }
 
-  working = try @air.closed_working(@roll.below[tag].place)
-  "{roll_call.name_and_tag(@mine, tag)} was last seen at {working.name}, which is CLOSED"
+  if caught.latest.number < catches { return none }
+  "{roll_call.name_and_tag(@mine, tag)} has been caught since s was pressed"
 }
 
 // Why the muster can't be closed now, or none if it can.

@@ -12,7 +12,7 @@ import ./wording
 pub type Proposal =
   | pass(tunnel: Text, inspector: Name, began: State)
   | exit(tag: Text, witness: Name)
-  | found_safe(tag: Text, speaker: Name)
+  | found_safe(tag: Text, speaker: Name, catches: Size)
   | crew_safe(CrewCall, speaker: Name)
   | close_muster(closer: Name)
   | hush(Hush)
@@ -52,7 +52,7 @@ fn Proposal.words(self, board: Board) -> (Text, Text) {
       person = roll_call.name_and_tag(board.mine, tag)
       ("Exit by hand", "Take {person} off the list, as seen coming out by \"{witness}\"?")
     }
-    :found_safe(tag, speaker) => {
+    :found_safe(tag, speaker, _) => {
       person = roll_call.name_and_tag(board.mine, tag)
       ("Found safe", "Account for {person}, as found safe by \"{speaker}\"?")
     }

@@ -45,15 +45,24 @@ test "someone who is accounted for and caught again during a call stays missing"
   var board = after_a_blip()
   call = CrewCall.begin(board, "2")
   hear(edit board, 3s, ["tag 2 at portal", "tag 2 at stope"])
-  blip(edit board, "main")
+  blip(edit board, "booster")
   board.enter(:crew_safe(call, "Luis"))
   expect board.muster.missing.has("2") and not board.muster.missing.has("1")
 }
 
-test "a member whose last place is closed stays missing, and the rest are accounted for" {
+test "a call says whom it leaves out, and why" {
   var board = after_a_blip()
   call = CrewCall.begin(board, "2")
+  blip(edit board, "booster")
+  expect call.hint(board) == "1 will stay MISSING, as they were caught again"
+  blip(edit board, "main")
+  expect call.hint(board) == "the crew Condor has been caught again since w was pressed"
+}
+
+test "a member whose last place is closed stays missing, and the rest are accounted for" {
+  var board = after_a_blip()
   hear(edit board, 3s, ["fan booster stopped"])
+  call = CrewCall.begin(board, "2")
   board.enter(:crew_safe(call, "Luis"))
   expect accounted(board) == "1"
   expect board.enter(:crew_safe(call, "Luis")) fails Refused {

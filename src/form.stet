@@ -16,7 +16,7 @@ pub type Question =
   | tag_seen_at(place: Text)
   | witness_for(tag: Text)
   | witness_for_nobody
-  | speaker_for(tag: Text)
+  | speaker_for(tag: Text, catches: Size)
   | speaker_for_crew(CrewCall)
   | speaker_for_nobody
   | muster_closed_by
@@ -50,7 +50,7 @@ fn Question.words(self, board: Board) -> (Text, Text) {
     :witness_for(tag) =>
       ("Exit by hand", "Who saw {roll_call.name_and_tag(board.mine, tag)} come out?")
     :witness_for_nobody => ("Exit by hand", "Nobody who is below is selected.")
-    :speaker_for(tag) => {
+    :speaker_for(tag, _) => {
       person = roll_call.name_and_tag(board.mine, tag)
       ("Found safe", "Who has spoken to {person} and found them safe?")
     }
@@ -71,7 +71,7 @@ fn Form.entry(self) -> Entry? {
     :failed_by(tunnel) => :failed(tunnel, try Name.of(answer))
     :tag_seen_at(place) => :sighting(try Word.of(answer), place)
     :witness_for(tag) => :exit(tag, try Name.of(answer))
-    :speaker_for(tag) => :found_safe(tag, try Name.of(answer))
+    :speaker_for(tag, catches) => :found_safe(tag, try Name.of(answer), catches)
     :speaker_for_crew(call) => :crew_safe(call, try Name.of(answer))
     :muster_closed_by => :close_muster(try Name.of(answer))
     :witness_for_nobody | :speaker_for_nobody => none
@@ -84,7 +84,7 @@ fn Form.hint(self, board: Board) -> Text {
     :tag_seen_at(_) if @entry() is some(:sighting(tag, _)) =>
       roll_call.name_and_tag(board.mine, tag)
     :tag_seen_at(_) => "A tag is one word."
-    :speaker_for(tag) => board.why_not_safe(tag) else ""
+    :speaker_for(tag, catches) => board.why_not_safe(tag, catches) else ""
     :speaker_for_crew(call) => call.hint(board)
     :witness_for_nobody | :speaker_for_nobody => "Press Esc, and select the person first."
     :failed_by(_) | :witness_for(_) | :muster_closed_by => ""

@@ -1,13 +1,45 @@
 // Who has been caught by lost air, and which of them are still missing.
 import json { Json }
 import ./air { Air }
+import ./cause { Cause }
 import ./mine { Name }
 import ./news { News }
+import ./readings { Source }
 import ./roll { Roll }
 import ./wording
 
-// No other catch has the same number, even on an earlier muster.
-pub data Caught { number: Size, tag: Text, tunnel: Text, at: Moment, cause: Text }
+// Catches are numbered in order, even from one muster to the next.
+pub data Catch { number: Size, at: Moment }
+
+// Someone's row, with the number, place and time of its first catch. `causes` has each source once,
+// as it was first seen.
+pub data Caught {
+  number: Size,
+  tag: Text,
+  tunnel: Text,
+  at: Moment,
+  causes: List<Cause>,
+  latest: Catch,
+}
+
+pub Caught is Json {
+  version = 2
+  fn upgrade(take old: CaughtV1) -> Caught {
+    CaughtV1 { number, tag, tunnel, at, cause: words } = take old
+    Caught {
+      number,
+      tag,
+      tunnel,
+      at,
+      causes: cause.parse_list(words),
+      latest: Catch { number, at },
+    }
+  }
+}
+
+data CaughtV1 { number: Size, tag: Text, tunnel: Text, at: Moment, cause: Text }
+
+pub CaughtV1 is Json
 
 // When and how someone was accounted for.
 pub data Account { at: Moment, how: How }
@@ -33,17 +65,34 @@ pub type Muster {
 
 pub Muster is Json
 
-// Each catch is still on the muster, and each account is too.
+// It's the same row, with the causes that it had and a latest catch that's no earlier.
+pub spec fn is_same_row(before: Caught, after: Caught) -> Bool {
+  after.number == before.number
+    and after.tag == before.tag
+    and after.tunnel == before.tunnel
+    and after.at == before.at
+    and after.latest.number >= before.latest.number
+    and after.latest.at >= before.latest.at
+    and after.causes.size >= before.causes.size
+    and after.causes[..before.causes.size] == before.causes
+}
+
+pub spec fn is_still_missing(muster: Muster, tag: Text, caught: Caught) -> Bool {
+  muster.missing.get(tag) is some(kept) and is_same_row(caught, kept)
+}
+
+// Each row is still on the muster, and each account is too.
 pub spec fn keeps_rows(before: Muster, after: Muster) -> Bool {
   (every row in before.accounted { after.accounted.has(row) })
     and (every tag, caught in before.missing {
-      after.missing.get(tag) == some(caught) or any row in after.accounted { row.caught == caught }
+      is_still_missing(after, tag, caught)
+        or any row in after.accounted { is_same_row(caught, row.caught) }
     })
 }
 
-// Whoever was missing still is, by the same catch.
+// Whoever was missing still is, on the same row.
 pub spec fn accounts_for_nobody(before: Muster, after: Muster) -> Bool {
-  every tag, caught in before.missing { after.missing.get(tag) == some(caught) }
+  every tag, caught in before.missing { is_still_missing(after, tag, caught) }
 }
 
 pub spec fn is_closed(air: Air, place: Text) -> Bool {
@@ -61,28 +110,58 @@ pub fn Muster.new(is_new: Bool) -> Muster { Muster { is_new } }
 
 pub fn Muster.begin(edit self) { @is_new = false }
 
-// Catches this person if their last place is a closed tunnel, unless they're missing already.
-pub fn Muster.check(edit self, tag: Text, place: Text, air: Air, edit news: List<News>) {
+// Catches this person if their last place is a closed tunnel. If they're missing already, that
+// takes a cause which `is_new` to their last place, or which their row lacks.
+pub fn Muster.check(
+  edit self,
+  tag: Text,
+  place: Text,
+  air: Air,
+  edit news: List<News>,
+  is_new: fn(Source) -> Bool,
+) {
   claim @missing.has(tag) == ((old @missing).has(tag) or is_closed(air, place))
   claim if not (old @missing).has(tag) and @missing.get(tag) is some(caught) {
     caught.tag == tag and caught.tunnel == place and caught.at == air.now
   }
 
   working = air.closed_working(place) else return
-  if @missing.has(tag) { return }
+  causes = wording.causes(air, working)
+  (number, at) = (@catches, air.now)
+  if edit @missing.get(tag) is some(caught) {
+    fresh = causes.filter(cause => is_new(cause.source) or not caught.lists(cause.source))
+    if fresh.is_empty() { return }
 
-  cause = wording.cause(air, working)
-  caught = Caught { number: @catches, tag, tunnel: place, at: air.now, cause }
+    unlisted = fresh.filter(cause => not caught.lists(cause.source))
+    caught.causes.append(unlisted)
+
+    // If the clock has been set back, an earlier catch may have the later date.
+    caught.latest = Catch { number, at: max(at, caught.latest.at) }
+    news.push(News { at, happening: :caught_again(tag, place, fresh) })
+  } else {
+    @missing[tag] = Caught { number, tag, tunnel: place, at, causes, latest: Catch { number, at } }
+    news.push(News { at, happening: :caught(tag, place, causes) })
+  }
+
   @catches += 1
-  @missing[tag] = caught
-  news.push(News { at: air.now, happening: :caught(caught) })
 }
 
-pub fn Muster.check_everyone(edit self, roll: Roll, air: Air, edit news: List<News>) {
+fn Caught.lists(self, source: Source) -> Bool { @causes.any(cause => cause.source == source) }
+
+// `is_new` is given a place, and one of its causes.
+pub fn Muster.check_everyone(
+  edit self,
+  roll: Roll,
+  air: Air,
+  edit news: List<News>,
+  is_new: fn(Text, Source) -> Bool,
+) {
   claim overlooks_nobody(self, roll, air)
   claim news.size >= old news.size and (identical(self, old self) or not news.is_empty())
 
-  for tag, presence in roll.below { @check(tag, presence.place, air, edit news) }
+  for tag, presence in roll.below {
+    @check(tag, presence.place, air, edit news, source => is_new(presence.place, source))
+  }
 }
 
 // Returns false if they weren't missing.

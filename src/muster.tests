@@ -14,16 +14,24 @@ fn working_board() -> Board {
   board
 }
 
-test "a tunnel that closes catches whoever is in it or enters it, once" {
+test "a tunnel that closes catches whoever is in it or enters it, on one row" {
   var board = working_board()
   hear(edit board, 301s, ["fan booster stopped"])
-  expect board.muster.missing.values()
-    == [Caught { number: 0, tag: "2", tunnel: "stope", at: at(301s), cause: "fan booster stopped" }]
+  expect board.muster.missing.values() == [
+    Caught {
+      number: 0,
+      tag: "2",
+      tunnel: "stope",
+      at: at(301s),
+      causes: [Cause { source: :fan("booster"), words: "fan booster stopped" }],
+      latest: Catch { number: 0, at: at(301s) },
+    },
+  ]
 
   hear(edit board, 302s, ["tag 2 at stope", "tag 3 at stope", "air stope co 99"])
   board.enter(:sighting("1", "stope"))
   expect board.muster.missing.keys() == ["2", "3", "1"] and board.muster.missing["2"].number == 0
-  expect board.muster.missing["1"].cause == "co 99 at stope, fan booster stopped"
+  expect cause.listed(board.muster.missing["1"].causes) == "co 99 at stope, fan booster stopped"
 }
 
 test "a silence among the waiting reports catches, even if the next line ends it or is an exit" {
@@ -95,8 +103,27 @@ test "a map edit accounts for nobody, and catches those whose tunnel it closes" 
   _ = mine.tunnels.remove(2)
   mine.gases[0].max = 10.0
   resumed = Board.resume(mine, board.roll, board.air, board.muster)
-  expect resumed.muster.missing.map((_, caught) => caught.cause)
+  expect resumed.muster.missing.map((_, caught) => cause.listed(caught.causes))
     == ["fan booster stopped", "co 20 at north"]
+}
+
+test "a map edit catches someone again if it brings back a cause that's on their row" {
+  var board = working_board(), mine = sample_mine()
+  hear(edit board, 301s, ["air stope co 99", "fan booster stopped"])
+  hear(edit board, 302s, ["air stope co 20"])
+  (limit, last_caught) = each((30.0, 301s), (10.0, 302s))
+  mine.gases[0].max = limit
+  resumed = Board.resume(mine, board.roll, board.air, board.muster)
+  expect resumed.muster.missing["2"].latest.at == at(last_caught)
+}
+
+test "a catch after the clock is set back lets no sighting from before an earlier one count" {
+  var board = working_board()
+  hear(edit board, 310s, ["fan booster stopped"])
+  board.tick(at(1m))
+  expect cause.listed(board.muster.missing["2"].causes) == "fan booster stopped, fan main silent"
+  hear(edit board, 305s, ["tag 2 at portal"])
+  expect board.muster.missing.has("2")
 }
 
 type Tag = Int where 1 <= it <= 3
@@ -314,7 +341,7 @@ fn Model.check_rows(self, board: Board) {
   rows = roll_call.muster_rows(board)
   expect rows.map(row => (row.caught.tag, row.caught.tunnel, row.caught.at, row.account is none))
     == expected.map(row => (row.tag, row.tunnel, row.at, row.is_missing))
-  expect rows.map(row => row.caught.cause)
+  expect rows.map(row => cause.listed(row.caught.causes))
     == expected.map(row => row.causes.map(cause => cause.words).join(", "))
 }
 

@@ -9,6 +9,9 @@ pub type FanStatus = running | stopped | silent
 pub data Sensor { tunnel: Text, gas: Text }
 pub data GasReading { at: Moment, is_safe: Bool, value: Text }
 
+// What can close a tunnel: one fan, or one gas in one tunnel.
+pub type Source = fan(Text) | gas(Sensor)
+
 pub type Readings {
   pub readonly fan_silence: time.Milliseconds,
   pub readonly fans: Map<Text, FanReport> = Map(),
@@ -23,6 +26,21 @@ pub fn Readings.fan_status(self, fan: Text, now: Moment) -> FanStatus {
   report = @fans.get(fan) else return :silent
   if not report.is_running { return :stopped }
   if 0s <= now - report.at < @fan_silence { :running } else { :silent }
+}
+
+pub fn Readings.is_faulty(self, source: Source, now: Moment) -> Bool {
+  match source {
+    :fan(fan) => @fan_status(fan, now) is not :running
+    :gas(sensor) => @gases.get(sensor) is some(reading) and not reading.is_safe
+  }
+}
+
+// The fans that are running at `now`, and that moving the clock to `moved` would leave silent.
+pub fn Readings.silenced(self, now: Moment, moved: Moment) -> List<Source> {
+  @fans.filter_map((fan, report) => {
+    is_lost = moved < now or moved - report.at >= @fan_silence
+    if is_lost and @fan_status(fan, now) is :running { Source.fan(fan) } else { none }
+  })
 }
 
 pub fn Readings.is_ventilated(self, upstream: Upstream, now: Moment) -> Bool {

@@ -54,6 +54,8 @@ pub fn Roll.record_sighting(edit self, tag: Text, place: Text, at: Moment, now: 
   }
 }
 
+pub fn Roll.last_place(self, tag: Text) -> Text? { @below.get(tag)?.place }
+
 // Whether a sighting with this date would give the tag's last place.
 pub fn Roll.is_latest(self, tag: Text, at: Moment, now: Moment) -> Bool {
   presence = @below.get(tag) else return true

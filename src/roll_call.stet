@@ -3,6 +3,7 @@ import unicode
 import zone { Zone }
 import ./air { Working }
 import ./board { Board }
+import ./cause
 import ./mine { Mine }
 import ./muster { Account, Caught }
 import ./roll { Presence }
@@ -153,7 +154,7 @@ fn muster_section(board: Board, local: Zone) -> Text {
 
     caught = row.caught
     when = local.format("%d %b %H:%M", caught.at)
-    rows.push([row.name, caught.tag, caught.tunnel, when, caught.cause, status])
+    rows.push([row.name, caught.tag, caught.tunnel, when, cause.listed(caught.causes), status])
   }
 
   "Muster: {board.muster.missing.size} missing\n{unicode.format_table(rows, [])}\n"

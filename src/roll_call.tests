@@ -18,10 +18,10 @@ test "the page lists people in the map's order of places, and then the muster an
     dump        Unknown tag 99  99   -       08 Jan 06:00  08 Jan 14:00
 
     Muster: 3 missing
-    Name  Tag  Caught at  When          Cause            Status
-    Inés  3    east       08 Jan 11:00  fan east silent  MISSING, last place east
-    Juan  2    north      08 Jan 11:00  fan main silent  MISSING, last place north
-    Rosa  1    north      08 Jan 11:00  fan main silent  MISSING, last place north
+    Name  Tag  Caught at  When          Cause                            Status
+    Inés  3    east       08 Jan 11:00  fan east silent                  MISSING, last place east
+    Juan  2    north      08 Jan 11:00  fan main silent, co 80 at north  MISSING, last place north
+    Rosa  1    north      08 Jan 11:00  fan main silent, co 80 at north  MISSING, last place north
 
     Tunnel  State     Detail
     adit    CLEARING  2:00 to go

@@ -50,7 +50,7 @@ pub fn pass(board: Board, tunnel: Text, inspector: Name = "Eva") -> Entry {
 }
 
 // Luis's word for one person, in an entry that begins now.
-pub fn word_for(_board: Board, tag: Text) -> Entry { :found_safe(tag, "Luis") }
+pub fn word_for(board: Board, tag: Text) -> Entry { :found_safe(tag, "Luis", board.muster.catches) }
 
 // Every fan has run since the shift began, `minutes` ago.
 pub fn ventilated_board(minutes: Int) -> Board {

@@ -2,7 +2,7 @@ import system { FakeDisk }
 import tasks
 import time
 import ./crew { CrewCall }
-import ./samples { pass, sample_map }
+import ./samples { pass, sample_map, word_for }
 
 with Fs, Disk, FileInfo, FileControl = FakeDisk.new()
 
@@ -422,11 +422,11 @@ fn mustering_station() -> Station {
 test "s and c are judged by reports that came after the last update" {
   var station = mustering_station()
   send("air east co 99")
-  expect station.answer(:found_safe("3", "Luis"))
+  expect station.answer(word_for(station.board, "3"))
     == "Inés (tag 3) was last seen at east, which is CLOSED"
 
   send("tag 3 out portal")
-  expect station.answer(:found_safe("3", "Luis")) == "Inés (tag 3) isn't missing"
+  expect station.answer(word_for(station.board, "3")) == "Inés (tag 3) isn't missing"
 
   for tag in [1, 2] { send("tag {tag} at east") }
   expect station.answer(:close_muster("Eva")) == "Rosa, Juan are still missing"
@@ -435,11 +435,11 @@ test "s and c are judged by reports that came after the last update" {
 test "s and c count only once they're in the logbook, whenever the disk or the power fails" {
   var station = mustering_station()
   is_closing = each(false, true)
-  if is_closing { _ = station.enter(:found_safe("3", "Luis")) }
+  if is_closing { _ = station.enter(word_for(station.board, "3")) }
   (entry, line) = if is_closing {
     (Entry.close_muster("Eva"), "The muster is closed by Eva, with nobody missing.")
   } else {
-    (Entry.found_safe("3", "Luis"), "Inés (tag 3) is accounted for: safe, says Luis.")
+    (word_for(station.board, "3"), "Inés (tag 3) is accounted for: safe, says Luis.")
   }
 
   before = copy station.board.muster
@@ -499,4 +499,28 @@ test "after a power cut at any point, w has accounted for nobody who isn't in th
   _ = station.answer(:crew_safe(CrewCall.begin(station.board, "1"), "Luis"))
   Disk.restart(each(0..3))
   expect reopened().board.muster == before or words_of_luis() == crew_lines
+}
+
+test "a muster that was saved with one text for its causes opens, and gains just those that it lacks" {
+  var station = ready_station()
+  for words in ["air east co 99", "fan east stopped", "tag 1 at east"] { send(words) }
+  station.update()
+  now = station.board.now()
+  first = `{"number": 0, "tag": "3", "tunnel": "east", "at": "NOW", "cause": "fan east silent"}`
+  second = first.replace(`0, "tag": "3"`, `1, "tag": "1"`).replace("fan", "co 85 at east, fan")
+  (start, some(rest)) = io.read_text("pit/board.json").cut_text(`"muster"`) else panic("no muster")
+  end = rest.cut_text(`"position"`).1 else panic("no position")
+  muster = `"muster": {"missing": {"3": FIRST, "1": SECOND}, "catches": 2}, "position"`
+    .replace("FIRST", first)
+    .replace("SECOND", second)
+    .replace("NOW", "{now}")
+  io.save("pit/board.json", "{start}{muster}{end}")
+  io.save("pit/logbook.txt", "")
+
+  // The old board had left the gas off Inés's row.
+  _ = reopened()
+  page = reopened().roll_call(Zone.new_utc())
+  expect page.contains("fan east silent, co 99 at east  MISSING")
+  expect page.contains("co 85 at east, fan east silent  MISSING")
+  expect logbook() == ["Inés (tag 3) is missing, caught again at east by co 99 at east."]
 }

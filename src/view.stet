@@ -5,6 +5,7 @@ import extra/term_ui as ui
 import extra/tui { Run, Style }
 import ./bell { Bell, Hush }
 import ./board { Board, Entry }
+import ./cause
 import ./confirm { Proposal }
 import ./crew { CrewCall }
 import ./form { Form, Question }
@@ -24,7 +25,7 @@ pub data Desk {
   // they've come out, nobody is selected until the attendant chooses again.
   tag: Text? = none,
   // The muster takes the underground list's place. Someone may have several rows there, so one is
-  // selected by the number of its catch.
+  // selected by the number of its first catch.
   shows_muster: Bool = false,
   catch_number: Size? = none,
   form: Form? = none,
@@ -84,7 +85,7 @@ spec fn needs_confirming(request: Request?) -> Bool {
     :acknowledge
       | :hush(_)
       | :enter(:passed(_, _, _) | :exit(_, _) | :close_muster(_))
-      | :enter(:found_safe(_, _) | :crew_safe(_, _))
+      | :enter(:found_safe(_, _, _) | :crew_safe(_, _))
   )
 }
 
@@ -181,7 +182,7 @@ fn form_dialog(edit desk: Desk, board: Board) -> Entry? {
   match entry {
     :passed(tunnel, inspector, began) => desk.proposal = :pass(tunnel, inspector, began)
     :exit(tag, witness) => desk.proposal = :exit(tag, witness)
-    :found_safe(tag, speaker) => desk.proposal = :found_safe(tag, speaker)
+    :found_safe(tag, speaker, catches) => desk.proposal = :found_safe(tag, speaker, catches)
     :crew_safe(call, speaker) => desk.proposal = :crew_safe(call, speaker)
     :close_muster(closer) => desk.proposal = :close_muster(closer)
     :failed(_, _) | :sighting(_, _) => return entry
@@ -198,7 +199,7 @@ fn confirm_dialog(edit desk: Desk, board: Board) -> Request? {
   match proposal {
     :pass(tunnel, inspector, began) => :enter(:passed(tunnel, inspector, began))
     :exit(tag, witness) => :enter(:exit(tag, witness))
-    :found_safe(tag, speaker) => :enter(:found_safe(tag, speaker))
+    :found_safe(tag, speaker, catches) => :enter(:found_safe(tag, speaker, catches))
     :crew_safe(call, speaker) => :enter(:crew_safe(call, speaker))
     :close_muster(closer) => :enter(:close_muster(closer))
     :hush(hush) => :hush(hush)
@@ -246,7 +247,7 @@ fn muster_keys(edit desk: Desk, board: Board) {
 
   if is_command('s') {
     desk.ask(match desk.selected_tag(board) {
-      some(tag) => :speaker_for(tag)
+      some(tag) => :speaker_for(tag, board.muster.catches)
       none => :speaker_for_nobody
     })
   }
@@ -380,7 +381,7 @@ fn muster_cell(row: MusterRow, column: Size, board: Board, local: Zone) {
   match column {
     0 => ui.text(row.name)
     1 => ui.text("{local.format("%H:%M", row.caught.at)} {row.caught.tunnel}")
-    2 => ui.text(row.caught.cause)
+    2 => ui.text(cause.listed(row.caught.causes))
     else => match row.account {
       some(account) => ui.text("{local.format("%H:%M", account.at)} {account.how.words()}")
       none => ui.text("MISSING at {row.last_place(board)}", style: danger)

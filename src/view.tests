@@ -380,13 +380,15 @@ test "at 80 by 24 every key is shown, however many alarms there are" {
 test "s is for the selected person in either list, even if the list changes under its form" {
   var attendant = at_a_muster()
   hear(edit attendant.board, 3m, ["air north co 99"])
+  catches = attendant.board.muster.catches
   asking = attendant.press("\t{each("", "m")}{down}s")
   expect has_line(asking, "Who has spoken to Rosa (tag 1) and found them safe?")
   expect has_line(asking, "Rosa (tag 1) was last seen at north, which is CLOSED")
 
   hear(edit attendant.board, 181s, ["tag 1 out portal"])
   _ = attendant.press("Luis\r!cEva\r!")
-  expect attendant.requests == [:enter(:found_safe("1", "Luis")), :enter(:close_muster("Eva"))]
+  expect attendant.requests
+    == [:enter(:found_safe("1", "Luis", catches)), :enter(:close_muster("Eva"))]
 }
 
 test "s and w are for nobody on an empty muster, or when the selected person has just come out" {

@@ -1,6 +1,7 @@
 // A tunnel's state in the attendant's words, for both the screen and the roll call.
 import zone { Zone }
 import ./air { Air, Refusal, State, Working }
+import ./cause { Cause, listed }
 
 pub table Stage | title: Str {
   closed        | "CLOSED"
@@ -13,7 +14,7 @@ pub data Description { stage: Stage, detail: Text }
 
 pub fn describe(air: Air, working: Working, local: Zone) -> Description {
   match working.state {
-    :closed => Description { stage: :closed, detail: cause(air, working) }
+    :closed => Description { stage: :closed, detail: listed(causes(air, working)) }
     :clearing(_) => if working.refusal(air.now) is some(:still_clearing(left)) {
       Description { stage: :clearing, detail: "{countdown(left)} to go" }
     } else {
@@ -27,20 +28,23 @@ pub fn describe(air: Air, working: Working, local: Zone) -> Description {
 }
 
 // Why a tunnel is closed.
-pub fn cause(air: Air, working: Working) -> Text {
-  var found = List<Text>()
+pub fn causes(air: Air, working: Working) -> List<Cause> {
+  var found = List<Cause>()
   for sensor, reading in air.readings.gases {
     if not reading.is_safe and working.upstream.tunnels.has(sensor.tunnel) {
-      found.push("{sensor.gas} {reading.value} at {sensor.tunnel}")
+      words = "{sensor.gas} {reading.value} at {sensor.tunnel}"
+      found.push(Cause { source: :gas(sensor), words })
     }
   }
 
   for fan in working.upstream.fans {
     status = air.readings.fan_status(fan, air.now)
-    if status is not :running { found.push("fan {fan} {status.name}") }
+    if status is not :running {
+      found.push(Cause { source: :fan(fan), words: "fan {fan} {status.name}" })
+    }
   }
 
-  found.join(", ")
+  found
 }
 
 pub fn refusal(tunnel: Str, why: Refusal) -> Text {
