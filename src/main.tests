@@ -903,3 +903,59 @@ test "neither w nor a sighting from between two blips accounts for someone whom 
     expect shows(board, "MISSING (1): Juan Quispe")
   })
 }
+
+// Each fan reports on every second, up to this long after 09:00.
+fn run_demo_fans_until(last: Duration) {
+  while checkpoint().at < at(3h + last).ms() {
+    wait(1ms * (1000 - checkpoint().at % 1000))
+    send(["fan main running", "fan booster running", "fan east running"])
+  }
+}
+
+fn quit(board: HostProcess) {
+  wait(300ms)
+  board.type_text("q!")
+  expect board.wait_for_exit(1s) == 0
+}
+
+test "a clock that's set back while the board is off hides no silence" {
+  with_crew_below(first => {
+    run_demo_fans_until(24s)
+    quit(first)
+    move_clock(-2m)
+    run_demo_fans_until(-91s)
+    wait(1s)
+    send(["tag 101 at deep-stope"])
+    wait(89s)
+    run_demo_fans_until(40s)
+
+    board = start_board()
+    expect shows(board, "0 of 5 open")
+      and shows(board, "MISSING (3)")
+      and shows(board, "Warning 3:")
+    expect shows(board, "main-adit CLEARING 0 0:10 to go")
+    expect shows(board, "deep-stope CLEARING 3 0:20 to go")
+    expect roll_call(board).count(line => line.ends_with("silent MISSING, last place deep-stope"))
+      == 3
+  })
+}
+
+test "a fan's report that goes back by over 5 seconds shuts its tunnels, but only if it waited" {
+  (second, has_waited) = (each(25, 24), each(true, false))
+  with_crew_below(first => {
+    run_demo_fans_until(24s)
+    if has_waited { quit(first) }
+    run_demo_fans_until(30s)
+    send_line("2027-01-08T09:00:{second}Z fan booster running")
+    run_demo_fans_until(40s)
+
+    board = if has_waited { start_board() } else { first }
+    if has_waited and second == 24 {
+      expect shows(board, "deep-stope CLEARING") and shows(board, "return-way CLEARING")
+      expect shows(board, "3 of 5 open") and shows(board, "MISSING (2): Juan Quispe, Pedro Choque")
+      expect shows(board, "Warning 1:")
+    } else {
+      expect shows(board, "5 of 5 open") and not screen(board).contains("Warning")
+    }
+  })
+}
