@@ -1,0 +1,122 @@
+// Gives reports with wrong dates to a board that's off, and checks what it makes of them.
+import clock { FakeClock }
+import io
+import system { FakeDisk }
+import ./board { Board }
+import ./report { Report }
+import ./samples { pass, sample_map }
+import ./station { Station }
+
+with Clock = FakeClock { frozen: true }, Fs, Disk, FileInfo, FileControl = FakeDisk.new()
+
+const fans = ["main", "booster", "east"]
+const places = ["portal", "adit", "north", "stope", "east"]
+
+fn started() -> Station {
+  var station = Station.open("pit")
+  station.update()
+  station
+}
+
+fn wait(seconds: Int) {
+  Clock.ms += seconds * 1000
+  Clock.passed += seconds * 1_000_000
+}
+
+fn send(line: Str) { io.append_lines("pit/reports.log", "{line}\n") }
+
+// Every tunnel is open. Rosa is in the north, Juan in the stope and Inés in the east.
+fn working_station() -> Station {
+  io.make_folders("pit")
+  io.save("pit/mine.json", sample_map)
+  var station = started()
+  for _ in 0..=10 {
+    wait(30)
+    for fan in fans { send("{Clock.now()} fan {fan} running") }
+  }
+
+  for words in ["1 at north", "2 at stope", "3 at east"] { send("{Clock.now()} tag {words}") }
+  station.update()
+  for tunnel in places[1..] { _ = station.enter(pass(station.board, tunnel)) }
+  station
+}
+
+// The board is restarted before it reads the lines, unless it's `running`.
+type Reading = waiting | running | from_a_new_log | on_a_new_board
+
+// Returns the board that has read the lines, and a twin that had no reason to doubt their order.
+fn read_as(reading: Reading, take station: Station, lines: [Text]) -> (Station, Board) {
+  var twin = copy station.board
+  if reading is :from_a_new_log { io.save("pit/reports.log", "") }
+  if reading is :on_a_new_board { io.remove("pit/board.json") }
+  for line in lines {
+    send(line)
+    twin.apply(Report.parse(line), Clock.now()) catch _ {}
+  }
+
+  twin.tick(Clock.now())
+  if reading is not :running { return (started(), twin) }
+  station.update()
+  (station, twin)
+}
+
+// How many warnings there are, apart from those for a refused report or a new log.
+fn doubts(station: Station) -> Int {
+  logbook = io.read_text("pit/logbook.txt")
+  (station.warnings?.count else 0) - logbook.count("Report refused") - logbook.count("was cut")
+}
+
+type FanNumber = Int where 0 <= it < 3
+type Skew = Int where -12 <= it <= 12
+type Pause = Int where 0 <= it <= 3
+type FanStep = report(FanNumber, Skew, is_running: Bool) | beat | wait(Pause) | set_back(u8)
+type FanSteps = List<FanStep> where it.size <= 10
+
+test "a fan is silent until the start just if its waiting reports go back" (steps: FanSteps) {
+  first = working_station()
+  var lines = List<Text>(), gone_back = Set<Text>()
+  var latest = Map.of(fans, fan => ("{fan}", Clock.now()))
+  for step in steps {
+    reports: List<(Int, Int, Bool)> = match step {
+      :report(number, skew, is_running) => [(number, skew, is_running)]
+      :beat => List.filled_by(3, number => (number, 0, true))
+      else => []
+    }
+
+    if step is :wait(seconds) { wait(seconds) }
+    if step is :set_back(seconds) { Clock.ms -= Int(seconds) * 1000 }
+    for (number, skew, is_running) in reports {
+      (fan, date) = (fans[number], Clock.now() + 1s * skew)
+      lines.push("{date} fan {fan} {if is_running { "running" } else { "stopped" }}")
+      if latest[fan] - date > 5s { gone_back.add(fan) }
+      latest[fan] = max(latest[fan], date)
+    }
+  }
+
+  wait(each(1, 15))
+  reading = each(Reading.all)
+  (restarted, twin) = read_as(reading, first, lines)
+  if reading is not :waiting { gone_back.clear() }
+  expect doubts(restarted) == gone_back.size
+  if reading is :on_a_new_board { return }
+
+  board = restarted.board
+  for index, working in board.air.workings {
+    if not working.upstream.fans.has_any(gone_back) {
+      expect working.state == twin.air.workings[index].state
+      continue
+    }
+
+    expect working.state is :closed or working.state == :clearing(board.now())
+    for tag, presence in board.roll.below {
+      expect presence.place != working.name or board.muster.missing.has(tag)
+    }
+  }
+
+  // The doubt ends at the start, so the next reports give every tunnel its air.
+  var station = restarted
+  wait(20)
+  for fan in fans { send("{Clock.now()} fan {fan} running") }
+  station.update()
+  expect station.board.air.workings.all(working => working.state is not :closed)
+}
