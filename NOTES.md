@@ -1,5 +1,8 @@
 # Notes
 
+## Open questions for the owner
+- **Is a waiting report that's refused for being in the future still its fan's latest?** It's taken to be, since a clock that's set back shortly before a restart leaves just such reports. So one wild date from a fan, while the board is off, shuts that fan's tunnels.
+
 ## Rules that must always hold
 1. Nobody leaves the underground list without a recorded exit.
 2. A tunnel reopens only after its full unbroken ventilation period and a person's inspection.
@@ -17,6 +20,7 @@
 14. `w` accounts for nobody outside the selected person's crew.
 15. `w` accounts for nobody until their line is in the logbook.
 16. No `s`, `w` or sighting from before someone's latest catch accounts for them.
+17. No tunnel stays open across a restart if the waiting reports of a fan upstream go back by over 5 seconds.
 
 ## Other rules
 ### The map
@@ -71,6 +75,8 @@
 - A sighting from the future that waited while the board was off is taken as of the report before it. Any sighting from the future passes for the latest, even when reports.log is read from the top.
 - Setting the computer's clock back by over 5 seconds closes every tunnel. Anyone whose entry is then in the future is overdue until the clock reaches it, even if a sighting moves their start back meanwhile, which would otherwise give them a whole new shift. While their last sighting is in the future, any sighting gives their place and a reader's exit is refused, until they're seen again by the new clock. An exit that's in the future is a tag's latest only until its next.
 - Setting it forward closes a tunnel only if that makes a fan silent. A jump of over 5 seconds while the board is running restarts every timer, and raises a warning.
+- The waiting reports are those that a restarted board finds when it can first read reports.log, unless that has been cut or replaced, or the board has never read it.
+- A fan whose waiting reports went back is judged at the start by those from the last step back onward, so it needn't report again. A stop among them still counts as a stop.
 - The screen and roll calls use local time, and the logbook uses UTC.
 
 ### Keys

@@ -44,6 +44,13 @@ The terminal's bell rings every 5 seconds while anyone is missing or overdue. `h
 
 **The board goes by what it knew as each report was read.** A late report doesn't rewrite the muster. So someone is missed if the sighting that puts them in a tunnel arrives after its air is back, or if a stop or bad air is reported only after they've been seen elsewhere. A new board catches nobody until it has read the waiting reports, so it knows of no earlier catch.
 
+## Wrong clocks while the board is off
+A restarted board didn't see the clocks as the waiting reports came, so it goes by their order. None of this applies to a running board, or to a log that's read from the top, as it is on a new board or once it's cut or replaced.
+
+If a fan's waiting report is dated over 5 seconds before that fan's latest, the fan counts as silent from there until the board starts, and raises one warning.
+- **It misses** a clock that's set back during a silence, if the fan's next report is then no more than 5 seconds before its latest. The silence looks that much shorter, and so may not count.
+- **It's a false alarm** if the report was only late or repeated, or the one before it was from a fast clock.
+
 ## The folder
 | File | Written by | What it holds |
 |-|-|-|

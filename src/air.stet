@@ -217,6 +217,16 @@ pub fn Air.report_gas(edit self, sensor: Sensor, reading: GasReading) -> List<Wo
   settle(edit @workings, @readings, @now)
 }
 
+pub fn Air.doubt_fan(edit self, fan: Text) -> List<Working> {
+  @readings.doubt(fan)
+  settle(edit @workings, @readings, @now)
+}
+
+pub fn Air.end_doubts(edit self) -> List<Working> {
+  @readings.end_doubts()
+  settle(edit @workings, @readings, @now)
+}
+
 // Why an inspection can't open this tunnel now, or none if it can.
 pub fn Working.refusal(self, now: Moment) -> Refusal? {
   match @state {

@@ -3,6 +3,7 @@
 import ./air {
   Air, Inspection, State, Working, follows_map, gains_nothing, has_fresh_timers, is_carried_over,
 }
+import ./backlog { Backlog }
 import ./crew { CrewCall, are_crewmates }
 import ./mine { Mine, Name, Word }
 import ./muster {
@@ -33,6 +34,8 @@ pub type Board {
   pub readonly muster: Muster,
   // What has happened since `take_news` was last called.
   pub readonly news: List<News> = [],
+  // This is there from a restart until the waiting reports have been read.
+  backlog: Backlog? = none,
 }
   // The air is always judged by the map that the board was started with, and never an earlier one.
   claim follows_map(@air, @mine)
@@ -188,7 +191,20 @@ pub fn Board.resume(take mine: Mine, take roll: Roll, saved: Air, take muster: M
   air = Air.resume(mine, saved)
   var news = closings(air.closed_since(saved), air)
   muster.check_everyone(roll, air, edit news, (place, source) => not saved.has_cause(place, source))
-  Board { mine, roll, air, muster, news }
+
+  // A board that has never read its reports will read them from the top.
+  backlog = if muster.is_new { none } else { Backlog.new(saved.readings) }
+  Board { mine, roll, air, muster, news, backlog }
+}
+
+// The reports that follow are from the top of a log, which may repeat some that the board has had.
+pub fn Board.forget_backlog(edit self) { @backlog = none }
+
+// The waiting reports have been read, and the board has reached the present.
+pub fn Board.end_backlog(edit self) {
+  @backlog = none
+  closed = @air.end_doubts()
+  note_break(closed, [], @air, @roll, edit @muster, edit @news)
 }
 
 // A new board has read the waiting reports.
@@ -245,6 +261,19 @@ fn Board.set_clock(edit self, now: Moment) {
 fn Board.report_fan(edit self, fan: Text, report: FanReport) {
   failed = if report.is_running { [] } else { @unless_faulty(:fan(fan)) }
   closed = @air.report_fan(fan, report)
+  note_break(closed, failed, @air, @roll, edit @muster, edit @news)
+}
+
+// If a fan's waiting reports go back, their dates may hide a silence of any length.
+fn Board.check_fan_date(edit self, fan: Text, date: Moment) {
+  edit backlog = @backlog else return
+  by = backlog.note_fan(fan, date) else return
+  if not @air.readings.doubted.has(fan) {
+    @news.push(News { at: @now(), happening: :fan_went_back(fan, by) })
+  }
+
+  failed = @unless_faulty(:fan(fan))
+  closed = @air.doubt_fan(fan)
   note_break(closed, failed, @air, @roll, edit @muster, edit @news)
 }
 
@@ -516,10 +545,16 @@ pub fn Board.apply(edit self, report: Report, clock: Moment, is_torn: Bool = fal
       if is_postdated { fail postdated() }
       @record_exit(tag, sent, Account { at: sent, how: :out_by(exit) })
     }
-    :fan(fan, is_running) => {
-      if not @mine.has_fan(fan) { fail not_on_map("fan", fan) }
-      if is_postdated and is_running { fail postdated() }
-      @report_fan(fan, FanReport { at: sent, is_running })
+    :fan(fan, _) if not @mine.has_fan(fan) => fail not_on_map("fan", fan)
+    :fan(fan, true) => {
+      @check_fan_date(fan, report.at)
+      if is_postdated { fail postdated() }
+      @report_fan(fan, FanReport { at: sent, is_running: true })
+    }
+    // The stop counts first, so that it's the cause that's recorded.
+    :fan(fan, false) => {
+      @report_fan(fan, FanReport { at: sent, is_running: false })
+      @check_fan_date(fan, report.at)
     }
     :gas(tunnel, gas, value) => {
       if not @mine.has_tunnel(tunnel) { fail not_on_map("tunnel", tunnel) }

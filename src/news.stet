@@ -10,6 +10,7 @@ pub type Happening =
   | caught(tag: Text, tunnel: Text, causes: List<Cause>)
   | caught_again(tag: Text, tunnel: Text, causes: List<Cause>)
   | accounted(tag: Text, how: How)
+  | fan_went_back(fan: Text, by: Duration)
 
 pub data News { at: Moment, happening: Happening }
 
@@ -21,5 +22,9 @@ pub fn Happening.words(self, mine: Mine) -> Text {
     :caught_again(tag, tunnel, causes) =>
       "{name_and_tag(mine, tag)} is missing, caught again at {tunnel} by {listed(causes)}."
     :accounted(tag, how) => "{name_and_tag(mine, tag)} is accounted for: {how.words()}."
+    :fan_went_back(fan, by) => "Fan {fan} counts as silent up to the restart, as its reports went back by {by} while the board was off."
   }
 }
+
+// Whether it also goes on the screen, until it's marked as seen.
+pub fn Happening.is_warning(self) -> Bool { self is :fan_went_back(_, _) }

@@ -16,6 +16,8 @@ pub type Readings {
   pub readonly fan_silence: time.Milliseconds,
   pub readonly fans: Map<Text, FanReport> = Map(),
   pub readonly gases: Map<Sensor, GasReading> = Map(),
+  // Fans whose dates can't be trusted, which are silent whatever good news they send.
+  pub readonly doubted: Set<Text> = Set(),
 }
 
 pub Readings is Json
@@ -25,6 +27,7 @@ pub fn Readings.new(fan_silence: Duration) -> Readings { Readings { fan_silence 
 pub fn Readings.fan_status(self, fan: Text, now: Moment) -> FanStatus {
   report = @fans.get(fan) else return :silent
   if not report.is_running { return :stopped }
+  if @doubted.has(fan) { return :silent }
   if 0s <= now - report.at < @fan_silence { :running } else { :silent }
 }
 
@@ -48,7 +51,10 @@ pub fn Readings.is_ventilated(self, upstream: Upstream, now: Moment) -> Bool {
   // reading upstream is bad.
   claim result
     == ((every fan in upstream.fans {
-      @fans.get(fan) is some(report) and report.is_running and 0s <= now - report.at < @fan_silence
+      @fans.get(fan) is some(report)
+        and report.is_running
+        and not @doubted.has(fan)
+        and 0s <= now - report.at < @fan_silence
     })
       and (every sensor, reading in @gases {
         reading.is_safe or not upstream.tunnels.has(sensor.tunnel)
@@ -100,6 +106,14 @@ pub fn Readings.set_back(edit self, now: Moment) {
   for _, edit report in @fans { report.at = min(report.at, now) }
   for _, edit reading in @gases { reading.at = min(reading.at, now) }
 }
+
+// Its last report may be by a clock that has since been set back, and so be older than it looks.
+pub fn Readings.doubt(edit self, fan: Text) {
+  @doubted.add(fan)
+  if @fans.get(fan)?.is_running is some(true) { _ = @fans.swap_remove(fan) }
+}
+
+pub fn Readings.end_doubts(edit self) { @doubted.clear() }
 
 // No fan's report changes. Air that was bad, or is bad by the map's limits, is bad for as long as
 // its tunnel and its gas are on the map.

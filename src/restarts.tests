@@ -120,3 +120,29 @@ test "a fan is silent until the start just if its waiting reports go back" (step
   station.update()
   expect station.board.air.workings.all(working => working.state is not :closed)
 }
+
+test "a report from before the clock was set back doesn't keep a fan running after the start" {
+  first = working_station()
+  line = "{Clock.now() - 10m} fan east running"
+  (station, _) = read_as(:waiting, first, [line])
+  expect station.board.air.workings[3].state is :closed
+}
+
+test "waiting reports that go back still count if the log couldn't be read at the start" {
+  _ = working_station()
+  for skew in [-6s, 0s] { send("{Clock.now() + skew} fan east running") }
+  Fs.denied = ["pit/reports.log"]
+  var station = started()
+  wait(1)
+  Fs.denied = []
+  station.update()
+  expect station.board.air.workings[3].state == :clearing(Clock.now()) and doubts(station) == 1
+}
+
+test "a stop that goes back is still recorded as a stop" {
+  first = working_station()
+  (station, _) = read_as(:waiting, first, ["{Clock.now() - 6s} fan east stopped"])
+  expect station.board.muster.missing["3"].causes[0].words == "fan east stopped"
+  expect station.warnings?.latest
+    == "Fan east counts as silent up to the restart, as its reports went back by 6s while the board was off."
+}

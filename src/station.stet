@@ -165,6 +165,7 @@ pub fn Station.update(edit self) {
 
   states = @board.air.workings.map(working => working.state)
   @board.tick(clock)
+  if @read_problem is none { @board.end_backlog() }
   if @board.muster.is_new and @read_problem is none {
     @board.begin_muster()
     @has_unsaved_changes = true
@@ -250,6 +251,7 @@ fn Station.read_reports(edit self, clock: Moment) {
   end = file.size()
   if end < @position.offset or not @position.is_in(file) {
     @position = Position {}
+    @board.forget_backlog()
     @warn("reports.log was cut or replaced, so reports may be lost. Check the underground list.")
   }
 
@@ -302,9 +304,13 @@ fn Station.take_line(edit self, line: [u8], clock: Moment) {
 
 fn Station.warn(edit self, warning: Str) {
   @log_news()
+  @show_warning(warning)
+  @log(@board.now(), warning)
+}
+
+fn Station.show_warning(edit self, warning: Str) {
   count = (@warnings?.count else 0) + 1
   @warnings = Warnings { count, latest: printf.replace_control_chars(warning) }
-  @log(@board.now(), warning)
 }
 
 fn Station.log_news(edit self) {
@@ -312,7 +318,11 @@ fn Station.log_news(edit self) {
   claim identical(@board.roll, old @board.roll) and identical(@board.air, old @board.air)
   claim identical(@board.muster, old @board.muster) and identical(@board.mine, old @board.mine)
 
-  for item in @board.take_news() { @log(item.at, item.happening.words(@board.mine)) }
+  for item in @board.take_news() {
+    words = item.happening.words(@board.mine)
+    if item.happening.is_warning() { @show_warning(words) }
+    @log(item.at, words)
+  }
 }
 
 // The line is written at the next save that works.

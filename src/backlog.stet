@@ -1,0 +1,20 @@
+// The reports that waited while the board was off. It didn't see the clocks as they came, so their
+// order is the only sign that one was wrong.
+import ./readings { Readings }
+import ./report { clock_tolerance }
+
+// The latest date that each fan has given, even in a report that was refused or overtaken.
+pub type Backlog { latest: Map<Text, Moment> }
+
+pub fn Backlog.new(saved: Readings) -> Backlog {
+  var latest = Map<Text, Moment>()
+  for fan, report in saved.fans { latest[fan] = report.at }
+  Backlog { latest }
+}
+
+// Returns how far this report goes back, if that's more than clocks in step would explain.
+pub fn Backlog.note_fan(edit self, fan: Text, date: Moment) -> Duration? {
+  edit latest = @latest.get_or_insert(fan, date)
+  latest = max(latest, date)
+  if latest - date > clock_tolerance { latest - date } else { none }
+}
