@@ -959,3 +959,24 @@ test "a fan's report that goes back by over 5 seconds shuts its tunnels, but onl
     }
   })
 }
+
+test "a fast reader hides nobody without a warning while the board is off" {
+  (second, is_warned) = each(("16", true), ("08", false))
+  with_crew_below(first => {
+    quit(first)
+    write_file("pit/mine.json", demo_map.replace(`"6s"`, `"10m"`))
+    send_line("2027-01-08T09:00:{second}Z tag 101 at portal")
+    run_demo_fans_until(3s)
+    send(["tag 101 at deep-stope", "air deep-stope co 400"])
+    run_demo_fans_until(30s)
+
+    board = start_board()
+    expect shows(board, "MISSING (2): Juan Quispe, Pedro Choque") and shows(board, "portal Rosa")
+    warning = screen(board).cut_text("Warning").1 else ""
+    for words in [" 1:", "Rosa Mamani", "portal", "deep-stope"] {
+      expect warning.contains(words) == is_warned
+    }
+
+    expect roll_call(board).any(line => line.starts_with("MAY BE INCOMPLETE")) == is_warned
+  })
+}
