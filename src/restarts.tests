@@ -146,3 +146,36 @@ test "a stop that goes back is still recorded as a stop" {
   expect station.warnings?.latest
     == "Fan east counts as silent up to the restart, as its reports went back by 6s while the board was off."
 }
+
+type Tag = Int where 1 <= it <= 2
+type Place = Int where 0 <= it < 5
+type Sightings = List<(Pause, Tag, Place, Skew)> where it.size <= 8
+
+test "a waiting sighting that's set aside for a much later one elsewhere names both places" (
+  sightings: Sightings,
+) {
+  first = working_station()
+  var lines = List<Text>(), expected = List<List<Text>>()
+  var last = [(Clock.now(), "north"), (Clock.now(), "stope")]
+  for (pause, tag, number, skew) in sightings {
+    wait(pause)
+    (date, place) = (Clock.now() + 1s * skew, places[number])
+    lines.push("{date} tag {tag} at {place}")
+    (last_date, last_place) = last[tag - 1]
+    if date >= last_date { last[tag - 1] = (date, place) }
+    if last_date - date > 5s and place != last_place {
+      expected.push([["Rosa", "Juan"][tag - 1], place, last_place])
+    }
+  }
+
+  wait(15)
+  before = io.read_text("pit/logbook.txt").lines().size
+  reading = each(Reading.all)
+  (station, twin) = read_as(reading, first, lines)
+  expect station.board.roll == twin.roll
+  if reading is not :waiting { expected.clear() }
+  expect doubts(station) == expected.size
+
+  logged = io.read_text("pit/logbook.txt").lines()[before..].map(line => "{line}")
+  for index, names in expected { expect names.all(name => logged[index].contains(name)) }
+}
