@@ -51,6 +51,12 @@ If a fan's waiting report is dated over 5 seconds before that fan's latest, the 
 - **It misses** a clock that's set back during a silence, if the fan's next report is then no more than 5 seconds before its latest. The silence looks that much shorter, and so may not count.
 - **It's a false alarm** if the report was only late or repeated, or the one before it was from a fast clock.
 
+If a waiting sighting is over 5 seconds older than that tag's last, and names another place, a warning names the person and both places. **The list and the muster still go by the later date,** so find out where they are, and enter it by `t`.
+- **It misses** a sighting that's older by 5 seconds or less. So a reader that's fast, by up to 5 seconds more than the walk to the next one, still hides that next sighting.
+- **It's a false alarm** if the sighting was only late.
+
+Any waiting report from a fast clock also moves the board's time ahead, once its date has passed. If that's further than `fan_silence`, the fans seem silent, which closes their tunnels and musters the people there, with no warning to say why.
+
 ## The folder
 | File | Written by | What it holds |
 |-|-|-|
@@ -74,7 +80,7 @@ There are five kinds of report. The equipment's clocks have to be in step with t
     2027-01-08T06:00:09Z air deep-stope co 85
     2027-01-08T06:20:00Z tag 101 out portal
 
-A line that's cut short may have the next report added straight onto it. If a refused or garbled line ends in a whole sighting, stop or bad reading, that report counts as if it had its own line. An exit, a running fan or a safe reading there never counts. The line raises one warning.
+A line that's cut short may have the next report added straight onto it. If a refused or garbled line ends in a whole sighting, stop or bad reading, that report counts as if it had its own line. An exit, a running fan or a safe reading there never counts. The line raises one warning for being torn.
 
 **Any other line that can't be read, or that names a fan or a gas that isn't on the map, only raises a warning,** since needless evacuations teach people to ignore the board. It may have been a stop, bad air or a sighting, so read each warning.
 

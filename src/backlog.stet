@@ -12,9 +12,14 @@ pub fn Backlog.new(saved: Readings) -> Backlog {
   Backlog { latest }
 }
 
-// Returns how far this report goes back, if that's more than clocks in step would explain.
+// How far a date is before the latest, if that's more than clocks in step would explain.
+pub fn step_back(latest: Moment, date: Moment) -> Duration? {
+  if latest - date > clock_tolerance { latest - date } else { none }
+}
+
+// Returns this report's step back.
 pub fn Backlog.note_fan(edit self, fan: Text, date: Moment) -> Duration? {
   edit latest = @latest.get_or_insert(fan, date)
   latest = max(latest, date)
-  if latest - date > clock_tolerance { latest - date } else { none }
+  step_back(latest, date)
 }

@@ -3,7 +3,7 @@
 import ./air {
   Air, Inspection, State, Working, follows_map, gains_nothing, has_fresh_timers, is_carried_over,
 }
-import ./backlog { Backlog }
+import ./backlog { Backlog, step_back }
 import ./crew { CrewCall, are_crewmates }
 import ./mine { Mine, Name, Word }
 import ./muster {
@@ -310,6 +310,15 @@ fn Board.shows_safe(self, tag: Text, place: Text, at: Moment) -> Bool {
     and (@mine.has_exit(place) or @air.is_open(place))
 }
 
+// Among the waiting reports, a late sighting can't be told from one that follows a fast clock's. So
+// either place may be the right one.
+fn Board.check_sighting_date(edit self, tag: Text, place: Text, date: Moment) {
+  last = @roll.below.get(tag) else return
+  if @backlog is not none and place != last.place and step_back(last.seen, date) is some(by) {
+    @news.push(News { at: @now(), happening: :sighting_went_back(tag, place, last.place, by) })
+  }
+}
+
 // `at` is none if the report's own date can't be used.
 fn Board.report_sighting(edit self, tag: Text, place: Text, at: Moment?, is_torn: Bool) {
   claim identical(@air, old @air) and identical(@mine, old @mine)
@@ -538,8 +547,10 @@ pub fn Board.apply(edit self, report: Report, clock: Moment, is_torn: Bool = fal
   if at > @now() and not is_postdated { @set_clock(at) }
 
   match report.event {
-    :sighting(tag, place) if is_postdated => @report_sighting(tag, place, none, is_torn)
-    :sighting(tag, place) => @report_sighting(tag, place, sent, is_torn)
+    :sighting(tag, place) => {
+      @check_sighting_date(tag, place, report.at)
+      @report_sighting(tag, place, if is_postdated { none } else { sent }, is_torn)
+    }
     :exit(tag, exit) => {
       if not @mine.has_exit(exit) { fail not_on_map("exit", exit) }
       if is_postdated { fail postdated() }

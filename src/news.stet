@@ -11,6 +11,7 @@ pub type Happening =
   | caught_again(tag: Text, tunnel: Text, causes: List<Cause>)
   | accounted(tag: Text, how: How)
   | fan_went_back(fan: Text, by: Duration)
+  | sighting_went_back(tag: Text, place: Text, last_place: Text, by: Duration)
 
 pub data News { at: Moment, happening: Happening }
 
@@ -23,8 +24,11 @@ pub fn Happening.words(self, mine: Mine) -> Text {
       "{name_and_tag(mine, tag)} is missing, caught again at {tunnel} by {listed(causes)}."
     :accounted(tag, how) => "{name_and_tag(mine, tag)} is accounted for: {how.words()}."
     :fan_went_back(fan, by) => "Fan {fan} counts as silent up to the restart, as its reports went back by {by} while the board was off."
+    :sighting_went_back(tag, place, last_place, by) => "Check where {name_and_tag(mine, tag)} is: a sighting at {place} came after one at {last_place}, but is dated {by} earlier."
   }
 }
 
 // Whether it also goes on the screen, until it's marked as seen.
-pub fn Happening.is_warning(self) -> Bool { self is :fan_went_back(_, _) }
+pub fn Happening.is_warning(self) -> Bool {
+  self is :fan_went_back(_, _) | :sighting_went_back(_, _, _, _)
+}
