@@ -1,6 +1,6 @@
 // A Session runs the view with no terminal.
 import extra/tui { Color, Frame }
-import ./mine { Miner, Tunnel }
+import ./mine { Gas, Miner, Tunnel }
 import ./samples { at, bolivia, hear, pass, sample_mine, ventilated_board }
 
 const up = "\x1b[A"
@@ -10,6 +10,7 @@ type Attendant {
   board: Board,
   bell: Bell = Bell.new(),
   requests: List<Request> = [],
+  problems: List<Text> = [],
   warnings: Warnings? = none,
   desk: Desk = Desk { local: Zone.new_utc() },
   session: ui.Session = ui.Session.new((80, 24)),
@@ -19,7 +20,9 @@ fn Attendant.press(edit self, keys: Str) -> Frame {
   @bell.watch(@board)
   @session.send_keys(keys)
   @session.render((edit provider) => with ui.View = edit provider {
-    if show(edit @desk, @board, @bell, [], @warnings) is some(request) { @requests.push(request) }
+    if show(edit @desk, @board, @bell, @problems, @warnings) is some(request) {
+      @requests.push(request)
+    }
   })
 }
 
@@ -432,5 +435,156 @@ test "a crew with more names than fit leaves the count, the speaker and the keys
   box = attendant.press("wLuis\r")
   for words in ["150 of the crew Condor", "Luis", "Miner 0, Miner 1,", "! to confirm"] {
     expect has_line(box, words)
+  }
+}
+
+type Amount = none_at_all | one | two | some_more | very_many
+
+table count_of(amount: Amount) -> Size {
+  :none_at_all => 0
+  :one         => 1
+  :two         => 2
+  :some_more   => 12
+  :very_many   => 60
+}
+
+// Each list and each message may be missing, short or far too long.
+type Emergency {
+  more_tunnels: Amount,
+  people: Amount,
+  name_words: Amount,
+  gases: Amount,
+  is_overdue: Bool,
+  problems: [Amount; 2],
+  warning: Amount,
+  notice: Amount,
+  is_refusal: Bool,
+}
+
+fn message(title: Str, amount: Amount) -> Text? {
+  if amount is :none_at_all { none } else { "{title}:{" and so on".repeat(count_of(amount))} ends" }
+}
+
+// Tunnels are named T00 and so on, and people P00. Everyone is in a tunnel, whose fan is running.
+fn Emergency.board_before(self) -> Board {
+  var mine = sample_mine()
+  tunnels = count_of(@more_tunnels) + 1
+  mine.tunnels =
+    List.filled_by(tunnels, index => Tunnel { ..mine.tunnels[0], name: "T{index.zero_pad(2)}" })
+  mine.gases = List.filled_by(count_of(@gases), index => Gas { name: "gas{index}", max: 1.0 })
+  mine.crews[0].members = List.filled_by(count_of(@people), index => Miner {
+    tag: "m{index}",
+    name: "P{index.zero_pad(2)}{" de la".repeat(count_of(@name_words))}",
+  })
+
+  var board = Board.new(mine, at(0s))
+  hear(edit board, 0s, ["fan main running"])
+  board.begin_muster()
+  for index in 0..count_of(@people) {
+    hear(edit board, 0s, ["tag m{index} at T{(index % tunnels).zero_pad(2)}"])
+  }
+
+  board
+}
+
+// Returns the first words of each message that should now be on the screen.
+fn Emergency.strike(self, edit attendant: Attendant) -> List<Text> {
+  for gas in attendant.board.mine.gases.map(gas => gas.name) {
+    hear(edit attendant.board, 1s, ["air T00 {gas} 99"])
+  }
+
+  attendant.board.tick(at(if @is_overdue { 9h } else { 1m }))
+  attendant.problems = [
+    message("NO REPORTS", @problems[0]),
+    message("NOT SAVED", @problems[1]),
+  ].filter_map(line => line)
+  attendant.warnings = message("Noise", @warning).map(latest => Warnings { count: 1, latest })
+  attendant.desk.notice = message("Answer", @notice)
+    .map(text => if @is_refusal { Notice.refused(text) } else { Notice.done(text) })
+
+  var titles = attendant.problems.map(line => "{line.cut(':').0}:")
+  if @people is not :none_at_all { titles.extend(["MISSING (", "IN A SHUT TUNNEL:"]) }
+  if @people is not :none_at_all and @is_overdue { titles.push("OVERDUE:") }
+  if @warning is not :none_at_all { titles.push("Warning 1:") }
+  if @notice is not :none_at_all { titles.push("Answer:") }
+  titles
+}
+
+fn Attendant.check_lists(self, frame: Frame) {
+  lines = frame.text().lines().filter(line => line.starts_with("│"))
+  inside = lines.join(" ").words().list().join(" ")
+  second_heading = if @desk.shows_muster {
+    "Name Caught Cause Status"
+  } else {
+    "Last place Name Tag"
+  }
+
+  expect inside.contains("Tunnel State In Detail") and inside.contains(second_heading)
+
+  tunnels = @board.air.workings.map(working => "│{working.name} CLOSED")
+  expect tunnels.count(row => inside.contains(row)) >= min(tunnels.size, 2)
+  expect inside.contains(tunnels[@desk.tunnel])
+
+  tags = @board.roll.below.keys()
+  shown = tags.filter(tag => inside.contains(roll_call.holder_of(@board.mine, tag).name[..3]))
+  expect shown.size >= min(tags.size, 2)
+  if @desk.selected_tag(@board) is some(tag) { expect shown.has(tag) }
+}
+
+type Move = next_list | swap | row_up | row_down | last_row | page_up | selected_leaves
+type Moves = List<Move> where it.size <= 6
+type Columns = Int where 80 <= it <= 170
+type Rows = Int where 24 <= it <= 30
+
+fn Attendant.make(edit self, move: Move) -> Frame {
+  if move is :selected_leaves
+      and @board.roll.below.size > 1
+      and @desk.selected_tag(@board) is some(tag) {
+    @board.enter(:exit(tag, "Luis")) catch _ {}
+  }
+
+  @press(match move {
+    :next_list => "\t"
+    :swap => "m"
+    :row_up => up
+    :row_down => down
+    :last_row => "\x1b[F"
+    :page_up => "\x1b[5~"
+    :selected_leaves => ""
+  })
+}
+
+test "from 80 by 24, whatever has happened, the messages, the keys and the lists all show" (
+  emergency: Emergency,
+  size: (Columns, Rows),
+  before: Moves,
+  after: Moves,
+) {
+  var attendant = Attendant { board: emergency.board_before() }
+  attendant.session.resize(size)
+  for move in before {
+    if move is not :selected_leaves { _ = attendant.make(move) }
+  }
+
+  titles = emergency.strike(edit attendant)
+  frame = attendant.press("")
+  attendant.check_lists(frame)
+
+  // Each message runs up to the next thing on the screen, and is whole or ends in an ellipsis.
+  lines = frame.text().lines()
+  whole_alarms = alarms(attendant.board, roll_call.people(attendant.board))
+  starts = titles + ["Fans:", "Tab list", "Arrows select"]
+  for title in titles {
+    first = lines.find_where(line => line.starts_with(title)) else panic("{title} isn't shown")
+    rows = lines[first + 1..].find_where(line => starts.any(start => line.starts_with(start)))
+    last = lines[first + (rows else panic("nothing follows {title}"))].trim()
+    whole = whole_alarms.first_where(line => line.starts_with(title)) else "ends"
+    expect last.ends_with("…") or last.ends_with(whole.last_bytes(4))
+  }
+
+  expect has_line(frame, "q quit") and has_line(frame, "c close muster")
+  for move in after {
+    moved = attendant.make(move)
+    attendant.check_lists(moved)
   }
 }
