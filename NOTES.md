@@ -21,6 +21,7 @@
 15. `w` accounts for nobody until their line is in the logbook.
 16. No `s`, `w` or sighting from before someone's latest catch accounts for them.
 17. No tunnel stays open across a restart if the waiting reports of a fan upstream go back by over 5 seconds.
+18. At 80 by 24 or larger, nothing but a form or a box hides a list's selected row.
 
 ## Other rules
 ### The map
@@ -37,7 +38,7 @@
 - A sighting that arrives after the same tag's exit lists them again, whatever its date, until another exit is recorded.
 - A tag's exit counts only at one of the map's exits, and only if it's no earlier than the tag's last sighting. `at` an exit is just a sighting.
 - When the selected person comes out, nobody is selected, and `x` records nothing until the attendant selects someone.
-- An alarm names each tunnel that isn't open and has someone in it, even if that's the inspector. An alarm or a refusal that needs over three rows ends in …, and the lists and the roll call have the rest.
+- An alarm names each tunnel that isn't open and has someone in it, even if that's the inspector.
 
 ### Air
 - A tunnel closes when any fan upstream of it stops, even if it has another.
@@ -78,6 +79,10 @@
 - The waiting reports are those that a restarted board finds when it can first read reports.log, unless that has been cut or replaced, or the board has never read it.
 - A fan whose waiting reports went back is judged at the start by those from the last step back onward, so it needn't report again. A stop among them still counts as a stop.
 - The screen and roll calls use local time, and the logbook uses UTC.
+
+### The screen
+- An alarm or a refusal gets at most three rows, and a warning or a fault two. If the lists need the room, each keeps its first, and they get what's left in turn, from the top.
+- A row of the muster is cut short with … if it would leave no room for a second. The roll call has all of it.
 
 ### Keys
 - `!` marks all the warnings as seen, including any that came while the box was open.

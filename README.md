@@ -12,6 +12,8 @@ For a real mine, put its map in a folder, and run `tmp/main FOLDER`.
 ## The screen
 A tunnel is **CLOSED** while its air is cut off or bad, **CLEARING** while its timer runs, marked **INSPECT** once that ends, and **open** only after it passes an inspection. Any break in its air starts this again, and spoils a pass that has been begun and not yet confirmed.
 
+At 80 by 24 or larger, each list always shows its headings and at least two rows, including the selected one. Alarms, warnings and messages give up rows for that, and end in … if they're cut.
+
 | Key | What it does |
 |-|-|
 | Tab, arrows | Change lists, and select a tunnel or a person |

@@ -9,6 +9,7 @@ import ./cause
 import ./confirm { Proposal }
 import ./crew { CrewCall }
 import ./form { Form, Question }
+import ./messages { Message }
 import ./readings { FanStatus }
 import ./roll_call { MusterRow, Person }
 import ./station { Warnings }
@@ -44,6 +45,12 @@ const notice_time = 10s
 
 // From this many columns, the two lists are side by side.
 const wide_screen = 150
+
+// A list's border and headings take this many rows.
+const frame_rows = 3
+
+// Each list has room for this many of its rows before any message gets a second.
+const rows_in_sight = 2
 
 const tunnel_columns = [
   ui.TableColumn { title: "Tunnel", width: :weighted(1) },
@@ -109,35 +116,34 @@ pub fn show(
   var request: Request? = none
   people = roll_call.people(board)
   heading(board, people.size, desk.local)
-  for line in alarms(board, people) { short_text(line, alarm, max_rows: 3) }
-  for line in problems { short_text(line, alarm, max_rows: 2) }
-  fan_line(board)
-  ui.with_size((columns, rows) => if columns >= wide_screen {
-    ui.row(height: :fill, () => {
-      tunnel_panel(edit desk, board, people, :fill)
-      second_panel(edit desk, board, people)
-    })
-  } else {
-    // The border and the headings take three rows.
-    tunnel_panel(edit desk, board, people, :fixed(min(board.air.workings.size + 3, rows / 2)))
-    second_panel(edit desk, board, people)
+  above = alarms(board, people).map(text => Message { text, style: alarm, max_rows: 3 })
+    + problems.map(text => Message { text, style: alarm, max_rows: 2 })
+  ui.with_size((columns, rows) => {
+    // The fans take one row.
+    room = rows - 1
+    is_wide = columns >= wide_screen
+    (tunnels, second) = least_heights(desk, board, people)
+    for_lists = if is_wide { max(tunnels, second) } else { tunnels + second }
+    fitted = messages.fit(above + footer(desk, warnings, rows), columns, room - for_lists)
+    for message in fitted[..above.size] { message.show() }
+    fan_line(board)
+    lists(edit desk, board, people, is_wide, max(room - fitted.sum(message => message.max_rows), 0))
+    for message in fitted[above.size..] { message.show() }
   })
 
   if not people.is_empty() { interrupt_keys(edit desk) }
   entry_keys(edit desk, board)
   if is_command('r', "roll call") { request = :save_roll_call }
-  if warnings is some(pending) {
-    short_text("Warning {pending.count}: {pending.latest}", Style { color: :yellow }, max_rows: 2)
-    if is_command('a', "seen") { desk.proposal = :acknowledge }
-  }
-
+  if warnings is not none and is_command('a', "seen") { desk.proposal = :acknowledge }
   if is_command('q', "quit") {
     if people.is_empty() { ui.quit() } else { desk.proposal = :quit }
   }
 
   muster_keys(edit desk, board)
   if bell.is_ringing() and is_command('h') { desk.proposal = :hush(bell.ringing_now()) }
-  notice_line(edit desk)
+
+  // A refusal stays until the next request, so that it can't be missed.
+  if desk.notice is some(:done(text)) and ui.after(text, notice_time) { desk.notice = none }
   if desk.form is none and desk.proposal is none { help_lines(desk, bell) }
 
   // A form that Ctrl-C interrupted waits until the box is answered.
@@ -274,20 +280,22 @@ fn Desk.selected_tag(self, board: Board) -> Text? {
 
 fn Desk.ask(edit self, take question: Question) { (@form, @notice) = (Form { question }, none) }
 
-// A refusal stays until the next request, so that it can't be missed.
-fn notice_line(edit desk: Desk) {
-  match desk.notice else return {
-    :refused(text) => short_text(text, danger, max_rows: 3)
-    :done(text) => {
-      ui.text(text, style: Style { color: :green })
-      if ui.after(text, notice_time) { desk.notice = none }
-    }
+// The messages that go below the lists.
+fn footer(desk: Desk, warnings: Warnings?, screen_rows: Size) -> List<Message> {
+  var found = List<Message>()
+  if warnings is some(pending) {
+    text = "Warning {pending.count}: {pending.latest}"
+    found.push(Message { text, style: Style { color: :yellow }, max_rows: 2 })
   }
-}
 
-// An alarm or a warning may be of any length, and mustn't push the lists off the screen.
-fn short_text(text: Str, style: Style, max_rows: Size) {
-  ui.column(height: :at_most(max_rows), () => ui.text(text, style: style))
+  match desk.notice {
+    some(:refused(text)) => found.push(Message { text, style: danger, max_rows: 3 })
+    some(:done(text)) =>
+      found.push(Message { text, style: Style { color: :green }, max_rows: screen_rows })
+    none => {}
+  }
+
+  found
 }
 
 fn heading(board: Board, below: Size, local: Zone) {
@@ -332,6 +340,40 @@ fn fan_line(board: Board) {
   ui.styled_text(runs, wraps: false)
 }
 
+// The heights that the tunnels and the list after them need, to keep enough of their rows in sight.
+fn least_heights(desk: Desk, board: Board, people: [Person]) -> (Size, Size) {
+  second = if desk.shows_muster {
+    // At 80 columns, a row of the muster often takes two lines.
+    2 * min(board.muster.missing.size + board.muster.accounted.size, rows_in_sight)
+  } else {
+    desk.spare_rows(people) + min(people.size, rows_in_sight)
+  }
+
+  (frame_rows + min(board.air.workings.size, rows_in_sight), frame_rows + second)
+}
+
+fn lists(edit desk: Desk, board: Board, people: [Person], is_wide: Bool, height: Size) {
+  if is_wide {
+    ui.row(height: :fill, () => {
+      tunnel_panel(edit desk, board, people, :fill)
+      second_panel(edit desk, board, people, height)
+    })
+
+    return
+  }
+
+  (least, second) = least_heights(desk, board, people)
+  share = if least + second <= height {
+    (height / 2).clamp(least, height - second)
+  } else {
+    height / 2
+  }
+
+  tunnels = min(frame_rows + board.air.workings.size, share)
+  tunnel_panel(edit desk, board, people, :fixed(tunnels))
+  second_panel(edit desk, board, people, height - tunnels)
+}
+
 fn tunnel_panel(edit desk: Desk, board: Board, people: [Person], height: ui.Length) {
   workings = board.air.workings
   open_count = workings.count(working => working.state is :open(_))
@@ -356,21 +398,27 @@ fn tunnel_panel(edit desk: Desk, board: Board, people: [Person], height: ui.Leng
 }
 
 // Both lists have the same name, so that the focus stays when they're swapped.
-fn second_panel(edit desk: Desk, board: Board, people: [Person]) {
+fn second_panel(edit desk: Desk, board: Board, people: [Person], height: Size) {
   if desk.shows_muster {
-    muster_panel(edit desk, board)
+    muster_panel(edit desk, board, height)
   } else {
     people_panel(edit desk, board, people)
   }
 }
 
-fn muster_panel(edit desk: Desk, board: Board) {
+fn muster_panel(edit desk: Desk, board: Board, height: Size) {
   rows = roll_call.muster_rows(board)
+
+  // A row with many causes mustn't take the whole list. The roll call has them all.
+  max_lines = max((height - frame_rows) / rows.size.clamp(1, rows_in_sight), 1)
   title = if rows.is_empty() { "empty" } else { "{board.muster.missing.size} missing" }
   ui.panel("Muster: {title}", width: :fill, height: :fill, () => {
     previous = rows.find_where(row => row.caught.number == desk.catch_number) else 0
     selected = ui.table_list("people", muster_columns, rows.size, previous, (row, column) => {
-      muster_cell(rows[row], column, board, desk.local)
+      ui.column(
+        height: :at_most(max_lines),
+        () => muster_cell(rows[row], column, board, desk.local),
+      )
     })
 
     desk.catch_number = rows.get(selected)?.caught.number
@@ -389,12 +437,16 @@ fn muster_cell(row: MusterRow, column: Size, board: Board, local: Zone) {
   }
 }
 
+// A list always has a selected row, so a spare one stands in for someone who has come out.
+fn Desk.spare_rows(self, people: [Person]) -> Size {
+  has_left = @tag is not none and people.all(person => person.tag != @tag)
+  if has_left and not people.is_empty() { 1 } else { 0 }
+}
+
 fn people_panel(edit desk: Desk, board: Board, people: [Person]) {
   ui.panel("Underground: {people.size}", width: :fill, height: :fill, () => {
     previous = people.find_where(person => person.tag == desk.tag)
-
-    // A list always has a selected row, so a spare one stands in for someone who has come out.
-    spare = if desk.tag is not none and previous is none and not people.is_empty() { 1 } else { 0 }
+    spare = desk.spare_rows(people)
     rows = spare + people.size
     selected = ui.table_list("people", person_columns, rows, previous else 0, (row, column) => {
       match people.get(row - spare) {

@@ -525,7 +525,8 @@ fn Attendant.check_lists(self, frame: Frame) {
   expect tunnels.count(row => inside.contains(row)) >= min(tunnels.size, 2)
   expect inside.contains(tunnels[@desk.tunnel])
 
-  tags = @board.roll.below.keys()
+  mustered = roll_call.muster_rows(@board).map(row => row.caught.tag)
+  tags = if @desk.shows_muster { mustered } else { @board.roll.below.keys() }
   shown = tags.filter(tag => inside.contains(roll_call.holder_of(@board.mine, tag).name[..3]))
   expect shown.size >= min(tags.size, 2)
   if @desk.selected_tag(@board) is some(tag) { expect shown.has(tag) }
@@ -579,7 +580,7 @@ test "from 80 by 24, whatever has happened, the messages, the keys and the lists
     rows = lines[first + 1..].find_where(line => starts.any(start => line.starts_with(start)))
     last = lines[first + (rows else panic("nothing follows {title}"))].trim()
     whole = whole_alarms.first_where(line => line.starts_with(title)) else "ends"
-    expect last.ends_with("…") or last.ends_with(whole.last_bytes(4))
+    expect last.ends_with("…") or last.words().last() == whole.words().last()
   }
 
   expect has_line(frame, "q quit") and has_line(frame, "c close muster")
