@@ -15,6 +15,8 @@ const map = `
   }
   `
 
+const demo_map: [u8] = embed "../demo/mine.json"
+
 // Plays the program's output on `screen`, which is a terminal emulator, until that shows `text`.
 fn wait_for(terminal: net.Conn, edit screen: tui.Pane, text: Str) {
   while not screen.frame(0).text().contains(text) {
@@ -33,7 +35,7 @@ fn write_month_of_reports() {
   })
 }
 
-fn main() {
+fn start(folder: Str) -> exec.Child {
   program = settings.program("PROGRAM") else panic("PROGRAM isn't set")
   options = exec.Start {
     input: :terminal,
@@ -43,10 +45,22 @@ fn main() {
     input_permit: exec.any_input(),
   }
 
+  :started(child) =
+    exec.start("{program} {exec.any_argument(folder)}", options) else panic("it didn't start")
+  child
+}
+
+fn wait_for_exit(child: exec.Child, terminal: net.Conn) {
+  // Read to the end, since it can't end while the terminal's buffer is full.
+  while tasks.limit_waits(10s, () => terminal.next()) is not none {}
+  if not exec.wait_for_end(child) is :exited(0) { panic("it didn't end cleanly") }
+}
+
+fn play_a_muster() {
   io.make_folders("pit")
   io.save("pit/mine.json", map)
   write_month_of_reports()
-  :started(child) = exec.start("{program} pit", options) else panic("it didn't start")
+  child = start("pit")
   terminal = Exec.stream(child, :input) else panic("it has no terminal")
   var screen = tui.Pane.new(80, 24, 0)
   wait_for(terminal, edit screen, "OVERDUE: Condor (1)")
@@ -72,8 +86,61 @@ fn main() {
   terminal.add("cEva\r!".bytes)
   wait_for(terminal, edit screen, "Muster: empty")
   terminal.add("q".bytes)
+  wait_for_exit(child, terminal)
+}
 
-  // Read to the end, since it can't end while the terminal's buffer is full.
-  while tasks.limit_waits(10s, () => terminal.next()) is not none {}
-  if not exec.wait_for_end(child) is :exited(0) { panic("it didn't end cleanly") }
+fn wait_at_most(limit: Duration, terminal: net.Conn, edit screen: tui.Pane, text: Str) {
+  began = Clock.monotonic()
+  wait_for(terminal, edit screen, text)
+  taken = Clock.monotonic() - began
+  if taken > limit { panic("it took {taken} to show {text}") }
+}
+
+fn send(words: Str) {
+  io.append_lines("rotated/reports.log", "{Clock.now()} {words}\n")
+}
+
+fn sizes() -> List<Int> {
+  [io.stat("rotated/logbook.txt")?.size else 0, io.stat("rotated/board.json")?.size else 0]
+}
+
+// Emptying the log in place can leave a hole of NUL bytes before the next report.
+fn play_a_long_line() {
+  io.make_folders("rotated")
+  io.save("rotated/mine.json", demo_map.replace(`"6s"`, `"10m"`))
+  for fan in ["main", "booster", "east"] { send("fan {fan} running") }
+  for words in ["101 at north-drive", "102 at deep-stope", "103 at deep-stope"] {
+    send("tag {words}")
+  }
+
+  child = start("rotated")
+  terminal = Exec.stream(child, :input) else panic("it has no terminal")
+  var screen = tui.Pane.new(80, 24, 0)
+  wait_for(terminal, edit screen, "3 below")
+  before = sizes()
+
+  report = "{Clock.now()} air deep-stope co 400\n"
+  io.append_lines("rotated/reports.log", concat([List.filled(50_000_000, u8(0)), report]))
+  wait_at_most(2s, terminal, edit screen, "MISSING (2): Juan Quispe, Pedro Choque")
+  for text in ["Warning 1:", "deep-stope      CLOSED", "return-way      CLOSED"] {
+    wait_at_most(1s, terminal, edit screen, text)
+  }
+
+  send("fan east stopped")
+  wait_at_most(1s, terminal, edit screen, "east stopped")
+  terminal.add("m".bytes)
+  wait_at_most(1s, terminal, edit screen, "Muster: 2 missing")
+  for index, size in sizes() {
+    if size - before[index] >= 10_000 { panic("a file grew from {before[index]} to {size} bytes") }
+  }
+
+  terminal.add("a!".bytes)
+  wait_at_most(1s, terminal, edit screen, "r roll call  q quit")
+  terminal.add("q!".bytes)
+  wait_for_exit(child, terminal)
+}
+
+fn main() {
+  play_a_muster()
+  play_a_long_line()
 }
