@@ -1,0 +1,94 @@
+// Puts a long run of noise at any point of any report, and checks how much of it the board keeps.
+import clock { FakeClock }
+import io
+import system { FakeDisk }
+import zone { Zone }
+import ./samples { sample_map }
+import ./station { Station }
+
+with Clock = FakeClock { frozen: true }, Fs, Disk, FileInfo, FileControl = FakeDisk.new()
+
+const reports = [
+  "tag 1 at adit", "tag 3 at portal", "tag 3 out portal", "fan east stopped", "fan main running",
+  "air east co 99", "air east co 1",
+]
+
+// `shown` is what a warning has for each repeat. It's in no date, report or message.
+table Noise | unit: [u8] | shown: Str {
+  nul       | [0]        | "\u{fffd}"
+  not_text  | [0xff]     | "\u{fffd}"
+  letter    | "X".bytes  | "X"
+  wide      | "𝄞".bytes  | "𝄞"
+  words     | "X ".bytes | "X"
+}
+
+// Inés is in the east tunnel, whose fan is running.
+fn working_station() -> Station {
+  io.make_folders("pit")
+  io.save("pit/mine.json", sample_map)
+  for words in ["tag 3 at east", "fan east running"] {
+    io.append_lines("pit/reports.log", "{Clock.now()} {words}\n")
+  }
+
+  var station = Station.open("pit")
+  station.update()
+  station
+}
+
+fn add_line(line: [u8]) { io.append_lines("pit/reports.log", concat([line, "\n"])) }
+
+fn logbook() -> Text {
+  io.read_text("pit/logbook.txt") catch _ { "" }
+}
+
+type ReportNumber = Int where 0 <= it < 7
+type Point = Int where 0 <= it <= 40
+
+test "wherever a line has a long run of noise, the board keeps little of it" (
+  number: ReportNumber,
+  point: Point,
+  noise: Noise,
+  is_late: Bool,
+  has_waited: Bool,
+) {
+  var station = working_station()
+  report = "{Clock.now() - if is_late { 1m } else { 0s }} {reports[number]}"
+  cut = max(report.size - point, 0)
+  run = List.filled(30_000, copy noise.unit).join([])
+  add_line(concat([report.bytes[..cut], run, report.bytes[cut..]]))
+  if has_waited { station = Station.open("pit") }
+  station.update()
+
+  expect io.read("pit/board.json").size < 10_000 and logbook().size < 10_000
+  expect station.roll_call(Zone.new_utc()).size < 10_000
+  if station.warnings is some(pending) and pending.latest.contains(noise.shown) {
+    expect pending.latest.count(noise.shown) <= 500 and pending.latest.contains("…")
+  }
+
+  if station.warnings is some(pending) and pending.latest.contains("eport") {
+    expect pending.latest.ends_with(report[cut..].trim_end()) and logbook().contains(pending.latest)
+  }
+
+  // The log hasn't been replaced, so the next start has nothing to add.
+  var restarted = Station.open("pit")
+  restarted.update()
+  expect restarted.warnings == station.warnings
+}
+
+test "bad news at the end of a long line counts" {
+  (noise, words) = (each(Noise.all), each("fan east stopped", "air east co 99", "tag 3 at adit"))
+  var station = working_station()
+  add_line(concat([List.filled(30_000, copy noise.unit).join([]), "{Clock.now()} {words}"]))
+  station.update()
+  expect station.board.muster.missing.has("3") and station.warnings?.count == 1
+}
+
+test "a line of 500 characters is quoted whole, and one of 501 is cut" {
+  (size, letter) = (each(500, 501), each("X", "𝄞"))
+  var station = working_station()
+  add_line(letter.repeat(size))
+  station.update()
+  warning = station.warnings?.latest else ""
+  expect warning.ends_with(": {letter.repeat(size)}") == (size == 500)
+  expect warning.contains("…") == (size == 501)
+}
