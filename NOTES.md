@@ -90,6 +90,8 @@
 
 ### Faults
 - A report isn't read until its line ends. One that's refused goes in the logbook, and a warning shows until it's marked as seen.
+- A warning quotes a line of over 500 characters by its first 200, … and its last 200. A name in its reason is cut in the same way from 100.
+- A sighting's tag or place that's over 500 characters, and isn't on the map, is cut like that too, so only `x` takes such a tag off the list. So is a reading, which is then bad.
 - Only the report from a torn line's last date onward can count. It's whole if it lacks no word, so `co OVER RANGE` there is bad air, and a fan with no status is ignored.
 - If reports.log is cut or replaced, the board warns, keeps its list, and reads the file from the top.
 - No inspection can pass while reports.log can't be read.

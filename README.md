@@ -84,7 +84,7 @@ There are five kinds of report. The equipment's clocks have to be in step with t
 
 A line that's cut short may have the next report added straight onto it. If a refused or garbled line ends in a whole sighting, stop or bad reading, that report counts as if it had its own line. An exit, a running fan or a safe reading there never counts. The line raises one warning for being torn.
 
-**Any other line that can't be read, or that names a fan or a gas that isn't on the map, only raises a warning,** since needless evacuations teach people to ignore the board. It may have been a stop, bad air or a sighting, so read each warning.
+**Any other line that can't be read, or that names a fan or a gas that isn't on the map, only raises a warning,** since needless evacuations teach people to ignore the board. It may have been a stop, bad air or a sighting, so read each warning. A warning quotes at most 500 characters of a line, including its end, and has … where it was cut.
 
 NOTES.md has the finer rules, and the questions that the spec leaves open.
 

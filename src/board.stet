@@ -5,6 +5,7 @@ import ./air {
 }
 import ./backlog { Backlog, step_back }
 import ./crew { CrewCall, are_crewmates }
+import ./excerpt
 import ./mine { Mine, Name, Word }
 import ./muster {
   Account, Muster, accounts_for_nobody, is_closed, is_still_missing, keeps_rows, overlooks_nobody,
@@ -764,7 +765,7 @@ fn Board.find_working(self, tunnel: Str) -> Size {
 }
 
 fn not_on_map(kind: Str, name: Str) -> Refused {
-  Refused { reason: "the map has no {kind} {name}" }
+  Refused { reason: "the map has no {kind} {excerpt.of_name(name)}" }
 }
 
 fn postdated() -> Refused { Refused { reason: "it's dated in the future" } }

@@ -1,6 +1,9 @@
 // Follows the file to which the equipment adds its reports.
 import io
 
+// A position is saved after every report, so it holds only the end of a long line.
+const max_kept_bytes = 500
+
 // How far the file has been read. `last_line` ends at `offset`, and includes its newline.
 pub data Position { offset: Size = 0, last_line: List<u8> = [] } where last_line.size <= offset
 
@@ -20,7 +23,7 @@ pub fn Position.next_line(edit self, edit reader: io.Reader, end: Size) -> List<
 
     // The position never rests on a blank line, which any other file might have there too.
     if not line.trim().is_empty() {
-      self = Position { offset, last_line: concat([line, "\n"]) }
+      self = Position { offset, last_line: concat([line.last_items(max_kept_bytes), "\n"]) }
       return copy line.trim()
     }
   }

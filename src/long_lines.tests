@@ -92,3 +92,13 @@ test "a line of 500 characters is quoted whole, and one of 501 is cut" {
   expect warning.ends_with(": {letter.repeat(size)}") == (size == 500)
   expect warning.contains("…") == (size == 501)
 }
+
+test "a tag and a tunnel that are on the map aren't cut, however long their names are" {
+  long = "X".repeat(600)
+  io.make_folders("pit")
+  io.save("pit/mine.json", sample_map.replace("stope", long).replace(`"3"`, "\"{long}\""))
+  add_line("{Clock.now()} tag {long} at {long}")
+  var station = Station.open("pit")
+  station.update()
+  expect station.board.muster.missing.get(long)?.tunnel == long
+}

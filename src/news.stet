@@ -1,6 +1,7 @@
 // What the board has seen happen, for the logbook. Much of it is over by the time that the waiting
 // reports have been read, so it can't be worked out afterwards.
 import ./cause { Cause, listed }
+import ./excerpt
 import ./mine { Mine }
 import ./muster { How }
 import ./roll_call { name_and_tag }
@@ -24,7 +25,11 @@ pub fn Happening.words(self, mine: Mine) -> Text {
       "{name_and_tag(mine, tag)} is missing, caught again at {tunnel} by {listed(causes)}."
     :accounted(tag, how) => "{name_and_tag(mine, tag)} is accounted for: {how.words()}."
     :fan_went_back(fan, by) => "Fan {fan} counts as silent up to the restart, as its reports went back by {by} while the board was off."
-    :sighting_went_back(tag, place, last_place, by) => "Check where {name_and_tag(mine, tag)} is: a sighting at {place} came after one at {last_place}, but is dated {by} earlier."
+    :sighting_went_back(tag, place, last_place, by) => {
+      person = excerpt.of_name(name_and_tag(mine, tag))
+      (here, there) = (excerpt.of_name(place), excerpt.of_name(last_place))
+      "Check where {person} is: a sighting at {here} came after one at {there}, but is dated {by} earlier."
+    }
   }
 }
 

@@ -1,5 +1,7 @@
 // One line from the equipment, as in "2027-01-08T06:00:00Z fan main running".
 import time
+import ./excerpt
+import ./mine { Mine }
 
 // Clocks that are kept in step still differ a little, and are nudged back now and then.
 pub const clock_tolerance = 5s
@@ -54,6 +56,35 @@ pub fn Report.parse(line: [u8]) -> Report {
 
   Report { at, event }
 }
+
+// The board keeps a tag, a place or a reading even if the map doesn't have it, so these are cut as
+// a long line is. Any other name has to be on the map.
+pub fn Report.shortened(take self, mine: Mine) -> Report {
+  claim result.at == old @at and result.is_garbled == old @is_garbled
+  claim result.event == old @event or match old @event {
+    :sighting(tag, place) => result.event is :sighting(_, _) and max(tag.size, place.size) > 500
+    :gas(tunnel, gas, value) => result.event is :gas(same_tunnel, same_gas, _)
+      and (same_tunnel, same_gas) == (tunnel, gas)
+      and value.size > 500
+    :exit(_, _) | :fan(_, _) => false
+  }
+
+  match edit @event {
+    :sighting(tag, place) => {
+      if is_long(tag) and not mine.crews.any(crew => crew.has_tag(tag)) {
+        tag = excerpt.of_line(tag)
+      }
+
+      if is_long(place) and not mine.places().has(place) { place = excerpt.of_line(place) }
+    }
+    :gas(_, _, value) => if is_long(value) { value = excerpt.of_line(value) }
+    :exit(_, _) | :fan(_, _) => {}
+  }
+
+  self
+}
+
+fn is_long(word: Str) -> Bool { word.size > excerpt.max_chars }
 
 // The whole report that a line ends in, if one was added onto a line that had been cut short. The
 // cut may be inside a word, or even a character.

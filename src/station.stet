@@ -5,6 +5,7 @@ import printf
 import zone { Zone }
 import ./air { Air, Working, has_fresh_timers, is_carried_over }
 import ./board { Board, Entry, has_no_good_news, opens_nothing }
+import ./excerpt
 import ./feed { Position }
 import ./mine { Mine, Name }
 import ./muster { Muster, accounts_for_nobody, keeps_rows, overlooks_nobody }
@@ -267,20 +268,27 @@ fn Station.take_line(edit self, line: [u8], clock: Moment) {
   claim opens_nothing(old @board.air, @board.air)
   claim keeps_rows(old @board.muster, @board.muster)
 
-  // The board gets the line's report and any bad news at its end, and none that's altered.
+  // The board gets the line's report and any bad news at its end, and none that's altered except
+  // by cutting a long word.
   claim after Report.parse(parsed) returned report {
-    parsed != line or Board.apply(_, report, clock, false) called
+    parsed != line or Board.apply(_, report.shortened(old @board.mine), clock, false) called
   }
 
   claim after Report.at_end_of(_) returned some(report) {
-    not @board.is_bad_news(report.event) or Board.apply(_, report, clock, true) called
+    not @board.is_bad_news(report.shortened(old @board.mine).event)
+      or Board.apply(_, report.shortened(old @board.mine), clock, true) called
   }
 
   claim before Board.apply(_, report, given, _) {
     given == clock
-      and (Report.parse(line) returned report
-        or (Report.at_end_of(line) returned some(report)
-          and (old @board).is_bad_news(report.event)))
+      and ((any Report.parse(parsed) returned whole {
+        parsed == line and report == whole.shortened(old @board.mine)
+      })
+        or (any Report.at_end_of(torn) returned some(ending) {
+          torn == line
+            and report == ending.shortened(old @board.mine)
+            and (old @board).is_bad_news(report.event)
+        }))
   }
 
   // A line that's refused or garbled never makes the mine look safer, whatever it holds.
@@ -288,16 +296,18 @@ fn Station.take_line(edit self, line: [u8], clock: Moment) {
   claim if Station.warn called { accounts_for_nobody(old @board.muster, @board.muster) }
 
   {
-    report = Report.parse(line)
+    report = Report.parse(line).shortened(@board.mine)
     @board.apply(report, clock)
     if not report.is_garbled { return }
-    @warn("Garbled report, taken as bad news: {line.utf8_lossy()}")
+    @warn("Garbled report, taken as bad news: {excerpt.of_line(line)}")
   } catch e {
-    @warn("Report refused, as {e.reason}: {line.utf8_lossy()}")
+    @warn("Report refused, as {e.reason}: {excerpt.of_line(line)}")
   }
 
   // A line that was cut short may have run into the next one.
-  if Report.at_end_of(line) is some(next) and @board.is_bad_news(next.event) {
+  found = Report.at_end_of(line) else return
+  next = found.shortened(@board.mine)
+  if @board.is_bad_news(next.event) {
     @board.apply(next, clock, is_torn: true) catch _ { panic("bad news is never refused") }
   }
 }
