@@ -73,7 +73,7 @@
 
 ### Clocks
 - An exit, a running fan or a safe reading that's dated over 5 seconds ahead is refused. Any other report from the future is taken as of now, but within those 5 seconds its own date still decides whether it comes before or after another.
-- A sighting from the future that waited while the board was off is taken as of the report before it. Any sighting from the future passes for the latest, even when reports.log is read from the top.
+- A sighting that waited while the board was off, and is still in the future at the start, is taken as of the report before it. Any sighting from the future passes for the latest, even when reports.log is read from the top.
 - Setting the computer's clock back by over 5 seconds closes every tunnel. Anyone whose entry is then in the future is overdue until the clock reaches it, even if a sighting moves their start back meanwhile, which would otherwise give them a whole new shift. While their last sighting is in the future, any sighting gives their place and a reader's exit is refused, until they're seen again by the new clock. An exit that's in the future is a tag's latest only until its next.
 - Setting it forward closes a tunnel only if that makes a fan silent. A jump of over 5 seconds while the board is running restarts every timer, and raises a warning.
 - The waiting reports are those that a restarted board finds when it can first read reports.log, unless that has been cut or replaced, or the board has never read it.

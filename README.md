@@ -93,21 +93,22 @@ The board knows only what it's told, so all of this rests on a true map, working
 
 - **The list** (src/roll.stet, src/board.stet, src/station.stet). Only a person's own exit takes them off a running board's underground list. A reader's exit doesn't count if it's dated before their last sighting, and that sighting's date never moves back unless it's in the future. Every sighting puts its tag on the list, and gives their place unless it's older than the last one.
 - **Shifts** (src/roll.stet, src/board.stet). A shift starts no later than any sighting that's dated after the person's latest exit and isn't in the future. Its start never moves later, or back as far as that exit. No report or entry delays the moment when someone who's still below becomes overdue.
-- **Closing** (src/readings.stet, src/air.stet, src/board.stet). A tunnel is CLOSED exactly when a fan upstream is stopped or silent, or a reading upstream is bad. For the fans, tunnels and gases on the map, a stop or a reading that isn't a number within the limits closes everything downstream, whatever its date. Only a fan's own report keeps it from being silent. On a running board, a stop or bad air ends only with later good news from the same fan or sensor. Bad news that's dated ahead of the clock may count as of now.
+- **Closing** (src/readings.stet, src/air.stet, src/board.stet). A tunnel is CLOSED exactly when a fan upstream is stopped or silent, or a reading upstream is bad. For the fans, tunnels and gases on the map, a stop or a reading that isn't a number within the limits closes everything downstream, whatever its date. Only a fan's own report keeps it from being silent. On a running board, a stop or bad air ends only with later good news from the same fan or sensor. Bad news that's dated ahead of the clock may count as of now. A waiting report that's over 5 seconds before the latest date on record for its fan closes everything downstream. That each restart keeps that record, and that the fan stays silent until the start, is only tested.
 - **The map** (src/mine.stet, src/board.stet). The board always uses the limit on silence, the periods and the airflow of the map that it was started with. No tunnel or fan upstream is missed. That nothing extra is found is only tested.
 - **Reopening** (src/air.stet, src/board.stet, src/station.stet). Only a named person's inspection opens a tunnel. It counts only if the full period has run by the time it's confirmed, and the timer hasn't restarted since the entry began. A failed one shuts the tunnel and restarts its timer. A timer never starts before the air is back, and neither a timer nor an inspection outlasts a break, however brief, even among the reports that were waiting at a restart. **Those reports are judged by the new map,** so if a gas is renamed or taken off it, a timer may count time when that gas was bad. That setting the clock forward restarts the timers is only tested.
-- **The muster** (src/muster.stet, src/board.stet, src/station.stet, src/roll_call.stet). Anyone whose last place is CLOSED is missing. That holds after every entry and every single report, once a new board has read the waiting ones. They stay missing until their own exit, a named person's word, or a reader's sighting that's dated after the catch and isn't in the future. The sighting has to put them at an exit, or in a tunnel that's open when the report is read. A line that raises a warning accounts for nobody. `s` counts only for someone who's missing and whose last place isn't CLOSED. No row is lost until the muster is closed, and that needs nobody to be missing. That nobody else is caught, that a silence catches people even when the next report ends it, and each row's cause, is only tested.
-- **A crew's word** (src/crew.stet, src/board.stet, src/station.stet). `w` accounts for nobody outside the crew of the person that it was entered for, and for nobody whose last place is CLOSED. That it finds the whole crew, and takes just the rows that were missing when `w` was pressed, is only tested.
+- **The muster** (src/muster.stet, src/board.stet, src/station.stet, src/roll_call.stet). Anyone whose last place is CLOSED is missing. That holds after every entry and every single report, once a new board has read the waiting ones. They stay missing until their own exit, a named person's word, or a reader's sighting that's dated after their latest catch and isn't in the future. The sighting has to put them at an exit, or in a tunnel that's open when the report is read. A line that's refused or garbled accounts for nobody. `s` counts only for someone who's missing, whose latest catch came before the entry began, and whose last place isn't CLOSED. A cause that's found to be new gives them a new latest catch. No row loses a cause, or changes its first time and place. No row is lost until the muster is closed, and that needs nobody to be missing. Finding which causes are new is only tested. So is that nobody else is caught, that a silence catches people even when the next report ends it, and which causes a row lists.
+- **A crew's word** (src/crew.stet, src/board.stet, src/station.stet). `w` accounts for nobody outside the crew of the person that it was entered for, for nobody whose latest catch came after the entry began, and for nobody whose last place is CLOSED. That it finds the whole crew is only tested.
 - **The logbook** (src/station.stet). An exit by hand, a passed inspection, `s`, `w` and `c` count only after a write to the logbook has succeeded. For `w`, that write has a line for each person.
 - **Who is overdue, and the roll call** (src/roll_call.stet). The lists that the screen and the roll call are drawn from have every row of the muster, and everyone below, once each, in the map's order of places. Someone is overdue exactly when they're past the shift that the map gives them, or the clock has been set back to before the start that was recorded for them.
-- **Reports** (src/report.stet, src/station.stet). A line that's accepted reaches the board with just its own date and words, except that a garbled one becomes a stop or a bad reading. So does any bad news that's found at the end of a torn line. A line that raises a warning never takes anyone off the list, ends a stop or bad air, or counts as a fan's report that it's running. Finding the bad news in a torn line is only tested.
+- **Reports** (src/report.stet, src/station.stet). A line that's accepted reaches the board with just its own date and words, except that a garbled one becomes a stop or a bad reading, and a sighting or a reading may be cut if it has a word of over 500 bytes. So does any bad news that's found at the end of a torn line. A line that's refused or garbled never takes anyone off the list, ends a stop or bad air, or counts as a fan's report that it's running. Finding the bad news in a torn line is only tested.
 - **Saving and restarts** (src/station.stet, src/board.stet). Any change to the list, a tunnel's state or the muster is saved at once, or else a fault is recorded for the screen. Loading a saved board keeps its list, its muster and each fan's last report, and accounts for nobody. It keeps any bad air whose tunnel and gas are still on the map. It keeps a timer or an inspection only if the tunnel's period and airflow are unchanged. The board starts afresh only if board.json is missing. That it loads what was last saved, even after a power cut or a full disk, is only tested.
 - **Confirming** (src/view.stet). No key but `!` enters a passed inspection, an exit by hand, `s`, `w` or `c`, hushes the bell, clears the warnings, or quits with anyone below. What Ctrl-C and Ctrl-Z do is only tested.
 
 The rest is only tested:
 - That each line of reports.log is read whole and once, that good news in it is accepted and acted on, and that good news from the future is refused.
 - That an entry is for the row that was selected, begins when its key is pressed, and is what the box showed.
+- The warnings for waiting reports that go back, and that a long line is cut short and dealt with quickly.
 - Reading the map, and refusing one with a slip in it.
-- The bell, the other keys, what the screen shows, and the words of the logbook and the roll call.
+- The bell, the other keys, what the screen shows, that the selected rows stay in sight, and the words of the logbook and the roll call.
 
-One test plays generated shifts with power cuts, and compares the board with one that never stopped. Another compares the muster with a simple model. The rule for when a tunnel is CLOSED is also checked on board.json each time it's read.
+One test plays generated shifts with power cuts, and compares the board with one that never stopped. Another compares the muster with a simple model. Others generate wrong dates among the waiting reports, emergencies on screens of many sizes, and long lines. The rule for when a tunnel is CLOSED is also checked on board.json each time it's read.

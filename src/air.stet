@@ -170,6 +170,9 @@ fn settle(edit workings: List<Working>, readings: Readings, now: Moment) -> List
   }
 
   claim reports_closings(old workings, workings, result)
+  claim every index, was in old workings {
+    was.state is :closed or workings[index].state is :closed or workings[index].state == was.state
+  }
 
   var closed = List<Working>()
   for edit working in workings {
@@ -217,7 +220,16 @@ pub fn Air.report_gas(edit self, sensor: Sensor, reading: GasReading) -> List<Wo
   settle(edit @workings, @readings, @now)
 }
 
+pub spec fn only_closes(before: Air, after: Air) -> Bool {
+  after.workings.size == before.workings.size and every index, working in after.workings {
+    gains_nothing(before.workings[index], working, after.now)
+      and (working.state is :closed or working.state == before.workings[index].state)
+  }
+}
+
 pub fn Air.doubt_fan(edit self, fan: Text) -> List<Working> {
+  claim only_closes(old self, self)
+
   @readings.doubt(fan)
   settle(edit @workings, @readings, @now)
 }

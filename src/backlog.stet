@@ -4,7 +4,7 @@ import ./readings { Readings }
 import ./report { clock_tolerance }
 
 // The latest date that each fan has given, even in a report that was refused or overtaken.
-pub type Backlog { latest: Map<Text, Moment> }
+pub type Backlog { pub readonly latest: Map<Text, Moment> }
 
 pub fn Backlog.new(saved: Readings) -> Backlog {
   var latest = Map<Text, Moment>()
@@ -19,6 +19,9 @@ pub fn step_back(latest: Moment, date: Moment) -> Duration? {
 
 // Returns this report's step back.
 pub fn Backlog.note_fan(edit self, fan: Text, date: Moment) -> Duration? {
+  claim (result is not none) == ((old self).latest.get(fan) is some(was) and was - date > 5s)
+  claim @latest.get(fan) == max(date, (old self).latest.get(fan) else date)
+
   edit latest = @latest.get_or_insert(fan, date)
   latest = max(latest, date)
   step_back(latest, date)

@@ -2,13 +2,15 @@
 // the caller says what the computer's clock reads.
 import ./air {
   Air, Inspection, State, Working, follows_map, gains_nothing, has_fresh_timers, is_carried_over,
+  only_closes,
 }
 import ./backlog { Backlog, step_back }
 import ./crew { CrewCall, are_crewmates }
 import ./excerpt
 import ./mine { Mine, Name, Word }
 import ./muster {
-  Account, Muster, accounts_for_nobody, is_closed, is_still_missing, keeps_rows, overlooks_nobody,
+  Account, Muster, accounts_for_nobody, is_closed, is_still_missing, keeps_rows, keeps_rows_twice,
+  overlooks_nobody,
 }
 import ./news { News }
 import ./readings { FanReport, GasReading, Sensor, Source, is_adopted }
@@ -158,6 +160,16 @@ pub spec fn has_no_good_news(before: Board, after: Board) -> Bool {
     })
 }
 
+spec fn goes_back(board: Board, fan: Text, date: Moment) -> Bool {
+  board.backlog is some(backlog) and backlog.latest.get(fan) is some(latest) and latest - date > 5s
+}
+
+spec fn closes_downstream(air: Air, fan: Text) -> Bool {
+  every working in air.workings {
+    working.state is :closed or not working.upstream.fans.has(fan)
+  }
+}
+
 spec fn is_safe_place(board: Board, place: Text) -> Bool {
   board.mine.has_exit(place)
     or any working in board.air.workings { working.name == place and working.state is :open(_) }
@@ -239,7 +251,7 @@ fn note_break(
   edit muster: Muster,
   edit news: List<News>,
 ) {
-  claim muster.is_new == old muster.is_new
+  claim muster.is_new == old muster.is_new and identical(muster.accounted, old muster.accounted)
   claim keeps_rows(old muster, muster) and accounts_for_nobody(old muster, muster)
   claim identical(muster, old muster) or not news.is_empty()
   claim if closed.is_empty() and failed.is_empty() { identical(muster, old muster) }
@@ -253,13 +265,55 @@ fn note_break(
   }
 }
 
+// A change to the air may catch people, but it moves nobody, accounts for nobody and opens nothing.
+spec fn changes_only_air(before: Board, after: Board) -> Bool {
+  identical(after.roll, before.roll)
+    and identical(after.mine, before.mine)
+    and after.muster.is_new == before.muster.is_new
+    and identical(after.muster.accounted, before.muster.accounted)
+    and accounts_for_nobody(before.muster, after.muster)
+    and after.air.workings.size == before.air.workings.size
+    and every index, working in after.air.workings {
+      gains_nothing(before.air.workings[index], working, after.now())
+    }
+}
+
 fn Board.set_clock(edit self, now: Moment) {
+  claim changes_only_air(old self, self) and @now() == now and identical(@backlog, old @backlog)
+  claim hides_no_break(old @air, @air)
+  claim every name, kept in @air.readings.fans { was_on_record(old @air, name, kept) }
+  claim every sensor, was in old @air.readings.gases {
+    was.is_safe or is_bad_until(@air, sensor, min(was.at, now))
+  }
+
+  claim every name, was in old @air.readings.fans {
+    was.is_running or is_stopped_until(@air, name, min(was.at, now))
+  }
+
   failed = @air.readings.silenced(@now(), now)
   closed = @air.set_clock(now)
   note_break(closed, failed, @air, @roll, edit @muster, edit @news)
 }
 
 fn Board.report_fan(edit self, fan: Text, report: FanReport) {
+  claim changes_only_air(old self, self)
+    and @now() == old @now()
+    and identical(@backlog, old @backlog)
+  claim identical(@air.readings.gases, old @air.readings.gases)
+  claim identical(@air.readings.doubted, old @air.readings.doubted)
+  claim report.is_running
+    or (is_stopped_until(@air, fan, report.at) and closes_downstream(@air, fan))
+  claim every name, kept in @air.readings.fans {
+    (old @air).readings.fans.get(name) == some(kept)
+      or (name == fan and kept.is_running == report.is_running and kept.at <= report.at)
+  }
+
+  claim every name, was in old @air.readings.fans {
+    was.is_running
+      or is_stopped_until(@air, name, was.at)
+      or (name == fan and report.is_running and report.at > was.at)
+  }
+
   failed = if report.is_running { [] } else { @unless_faulty(:fan(fan)) }
   closed = @air.report_fan(fan, report)
   note_break(closed, failed, @air, @roll, edit @muster, edit @news)
@@ -267,6 +321,20 @@ fn Board.report_fan(edit self, fan: Text, report: FanReport) {
 
 // If a fan's waiting reports go back, their dates may hide a silence of any length.
 fn Board.check_fan_date(edit self, fan: Text, date: Moment) {
+  claim if goes_back(old self, fan, date) {
+    @air.readings.doubted.has(fan) and closes_downstream(@air, fan)
+  }
+
+  // It can only close tunnels, catch people, and forget that the fan was running.
+  claim changes_only_air(old self, self) and @now() == old @now()
+  claim identical(@air.readings.gases, old @air.readings.gases)
+  claim every name, kept in @air.readings.fans { (old @air).readings.fans.get(name) == some(kept) }
+  claim every name, was in old @air.readings.fans {
+    was.is_running or @air.readings.fans.get(name) == some(was)
+  }
+
+  claim only_closes(old @air, @air)
+
   edit backlog = @backlog else return
   by = backlog.note_fan(fan, date) else return
   if not @air.readings.doubted.has(fan) {
@@ -279,6 +347,15 @@ fn Board.check_fan_date(edit self, fan: Text, date: Moment) {
 }
 
 fn Board.report_gas(edit self, sensor: Sensor, reading: GasReading) {
+  claim changes_only_air(old self, self) and @now() == old @now()
+  claim identical(@air.readings.fans, old @air.readings.fans)
+  claim reading.is_safe or is_bad_until(@air, sensor, reading.at)
+  claim every other, was in old @air.readings.gases {
+    was.is_safe
+      or is_bad_until(@air, other, was.at)
+      or (other == sensor and reading.is_safe and reading.at > was.at)
+  }
+
   failed = if reading.is_safe { [] } else { @unless_faulty(:gas(sensor)) }
   closed = @air.report_gas(sensor, reading)
   note_break(closed, failed, @air, @roll, edit @muster, edit @news)
@@ -466,16 +543,19 @@ pub fn Board.apply(edit self, report: Report, clock: Moment, is_torn: Bool = fal
   // Bad news is acted on, whatever its date.
   claim if @is_bad_news(report.event) { succeeds }
   claim if report.event is :sighting(tag, _) { @roll.below.has(tag) }
-  claim if report.event is :fan(fan, false) and @mine.has_fan(fan) {
-    every working in @air.workings {
-      working.state is :closed or not working.upstream.fans.has(fan)
-    }
-  }
+  claim if report.event is :fan(fan, false) and @mine.has_fan(fan) { closes_downstream(@air, fan) }
 
   claim if report.event is :gas(tunnel, gas, value) and is_bad_air(@mine, tunnel, gas, value) {
     every working in @air.workings {
       working.state is :closed or not working.upstream.tunnels.has(tunnel)
     }
+  }
+
+  // So is a waiting report that goes back by over 5 seconds, whatever it says.
+  claim if report.event is :fan(fan, _)
+      and @mine.has_fan(fan)
+      and goes_back(old self, fan, report.at) {
+    @air.readings.doubted.has(fan) and closes_downstream(@air, fan)
   }
 
   // Neither bad news nor a report that's refused makes the mine look safer.
@@ -540,17 +620,30 @@ pub fn Board.apply(edit self, report: Report, clock: Moment, is_torn: Bool = fal
 
   now = @time_by(clock)
   is_postdated = report.at - now > clock_tolerance
-  at = min(report.at, now)
 
   // A clock that's a little fast still tells which of its own reports came last.
   sent = if is_postdated { now } else { report.at }
-  if now < @now() { @set_clock(now) }
-  if at > @now() and not is_postdated { @set_clock(at) }
 
+  // The board's time goes back only with the clock, and never follows a report past it.
+  time = if is_postdated { min(now, @now()) } else { min(max(report.at, @now()), now) }
+  if time != @now() { @set_clock(time) }
+
+  prove changes_only_air(old self, self)
+  spec on_time = @muster
   match report.event {
     :sighting(tag, place) => {
       @check_sighting_date(tag, place, report.at)
       @report_sighting(tag, place, if is_postdated { none } else { sent }, is_torn)
+      prove every other, caught in old @muster.missing {
+        is_still_missing(@muster, other, caught)
+          or (other == tag
+            and not is_torn
+            and not is_postdated
+            and caught.latest.at < report.at
+            and report.at - @now() <= 5s
+            and @roll.below.get(tag)?.place == place
+            and is_safe_place(self, place))
+      }
     }
     :exit(tag, exit) => {
       if not @mine.has_exit(exit) { fail not_on_map("exit", exit) }
@@ -576,6 +669,9 @@ pub fn Board.apply(edit self, report: Report, clock: Moment, is_torn: Bool = fal
       @report_gas(Sensor { tunnel, gas }, GasReading { at: sent, is_safe, value })
     }
   }
+
+  prove report.event is :sighting(_, _) | :exit(_, _) or accounts_for_nobody(old @muster, @muster)
+  proof keeps_rows_twice(old @muster, on_time, @muster)
 }
 
 // A sighting, or a stop or bad air that the map can place. `apply` refuses none of them.

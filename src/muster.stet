@@ -59,6 +59,10 @@ pub type Muster {
   // Until a new board has read the waiting reports, it knows nothing of the air at their dates.
   pub readonly is_new: Bool = false,
 }
+  // A catch comes after every word that has been begun so far.
+  claim every _, caught in @missing { caught.latest.number < @catches }
+  claim every pub method { @catches >= old @catches }
+
   // No row is lost until the muster is closed, and only an account ends MISSING.
   claim every pub method except [close] { keeps_rows(old self, self) }
   claim every pub method except [account_for] { accounts_for_nobody(old self, self) }
@@ -88,6 +92,10 @@ pub spec fn keeps_rows(before: Muster, after: Muster) -> Bool {
       is_still_missing(after, tag, caught)
         or any row in after.accounted { is_same_row(caught, row.caught) }
     })
+}
+
+pub proof fn keeps_rows_twice(first: Muster, second: Muster, third: Muster) {
+  claim if keeps_rows(first, second) and keeps_rows(second, third) { keeps_rows(first, third) }
 }
 
 // Whoever was missing still is, on the same row.
@@ -122,8 +130,23 @@ pub fn Muster.check(
 ) {
   claim @missing.has(tag) == ((old @missing).has(tag) or is_closed(air, place))
   claim if not (old @missing).has(tag) and @missing.get(tag) is some(caught) {
-    caught.tag == tag and caught.tunnel == place and caught.at == air.now
+    caught.tag == tag
+      and caught.tunnel == place
+      and caught.at == air.now
+      and caught.latest == Catch { number: old @catches, at: air.now }
   }
+
+  // After a new cause, their latest catch is later than any word that has been begun, or any date
+  // that has passed.
+  claim every source: Source {
+    if air.has_cause(place, source) and is_new(source) {
+      @missing.get(tag) is some(caught)
+        and caught.latest.number == old @catches
+        and caught.latest.at >= air.now
+    }
+  }
+
+  claim identical(@accounted, old @accounted)
 
   working = air.closed_working(place) else return
   causes = wording.causes(air, working)
@@ -156,7 +179,7 @@ pub fn Muster.check_everyone(
   edit news: List<News>,
   is_new: fn(Text, Source) -> Bool,
 ) {
-  claim overlooks_nobody(self, roll, air)
+  claim overlooks_nobody(self, roll, air) and identical(@accounted, old @accounted)
   claim news.size >= old news.size and (identical(self, old self) or not news.is_empty())
 
   for tag, presence in roll.below {

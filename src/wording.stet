@@ -29,6 +29,17 @@ pub fn describe(air: Air, working: Working, local: Zone) -> Description {
 
 // Why a tunnel is closed.
 pub fn causes(air: Air, working: Working) -> List<Cause> {
+  // It leaves out no faulty fan or gas upstream.
+  claim every fan in working.upstream.fans {
+    if air.readings.is_faulty(:fan(fan), air.now) { result.any(cause => cause.source == :fan(fan)) }
+  }
+
+  claim every sensor, reading in air.readings.gases {
+    if not reading.is_safe and working.upstream.tunnels.has(sensor.tunnel) {
+      result.any(cause => cause.source == :gas(sensor))
+    }
+  }
+
   var found = List<Cause>()
   for sensor, reading in air.readings.gases {
     if not reading.is_safe and working.upstream.tunnels.has(sensor.tunnel) {
