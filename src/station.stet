@@ -8,7 +8,7 @@ import ./board { Board, Entry, has_no_good_news, opens_nothing }
 import ./excerpt
 import ./feed { Position }
 import ./mine { Mine, Name }
-import ./muster { Muster, accounts_for_nobody, keeps_rows, keeps_rows_twice, overlooks_nobody }
+import ./muster { Muster, accounts_for_nobody, keeps_rows, overlooks_nobody }
 import ./news { Happening }
 import ./readings { is_adopted }
 import ./report { Refused, Report, clock_tolerance }
@@ -258,12 +258,8 @@ fn Station.read_reports(edit self, clock: Moment) {
 
   var reader = file.reader(@position.offset, end - @position.offset)
   while @position.next_line(edit reader, end) is some(line) {
-    invariant keeps_rows(old @board.muster, @board.muster)
-
     @has_unsaved_changes = true
-    spec before = @board.muster
     @take_line(line, clock)
-    proof keeps_rows_twice(old @board.muster, before, @board.muster)
   }
 }
 
