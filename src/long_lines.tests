@@ -65,8 +65,11 @@ test "wherever a line has a long run of noise, the board keeps little of it" (
     expect pending.latest.count(noise.shown) <= 500 and pending.latest.contains("…")
   }
 
-  if station.warnings is some(pending) and pending.latest.contains("eport") {
-    expect pending.latest.ends_with(report[cut..].trim_end()) and logbook().contains(pending.latest)
+  if station.warnings is some(pending) { expect logbook().contains(pending.latest) }
+  for logged in logbook().lines() {
+    if logged.contains("Report refused") or logged.contains("Garbled report") {
+      expect logged.ends_with(report[cut..].trim_end())
+    }
   }
 
   // The log hasn't been replaced, so the next start has nothing to add.
