@@ -1,5 +1,5 @@
 import ./roll { Presence }
-import ./samples { at, dated, hear, pass, ventilated_board }
+import ./samples { at, dated, hear, pass, state_of, ventilated_board }
 
 fn Board.closed(self) -> Text {
   @air.workings.filter(working => working.state is :closed).map(working => working.name).join(" ")
@@ -75,14 +75,14 @@ test "reports that turn up after a fan was found silent don't mend the break" {
   var board = ventilated_board(0)
   board.tick(at(70s))
   board.apply(Report.parse(dated(30s, "fan main running")), at(71s))
-  expect board.air.workings[0].state == :clearing(at(70s))
+  expect state_of(board, "adit") == :clearing(at(70s))
 }
 
 test "a waiting report counts at its own time, so it shows a silence and starts no timer early" {
   (sent, since) = each((59s, 0s), (60s, 60s), (10m, 10m))
   var board = ventilated_board(0)
   board.apply(Report.parse(dated(sent, "fan main running")), at(1h))
-  expect board.now() == at(sent) and board.air.workings[0].state == :clearing(at(since))
+  expect board.now() == at(sent) and state_of(board, "adit") == :clearing(at(since))
 }
 
 test "from a clock that's a little fast, bad news is still ended only by what's dated after it" {

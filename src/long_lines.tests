@@ -3,6 +3,7 @@ import clock { FakeClock }
 import io
 import system { FakeDisk }
 import zone { Zone }
+import ./pit { logbook_text, save_map, send, send_line, started, started_after }
 import ./samples { sample_map }
 import ./station { Station }
 
@@ -23,23 +24,7 @@ table Noise | unit: [u8] | shown: Str {
 }
 
 // Inés is in the east tunnel, whose fan is running.
-fn working_station() -> Station {
-  io.make_folders("pit")
-  io.save("pit/mine.json", sample_map)
-  for words in ["tag 3 at east", "fan east running"] {
-    io.append_lines("pit/reports.log", "{Clock.now()} {words}\n")
-  }
-
-  var station = Station.open("pit")
-  station.update()
-  station
-}
-
-fn add_line(line: [u8]) { io.append_lines("pit/reports.log", concat([line, "\n"])) }
-
-fn logbook() -> Text {
-  io.read_text("pit/logbook.txt") catch _ { "" }
-}
+fn station_with_one_below() -> Station { started_after(["tag 3 at east", "fan east running"]) }
 
 type ReportNumber = Int where 0 <= it < 7
 type Point = Int where 0 <= it <= 40
@@ -51,45 +36,43 @@ test "wherever a line has a long run of noise, the board keeps little of it" (
   is_late: Bool,
   has_waited: Bool,
 ) {
-  var station = working_station()
+  var station = station_with_one_below()
   report = "{Clock.now() - if is_late { 1m } else { 0s }} {reports[number]}"
   cut = max(report.size - point, 0)
   run = List.filled(30_000, copy noise.unit).join([])
-  add_line(concat([report.bytes[..cut], run, report.bytes[cut..]]))
+  send_line(concat([report.bytes[..cut], run, report.bytes[cut..]]))
   if has_waited { station = Station.open("pit") }
   station.update()
 
-  expect io.read("pit/board.json").size < 10_000 and logbook().size < 10_000
+  expect io.read("pit/board.json").size < 10_000 and logbook_text().size < 10_000
   expect station.roll_call(Zone.new_utc()).size < 10_000
   if station.warnings is some(pending) and pending.latest.contains(noise.shown) {
     expect pending.latest.count(noise.shown) <= 500 and pending.latest.contains("…")
   }
 
-  if station.warnings is some(pending) { expect logbook().contains(pending.latest) }
-  for logged in logbook().lines() {
+  if station.warnings is some(pending) { expect logbook_text().contains(pending.latest) }
+  for logged in logbook_text().lines() {
     if logged.contains("Report refused") or logged.contains("Garbled report") {
       expect logged.ends_with(report[cut..].trim_end())
     }
   }
 
   // The log hasn't been replaced, so the next start has nothing to add.
-  var restarted = Station.open("pit")
-  restarted.update()
-  expect restarted.warnings == station.warnings
+  expect started().warnings == station.warnings
 }
 
 test "bad news at the end of a long line counts" {
   (noise, words) = (each(Noise.all), each("fan east stopped", "air east co 99", "tag 3 at adit"))
-  var station = working_station()
-  add_line(concat([List.filled(30_000, copy noise.unit).join([]), "{Clock.now()} {words}"]))
+  var station = station_with_one_below()
+  send_line(concat([List.filled(30_000, copy noise.unit).join([]), "{Clock.now()} {words}"]))
   station.update()
   expect station.board.muster.missing.has("3") and station.warnings?.count == 1
 }
 
 test "a line of 500 characters is quoted whole, and one of 501 is cut" {
   (size, letter) = (each(500, 501), each("X", "𝄞"))
-  var station = working_station()
-  add_line(letter.repeat(size))
+  var station = station_with_one_below()
+  send_line(letter.repeat(size))
   station.update()
   warning = station.warnings?.latest else ""
   expect warning.ends_with(": {letter.repeat(size)}") == (size == 500)
@@ -98,10 +81,7 @@ test "a line of 500 characters is quoted whole, and one of 501 is cut" {
 
 test "a tag and a tunnel that are on the map aren't cut, however long their names are" {
   long = "X".repeat(600)
-  io.make_folders("pit")
-  io.save("pit/mine.json", sample_map.replace("stope", long).replace(`"3"`, "\"{long}\""))
-  add_line("{Clock.now()} tag {long} at {long}")
-  var station = Station.open("pit")
-  station.update()
-  expect station.board.muster.missing.get(long)?.tunnel == long
+  save_map(sample_map.replace("stope", long).replace(`"3"`, "\"{long}\""))
+  send("tag {long} at {long}")
+  expect started().board.muster.missing.get(long)?.tunnel == long
 }

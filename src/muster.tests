@@ -173,7 +173,7 @@ type ModelRow {
   is_crew_called: Bool = false,
 }
 
-// The muster by the ticket's words. It takes the list, the tunnels and the readings from the board.
+// The muster as README.md describes it. The list, the tunnels and the readings are the board's.
 // `catches` has a tag for each catch in this step.
 type Model {
   rows: List<ModelRow> = [],

@@ -1,10 +1,10 @@
 // Plays generated shifts on a station whose power comes and goes, while the equipment reports on.
 import clock { FakeClock }
-import io
 import system { FakeDisk }
 import ./board { Board, Entry }
+import ./pit { advance_frozen_clock, save_map, send_line, started }
 import ./report { Report }
-import ./samples { pass, sample_map, sample_mine }
+import ./samples { pass, sample_mine }
 import ./station { Station }
 
 with Clock = FakeClock { frozen: true }, Fs, Disk, FileInfo, FileControl = FakeDisk.new()
@@ -29,26 +29,19 @@ type Steps = List<Step> where it.size <= 30
 // A station that has power cuts, and its twin, which has no files and hears each report at once.
 type Twins { station: Station?, twin: Board }
 
-fn started() -> Station {
-  var station = Station.open("pit")
-  station.update()
-  station
-}
-
 fn mustered(board: Board) -> Set<Text> {
   Set.of(board.muster.missing.keys() + board.muster.accounted.map(row => row.caught.tag))
 }
 
 fn Twins.wait(edit self, seconds: Int) {
-  Clock.ms += seconds * 1000
-  Clock.passed += seconds * 1_000_000
+  advance_frozen_clock(1s * seconds)
   @twin.tick(Clock.now())
   if edit @station is some(station) { station.update() }
 }
 
 fn Twins.report(edit self, words: Str) {
-  line = "{Clock.now()} {words}\n"
-  io.append_lines("pit/reports.log", line)
+  line = "{Clock.now()} {words}"
+  send_line(line)
   @twin.apply(Report.parse(line), Clock.now()) catch _ {}
 }
 
@@ -94,8 +87,7 @@ fn Twins.play(edit self, step: Step) {
 }
 
 test "whenever the power is cut, the board comes back as if it had never stopped" (steps: Steps) {
-  io.make_folders("pit")
-  io.save("pit/mine.json", sample_map)
+  save_map()
   var twins = Twins { station: started(), twin: Board.new(sample_mine(), Clock.now()) }
   twins.twin.begin_muster()
 

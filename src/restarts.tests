@@ -3,8 +3,11 @@ import clock { FakeClock }
 import io
 import system { FakeDisk }
 import ./board { Board }
+import ./pit {
+  advance_frozen_clock, logbook_text, save_map, send, send_fans_running, send_line, started,
+}
 import ./report { Report }
-import ./samples { pass, sample_map }
+import ./samples { pass, state_of }
 import ./station { Station }
 
 with Clock = FakeClock { frozen: true }, Fs, Disk, FileInfo, FileControl = FakeDisk.new()
@@ -12,30 +15,16 @@ with Clock = FakeClock { frozen: true }, Fs, Disk, FileInfo, FileControl = FakeD
 const fans = ["main", "booster", "east"]
 const places = ["portal", "adit", "north", "stope", "east"]
 
-fn started() -> Station {
-  var station = Station.open("pit")
-  station.update()
-  station
-}
-
-fn wait(seconds: Int) {
-  Clock.ms += seconds * 1000
-  Clock.passed += seconds * 1_000_000
-}
-
-fn send(line: Str) { io.append_lines("pit/reports.log", "{line}\n") }
-
 // Every tunnel is open. Rosa is in the north, Juan in the stope and Inés in the east.
-fn working_station() -> Station {
-  io.make_folders("pit")
-  io.save("pit/mine.json", sample_map)
+fn open_station() -> Station {
+  save_map()
   var station = started()
   for _ in 0..=10 {
-    wait(30)
-    for fan in fans { send("{Clock.now()} fan {fan} running") }
+    advance_frozen_clock(30s)
+    send_fans_running()
   }
 
-  for words in ["1 at north", "2 at stope", "3 at east"] { send("{Clock.now()} tag {words}") }
+  for words in ["1 at north", "2 at stope", "3 at east"] { send("tag {words}") }
   station.update()
   for tunnel in places[1..] { _ = station.enter(pass(station.board, tunnel)) }
   station
@@ -50,7 +39,7 @@ fn read_as(reading: Reading, take station: Station, lines: [Text]) -> (Station, 
   if reading is :from_a_new_log { io.save("pit/reports.log", "") }
   if reading is :on_a_new_board { io.remove("pit/board.json") }
   for line in lines {
-    send(line)
+    send_line(line)
     twin.apply(Report.parse(line), Clock.now()) catch _ {}
   }
 
@@ -62,7 +51,7 @@ fn read_as(reading: Reading, take station: Station, lines: [Text]) -> (Station, 
 
 // How many warnings there are, apart from those for a refused report or a new log.
 fn doubts(station: Station) -> Int {
-  logbook = io.read_text("pit/logbook.txt")
+  logbook = logbook_text()
   (station.warnings?.count else 0) - logbook.count("Report refused") - logbook.count("was cut")
 }
 
@@ -73,7 +62,7 @@ type FanStep = report(FanNumber, Skew, is_running: Bool) | beat | wait(Pause) | 
 type FanSteps = List<FanStep> where it.size <= 10
 
 test "a fan is silent until the start just if its waiting reports go back" (steps: FanSteps) {
-  first = working_station()
+  first = open_station()
   var lines = List<Text>(), gone_back = Set<Text>()
   var latest = Map.of(fans, fan => ("{fan}", Clock.now()))
   for step in steps {
@@ -83,7 +72,7 @@ test "a fan is silent until the start just if its waiting reports go back" (step
       else => []
     }
 
-    if step is :wait(seconds) { wait(seconds) }
+    if step is :wait(seconds) { advance_frozen_clock(1s * seconds) }
     if step is :set_back(seconds) { Clock.ms -= Int(seconds) * 1000 }
     for (number, skew, is_running) in reports {
       (fan, date) = (fans[number], Clock.now() + 1s * skew)
@@ -93,7 +82,7 @@ test "a fan is silent until the start just if its waiting reports go back" (step
     }
   }
 
-  wait(each(1, 15))
+  advance_frozen_clock(each(1s, 15s))
   reading = each(Reading.all)
   (restarted, twin) = read_as(reading, first, lines)
   if reading is not :waiting { gone_back.clear() }
@@ -115,32 +104,32 @@ test "a fan is silent until the start just if its waiting reports go back" (step
 
   // The doubt ends at the start, so the next reports give every tunnel its air.
   var station = restarted
-  wait(20)
-  for fan in fans { send("{Clock.now()} fan {fan} running") }
+  advance_frozen_clock(20s)
+  send_fans_running()
   station.update()
   expect station.board.air.workings.all(working => working.state is not :closed)
 }
 
 test "a report from before the clock was set back doesn't keep a fan running after the start" {
-  first = working_station()
+  first = open_station()
   line = "{Clock.now() - 10m} fan east running"
   (station, _) = read_as(:waiting, first, [line])
-  expect station.board.air.workings[3].state is :closed
+  expect state_of(station.board, "east") is :closed
 }
 
 test "waiting reports that go back still count if the log couldn't be read at the start" {
-  _ = working_station()
-  for skew in [-6s, 0s] { send("{Clock.now() + skew} fan east running") }
+  _ = open_station()
+  for skew in [-6s, 0s] { send_line("{Clock.now() + skew} fan east running") }
   Fs.denied = ["pit/reports.log"]
   var station = started()
-  wait(1)
+  advance_frozen_clock(1s)
   Fs.denied = []
   station.update()
-  expect station.board.air.workings[3].state == :clearing(Clock.now()) and doubts(station) == 1
+  expect state_of(station.board, "east") == :clearing(Clock.now()) and doubts(station) == 1
 }
 
 test "a stop that goes back is still recorded as a stop" {
-  first = working_station()
+  first = open_station()
   (station, _) = read_as(:waiting, first, ["{Clock.now() - 6s} fan east stopped"])
   expect station.board.muster.missing["3"].causes[0].words == "fan east stopped"
   expect station.warnings?.latest
@@ -154,11 +143,11 @@ type Sightings = List<(Pause, Tag, Place, Skew)> where it.size <= 8
 test "a waiting sighting that's set aside for a much later one elsewhere names both places" (
   sightings: Sightings,
 ) {
-  first = working_station()
+  first = open_station()
   var lines = List<Text>(), expected = List<List<Text>>()
   var last = [(Clock.now(), "north"), (Clock.now(), "stope")]
   for (pause, tag, number, skew) in sightings {
-    wait(pause)
+    advance_frozen_clock(1s * pause)
     (date, place) = (Clock.now() + 1s * skew, places[number])
     lines.push("{date} tag {tag} at {place}")
     (last_date, last_place) = last[tag - 1]
@@ -168,14 +157,14 @@ test "a waiting sighting that's set aside for a much later one elsewhere names b
     }
   }
 
-  wait(15)
-  before = io.read_text("pit/logbook.txt").lines().size
+  advance_frozen_clock(15s)
+  before = logbook_text().lines().size
   reading = each(Reading.all)
   (station, twin) = read_as(reading, first, lines)
   expect station.board.roll == twin.roll
   if reading is not :waiting { expected.clear() }
   expect doubts(station) == expected.size
 
-  logged = io.read_text("pit/logbook.txt").lines()[before..].map(line => "{line}")
+  logged = logbook_text().lines()[before..].map(line => "{line}")
   for index, names in expected { expect names.all(name => logged[index].contains(name)) }
 }

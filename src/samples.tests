@@ -2,6 +2,7 @@
 //
 //     main fan -> adit -> north -> stope <- booster fan        east fan -> east
 import zone { Zone }
+import ./air { State }
 import ./board { Board, Entry }
 import ./mine { Mine, Name }
 import ./report { Report }
@@ -42,11 +43,15 @@ pub fn hear(edit board: Board, when: Duration, reports: [Str]) {
   for words in reports { board.apply(Report.parse(dated(when, words)), at(when)) }
 }
 
-// A passed inspection whose entry begins now.
-pub fn pass(board: Board, tunnel: Text, inspector: Name = "Eva") -> Entry {
+pub fn state_of(board: Board, tunnel: Str) -> State {
   working = board.air.workings.first_where(listed => listed.name == tunnel)
     else panic("the map has no {tunnel}")
-  :passed(tunnel, inspector, working.state)
+  working.state
+}
+
+// A passed inspection whose entry begins now.
+pub fn pass(board: Board, tunnel: Text, inspector: Name = "Eva") -> Entry {
+  :passed(tunnel, inspector, state_of(board, tunnel))
 }
 
 // Luis's word for one person, in an entry that begins now.

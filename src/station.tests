@@ -1,12 +1,12 @@
 import system { FakeDisk }
-import tasks
 import time
 import ./crew { CrewCall }
-import ./samples { pass, sample_map, word_for }
+import ./pit {
+  logbook_text, logbook_words, save_map, send, send_line, started, started_after, wait,
+}
+import ./samples { pass, sample_map, state_of, word_for }
 
 with Fs, Disk, FileInfo, FileControl = FakeDisk.new()
-
-const east = 3
 
 // A board.json as the first version wrote it.
 const first_layout = `
@@ -26,25 +26,11 @@ const first_layout = `
   }
   `
 
-fn send(words: Str) {
-  io.append_lines("pit/reports.log", "{Clock.now()} {words}\n")
-}
-
-fn reopened() -> Station {
-  var station = Station.open("pit")
-  station.update()
-  station
-}
-
 // Inés is below, and the east tunnel is ready for its inspection.
 fn ready_station() -> Station {
-  io.make_folders("pit")
-  io.save("pit/mine.json", sample_map)
-  send("fan east running")
-  send("tag 3 at east")
-  var station = reopened()
+  var station = started_after(["fan east running", "tag 3 at east"])
   for _ in 0..5 {
-    _ = tasks.sleep(30s)
+    wait(30s)
     send("fan east running")
     station.update()
   }
@@ -52,14 +38,11 @@ fn ready_station() -> Station {
   station
 }
 
-// The logbook's lines, without their times.
-fn logbook() -> List<Text> {
-  io.read_text("pit/logbook.txt").lines().map(line => "{line.cut(' ').1 else line}")
+fn closings() -> List<Text> {
+  logbook_words().filter(line => line.contains(" is closed: "))
 }
 
-fn closings() -> List<Text> { logbook().filter(line => line.contains(" is closed: ")) }
-
-fn Station.is_east_open(self) -> Bool { @board.air.workings[east].state is :open(_) }
+fn Station.is_east_open(self) -> Bool { state_of(@board, "east") is :open(_) }
 
 fn Station.answer(edit self, entry: Entry) -> Text {
   @enter(entry) catch e { e.reason }
@@ -71,8 +54,8 @@ test "entries go in the logbook, and outlast a power cut" {
   _ = station.enter(:sighting("99", "east"))
   _ = station.enter(:exit("3", "Luis"))
   Disk.restart(each(0..10))
-  expect reopened().is_east_open() and reopened().board.roll.below.keys() == ["99"]
-  expect logbook() == [
+  expect started().is_east_open() and started().board.roll.below.keys() == ["99"]
+  expect logbook_words() == [
     "east passed inspection by Eva, and is open.",
     "Unknown tag 99 is below, at east.",
     "Inés (tag 3) is out, seen by Luis.",
@@ -84,10 +67,10 @@ test "an inspection is judged by reports that came after the last update" {
   send("fan east stopped")
   expect station.answer(pass(station.board, "east")) == "east doesn't have good air"
 
-  _ = tasks.sleep(1s)
+  wait(1s)
   send("fan east running")
   expect station.answer(pass(station.board, "east")) == "east needs another 2:00 of ventilation"
-  expect logbook() == [
+  expect logbook_words() == [
     "east is closed: fan east stopped.",
     "Inés (tag 3) is missing, caught at east by fan east stopped.",
   ]
@@ -108,9 +91,9 @@ test "other entries still count while the reports can't be read, and a fan still
   _ = station.enter(:exit("3", "Luis"))
   expect station.board.roll.below.keys() == ["1"] and not station.is_east_open()
 
-  _ = tasks.sleep(1m)
+  wait(1m)
   station.update()
-  expect station.board.air.workings[east].state is :closed
+  expect state_of(station.board, "east") is :closed
 }
 
 test "a board or a map that can't be read is refused, and isn't taken for a new one" {
@@ -125,7 +108,7 @@ test "a logbook that another program has locked doesn't stop the board" {
   _lock = io.lock("pit/logbook.txt")
   _ = station.enter(:sighting("1", "adit"))
   expect station.enter(:exit("3", "Luis")) fails _
-  expect station.problems().size == 1 and reopened().board.roll.below.keys() == ["3", "1"]
+  expect station.problems().size == 1 and started().board.roll.below.keys() == ["3", "1"]
 }
 
 test "with a full disk, an exit or a pass is refused" {
@@ -146,8 +129,8 @@ test "with a full disk, a sighting or a failure counts at once, and is logged la
 
   Fs.free_bytes = 1 << 20
   station.update()
-  expect station.problems().is_empty() and not reopened().is_east_open()
-  expect logbook()[1..] == [
+  expect station.problems().is_empty() and not started().is_east_open()
+  expect logbook_words()[1..] == [
     "Rosa (tag 1) is below, at adit.",
     "Rosa (tag 1) is missing, caught at adit by fan main silent.",
     "east failed inspection by Eva, and must clear again.",
@@ -158,8 +141,8 @@ test "a refused report is logged once, and its warning outlasts a restart" {
   var station = ready_station()
   send("tag 3 out window")
   station.update()
-  expect reopened().warnings?.count == 1
-  expect logbook().size == 1 and logbook()[0].ends_with("tag 3 out window")
+  expect started().warnings?.count == 1
+  expect logbook_words().size == 1 and logbook_words()[0].ends_with("tag 3 out window")
 }
 
 test "bad news in too many or too few words closes the tunnel, and is warned of" {
@@ -169,18 +152,18 @@ test "bad news in too many or too few words closes the tunnel, and is warned of"
   _ = station.enter(pass(station.board, "east"))
   send(words)
   station.update()
-  expect station.board.air.workings[east].state is :closed
-  expect station.warnings?.count == 1 and logbook()[1..2] == closings()
-  expect logbook()[3].ends_with(words)
+  expect state_of(station.board, "east") is :closed
+  expect station.warnings?.count == 1 and logbook_words()[1..2] == closings()
+  expect logbook_words()[3].ends_with(words)
 }
 
 test "a report from the file is judged by its own date, however late or early it is" {
   var station = ready_station()
   date = Clock.now() + each(-1h, 1h)
-  io.append_lines("pit/reports.log", "{date} tag 3 out portal\n{date} air east co 99\n")
+  send_line("{date} tag 3 out portal\n{date} air east co 99")
   station.update()
   expect station.board.roll.below.has("3") and station.warnings?.count == 1
-  expect station.board.air.workings[east].state is :closed
+  expect state_of(station.board, "east") is :closed
 }
 
 test "a warning stays seen after a restart" {
@@ -189,21 +172,22 @@ test "a warning stays seen after a restart" {
   station.update()
   station.acknowledge()
   station.update()
-  expect reopened().warnings is none
+  expect started().warnings is none
 }
 
 test "the logbook says at once that the reports were emptied" {
   var station = ready_station()
   io.save("pit/reports.log", "")
   station.update()
-  expect logbook().size == 1 and logbook()[0].starts_with("reports.log was cut or replaced")
+  expect logbook_words().size == 1
+    and logbook_words()[0].starts_with("reports.log was cut or replaced")
 }
 
 test "a line in the logbook is dated, and what it quotes can't start another" {
   var station = ready_station()
-  io.append_lines("pit/reports.log", "noise\rRosa is out\n")
+  send_line("noise\rRosa is out")
   station.update()
-  (stamp, words) = io.read_text("pit/logbook.txt").cut(' ')
+  (stamp, words) = logbook_text().cut(' ')
   expect time.parse(stamp) is some(logged) and 0s <= Clock.now() - logged < 1s
   expect words
     == "Report refused, as it doesn't begin with a date and time: noise\u{fffd}Rosa is out\n"
@@ -214,16 +198,17 @@ test "a power cut at any point loses nobody and reopens nothing" {
   _ = station.enter(pass(station.board, "east"))
   send("tag 1 at east")
   send("fan east stopped")
-  _ = tasks.sleep(1s)
+  wait(1s)
   send("fan east running")
 
   Disk.power_loss_after = each(0..20)
   _ = station.answer(:exit("3", "Luis"))
   Disk.restart(each(0..5))
 
-  after = reopened()
+  after = started()
   expect after.board.roll.below.has("1") and not after.is_east_open()
-  expect after.board.roll.below.has("3") or logbook().has("Inés (tag 3) is out, seen by Luis.")
+  expect after.board.roll.below.has("3")
+    or logbook_words().has("Inés (tag 3) is out, seen by Luis.")
 }
 
 test "after a power cut at any point, the board and the logbook have the same bad news" {
@@ -235,8 +220,8 @@ test "after a power cut at any point, the board and the logbook have the same ba
   _ = station.answer(each(Entry.failed("east", "Luis"), Entry.sighting("1", "adit")))
   Disk.restart(each(0..3))
 
-  after = reopened()
-  logged = io.read_text("pit/logbook.txt")
+  after = started()
+  logged = logbook_text()
   expect logged.contains("east failed inspection") == not after.is_east_open()
   expect logged.contains("Rosa (tag 1) is below") == after.board.roll.below.has("1")
   expect logged.contains("tag 3 out window") and after.warnings?.count == 1
@@ -245,21 +230,21 @@ test "after a power cut at any point, the board and the logbook have the same ba
 test "a closing for a silent fan outlasts a power cut, even if the fan's reports turn up later" {
   var station = ready_station()
   if each(true, false) { _ = station.enter(pass(station.board, "east")) }
-  _ = tasks.sleep(61s)
+  wait(61s)
   station.update()
   Disk.restart(each(0..5))
-  expect Station.open("pit").board.air.workings[east].state is :closed
+  expect state_of(Station.open("pit").board, "east") is :closed
 
-  io.append_lines("pit/reports.log", "{Clock.now() - 30s} fan east running\n")
-  expect reopened().board.air.workings[east].state == :clearing(station.board.now())
+  send_line("{Clock.now() - 30s} fan east running")
+  expect state_of(started().board, "east") == :clearing(station.board.now())
 }
 
 test "a tunnel that an edited map has shut doesn't reopen when the old map is put back" {
   var station = ready_station()
   _ = station.enter(pass(station.board, "east"))
   for map in [sample_map.replace("2m", "3m"), "{sample_map}"] {
-    io.save("pit/mine.json", map)
-    expect not reopened().is_east_open()
+    save_map(map)
+    expect not started().is_east_open()
   }
 }
 
@@ -267,23 +252,22 @@ test "a new airway gets no credit for the time before it was on the map" {
   _ = ready_station()
   send("fan east stopped")
   for _ in 0..10 {
-    _ = tasks.sleep(30s)
+    wait(30s)
     send("fan main running")
   }
 
-  io.save("pit/mine.json", sample_map.replace(`"fans": ["east"]`, `"air_from": ["adit"]`))
-  var station = reopened()
+  save_map(sample_map.replace(`"fans": ["east"]`, `"air_from": ["adit"]`))
+  var station = started()
   expect station.answer(pass(station.board, "east")) == "east needs another 2:00 of ventilation"
 }
 
 test "a board that was saved without airways keeps its list, and its tunnels start again" {
   now = Clock.now()
-  io.make_folders("pit")
-  io.save("pit/mine.json", sample_map)
+  save_map()
   io.save("pit/board.json", first_layout.replace("NOW", "{now}"))
   board = copy Station.open("pit").board
   expect board.roll.below.keys() == ["3"] and board.roll.exits.is_empty()
-  expect board.air.workings[east].state == :clearing(now)
+  expect state_of(board, "east") == :clearing(now)
 }
 
 test "a roll call has the latest reports, and doesn't replace one from the same second" {
@@ -315,10 +299,10 @@ test "a roll call says when it can't be fully trusted" {
 test "an exit by hand still parts two shifts after a restart, when the reports are read again" {
   var station = ready_station()
   _ = station.enter(:exit("3", "Luis"))
-  _ = tasks.sleep(12h)
+  wait(12h)
   _ = station.enter(:sighting("3", "adit"))
   io.save("pit/reports.log", "\n" + io.read_text("pit/reports.log"))
-  after = reopened()
+  after = started()
   expect after.warnings?.count == 1 and after.board.roll == station.board.roll
 }
 
@@ -326,33 +310,32 @@ test "each closing is logged once, with its time and cause, even if it was over 
   _ = ready_station()
   stopped = Clock.now() + 1s
   for delay, status in ["stopped", "stopped", "running"] {
-    io.append_lines("pit/reports.log", "{stopped + 1s * delay} fan east {status}\n")
+    send_line("{stopped + 1s * delay} fan east {status}")
   }
 
-  _ = tasks.sleep(10s)
-  var station = reopened()
-  expect io.read_text("pit/logbook.txt").starts_with("{stopped} east is closed: fan east stopped.")
+  wait(10s)
+  var station = started()
+  expect logbook_text().starts_with("{stopped} east is closed: fan east stopped.")
 
-  _ = tasks.sleep(1m)
+  wait(1m)
   station.update()
-  _ = reopened()
+  _ = started()
   expect closings() == ["east is closed: fan east stopped.", "east is closed: fan east silent."]
 }
 
 test "a tunnel that an edited map closes is logged" {
   _ = ready_station()
-  io.save("pit/mine.json", sample_map.replace(`"fans": ["east"]`, `"fans": ["east", "main"]`))
-  _ = reopened()
+  save_map(sample_map.replace(`"fans": ["east"]`, `"fans": ["east", "main"]`))
+  _ = started()
   expect closings() == ["east is closed: fan main silent."]
 }
 
 test "a new board catches only those who are in a closed tunnel once it has read the reports" {
-  io.make_folders("pit")
-  io.save("pit/mine.json", sample_map)
+  save_map()
 
   // The board may have been started, and even saved, before the reports could be read.
   if each(false, true) {
-    var early = reopened()
+    var early = started()
     early.acknowledge()
     early.save()
   }
@@ -362,47 +345,45 @@ test "a new board catches only those who are in a closed tunnel once it has read
   }
 
   send("fan east running")
-  muster = copy reopened().board.muster
+  muster = copy started().board.muster
   expect muster.missing.keys() == ["2"] and muster.accounted.is_empty()
-  expect logbook() == ["Juan (tag 2) is missing, caught at adit by fan main silent."]
+  expect logbook_words() == ["Juan (tag 2) is missing, caught at adit by fan main silent."]
 }
 
 test "a tag that's entered in a closed tunnel is caught, even on a new board with no reports" {
-  io.make_folders("pit")
-  io.save("pit/mine.json", sample_map)
-  var station = reopened()
+  save_map()
+  var station = started()
   _ = station.enter(:sighting("1", "adit"))
-  expect station.board.muster.missing.has("1") and reopened().board.muster.missing.has("1")
+  expect station.board.muster.missing.has("1") and started().board.muster.missing.has("1")
 }
 
 test "a board that was saved without a muster catches from its first waiting report" {
   now = Clock.now()
-  io.make_folders("pit")
-  io.save("pit/mine.json", sample_map)
+  save_map()
   io.save("pit/board.json", first_layout.replace("NOW", "{now}"))
   expect Station.open("pit").board.muster.missing.is_empty()
 
   for status in ["stopped", "running"] {
-    _ = tasks.sleep(1s)
+    wait(1s)
     send("fan east {status}")
   }
 
-  expect reopened().board.muster.missing.keys() == ["3"]
+  expect started().board.muster.missing.keys() == ["3"]
 }
 
 test "after a power cut at any point, a catch and its end are on the muster and in the logbook" {
   var station = ready_station()
   send("fan east stopped")
-  _ = tasks.sleep(1s)
+  wait(1s)
   send("tag 3 at portal")
 
   Disk.power_loss_after = each(0..30)
   station.update()
   Disk.restart(each(0..3))
 
-  muster = copy reopened().board.muster
+  muster = copy started().board.muster
   expect muster.missing.is_empty() and muster.accounted.map(row => row.caught.tag) == ["3"]
-  expect logbook().last_items(3) == [
+  expect logbook_words().last_items(3) == [
     "east is closed: fan east stopped.",
     "Inés (tag 3) is missing, caught at east by fan east stopped.",
     "Inés (tag 3) is accounted for: seen at portal.",
@@ -413,7 +394,7 @@ test "after a power cut at any point, a catch and its end are on the muster and 
 fn mustering_station() -> Station {
   var station = ready_station()
   send("fan east stopped")
-  _ = tasks.sleep(1s)
+  wait(1s)
   send("fan east running")
   station.update()
   station
@@ -451,20 +432,20 @@ test "s and c count only once they're in the logbook, whenever the disk or the p
   Disk.power_loss_after = each(0..30)
   _ = station.answer(entry)
   Disk.restart(each(0..3))
-  expect reopened().board.muster == before or logbook().count(logged => logged == line) == 1
+  expect started().board.muster == before or logbook_words().count(logged => logged == line) == 1
 }
 
 // Rosa and Juan are missing there too.
 fn station_missing_a_crew() -> Station {
   var station = ready_station()
   for words in ["tag 1 at east", "tag 2 at east", "fan east stopped"] { send(words) }
-  _ = tasks.sleep(1s)
+  wait(1s)
   send("fan east running")
   station.update()
   station
 }
 
-fn words_of_luis() -> List<Text> { logbook().filter(line => line.contains("Luis")) }
+fn words_of_luis() -> List<Text> { logbook_words().filter(line => line.contains("Luis")) }
 
 const crew_lines: List<Text> = [
   "Rosa (tag 1) is accounted for: safe, says Luis.",
@@ -498,7 +479,7 @@ test "after a power cut at any point, w has accounted for nobody who isn't in th
   Disk.power_loss_after = each(0..30)
   _ = station.answer(:crew_safe(CrewCall.begin(station.board, "1"), "Luis"))
   Disk.restart(each(0..3))
-  expect reopened().board.muster == before or words_of_luis() == crew_lines
+  expect started().board.muster == before or words_of_luis() == crew_lines
 }
 
 test "a muster that was saved with one text for its causes opens, and gains just those that it lacks" {
@@ -518,9 +499,9 @@ test "a muster that was saved with one text for its causes opens, and gains just
   io.save("pit/logbook.txt", "")
 
   // The old board had left the gas off Inés's row.
-  _ = reopened()
-  page = reopened().roll_call(Zone.new_utc())
+  _ = started()
+  page = started().roll_call(Zone.new_utc())
   expect page.contains("fan east silent, co 99 at east  MISSING")
   expect page.contains("co 85 at east, fan east silent  MISSING")
-  expect logbook() == ["Inés (tag 3) is missing, caught again at east by co 99 at east."]
+  expect logbook_words() == ["Inés (tag 3) is missing, caught again at east by co 99 at east."]
 }

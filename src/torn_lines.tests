@@ -1,9 +1,9 @@
 // Adds each kind of report onto a line that was cut short, and checks what the station makes of it.
 import clock { FakeClock }
-import io
 import system { FakeDisk }
+import ./pit { advance_frozen_clock, send_line, started_after }
 import ./report { Report }
-import ./samples { sample_map }
+import ./samples { state_of }
 import ./station { Station }
 
 with Clock = FakeClock { frozen: true }, Fs, Disk, FileInfo, FileControl = FakeDisk.new()
@@ -30,15 +30,9 @@ table News         | words: Str               | counts_at_end: Bool {
 
 // Inés is below, the east fan is stopped, the booster is silent, and the north tunnel's air is bad.
 fn troubled_station() -> Station {
-  io.make_folders("pit")
-  io.save("pit/mine.json", sample_map)
-  for words in ["tag 3 at east", "fan main running", "fan east stopped", "air north co 99"] {
-    io.append_lines("pit/reports.log", "{Clock.now()} {words}\n")
-  }
-
-  var station = Station.open("pit")
-  station.update()
-  Clock.ms += 2000
+  station =
+    started_after(["tag 3 at east", "fan main running", "fan east stopped", "air north co 99"])
+  advance_frozen_clock(2s)
   station
 }
 
@@ -63,21 +57,21 @@ test "a torn line does what it would alone, and then just the bad news at its en
   if ending.counts_at_end { expected.apply(Report.parse(whole), now) }
   expected.tick(now)
 
-  io.append_lines("pit/reports.log", concat([line, "\n"]))
+  send_line(line)
   station.update()
   expect station.board.roll == expected.roll and station.board.air == expected.air
   expect station.warnings?.count == 1
 
   // Whatever the rule says, nobody has left the list, and no tunnel has its air back.
   expect station.board.roll.below.has("3")
-  expect station.board.air.workings[1..].all(working => working.state is :closed)
+  expect ["north", "stope", "east"].all(tunnel => state_of(station.board, tunnel) is :closed)
 }
 
 test "a report is found at the end of a torn line however its date is written" {
   date =
     each("2027-03-01t09:00:01z", "2027-03-01T05:00:01.123456789-04:00", "2027-03-01T10:00:01+01")
   var station = troubled_station()
-  io.append_lines("pit/reports.log", "2027-03-01T09:00:00.{date}\ttag 1  at cut-2027-02-01\r\n")
+  send_line("2027-03-01T09:00:00.{date}\ttag 1  at cut-2027-02-01\r")
   station.update()
   expect station.board.roll.below.get("1")?.place == "cut-2027-02-01"
 }
