@@ -1,8 +1,8 @@
 // Who is caught, what a reader can do to account for them, and closing the muster.
 import server/scenarios { HostProcess }
 import ./helpers {
-  home, logbook, press, rings, rings_during, roll_call, run_demo_fans, run_with_booster_stopped,
-  screen, send, send_line, shows, start_board, with_crew_below,
+  blip, down, home, logbook, logged_during, press, rings, rings_during, roll_call, run_demo_fans,
+  run_with_booster_stopped, screen, send, send_line, shows, start_board, with_crew_below,
 }
 
 with scenarios
@@ -103,5 +103,71 @@ test "the muster outlasts a restart, and closes only by name and with nobody mis
     expect shows(board, "Muster: empty") and logbook().contains("The muster is closed by Eva")
     page = roll_call(board).join("\n")
     expect page.contains("1 below") and page.contains("Rosa") and not page.contains("Muster")
+  })
+}
+
+test "a second stop of the same fan catches the missing again, and adds no cause to their rows" {
+  with_crew_below(board => {
+    blip("booster")
+    press(board, "h!")
+    expect rings_during(board, () => run_demo_fans(10)) == 0
+
+    logged = logged_during(() => {
+      expect rings_during(board, () => run_with_booster_stopped(1)) == 1
+    })
+
+    expect logged == [
+      "deep-stope is closed: fan booster stopped.",
+      "return-way is closed: fan booster stopped.",
+      "Juan Quispe (tag 102) is missing, caught again at deep-stope by fan booster stopped.",
+      "Pedro Choque (tag 103) is missing, caught again at deep-stope by fan booster stopped.",
+    ]
+
+    status = "deep-stope 08 Jan 09:00 fan booster stopped MISSING, last place deep-stope"
+    expect roll_call(board)[10..13] == ["Juan Quispe 102 {status}", "Pedro Choque 103 {status}", ""]
+  })
+}
+
+test "a move catches someone again only by a cause that the place they left doesn't have" {
+  with_crew_below(board => {
+    send(["air east-drive co 85"])
+    run_with_booster_stopped(1)
+    press(board, "h!")
+
+    caught_again = "Juan Quispe (tag 102) is missing, caught again at"
+    moves: List<(Text, List<Text>)> = [
+      ("return-way", ["{caught_again} return-way by co 85 at east-drive."]),
+      ("east-drive", []),
+    ]
+    for (place, lines) in moves {
+      logged = logged_during(() => {
+        send(["tag 102 at {place}"])
+        expect rings_during(board, () => run_with_booster_stopped(1)) == lines.size
+      })
+
+      expect logged == lines
+      if not lines.is_empty() { press(board, "h!") }
+    }
+
+    by_hand = logged_during(() => {
+      expect rings_during(board, () => press(board, "{home}{down}{down}t102\r")) == 1
+    })
+
+    expect by_hand == [
+      "Juan Quispe (tag 102) is below, at deep-stope.",
+      "{caught_again} deep-stope by fan booster stopped.",
+    ]
+
+    expect roll_call(board)[10].contains("09:00 fan booster stopped, co 85 at east-drive MISSING")
+  })
+}
+
+test "an empty muster can be closed" {
+  with_crew_below(board => {
+    press(board, "cEva\r")
+    expect shows(board, `Empty the muster, as closed by "Eva"?`)
+
+    closed = "The muster is closed by Eva, with nobody missing."
+    expect logged_during(() => press(board, "!")) == [closed] and shows(board, closed)
   })
 }

@@ -1,8 +1,8 @@
 // Accounting for people on someone's word, by s or w.
 import server/scenarios { set_disk_fault }
 import ./helpers {
-  blip, down, end, is_ringing, logbook, press, roll_call, run_demo_fans, run_with_booster_stopped,
-  screen, send, send_line, shows, start_board, with_crew_below,
+  blip, down, end, is_ringing, logbook, logged_during, press, roll_call, run_demo_fans,
+  run_with_booster_stopped, screen, send, send_line, shows, start_board, with_crew_below,
 }
 
 with scenarios
@@ -176,5 +176,34 @@ test "neither a stray name nor w with a full disk accounts for a crew, even once
     expect shows(board, "Not recorded: pit/logbook.txt") and shows(board, "MISSING (2)")
     set_disk_fault(:ok)
     expect is_ringing(board) and shows(board, "MISSING (2)") and logbook() == before
+  })
+}
+
+test "w's box counts those in a closed tunnel apart from those who were caught again" {
+  with_crew_below(board => {
+    blip("main")
+    press(board, "\t{end}w")
+    send(["air east-drive co 85", "tag 103 at east-drive"])
+    blip("booster")
+    press(board, "Luis\r")
+    expect shows(board, "Account for 1 of the crew Cóndor") and shows(board, "│ Rosa Mamani │")
+    hints = screen(board).cut_text("1 will stay MISSING, as their last place is CLOSED").1 else ""
+    expect hints.contains("1 will stay MISSING, as they were caught again")
+
+    expect logged_during(() => press(board, "!"))
+      == ["Rosa Mamani (tag 101) is accounted for: safe, says Luis."]
+    expect shows(board, "Accounted for 1 of the crew Cóndor, on the word of Luis.")
+  })
+}
+
+test "s's form and its refusal both say that the person has been caught since" {
+  with_crew_below(board => {
+    blip("booster")
+    press(board, "\t{down}s")
+    blip("booster")
+    reason = "Juan Quispe (tag 102) has been caught since s was"
+    expect shows(board, reason) and shows(board, "pressed")
+    press(board, "Luis\r!")
+    expect shows(board, "Not recorded: {reason} pressed.")
   })
 }

@@ -59,12 +59,14 @@ pub fn with_crew_below(scene: fn(HostProcess)) {
   })
 }
 
-// The words on the screen, with one space between them.
-pub fn screen(board: HostProcess) -> Text {
+pub fn screen_text(board: HostProcess) -> Text {
   var pane = tui.Pane.new(80, 24, 0)
   _ = pane.push(board.terminal_output().bytes)
-  pane.frame(0).text().words().list().join(" ")
+  pane.frame(0).text()
 }
+
+// The words on the screen, with one space between them.
+pub fn screen(board: HostProcess) -> Text { screen_text(board).words().list().join(" ") }
 
 pub fn shows(board: HostProcess, text: Str) -> Bool {
   becomes_true(2s, () => screen(board).contains(text))
@@ -102,6 +104,13 @@ pub fn rings_during(board: HostProcess, action: fn()) -> Int {
 }
 
 pub fn logbook() -> Text { read_file("pit/logbook.txt") else "" }
+
+// The lines that the logbook gains, without their times.
+pub fn logged_during(action: fn()) -> List<Text> {
+  before = logbook().size
+  action()
+  logbook()[before..].lines().map(line => "{line.cut(' ').1 else line}")
+}
 
 // Saves a roll call, and returns what's in its file.
 pub fn roll_call_page(board: HostProcess) -> Text {

@@ -1,6 +1,8 @@
 // A large emergency on a small screen.
-import server/scenarios { set_disk_fault, wait, write_file }
-import ./helpers { at_the_demo, down, press, screen, send, send_line, shows, start_board }
+import server/scenarios { HostProcess, set_disk_fault, wait, write_file }
+import ./helpers {
+  at_the_demo, down, press, screen, screen_text, send, send_line, shows, start_board,
+}
 
 with scenarios
 
@@ -25,6 +27,16 @@ fn large_map() -> Text {
     }
     `
   map.replace("TUNNELS", tunnels.join(",")).replace("CREWS", crews.join(","))
+}
+
+// How many rows each of these takes, up to the next of them.
+fn rows_of(board: HostProcess, titles: [Str]) -> List<Int> {
+  lines = screen_text(board).lines()
+  starts = titles.map(title => {
+    lines.find_where(line => line.starts_with(title)) else panic("{title} isn't shown")
+  })
+
+  List.filled_by(starts.size - 1, index => starts[index + 1] - starts[index])
 }
 
 test "a large emergency leaves every message, the keys and two rows of each list in sight" {
@@ -58,6 +70,14 @@ test "a large emergency leaves every message, the keys and two rows of each list
     }
 
     expect ["NO REPORTS", "NOT SAVED"].all(words => screen(board).contains(words) == has_faults)
+    expect rows_of(board, ["Warning 1", "Not recorded", "Tab list"]) == [1, 1]
+    alarms = ["MISSING", "IN A SHUT TUNNEL", "OVERDUE"]
+    if has_faults {
+      expect rows_of(board, alarms + ["NO REPORTS", "NOT SAVED", "Fans:"]) == [2, 1, 1, 1, 1]
+    } else {
+      expect rows_of(board, alarms + ["Fans:"]) == [2, 2, 2]
+    }
+
     for prefix in ["│north-drive-", "│Miner 00"] {
       for row in 0..10 {
         expect screen(board).count(prefix[..prefix.size - 2]) >= 2 and shows(board, "{prefix}{row}")

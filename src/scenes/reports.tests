@@ -1,8 +1,8 @@
 // Reports as they come: whole, refused, torn or late.
 import server/scenarios { becomes_true, wait, write_file }
 import ./helpers {
-  at_the_demo, at_the_mine, roll_call_page, run_demo_fans, screen, send, send_line, shows,
-  start_board, start_open_board,
+  at_the_demo, at_the_mine, logbook, logged_during, press, roll_call_page, run_demo_fans, screen,
+  send, send_line, shows, start_board, start_open_board, with_crew_below,
 }
 
 with scenarios
@@ -99,5 +99,37 @@ test "a late report doesn't move a shift back past the last exit, even after a r
     send_line("2027-01-08T09:30:00Z tag 102 at portal")
     expect shows(board, "north-drive Juan Quispe 102 Cóndor 10:00 17:30")
     expect not screen(board).contains("OVERDUE")
+  })
+}
+
+test "marking the warnings as seen clears one that came while the box was open" {
+  with_crew_below(board => {
+    send_line("nonsense")
+    expect shows(board, "Warning 1")
+    press(board, "a")
+    send(["tag 999 out portal"])
+    expect shows(board, "Warning 2")
+    press(board, "!")
+    expect not screen(board).contains("Warning")
+    expect logbook().contains("nonsense") and logbook().contains("tag 999 out portal")
+    expect not roll_call_page(board).contains("MAY BE INCOMPLETE")
+  })
+}
+
+test "a safe reading of 500 characters is safe, and one of 501 is cut, and so is bad" {
+  with_crew_below(board => {
+    send(["air east-drive co {"0".repeat(499)}2"])
+    run_demo_fans(1)
+    expect shows(board, "5 of 5 open")
+
+    logged = logged_during(() => {
+      send(["air east-drive co {"0".repeat(500)}2"])
+      run_demo_fans(1)
+    })
+
+    cause = "co {"0".repeat(200)}…{"0".repeat(199)}2 at east-drive"
+    expect logged == ["east-drive is closed: {cause}.", "return-way is closed: {cause}."]
+    expect shows(board, "east-drive CLOSED") and shows(board, "return-way CLOSED")
+    expect not screen(board).contains("Warning")
   })
 }

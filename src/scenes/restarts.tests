@@ -131,3 +131,25 @@ test "a fast reader hides nobody without a warning while the board is off" {
     expect roll_call(board).any(line => line.starts_with("MAY BE INCOMPLETE")) == is_warned
   })
 }
+
+test "a waiting report that's refused for being in the future is still its fan's latest" {
+  with_crew_below(first => {
+    run_demo_fans_until(24s)
+    quit(first)
+    run_demo_fans_until(30s)
+    wild = "2027-01-09T09:00:31Z fan booster running"
+    send_line(wild)
+    run_demo_fans_until(40s)
+
+    board = start_board()
+    expect shows(board, "Warning 2: Fan booster counts as silent")
+    warnings = logbook().cut_text("Report refused, as it's dated in the future: {wild}\n").1 else ""
+    expect warnings.contains(
+      "Fan booster counts as silent up to the restart, as its reports went back by 86400s while the board was off."
+    )
+
+    expect shows(board, "deep-stope CLEARING") and shows(board, "return-way CLEARING")
+    expect shows(board, "3 of 5 open") and shows(board, "MISSING (2): Juan Quispe, Pedro Choque")
+    expect roll_call(board).count(line => line.contains("09:00 fan booster silent MISSING")) == 2
+  })
+}
