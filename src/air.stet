@@ -3,7 +3,7 @@
 import json { Json }
 import time
 import ./mine { Intake, Mine, Name, Upstream, misses_nothing }
-import ./readings { FanReport, GasReading, Readings, Sensor, Source, is_adopted }
+import ./readings { FanReport, GasReading, Readings, Sensor, is_adopted }
 
 pub data Inspection { inspector: Name, at: Moment }
 
@@ -120,15 +120,6 @@ pub fn Air.edited_since(self, saved: Air) -> List<Text> {
 
 pub fn Air.closed_working(self, place: Text) -> read Working? {
   @workings.first_where(working => working.state is :closed and working.name == place)
-}
-
-// Whether this fan or gas is keeping the place closed.
-pub fn Air.has_cause(self, place: Text, source: Source) -> Bool {
-  working = @closed_working(place) else return false
-  @readings.is_faulty(source, @now) and match source {
-    :fan(fan) => working.upstream.fans.has(fan)
-    :gas(sensor) => working.upstream.tunnels.has(sensor.tunnel)
-  }
 }
 
 pub fn Air.is_open(self, place: Text) -> Bool {

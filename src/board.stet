@@ -5,6 +5,7 @@ import ./air {
   only_closes,
 }
 import ./backlog { Backlog, step_back }
+import ./cause { Change }
 import ./crew { CrewCall, are_crewmates }
 import ./excerpt
 import ./mine { Mine, Name, Word }
@@ -13,7 +14,7 @@ import ./muster {
   overlooks_nobody,
 }
 import ./news { News }
-import ./readings { FanReport, GasReading, Sensor, Source, is_adopted }
+import ./readings { FanReport, GasReading, Sensor, is_adopted }
 import ./report { Event, Refused, Report, clock_tolerance }
 import ./roll { Roll }
 import ./roll_call
@@ -203,7 +204,7 @@ pub fn Board.resume(take mine: Mine, take roll: Roll, saved: Air, take muster: M
 
   air = Air.resume(mine, saved)
   var news = closings(air.closed_since(saved), air)
-  muster.check_everyone(roll, air, edit news, (place, source) => not saved.has_cause(place, source))
+  muster.check_everyone(roll, :restart(saved), air, edit news)
 
   // A board that has never read its reports will read them from the top.
   backlog = if muster.is_new { none } else { Backlog.new(saved.readings) }
@@ -217,14 +218,14 @@ pub fn Board.forget_backlog(edit self) { @backlog = none }
 pub fn Board.end_backlog(edit self) {
   @backlog = none
   closed = @air.end_doubts()
-  note_break(closed, [], @air, @roll, edit @muster, edit @news)
+  note_break(closed, :nothing, @air, @roll, edit @muster, edit @news)
 }
 
 // A new board has read the waiting reports.
 pub fn Board.begin_muster(edit self) {
   claim identical(@roll, old @roll) and identical(@air, old @air) and not @muster.is_new
 
-  @muster.check_everyone(@roll, @air, edit @news, (_, _) => false)
+  @muster.check_everyone(@roll, :nothing, @air, edit @news)
   @muster.begin()
 }
 
@@ -237,15 +238,15 @@ pub fn Board.take_news(edit self) -> List<News> {
 fn closings(closed: [Working], air: Air) -> List<News> {
   closed.map(working => News {
     at: air.now,
-    happening: :closing(working.name, wording.causes(air, working)),
+    happening: :closing(working.name, cause.all_of(air, working)),
   })
 }
 
 // This follows each change to the air, since the very next one may end the break. A source may
-// have `failed` and closed nothing, because its tunnels were closed already.
+// have failed and closed nothing, because its tunnels were closed already.
 fn note_break(
   closed: [Working],
-  failed: [Source],
+  change: Change,
   air: Air,
   roll: Roll,
   edit muster: Muster,
@@ -254,15 +255,13 @@ fn note_break(
   claim muster.is_new == old muster.is_new and identical(muster.accounted, old muster.accounted)
   claim keeps_rows(old muster, muster) and accounts_for_nobody(old muster, muster)
   claim identical(muster, old muster) or not news.is_empty()
-  claim if closed.is_empty() and failed.is_empty() { identical(muster, old muster) }
+  claim if closed.is_empty() and change is :nothing { identical(muster, old muster) }
   claim closed.is_empty() or muster.is_new or overlooks_nobody(muster, roll, air)
 
-  if closed.is_empty() and failed.is_empty() { return }
+  if closed.is_empty() and change is :nothing { return }
 
   news.append(closings(closed, air))
-  if not muster.is_new {
-    muster.check_everyone(roll, air, edit news, (_, source) => failed.has(source))
-  }
+  if not muster.is_new { muster.check_everyone(roll, change, air, edit news) }
 }
 
 // A change to the air may catch people, but it moves nobody, accounts for nobody and opens nothing.
@@ -290,9 +289,9 @@ fn Board.set_clock(edit self, now: Moment) {
     was.is_running or is_stopped_until(@air, name, min(was.at, now))
   }
 
-  failed = @air.readings.silenced(@now(), now)
+  change = Change.of_clock(@air, now)
   closed = @air.set_clock(now)
-  note_break(closed, failed, @air, @roll, edit @muster, edit @news)
+  note_break(closed, change, @air, @roll, edit @muster, edit @news)
 }
 
 fn Board.report_fan(edit self, fan: Text, report: FanReport) {
@@ -314,9 +313,9 @@ fn Board.report_fan(edit self, fan: Text, report: FanReport) {
       or (name == fan and report.is_running and report.at > was.at)
   }
 
-  failed = if report.is_running { [] } else { @unless_faulty(:fan(fan)) }
+  change = if report.is_running { Change.nothing } else { Change.of_bad_news(@air, :fan(fan)) }
   closed = @air.report_fan(fan, report)
-  note_break(closed, failed, @air, @roll, edit @muster, edit @news)
+  note_break(closed, change, @air, @roll, edit @muster, edit @news)
 }
 
 // If a fan's waiting reports go back, their dates may hide a silence of any length.
@@ -341,9 +340,9 @@ fn Board.check_fan_date(edit self, fan: Text, date: Moment) {
     @news.push(News { at: @now(), happening: :fan_went_back(fan, by) })
   }
 
-  failed = @unless_faulty(:fan(fan))
+  change = Change.of_bad_news(@air, :fan(fan))
   closed = @air.doubt_fan(fan)
-  note_break(closed, failed, @air, @roll, edit @muster, edit @news)
+  note_break(closed, change, @air, @roll, edit @muster, edit @news)
 }
 
 fn Board.report_gas(edit self, sensor: Sensor, reading: GasReading) {
@@ -356,28 +355,9 @@ fn Board.report_gas(edit self, sensor: Sensor, reading: GasReading) {
       or (other == sensor and reading.is_safe and reading.at > was.at)
   }
 
-  failed = if reading.is_safe { [] } else { @unless_faulty(:gas(sensor)) }
+  change = if reading.is_safe { Change.nothing } else { Change.of_bad_news(@air, :gas(sensor)) }
   closed = @air.report_gas(sensor, reading)
-  note_break(closed, failed, @air, @roll, edit @muster, edit @news)
-}
-
-// More bad news from a source that's faulty already isn't a new cause.
-fn Board.unless_faulty(self, take source: Source) -> List<Source> {
-  if @air.readings.is_faulty(source, @now()) { [] } else { [source] }
-}
-
-// This follows each sighting. `left` was their last place before it.
-fn note_move(
-  tag: Text,
-  left: Text?,
-  air: Air,
-  roll: Roll,
-  edit muster: Muster,
-  edit news: List<News>,
-) {
-  muster.check(tag, roll.below[tag].place, air, edit news, source => {
-    not (left is some(place) and air.has_cause(place, source))
-  })
+  note_break(closed, change, @air, @roll, edit @muster, edit @news)
 }
 
 // Whether a sighting is after this person's latest catch, and makes their last place a safe one.
@@ -423,7 +403,9 @@ fn Board.report_sighting(edit self, tag: Text, place: Text, at: Moment?, is_torn
     @roll.record_undated_sighting(tag, place, now)
   }
 
-  if not @muster.is_new { note_move(tag, left, @air, @roll, edit @muster, edit @news) }
+  if not @muster.is_new {
+    @muster.check(tag, @roll.below[tag].place, :move(left), @air, edit @news)
+  }
 }
 
 fn Board.record_exit(edit self, tag: Text, at: Moment, account: Account) {
@@ -471,9 +453,7 @@ pub fn Board.tick(edit self, clock: Moment) {
   @set_clock(@time_by(clock))
 
   // A new board may be unable to read its reports, and can't leave anyone in a closed tunnel.
-  if @muster.is_new {
-    @muster.check_everyone(@roll, @air, edit @news, (_, _) => false)
-  }
+  if @muster.is_new { @muster.check_everyone(@roll, :nothing, @air, edit @news) }
 }
 
 pub fn Board.restart_timers(edit self, tunnels: [Text]) {
@@ -802,7 +782,7 @@ pub fn Board.enter(edit self, entry: Entry) {
     :sighting(tag, place) => {
       left = @roll.last_place(tag)
       @roll.record_undated_sighting(tag, place, now)
-      note_move(tag, left, @air, @roll, edit @muster, edit @news)
+      @muster.check(tag, @roll.below[tag].place, :move(left), @air, edit @news)
     }
     :exit(tag, witness) => {
       // A witness is believed even if the clock has been set back to before the last sighting.

@@ -1,12 +1,11 @@
 // Who has been caught by lost air, and which of them are still missing.
 import json { Json }
 import ./air { Air }
-import ./cause { Cause }
+import ./cause { Cause, Change, is_new_cause }
 import ./mine { Name }
 import ./news { News }
 import ./readings { Source }
 import ./roll { Roll }
-import ./wording
 
 // Catches are numbered in order, even from one muster to the next.
 pub data Catch { number: Size, at: Moment }
@@ -119,14 +118,14 @@ pub fn Muster.new(is_new: Bool) -> Muster { Muster { is_new } }
 pub fn Muster.begin(edit self) { @is_new = false }
 
 // Catches this person if their last place is a closed tunnel. If they're missing already, that
-// takes a cause which `is_new` to their last place, or which their row lacks.
+// takes a cause which the change has brought, or which their row lacks.
 pub fn Muster.check(
   edit self,
   tag: Text,
   place: Text,
+  change: Change,
   air: Air,
   edit news: List<News>,
-  is_new: fn(Source) -> Bool,
 ) {
   claim @missing.has(tag) == ((old @missing).has(tag) or is_closed(air, place))
   claim if not (old @missing).has(tag) and @missing.get(tag) is some(caught) {
@@ -139,7 +138,7 @@ pub fn Muster.check(
   // After a new cause, their latest catch is later than any word that has been begun, or any date
   // that has passed.
   claim every source: Source {
-    if air.has_cause(place, source) and is_new(source) {
+    if is_new_cause(air, place, source, change) {
       @missing.get(tag) is some(caught)
         and caught.latest.number == old @catches
         and caught.latest.at >= air.now
@@ -149,19 +148,22 @@ pub fn Muster.check(
   claim identical(@accounted, old @accounted)
 
   working = air.closed_working(place) else return
-  causes = wording.causes(air, working)
   (number, at) = (@catches, air.now)
   if edit @missing.get(tag) is some(caught) {
-    fresh = causes.filter(cause => is_new(cause.source) or not caught.lists(cause.source))
+    present = cause.sources(air, working)
+    brought = change.new_sources(air, place, present)
+    fresh = present.filter(source => brought.has(source) or not caught.lists(source))
     if fresh.is_empty() { return }
 
-    unlisted = fresh.filter(cause => not caught.lists(cause.source))
+    causes = fresh.map(source => Cause.new(air, source))
+    unlisted = causes.filter(cause => not caught.lists(cause.source))
     caught.causes.append(unlisted)
 
     // If the clock has been set back, an earlier catch may have the later date.
     caught.latest = Catch { number, at: max(at, caught.latest.at) }
-    news.push(News { at, happening: :caught_again(tag, place, fresh) })
+    news.push(News { at, happening: :caught_again(tag, place, causes) })
   } else {
+    causes = cause.all_of(air, working)
     @missing[tag] = Caught { number, tag, tunnel: place, at, causes, latest: Catch { number, at } }
     news.push(News { at, happening: :caught(tag, place, causes) })
   }
@@ -171,20 +173,17 @@ pub fn Muster.check(
 
 fn Caught.lists(self, source: Source) -> Bool { @causes.any(cause => cause.source == source) }
 
-// `is_new` is given a place, and one of its causes.
 pub fn Muster.check_everyone(
   edit self,
   roll: Roll,
+  change: Change,
   air: Air,
   edit news: List<News>,
-  is_new: fn(Text, Source) -> Bool,
 ) {
   claim overlooks_nobody(self, roll, air) and identical(@accounted, old @accounted)
   claim news.size >= old news.size and (identical(self, old self) or not news.is_empty())
 
-  for tag, presence in roll.below {
-    @check(tag, presence.place, air, edit news, source => is_new(presence.place, source))
-  }
+  for tag, presence in roll.below { @check(tag, presence.place, change, air, edit news) }
 }
 
 // Returns false if they weren't missing.

@@ -38,14 +38,6 @@ pub fn Readings.is_faulty(self, source: Source, now: Moment) -> Bool {
   }
 }
 
-// The fans that are running at `now`, and that moving the clock to `moved` would leave silent.
-pub fn Readings.silenced(self, now: Moment, moved: Moment) -> List<Source> {
-  @fans.filter_map((fan, report) => {
-    is_lost = moved < now or moved - report.at >= @fan_silence
-    if is_lost and @fan_status(fan, now) is :running { Source.fan(fan) } else { none }
-  })
-}
-
 pub fn Readings.is_ventilated(self, upstream: Upstream, now: Moment) -> Bool {
   // Every fan upstream has lately said that it's running, so silence is as bad as a stop, and no
   // reading upstream is bad.

@@ -1,7 +1,7 @@
 // A tunnel's state in the attendant's words, for both the screen and the roll call.
 import zone { Zone }
 import ./air { Air, Refusal, State, Working }
-import ./cause { Cause, listed }
+import ./cause
 
 pub table Stage | title: Str {
   closed        | "CLOSED"
@@ -14,7 +14,7 @@ pub data Description { stage: Stage, detail: Text }
 
 pub fn describe(air: Air, working: Working, local: Zone) -> Description {
   match working.state {
-    :closed => Description { stage: :closed, detail: listed(causes(air, working)) }
+    :closed => Description { stage: :closed, detail: cause.listed(cause.all_of(air, working)) }
     :clearing(_) => if working.refusal(air.now) is some(:still_clearing(left)) {
       Description { stage: :clearing, detail: "{countdown(left)} to go" }
     } else {
@@ -25,37 +25,6 @@ pub fn describe(air: Air, working: Working, local: Zone) -> Description {
       detail: "inspected by {inspection.inspector}, {local.format("%d %b %H:%M", inspection.at)}",
     }
   }
-}
-
-// Why a tunnel is closed.
-pub fn causes(air: Air, working: Working) -> List<Cause> {
-  // It leaves out no faulty fan or gas upstream.
-  claim every fan in working.upstream.fans {
-    if air.readings.is_faulty(:fan(fan), air.now) { result.any(cause => cause.source == :fan(fan)) }
-  }
-
-  claim every sensor, reading in air.readings.gases {
-    if not reading.is_safe and working.upstream.tunnels.has(sensor.tunnel) {
-      result.any(cause => cause.source == :gas(sensor))
-    }
-  }
-
-  var found = List<Cause>()
-  for sensor, reading in air.readings.gases {
-    if not reading.is_safe and working.upstream.tunnels.has(sensor.tunnel) {
-      words = "{sensor.gas} {reading.value} at {sensor.tunnel}"
-      found.push(Cause { source: :gas(sensor), words })
-    }
-  }
-
-  for fan in working.upstream.fans {
-    status = air.readings.fan_status(fan, air.now)
-    if status is not :running {
-      found.push(Cause { source: :fan(fan), words: "fan {fan} {status.name}" })
-    }
-  }
-
-  found
 }
 
 pub fn refusal(tunnel: Str, why: Refusal) -> Text {
