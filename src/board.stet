@@ -31,6 +31,14 @@ pub type Entry =
   | crew_safe(CrewCall, speaker: Name)
   | close_muster(closer: Name)
 
+// How far the board has got with the reports that were there when it started.
+pub type Phase =
+  // It has never read them. It knows nothing of the air at their dates, so they catch nobody.
+  | new
+  // It was restarted, and is reading those that waited while it was off.
+  | catching_up(Backlog)
+  | running
+
 pub type Board {
   pub readonly mine: Mine,
   pub readonly roll: Roll,
@@ -38,8 +46,7 @@ pub type Board {
   pub readonly muster: Muster,
   // What has happened since `take_news` was last called.
   pub readonly news: List<News> = [],
-  // This is there from a restart until the waiting reports have been read.
-  backlog: Backlog? = none,
+  phase: Phase,
 }
   // The air is always judged by the map that the board was started with, and never an earlier one.
   claim follows_map(@air, @mine)
@@ -50,8 +57,8 @@ pub type Board {
 
   // Anyone whose last place is closed is missing. Only an entry takes a row off the muster, and
   // only a report or an entry accounts for anyone.
-  claim @muster.is_new or overlooks_nobody(@muster, @roll, @air)
-  claim every pub method { old @muster.is_new or not @muster.is_new }
+  claim @is_new() or overlooks_nobody(@muster, @roll, @air)
+  claim every pub method { old @is_new() or not @is_new() }
   claim every pub method except [enter] { keeps_rows(old @muster, @muster) }
   claim every pub method except [apply, enter] { accounts_for_nobody(old @muster, @muster) }
 
@@ -162,7 +169,9 @@ pub spec fn has_no_good_news(before: Board, after: Board) -> Bool {
 }
 
 spec fn goes_back(board: Board, fan: Text, date: Moment) -> Bool {
-  board.backlog is some(backlog) and backlog.latest.get(fan) is some(latest) and latest - date > 5s
+  board.phase is :catching_up(backlog)
+    and backlog.latest.get(fan) is some(latest)
+    and latest - date > 5s
 }
 
 spec fn closes_downstream(air: Air, fan: Text) -> Bool {
@@ -191,13 +200,20 @@ pub fn Board.new(take mine: Mine, clock: Moment) -> Board {
   }
 
   air = Air.new(mine, clock)
-  Board { mine, roll: Roll.new(), air, muster: Muster.new(is_new: true) }
+  Board { mine, roll: Roll.new(), air, muster: Muster.new(), phase: :new }
 }
 
-pub fn Board.resume(take mine: Mine, take roll: Roll, saved: Air, take muster: Muster) -> Board {
+// `is_new` says that the board was saved before it had ever read its reports.
+pub fn Board.resume(
+  take mine: Mine,
+  take roll: Roll,
+  saved: Air,
+  take muster: Muster,
+  is_new: Bool = false,
+) -> Board {
   // A restart loses nobody, reopens nothing, and forgets no stopped fan or bad air.
   claim identical(result.roll, old roll) and identical(result.mine, old mine)
-  claim result.now() == saved.now
+  claim result.now() == saved.now and result.is_new() == is_new
   claim every working in result.air.workings { is_carried_over(working, saved) }
   claim is_adopted(result.air.readings, saved.readings, result.mine)
   claim keeps_rows(old muster, result.muster) and accounts_for_nobody(old muster, result.muster)
@@ -206,28 +222,26 @@ pub fn Board.resume(take mine: Mine, take roll: Roll, saved: Air, take muster: M
   var news = closings(air.closed_since(saved), air)
   muster.check_everyone(roll, :restart(saved), air, edit news)
 
-  // A board that has never read its reports will read them from the top.
-  backlog = if muster.is_new { none } else { Backlog.new(saved.readings) }
-  Board { mine, roll, air, muster, news, backlog }
+  phase: Phase = if is_new { :new } else { :catching_up(Backlog.new(saved.readings)) }
+  Board { mine, roll, air, muster, news, phase }
 }
 
 // The reports that follow are from the top of a log, which may repeat some that the board has had.
-pub fn Board.forget_backlog(edit self) { @backlog = none }
+pub fn Board.forget_backlog(edit self) {
+  if @phase is :catching_up(_) { @phase = :running }
+}
 
-// The waiting reports have been read, and the board has reached the present.
-pub fn Board.end_backlog(edit self) {
-  @backlog = none
+// Every report so far has been read, and the board has reached the present.
+pub fn Board.start_running(edit self) {
+  claim identical(@roll, old @roll) and @now() == old @now() and @phase is :running
+
   closed = @air.end_doubts()
-  note_break(closed, :nothing, @air, @roll, edit @muster, edit @news)
+  note_break(closed, :nothing, @phase, @air, @roll, edit @muster, edit @news)
+  if @is_new() { @muster.check_everyone(@roll, :nothing, @air, edit @news) }
+  @phase = :running
 }
 
-// A new board has read the waiting reports.
-pub fn Board.begin_muster(edit self) {
-  claim identical(@roll, old @roll) and identical(@air, old @air) and not @muster.is_new
-
-  @muster.check_everyone(@roll, :nothing, @air, edit @news)
-  @muster.begin()
-}
+pub fn Board.is_new(self) -> Bool { @phase is :new }
 
 pub fn Board.take_news(edit self) -> List<News> {
   claim identical(result, old @news) and identical(self, Board { ..old self, news: [] })
@@ -247,28 +261,29 @@ fn closings(closed: [Working], air: Air) -> List<News> {
 fn note_break(
   closed: [Working],
   change: Change,
+  phase: Phase,
   air: Air,
   roll: Roll,
   edit muster: Muster,
   edit news: List<News>,
 ) {
-  claim muster.is_new == old muster.is_new and identical(muster.accounted, old muster.accounted)
+  claim identical(muster.accounted, old muster.accounted)
   claim keeps_rows(old muster, muster) and accounts_for_nobody(old muster, muster)
   claim identical(muster, old muster) or not news.is_empty()
   claim if closed.is_empty() and change is :nothing { identical(muster, old muster) }
-  claim closed.is_empty() or muster.is_new or overlooks_nobody(muster, roll, air)
+  claim closed.is_empty() or phase is :new or overlooks_nobody(muster, roll, air)
 
   if closed.is_empty() and change is :nothing { return }
 
   news.append(closings(closed, air))
-  if not muster.is_new { muster.check_everyone(roll, change, air, edit news) }
+  if phase is not :new { muster.check_everyone(roll, change, air, edit news) }
 }
 
 // A change to the air may catch people, but it moves nobody, accounts for nobody and opens nothing.
 spec fn changes_only_air(before: Board, after: Board) -> Bool {
   identical(after.roll, before.roll)
     and identical(after.mine, before.mine)
-    and after.muster.is_new == before.muster.is_new
+    and after.is_new() == before.is_new()
     and identical(after.muster.accounted, before.muster.accounted)
     and accounts_for_nobody(before.muster, after.muster)
     and after.air.workings.size == before.air.workings.size
@@ -278,7 +293,7 @@ spec fn changes_only_air(before: Board, after: Board) -> Bool {
 }
 
 fn Board.set_clock(edit self, now: Moment) {
-  claim changes_only_air(old self, self) and @now() == now and identical(@backlog, old @backlog)
+  claim changes_only_air(old self, self) and @now() == now and identical(@phase, old @phase)
   claim hides_no_break(old @air, @air)
   claim every name, kept in @air.readings.fans { was_on_record(old @air, name, kept) }
   claim every sensor, was in old @air.readings.gases {
@@ -291,13 +306,11 @@ fn Board.set_clock(edit self, now: Moment) {
 
   change = Change.of_clock(@air, now)
   closed = @air.set_clock(now)
-  note_break(closed, change, @air, @roll, edit @muster, edit @news)
+  note_break(closed, change, @phase, @air, @roll, edit @muster, edit @news)
 }
 
 fn Board.report_fan(edit self, fan: Text, report: FanReport) {
-  claim changes_only_air(old self, self)
-    and @now() == old @now()
-    and identical(@backlog, old @backlog)
+  claim changes_only_air(old self, self) and @now() == old @now() and identical(@phase, old @phase)
   claim identical(@air.readings.gases, old @air.readings.gases)
   claim identical(@air.readings.doubted, old @air.readings.doubted)
   claim report.is_running
@@ -315,7 +328,7 @@ fn Board.report_fan(edit self, fan: Text, report: FanReport) {
 
   change = if report.is_running { Change.nothing } else { Change.of_bad_news(@air, :fan(fan)) }
   closed = @air.report_fan(fan, report)
-  note_break(closed, change, @air, @roll, edit @muster, edit @news)
+  note_break(closed, change, @phase, @air, @roll, edit @muster, edit @news)
 }
 
 // If a fan's waiting reports go back, their dates may hide a silence of any length.
@@ -334,7 +347,7 @@ fn Board.check_fan_date(edit self, fan: Text, date: Moment) {
 
   claim only_closes(old @air, @air)
 
-  edit backlog = @backlog else return
+  :catching_up(backlog) = edit @phase else return
   by = backlog.note_fan(fan, date) else return
   if not @air.readings.doubted.has(fan) {
     @news.push(News { at: @now(), happening: :fan_went_back(fan, by) })
@@ -342,7 +355,7 @@ fn Board.check_fan_date(edit self, fan: Text, date: Moment) {
 
   change = Change.of_bad_news(@air, :fan(fan))
   closed = @air.doubt_fan(fan)
-  note_break(closed, change, @air, @roll, edit @muster, edit @news)
+  note_break(closed, change, @phase, @air, @roll, edit @muster, edit @news)
 }
 
 fn Board.report_gas(edit self, sensor: Sensor, reading: GasReading) {
@@ -357,7 +370,7 @@ fn Board.report_gas(edit self, sensor: Sensor, reading: GasReading) {
 
   change = if reading.is_safe { Change.nothing } else { Change.of_bad_news(@air, :gas(sensor)) }
   closed = @air.report_gas(sensor, reading)
-  note_break(closed, change, @air, @roll, edit @muster, edit @news)
+  note_break(closed, change, @phase, @air, @roll, edit @muster, edit @news)
 }
 
 // Whether a sighting is after this person's latest catch, and makes their last place a safe one.
@@ -372,7 +385,7 @@ fn Board.shows_safe(self, tag: Text, place: Text, at: Moment) -> Bool {
 // either place may be the right one.
 fn Board.check_sighting_date(edit self, tag: Text, place: Text, date: Moment) {
   last = @roll.below.get(tag) else return
-  if @backlog is not none and place != last.place and step_back(last.seen, date) is some(by) {
+  if @phase is :catching_up(_) and place != last.place and step_back(last.seen, date) is some(by) {
     @news.push(News { at: @now(), happening: :sighting_went_back(tag, place, last.place, by) })
   }
 }
@@ -380,7 +393,7 @@ fn Board.check_sighting_date(edit self, tag: Text, place: Text, date: Moment) {
 // `at` is none if the report's own date can't be used.
 fn Board.report_sighting(edit self, tag: Text, place: Text, at: Moment?, is_torn: Bool) {
   claim identical(@air, old @air) and identical(@mine, old @mine)
-  claim @muster.is_new == old @muster.is_new and keeps_rows(old @muster, @muster)
+  claim @is_new() == old @is_new() and keeps_rows(old @muster, @muster)
   claim every other, caught in old @muster.missing {
     is_still_missing(@muster, other, caught)
       or (other == tag
@@ -403,7 +416,7 @@ fn Board.report_sighting(edit self, tag: Text, place: Text, at: Moment?, is_torn
     @roll.record_undated_sighting(tag, place, now)
   }
 
-  if not @muster.is_new {
+  if not @is_new() {
     @muster.check(tag, @roll.below[tag].place, :move(left), @air, edit @news)
   }
 }
@@ -453,7 +466,7 @@ pub fn Board.tick(edit self, clock: Moment) {
   @set_clock(@time_by(clock))
 
   // A new board may be unable to read its reports, and can't leave anyone in a closed tunnel.
-  if @muster.is_new { @muster.check_everyone(@roll, :nothing, @air, edit @news) }
+  if @is_new() { @muster.check_everyone(@roll, :nothing, @air, edit @news) }
 }
 
 pub fn Board.restart_timers(edit self, tunnels: [Text]) {
@@ -807,7 +820,7 @@ pub fn Board.enter(edit self, entry: Entry) {
 }
 
 fn account_for_each(tags: [Text], account: Account, edit muster: Muster) {
-  claim muster.is_new == old muster.is_new and keeps_rows(old muster, muster)
+  claim keeps_rows(old muster, muster)
   claim every tag in tags { not muster.missing.has(tag) }
   claim every tag: Text {
     tags.has(tag) or muster.missing.get(tag) == (old muster).missing.get(tag)

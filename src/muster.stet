@@ -55,8 +55,6 @@ pub type Muster {
   pub readonly missing: Map<Text, Caught> = Map(),
   pub readonly accounted: List<Accounted> = [],
   pub readonly catches: Size = 0,
-  // Until a new board has read the waiting reports, it knows nothing of the air at their dates.
-  pub readonly is_new: Bool = false,
 }
   // A catch comes after every word that has been begun so far.
   claim every _, caught in @missing { caught.latest.number < @catches }
@@ -113,9 +111,7 @@ pub spec fn overlooks_nobody(muster: Muster, roll: Roll, air: Air) -> Bool {
   }
 }
 
-pub fn Muster.new(is_new: Bool) -> Muster { Muster { is_new } }
-
-pub fn Muster.begin(edit self) { @is_new = false }
+pub fn Muster.new() -> Muster { Muster {} }
 
 // Catches this person if their last place is a closed tunnel. If they're missing already, that
 // takes a cause which the change has brought, or which their row lacks.

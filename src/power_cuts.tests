@@ -89,7 +89,7 @@ fn Twins.play(edit self, step: Step) {
 test "whenever the power is cut, the board comes back as if it had never stopped" (steps: Steps) {
   save_map()
   var twins = Twins { station: started(), twin: Board.new(sample_mine(), Clock.now()) }
-  twins.twin.begin_muster()
+  twins.twin.start_running()
 
   // Generated steps would seldom open a tunnel, so two are open to start with.
   opening: List<Step> = [

@@ -64,6 +64,6 @@ pub fn ventilated_board(minutes: Int) -> Board {
     hear(edit board, 30s * beat, ["fan main running", "fan booster running", "fan east running"])
   }
 
-  board.begin_muster()
+  board.start_running()
   board
 }

@@ -1,9 +1,10 @@
 // The board and the files in its folder.
+import format { Flat }
 import io
 import json { Json }
 import printf
 import zone { Zone }
-import ./air { Air, Working, has_fresh_timers, is_carried_over }
+import ./air { Air, State, Working, has_fresh_timers, is_carried_over }
 import ./board { Board, Entry, has_no_good_news, opens_nothing }
 import ./excerpt
 import ./feed { Position }
@@ -22,11 +23,14 @@ pub data Warnings { count: Size, latest: Text }
 data Saved {
   roll: Roll,
   air: Air,
-  muster: Muster = Muster.new(is_new: false),
+  muster: SavedMuster = SavedMuster { rows: Flat(Muster.new()) },
   position: Position,
   warnings: Warnings?,
   unlogged: Text = "",
 }
+
+// The file says whether the board is new among the muster's own fields.
+data SavedMuster { rows: Flat<Muster>, is_new: Bool = false }
 
 Saved is Json { is_saved = true }
 
@@ -61,7 +65,7 @@ pub fn Station.open(take folder: Path) -> Station {
   contents = io.read("{folder}/mine.json") catch e { fail CannotStart { reason: e.unquoted() } }
   mine = Mine.parse(contents) catch e { fail CannotStart { reason: "mine.json: {e.reason}" } }
   saved = load(folder) else return Station { folder, board: Board.new(mine, Clock.now()) }
-  board = Board.resume(mine, saved.roll, saved.air, saved.muster)
+  board = Board.resume(mine, saved.roll, saved.air, saved.muster.rows.value, saved.muster.is_new)
 
   // The map doesn't say when an airway was changed, so the waiting reports can't vouch for it.
   untimed = board.air.edited_since(saved.air)
@@ -79,8 +83,9 @@ pub fn Station.open(take folder: Path) -> Station {
 
 spec fn Station.carries_on_from(self, saved: Saved) -> Bool {
   identical(@board.roll, saved.roll)
-    and keeps_rows(saved.muster, @board.muster)
-    and accounts_for_nobody(saved.muster, @board.muster)
+    and keeps_rows(saved.muster.rows.value, @board.muster)
+    and accounts_for_nobody(saved.muster.rows.value, @board.muster)
+    and @board.is_new() == saved.muster.is_new
     and @position == saved.position
     and is_adopted(@board.air.readings, saved.air.readings, @board.mine)
     and every working in @board.air.workings { is_carried_over(working, saved.air) }
@@ -123,6 +128,7 @@ pub fn Station.problems(self) -> List<Text> {
 spec fn has_same_states(one: Board, other: Board) -> Bool {
   identical(one.roll, other.roll)
     and identical(one.muster, other.muster)
+    and one.is_new() == other.is_new()
     and one.air.workings.map(working => working.state)
       == other.air.workings.map(working => working.state)
 }
@@ -132,7 +138,8 @@ spec fn is_saved(board: Board) -> Bool {
   last store(_, saved) returned _
     and identical(saved.roll, board.roll)
     and identical(saved.air, board.air)
-    and identical(saved.muster, board.muster)
+    and identical(saved.muster.rows.value, board.muster)
+    and saved.muster.is_new == board.is_new()
 }
 
 spec fn Station.is_save_failing(self) -> Bool { @has_unsaved_changes and @save_problem is not none }
@@ -164,23 +171,23 @@ pub fn Station.update(edit self) {
   @read_problem = none
   @read_reports(clock) catch e { @read_problem = e.unquoted() }
 
-  states = @board.air.workings.map(working => working.state)
+  before = outline(@board)
   @board.tick(clock)
-  if @read_problem is none { @board.end_backlog() }
-  if @board.muster.is_new and @read_problem is none {
-    @board.begin_muster()
-    @has_unsaved_changes = true
-  }
-
+  if @read_problem is none { @board.start_running() }
   if has_jumped {
     @board.restart_timers(@board.air.workings.map(working => working.name))
     @warn("The clock jumped forward, so any clearing timers start again.")
   }
 
   @board.restart_timers(untimed)
-  if @board.air.workings.map(working => working.state) != states { @has_unsaved_changes = true }
+  if outline(@board) != before { @has_unsaved_changes = true }
   @log_news()
   @save()
+}
+
+// What an update may change without any news, and has to save even so.
+fn outline(board: Board) -> (Bool, List<State>) {
+  (board.is_new(), board.air.workings.map(working => working.state))
 }
 
 // Returns whether the clock has jumped forward since the last update. `steady` can't be set.
@@ -216,7 +223,7 @@ fn Station.snapshot(self) -> Saved {
   Saved {
     roll: @board.roll,
     air: @board.air,
-    muster: @board.muster,
+    muster: SavedMuster { rows: Flat(@board.muster), is_new: @board.is_new() },
     position: @position,
     warnings: @warnings,
     unlogged: @unlogged,
@@ -327,6 +334,7 @@ fn Station.log_news(edit self) {
   claim @has_unsaved_changes == (old @has_unsaved_changes or not old @board.news.is_empty())
   claim identical(@board.roll, old @board.roll) and identical(@board.air, old @board.air)
   claim identical(@board.muster, old @board.muster) and identical(@board.mine, old @board.mine)
+  claim @board.is_new() == old @board.is_new()
 
   for item in @board.take_news() {
     words = item.happening.words(@board.mine)

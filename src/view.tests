@@ -428,7 +428,7 @@ test "a crew with more names than fit leaves the count, the speaker and the keys
   mine.crews[0].members =
     List.filled_by(150, index => Miner { tag: "m{index}", name: "Miner {index}" })
   var attendant = Attendant { board: Board.new(mine, at(0s)) }
-  attendant.board.begin_muster()
+  attendant.board.start_running()
   for index in 0..150 { hear(edit attendant.board, 0s, ["tag m{index} at adit"]) }
   hear(edit attendant.board, 1s, ["fan main running"])
 
@@ -479,7 +479,7 @@ fn Emergency.board_before(self) -> Board {
 
   var board = Board.new(mine, at(0s))
   hear(edit board, 0s, ["fan main running"])
-  board.begin_muster()
+  board.start_running()
   for index in 0..count_of(@people) {
     hear(edit board, 0s, ["tag m{index} at T{(index % tunnels).zero_pad(2)}"])
   }
