@@ -6,7 +6,7 @@ import ./air {
 }
 import ./backlog { Backlog, step_back }
 import ./cause { Change }
-import ./crew { CrewCall, are_crewmates }
+import ./call as crew { Call, are_crewmates }
 import ./excerpt
 import ./mine { Mine, Name, Word }
 import ./muster {
@@ -20,15 +20,14 @@ import ./roll { Roll }
 import ./roll_call
 import ./wording
 
-// What the attendant can record by hand. `began` is the tunnel's state when they began the entry,
-// and `catches` is how many catches there had been by then.
+// What the attendant can record by hand. `began` is the tunnel's state when they began the entry.
 pub type Entry =
   | passed(tunnel: Text, inspector: Name, began: State)
   | failed(tunnel: Text, inspector: Name)
   | sighting(tag: Word, place: Text)
   | exit(tag: Text, witness: Name)
-  | found_safe(tag: Text, speaker: Name, catches: Size)
-  | crew_safe(CrewCall, speaker: Name)
+  | found_safe(Call, speaker: Name)
+  | crew_safe(Call, speaker: Name)
   | close_muster(closer: Name)
 
 // How far the board has got with the reports that were there when it started.
@@ -742,20 +741,20 @@ pub fn Board.enter(edit self, entry: Entry) {
 
   claim every tag, caught in old @muster.missing {
     is_still_missing(@muster, tag, caught)
-      or (entry is :exit(named, _) | :found_safe(named, _, _) and named == tag and succeeds)
+      or (entry is :exit(leaver, _) and leaver == tag and succeeds)
+      or (entry is :found_safe(call, _) and call.tag == tag and succeeds)
       or (entry is :crew_safe(call, _) and call.answers_for(old self, tag) and succeeds)
   }
 
-  claim if entry is :found_safe(tag, _, catches) and (old @roll).below.get(tag) is some(presence) {
+  claim if entry is :found_safe(call, _) and (old @roll).below.get(call.tag) is some(presence) {
     succeeds
-      == ((old @muster).missing.get(tag) is some(caught)
-        and caught.latest.number < catches
+      == ((old @muster).missing.get(call.tag) is some(caught)
+        and caught.latest.number < call.catches
         and not is_closed(old @air, presence.place))
   }
 
-  claim if succeeds and entry is :exit(tag, _) | :found_safe(tag, _, _) {
-    not @muster.missing.has(tag)
-  }
+  claim if succeeds and entry is :exit(tag, _) { not @muster.missing.has(tag) }
+  claim if succeeds and entry is :found_safe(call, _) { not @muster.missing.has(call.tag) }
 
   // A word for a crew accounts for all whom it answers for, and for nobody in any other crew. It's
   // refused exactly when there's nobody.
@@ -803,13 +802,13 @@ pub fn Board.enter(edit self, entry: Entry) {
       @record_exit(tag, at, Account { at: now, how: :seen_out(witness) })
     }
     // There's no news of these, since the entry's own line in the logbook says it all.
-    :found_safe(tag, speaker, catches) => {
-      if @why_not_safe(tag, catches) is some(reason) { fail Refused { reason } }
-      _ = @muster.account_for(tag, Account { at: now, how: :word_of(speaker) })
+    :found_safe(call, speaker) => {
+      if call.refusal_for_one(self) is some(reason) { fail Refused { reason } }
+      _ = @muster.account_for(call.tag, Account { at: now, how: :word_of(speaker) })
     }
     :crew_safe(call, speaker) => {
       tags = call.covered(self)
-      if tags.is_empty() { fail Refused { reason: call.refusal(self) } }
+      if tags.is_empty() { fail Refused { reason: call.refusal_for_crew(self) } }
       account_for_each(tags, Account { at: now, how: :word_of(speaker) }, edit @muster)
     }
     :close_muster(_) => {
@@ -827,18 +826,6 @@ fn account_for_each(tags: [Text], account: Account, edit muster: Muster) {
   }
 
   for tag in tags { _ = muster.account_for(tag, account) }
-}
-
-// Why a word that was begun after this many catches can't account for this person now, or none if
-// it can.
-pub fn Board.why_not_safe(self, tag: Text, catches: Size) -> Text? {
-  caught = @muster.missing.get(tag) else return "{roll_call.name_and_tag(@mine, tag)} isn't missing"
-  if @air.closed_working(@roll.below[tag].place) is some(working) {
-    return "{roll_call.name_and_tag(@mine, tag)} was last seen at {working.name}, which is CLOSED"
-  }
-
-  if caught.latest.number < catches { return none }
-  "{roll_call.name_and_tag(@mine, tag)} has been caught since s was pressed"
 }
 
 // Why the muster can't be closed now, or none if it can.

@@ -4,7 +4,7 @@ import extra/tui { Style }
 import ./air { State }
 import ./bell { Hush }
 import ./board { Board }
-import ./crew { CrewCall }
+import ./call as crew { Call }
 import ./mine { Name }
 import ./roll_call
 import ./wording
@@ -12,8 +12,8 @@ import ./wording
 pub type Proposal =
   | pass(tunnel: Text, inspector: Name, began: State)
   | exit(tag: Text, witness: Name)
-  | found_safe(tag: Text, speaker: Name, catches: Size)
-  | crew_safe(CrewCall, speaker: Name)
+  | found_safe(Call, speaker: Name)
+  | crew_safe(Call, speaker: Name)
   | close_muster(closer: Name)
   | hush(Hush)
   | acknowledge
@@ -34,7 +34,9 @@ pub fn Proposal.show(self, board: Board) -> Answer {
       ui.text(wording.pass_hint(board.air, tunnel, began), style: Style { color: :yellow })
     }
 
-    if self is :crew_safe(call, _) { ui.text(call.hint(board), style: Style { color: :yellow }) }
+    if self is :crew_safe(call, _) {
+      ui.text(call.hint_for_crew(board), style: Style { color: :yellow })
+    }
 
     ui.label("! to confirm, Esc to cancel", style: Style { dim: true })
     if ui.is_pressed(:char('!')) { answer = :confirmed }
@@ -52,8 +54,8 @@ fn Proposal.words(self, board: Board) -> (Text, Text) {
       person = roll_call.name_and_tag(board.mine, tag)
       ("Exit by hand", "Take {person} off the list, as seen coming out by \"{witness}\"?")
     }
-    :found_safe(tag, speaker, _) => {
-      person = roll_call.name_and_tag(board.mine, tag)
+    :found_safe(call, speaker) => {
+      person = roll_call.name_and_tag(board.mine, call.tag)
       ("Found safe", "Account for {person}, as found safe by \"{speaker}\"?")
     }
     :crew_safe(call, speaker) => {

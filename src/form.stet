@@ -3,7 +3,7 @@ import extra/term_ui as ui
 import extra/tui { Style }
 import ./air { State }
 import ./board { Board, Entry }
-import ./crew { CrewCall }
+import ./call as crew { Call }
 import ./mine { Name, Word }
 import ./roll_call
 import ./wording
@@ -16,8 +16,8 @@ pub type Question =
   | tag_seen_at(place: Text)
   | witness_for(tag: Text)
   | witness_for_nobody
-  | speaker_for(tag: Text, catches: Size)
-  | speaker_for_crew(CrewCall)
+  | speaker_for(Call)
+  | speaker_for_crew(Call)
   | speaker_for_nobody
   | muster_closed_by
 
@@ -50,8 +50,8 @@ fn Question.words(self, board: Board) -> (Text, Text) {
     :witness_for(tag) =>
       ("Exit by hand", "Who saw {roll_call.name_and_tag(board.mine, tag)} come out?")
     :witness_for_nobody => ("Exit by hand", "Nobody who is below is selected.")
-    :speaker_for(tag, _) => {
-      person = roll_call.name_and_tag(board.mine, tag)
+    :speaker_for(call) => {
+      person = roll_call.name_and_tag(board.mine, call.tag)
       ("Found safe", "Who has spoken to {person} and found them safe?")
     }
     :speaker_for_crew(call) => {
@@ -71,7 +71,7 @@ fn Form.entry(self) -> Entry? {
     :failed_by(tunnel) => :failed(tunnel, try Name.of(answer))
     :tag_seen_at(place) => :sighting(try Word.of(answer), place)
     :witness_for(tag) => :exit(tag, try Name.of(answer))
-    :speaker_for(tag, catches) => :found_safe(tag, try Name.of(answer), catches)
+    :speaker_for(call) => :found_safe(call, try Name.of(answer))
     :speaker_for_crew(call) => :crew_safe(call, try Name.of(answer))
     :muster_closed_by => :close_muster(try Name.of(answer))
     :witness_for_nobody | :speaker_for_nobody => none
@@ -84,8 +84,8 @@ fn Form.hint(self, board: Board) -> Text {
     :tag_seen_at(_) if @entry() is some(:sighting(tag, _)) =>
       roll_call.name_and_tag(board.mine, tag)
     :tag_seen_at(_) => "A tag is one word."
-    :speaker_for(tag, catches) => board.why_not_safe(tag, catches) else ""
-    :speaker_for_crew(call) => call.hint(board)
+    :speaker_for(call) => call.refusal_for_one(board) else ""
+    :speaker_for_crew(call) => call.hint_for_crew(board)
     :witness_for_nobody | :speaker_for_nobody => "Press Esc, and select the person first."
     :failed_by(_) | :witness_for(_) | :muster_closed_by => ""
   }

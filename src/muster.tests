@@ -1,7 +1,7 @@
 import ./air { State }
 import ./bell { Bell }
 import ./board { Board, Entry }
-import ./crew { CrewCall }
+import ./call { Call }
 import ./report { Report }
 import ./roll_call
 import ./samples { at, dated, hear, pass, sample_mine, ventilated_board, word_for }
@@ -178,7 +178,7 @@ type ModelRow {
 type Model {
   rows: List<ModelRow> = [],
   word: (Text, Entry)? = none,
-  call: CrewCall? = none,
+  call: Call? = none,
   catches: List<Text> = [],
 }
 
@@ -308,7 +308,7 @@ fn Model.play(edit self, edit board: Board, step: Step) {
       }
     }
     :call_crew(number) => {
-      @call = CrewCall.begin(board, "{number}")
+      @call = Call.begin(board, "{number}")
 
       // Inés has tag 3, and is alone in her crew.
       for edit row in @rows { row.is_crew_called = (row.tag == "3") == (number == 3) }

@@ -4,6 +4,7 @@
 import zone { Zone }
 import ./air { State }
 import ./board { Board, Entry }
+import ./call { Call }
 import ./mine { Mine, Name }
 import ./report { Report }
 
@@ -55,7 +56,7 @@ pub fn pass(board: Board, tunnel: Text, inspector: Name = "Eva") -> Entry {
 }
 
 // Luis's word for one person, in an entry that begins now.
-pub fn word_for(board: Board, tag: Text) -> Entry { :found_safe(tag, "Luis", board.muster.catches) }
+pub fn word_for(board: Board, tag: Text) -> Entry { :found_safe(Call.begin(board, tag), "Luis") }
 
 // Every fan has run since the shift began, `minutes` ago.
 pub fn ventilated_board(minutes: Int) -> Board {

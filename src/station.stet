@@ -395,7 +395,7 @@ fn Station.record(edit self, entry: Entry) {
   claim if succeeds
       and entry is :exit(_, _)
         | :passed(_, _, _)
-        | :found_safe(_, _, _)
+        | :found_safe(_, _)
         | :crew_safe(_, _)
         | :close_muster(_) {
     Station.write_logbook(_, logbook_lines(entry, old @board)) returned _
@@ -415,7 +415,7 @@ fn Station.record(edit self, entry: Entry) {
   var changed = copy @board
   changed.enter(entry)
   match entry {
-    :exit(_, _) | :passed(_, _, _) | :found_safe(_, _, _) | :crew_safe(_, _) | :close_muster(_) => {
+    :exit(_, _) | :passed(_, _, _) | :found_safe(_, _) | :crew_safe(_, _) | :close_muster(_) => {
       @write_logbook(lines) catch e { fail Refused { reason: e.unquoted() } }
     }
     :sighting(_, _) | :failed(_, _) => @unlogged += lines.join("")
@@ -442,7 +442,7 @@ fn describe(entry: Entry, board: Board) -> Text {
     :failed(tunnel, inspector) => "{tunnel} failed inspection by {inspector}, and must clear again."
     :sighting(tag, place) => "{roll_call.name_and_tag(mine, tag)} is below, at {place}."
     :exit(tag, witness) => "{roll_call.name_and_tag(mine, tag)} is out, seen by {witness}."
-    :found_safe(tag, speaker, _) => Happening.accounted(tag, :word_of(speaker)).words(mine)
+    :found_safe(call, speaker) => Happening.accounted(call.tag, :word_of(speaker)).words(mine)
     :crew_safe(call, speaker) => {
       count = call.covered(board).size
       "Accounted for {count} of the crew {call.crew_name(mine)}, on the word of {speaker}."

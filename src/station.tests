@@ -1,6 +1,6 @@
 import system { FakeDisk }
 import time
-import ./crew { CrewCall }
+import ./call as crew { Call }
 import ./pit {
   logbook_text, logbook_words, save_map, send, send_line, started, started_after, wait,
 }
@@ -454,7 +454,7 @@ const crew_lines: List<Text> = [
 
 test "w is judged by reports that came after the last update, and logs just whom it accounts for" {
   var station = station_missing_a_crew()
-  call = CrewCall.begin(station.board, "2")
+  call = Call.begin(station.board, "2")
   send(each("tag 2 out portal", "tag 2 at adit"))
   expect station.answer(:crew_safe(call, "Luis"))
     == "Accounted for 1 of the crew Condor, on the word of Luis."
@@ -465,7 +465,7 @@ test "w accounts for the whole crew or for nobody, however little room the disk 
   var station = station_missing_a_crew()
   (room, fits) = each((0, false), (40, false), (100, false), (200, true))
   Fs.free_bytes = room
-  _ = station.answer(:crew_safe(CrewCall.begin(station.board, "1"), "Luis"))
+  _ = station.answer(:crew_safe(Call.begin(station.board, "1"), "Luis"))
 
   Fs.free_bytes = 1 << 20
   station.update()
@@ -477,7 +477,7 @@ test "after a power cut at any point, w has accounted for nobody who isn't in th
   var station = station_missing_a_crew()
   before = copy station.board.muster
   Disk.power_loss_after = each(0..30)
-  _ = station.answer(:crew_safe(CrewCall.begin(station.board, "1"), "Luis"))
+  _ = station.answer(:crew_safe(Call.begin(station.board, "1"), "Luis"))
   Disk.restart(each(0..3))
   expect started().board.muster == before or words_of_luis() == crew_lines
 }

@@ -7,7 +7,7 @@ import ./bell { Bell, Hush }
 import ./board { Board, Entry }
 import ./cause
 import ./confirm { Proposal }
-import ./crew { CrewCall }
+import ./call as crew { Call }
 import ./form { Form, Question }
 import ./messages { Message }
 import ./readings { FanStatus }
@@ -92,7 +92,7 @@ spec fn needs_confirming(request: Request?) -> Bool {
     :acknowledge
       | :hush(_)
       | :enter(:passed(_, _, _) | :exit(_, _) | :close_muster(_))
-      | :enter(:found_safe(_, _, _) | :crew_safe(_, _))
+      | :enter(:found_safe(_, _) | :crew_safe(_, _))
   )
 }
 
@@ -188,7 +188,7 @@ fn form_dialog(edit desk: Desk, board: Board) -> Entry? {
   match entry {
     :passed(tunnel, inspector, began) => desk.proposal = :pass(tunnel, inspector, began)
     :exit(tag, witness) => desk.proposal = :exit(tag, witness)
-    :found_safe(tag, speaker, catches) => desk.proposal = :found_safe(tag, speaker, catches)
+    :found_safe(call, speaker) => desk.proposal = :found_safe(call, speaker)
     :crew_safe(call, speaker) => desk.proposal = :crew_safe(call, speaker)
     :close_muster(closer) => desk.proposal = :close_muster(closer)
     :failed(_, _) | :sighting(_, _) => return entry
@@ -205,7 +205,7 @@ fn confirm_dialog(edit desk: Desk, board: Board) -> Request? {
   match proposal {
     :pass(tunnel, inspector, began) => :enter(:passed(tunnel, inspector, began))
     :exit(tag, witness) => :enter(:exit(tag, witness))
-    :found_safe(tag, speaker, catches) => :enter(:found_safe(tag, speaker, catches))
+    :found_safe(call, speaker) => :enter(:found_safe(call, speaker))
     :crew_safe(call, speaker) => :enter(:crew_safe(call, speaker))
     :close_muster(closer) => :enter(:close_muster(closer))
     :hush(hush) => :hush(hush)
@@ -253,14 +253,14 @@ fn muster_keys(edit desk: Desk, board: Board) {
 
   if is_command('s') {
     desk.ask(match desk.selected_tag(board) {
-      some(tag) => :speaker_for(tag, board.muster.catches)
+      some(tag) => :speaker_for(Call.begin(board, tag))
       none => :speaker_for_nobody
     })
   }
 
   if is_command('w') {
     desk.ask(match desk.selected_tag(board) {
-      some(tag) => :speaker_for_crew(CrewCall.begin(board, tag))
+      some(tag) => :speaker_for_crew(Call.begin(board, tag))
       none => :speaker_for_nobody
     })
   }

@@ -391,7 +391,7 @@ test "s is for the selected person in either list, even if the list changes unde
   hear(edit attendant.board, 181s, ["tag 1 out portal"])
   _ = attendant.press("Luis\r!cEva\r!")
   expect attendant.requests
-    == [:enter(:found_safe("1", "Luis", catches)), :enter(:close_muster("Eva"))]
+    == [:enter(:found_safe(Call { tag: "1", catches }, "Luis")), :enter(:close_muster("Eva"))]
 }
 
 test "s and w are for nobody on an empty muster, or when the selected person has just come out" {

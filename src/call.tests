@@ -23,7 +23,7 @@ fn accounted(board: Board) -> Text { board.muster.accounted.map(row => row.caugh
 test "a call accounts for just one crew, and a tag that isn't on the map is a crew of one" {
   (selected, tags) = each(("1", "1 2"), ("2", "1 2"), ("3", "3"), ("98", "98"))
   var board = after_a_blip()
-  board.enter(:crew_safe(CrewCall.begin(board, selected), "Luis"))
+  board.enter(:crew_safe(Call.begin(board, selected), "Luis"))
   expect accounted(board) == tags and board.roll == after_a_blip().roll
   for row in board.muster.accounted {
     expect row.account == Account { at: at(2s), how: :word_of("Luis") }
@@ -32,7 +32,7 @@ test "a call accounts for just one crew, and a tag that isn't on the map is a cr
 
 test "the selected person may have come out, and keeps that account" {
   var board = after_a_blip()
-  call = CrewCall.begin(board, "1")
+  call = Call.begin(board, "1")
   hear(edit board, 3s, ["tag 1 out portal"])
   board.enter(:crew_safe(call, "Luis"))
   expect board.muster.accounted.map(row => row.account.how) == [:out_by("portal"), :word_of("Luis")]
@@ -43,7 +43,7 @@ test "the selected person may have come out, and keeps that account" {
 
 test "someone who is accounted for and caught again during a call stays missing" {
   var board = after_a_blip()
-  call = CrewCall.begin(board, "2")
+  call = Call.begin(board, "2")
   hear(edit board, 3s, ["tag 2 at portal", "tag 2 at stope"])
   blip(edit board, "booster")
   board.enter(:crew_safe(call, "Luis"))
@@ -52,17 +52,17 @@ test "someone who is accounted for and caught again during a call stays missing"
 
 test "a call says whom it leaves out, and why" {
   var board = after_a_blip()
-  call = CrewCall.begin(board, "2")
+  call = Call.begin(board, "2")
   blip(edit board, "booster")
-  expect call.hint(board) == "1 will stay MISSING, as they were caught again"
+  expect call.hint_for_crew(board) == "1 will stay MISSING, as they were caught again"
   blip(edit board, "main")
-  expect call.hint(board) == "the crew Condor has been caught again since w was pressed"
+  expect call.hint_for_crew(board) == "the crew Condor has been caught again since w was pressed"
 }
 
 test "a member whose last place is closed stays missing, and the rest are accounted for" {
   var board = after_a_blip()
   hear(edit board, 3s, ["fan booster stopped"])
-  call = CrewCall.begin(board, "2")
+  call = Call.begin(board, "2")
   board.enter(:crew_safe(call, "Luis"))
   expect accounted(board) == "1"
   expect board.enter(:crew_safe(call, "Luis")) fails Refused {
