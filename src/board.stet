@@ -1,14 +1,15 @@
 // All that the board knows, and how each report and entry changes it. There are no ports here, so
 // the caller says what the computer's clock reads.
 import ./air {
-  Air, Inspection, State, Working, follows_map, gains_nothing, has_fresh_timers, is_carried_over,
+  Air, Inspection, Working, follows_map, gains_nothing, has_fresh_timers, is_carried_over,
   only_closes,
 }
 import ./backlog { Backlog, step_back }
+import ./call { are_crewmates }
 import ./cause { Change }
-import ./call as crew { Call, are_crewmates }
+import ./entry { Entry }
 import ./excerpt
-import ./mine { Mine, Name, Word }
+import ./mine { Mine, Name }
 import ./muster {
   Account, Muster, accounts_for_nobody, is_closed, is_still_missing, keeps_rows, keeps_rows_twice,
   overlooks_nobody,
@@ -19,16 +20,6 @@ import ./report { Event, Refused, Report, clock_tolerance }
 import ./roll { Roll }
 import ./roll_call
 import ./wording
-
-// What the attendant can record by hand. `began` is the tunnel's state when they began the entry.
-pub type Entry =
-  | passed(tunnel: Text, inspector: Name, began: State)
-  | failed(tunnel: Text, inspector: Name)
-  | sighting(tag: Word, place: Text)
-  | exit(tag: Text, witness: Name)
-  | found_safe(Call, speaker: Name)
-  | crew_safe(Call, speaker: Name)
-  | close_muster(closer: Name)
 
 // How far the board has got with the reports that were there when it started.
 pub type Phase =

@@ -1,3 +1,4 @@
+import ./entry { Entry }
 import ./roll { Presence }
 import ./samples { at, dated, hear, pass, state_of, ventilated_board }
 

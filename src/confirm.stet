@@ -1,23 +1,13 @@
 // The box that asks before the board does anything that a stray key mustn't.
 import extra/term_ui as ui
 import extra/tui { Style }
-import ./air { State }
 import ./bell { Hush }
 import ./board { Board }
-import ./call as crew { Call }
-import ./mine { Name }
+import ./entry { Entry }
 import ./roll_call
 import ./wording
 
-pub type Proposal =
-  | pass(tunnel: Text, inspector: Name, began: State)
-  | exit(tag: Text, witness: Name)
-  | found_safe(Call, speaker: Name)
-  | crew_safe(Call, speaker: Name)
-  | close_muster(closer: Name)
-  | hush(Hush)
-  | acknowledge
-  | quit
+pub type Proposal = enter(Entry) | hush(Hush) | acknowledge | quit
 
 const max_rows = 10
 
@@ -30,11 +20,11 @@ pub fn Proposal.show(self, board: Board) -> Answer {
   ui.dialog("confirm", title, width: :fixed(60), () => {
     // A hush or a crew may name a whole shift, which mustn't push the keys out of the box.
     ui.column(height: :at_most(max_rows), () => ui.text(words))
-    if self is :pass(tunnel, _, began) {
+    if self is :enter(:passed(tunnel, _, began)) {
       ui.text(wording.pass_hint(board.air, tunnel, began), style: Style { color: :yellow })
     }
 
-    if self is :crew_safe(call, _) {
+    if self is :enter(:crew_safe(call, _)) {
       ui.text(call.hint_for_crew(board), style: Style { color: :yellow })
     }
 
@@ -46,9 +36,23 @@ pub fn Proposal.show(self, board: Board) -> Answer {
   answer
 }
 
+// The title and the question.
 fn Proposal.words(self, board: Board) -> (Text, Text) {
   match self {
-    :pass(tunnel, inspector, _) =>
+    :enter(entry) => question(entry, board)
+    :hush(hush) => ("Hush the bell?", "The alarms stay on the screen for {hush.names(board.mine)}.")
+    :acknowledge =>
+      ("Mark the warnings as seen?", "They leave the screen, and stay in the logbook.")
+    :quit => (
+      "Quit with {board.roll.below.size} still below?",
+      "The list is kept, but no alarm will show until the board is started again.",
+    )
+  }
+}
+
+fn question(entry: Entry, board: Board) -> (Text, Text) {
+  match entry {
+    :passed(tunnel, inspector, _) =>
       ("Passed inspection", "Open {tunnel}, as inspected by \"{inspector}\"?")
     :exit(tag, witness) => {
       person = roll_call.name_and_tag(board.mine, tag)
@@ -64,12 +68,6 @@ fn Proposal.words(self, board: Board) -> (Text, Text) {
       ("Crew found safe", "Account for {who}, as found safe by \"{speaker}\"?\n{names.join(", ")}")
     }
     :close_muster(closer) => ("Close the muster", "Empty the muster, as closed by \"{closer}\"?")
-    :hush(hush) => ("Hush the bell?", "The alarms stay on the screen for {hush.names(board.mine)}.")
-    :acknowledge =>
-      ("Mark the warnings as seen?", "They leave the screen, and stay in the logbook.")
-    :quit => (
-      "Quit with {board.roll.below.size} still below?",
-      "The list is kept, but no alarm will show until the board is started again.",
-    )
+    :failed(_, _) | :sighting(_, _) => panic("only good news is proposed")
   }
 }

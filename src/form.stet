@@ -2,8 +2,9 @@
 import extra/term_ui as ui
 import extra/tui { Style }
 import ./air { State }
-import ./board { Board, Entry }
-import ./call as crew { Call }
+import ./board { Board }
+import ./call { Call }
+import ./entry { Entry }
 import ./mine { Name, Word }
 import ./roll_call
 import ./wording

@@ -10,7 +10,7 @@ import terminal
 import zone
 import extra/term_ui as ui
 import ./bell { Bell }
-import ./board { Entry }
+import ./entry { Entry }
 import ./station { Station }
 import ./view { Notice }
 

@@ -1,7 +1,7 @@
 // Starting and stopping. The other tests of the whole program are in scenes/, by subject.
 import server/scenarios { read_file, run_command, write_file }
-import ./scenes/helpers { at_the_mine, ctrl_c, shows, start_board }
 import ./samples { sample_map }
+import ./scenes/helpers { at_the_mine, ctrl_c, shows, start_board }
 
 with scenarios
 

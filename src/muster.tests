@@ -1,7 +1,8 @@
 import ./air { State }
 import ./bell { Bell }
-import ./board { Board, Entry }
+import ./board { Board }
 import ./call { Call }
+import ./entry { Entry }
 import ./report { Report }
 import ./roll_call
 import ./samples { at, dated, hear, pass, sample_mine, ventilated_board, word_for }

@@ -1,7 +1,8 @@
 // Plays generated shifts on a station whose power comes and goes, while the equipment reports on.
 import clock { FakeClock }
 import system { FakeDisk }
-import ./board { Board, Entry }
+import ./board { Board }
+import ./entry { Entry }
 import ./pit { advance_frozen_clock, save_map, send_line, started }
 import ./report { Report }
 import ./samples { pass, sample_mine }

@@ -3,8 +3,9 @@
 //     main fan -> adit -> north -> stope <- booster fan        east fan -> east
 import zone { Zone }
 import ./air { State }
-import ./board { Board, Entry }
+import ./board { Board }
 import ./call { Call }
+import ./entry { Entry }
 import ./mine { Mine, Name }
 import ./report { Report }
 

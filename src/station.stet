@@ -5,12 +5,12 @@ import json { Json }
 import printf
 import zone { Zone }
 import ./air { Air, State, Working, has_fresh_timers, is_carried_over }
-import ./board { Board, Entry, has_no_good_news, opens_nothing }
+import ./board { Board, has_no_good_news, opens_nothing }
+import ./entry { Entry, found_safe_words }
 import ./excerpt
 import ./feed { Position }
-import ./mine { Mine, Name }
+import ./mine { Mine }
 import ./muster { Muster, accounts_for_nobody, keeps_rows, overlooks_nobody }
-import ./news { Happening }
 import ./readings { is_adopted }
 import ./report { Refused, Report, clock_tolerance }
 import ./roll { Roll }
@@ -382,7 +382,7 @@ pub fn Station.enter(edit self, entry: Entry) -> Text {
     fail Refused { reason: "the latest reports can't be read" }
   }
 
-  words = describe(entry, @board)
+  words = entry.words(@board)
   @record(entry)
   @save()
   words
@@ -406,7 +406,9 @@ fn Station.record(edit self, entry: Entry) {
     every tag, _ in old @board.muster.missing {
       @board.muster.missing.has(tag)
         or any Station.write_logbook(_, written) returned _ {
-          written.has(found_safe_line(old @board, tag, speaker))
+          written.has(
+            logbook_line(old @board.now(), found_safe_words(old @board.mine, tag, speaker))
+          )
         }
     }
   }
@@ -414,11 +416,10 @@ fn Station.record(edit self, entry: Entry) {
   lines = logbook_lines(entry, @board)
   var changed = copy @board
   changed.enter(entry)
-  match entry {
-    :exit(_, _) | :passed(_, _, _) | :found_safe(_, _) | :crew_safe(_, _) | :close_muster(_) => {
-      @write_logbook(lines) catch e { fail Refused { reason: e.unquoted() } }
-    }
-    :sighting(_, _) | :failed(_, _) => @unlogged += lines.join("")
+  if entry.is_good_news() {
+    @write_logbook(lines) catch e { fail Refused { reason: e.unquoted() } }
+  } else {
+    @unlogged += lines.join("")
   }
 
   (@board, @has_unsaved_changes) = (changed, true)
@@ -426,29 +427,7 @@ fn Station.record(edit self, entry: Entry) {
 }
 
 fn logbook_lines(entry: Entry, board: Board) -> List<Text> {
-  :crew_safe(call, speaker) = entry else return [logbook_line(board.now(), describe(entry, board))]
-  call.covered(board).map(tag => found_safe_line(board, tag, speaker))
-}
-
-// Each member of a crew gets the line that they would have got alone.
-fn found_safe_line(board: Board, tag: Text, speaker: Name) -> Text {
-  logbook_line(board.now(), Happening.accounted(tag, :word_of(speaker)).words(board.mine))
-}
-
-fn describe(entry: Entry, board: Board) -> Text {
-  mine = board.mine
-  match entry {
-    :passed(tunnel, inspector, _) => "{tunnel} passed inspection by {inspector}, and is open."
-    :failed(tunnel, inspector) => "{tunnel} failed inspection by {inspector}, and must clear again."
-    :sighting(tag, place) => "{roll_call.name_and_tag(mine, tag)} is below, at {place}."
-    :exit(tag, witness) => "{roll_call.name_and_tag(mine, tag)} is out, seen by {witness}."
-    :found_safe(call, speaker) => Happening.accounted(call.tag, :word_of(speaker)).words(mine)
-    :crew_safe(call, speaker) => {
-      count = call.covered(board).size
-      "Accounted for {count} of the crew {call.crew_name(mine)}, on the word of {speaker}."
-    }
-    :close_muster(closer) => "The muster is closed by {closer}, with nobody missing."
-  }
+  entry.logbook_words(board).map(words => logbook_line(board.now(), words))
 }
 
 // Whoever is handed the page can't see the screen, so it says if reports may be missing.

@@ -1,6 +1,7 @@
 import system { FakeDisk }
 import time
-import ./call as crew { Call }
+import ./call { Call }
+import ./entry { Entry }
 import ./pit {
   logbook_text, logbook_words, save_map, send, send_line, started, started_after, wait,
 }

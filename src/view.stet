@@ -4,10 +4,11 @@ import zone { Zone }
 import extra/term_ui as ui
 import extra/tui { Run, Style }
 import ./bell { Bell, Hush }
-import ./board { Board, Entry }
+import ./board { Board }
+import ./call { Call }
 import ./cause
 import ./confirm { Proposal }
-import ./call as crew { Call }
+import ./entry { Entry }
 import ./form { Form, Question }
 import ./messages { Message }
 import ./readings { FanStatus }
@@ -185,15 +186,9 @@ fn form_dialog(edit desk: Desk, board: Board) -> Entry? {
   outcome = form.show(board)
   if outcome is not :pending { desk.form = none }
   :entered(entry) = outcome else return none
-  match entry {
-    :passed(tunnel, inspector, began) => desk.proposal = :pass(tunnel, inspector, began)
-    :exit(tag, witness) => desk.proposal = :exit(tag, witness)
-    :found_safe(call, speaker) => desk.proposal = :found_safe(call, speaker)
-    :crew_safe(call, speaker) => desk.proposal = :crew_safe(call, speaker)
-    :close_muster(closer) => desk.proposal = :close_muster(closer)
-    :failed(_, _) | :sighting(_, _) => return entry
-  }
+  if not entry.is_good_news() { return entry }
 
+  desk.proposal = :enter(entry)
   none
 }
 
@@ -203,11 +198,7 @@ fn confirm_dialog(edit desk: Desk, board: Board) -> Request? {
   if answer is not :pending { desk.proposal = none }
   if answer is not :confirmed { return none }
   match proposal {
-    :pass(tunnel, inspector, began) => :enter(:passed(tunnel, inspector, began))
-    :exit(tag, witness) => :enter(:exit(tag, witness))
-    :found_safe(call, speaker) => :enter(:found_safe(call, speaker))
-    :crew_safe(call, speaker) => :enter(:crew_safe(call, speaker))
-    :close_muster(closer) => :enter(:close_muster(closer))
+    :enter(entry) => :enter(entry)
     :hush(hush) => :hush(hush)
     :acknowledge => :acknowledge
     :quit => {
