@@ -4,8 +4,8 @@ import extra/tui { Style }
 import ./bell { Hush }
 import ./board { Board }
 import ./entry { Entry }
+import ./refusal
 import ./roll_call
-import ./wording
 
 pub type Proposal = enter(Entry) | hush(Hush) | acknowledge | quit
 
@@ -21,7 +21,7 @@ pub fn Proposal.show(self, board: Board) -> Answer {
     // A hush or a crew may name a whole shift, which mustn't push the keys out of the box.
     ui.column(height: :at_most(max_rows), () => ui.text(words))
     if self is :enter(:passed(tunnel, _, began)) {
-      ui.text(wording.pass_hint(board.air, tunnel, began), style: Style { color: :yellow })
+      ui.text(refusal.pass_hint(board.air, tunnel, began), style: Style { color: :yellow })
     }
 
     if self is :enter(:crew_safe(call, _)) {

@@ -6,8 +6,8 @@ import ./board { Board }
 import ./call { Call }
 import ./entry { Entry }
 import ./mine { Name, Word }
+import ./refusal
 import ./roll_call
-import ./wording
 
 // Each holds what was selected when the key was pressed, since the lists go on changing. It's asked
 // even if no entry can come of it, or a name that was typed ahead would be taken for commands.
@@ -81,7 +81,7 @@ fn Form.entry(self) -> Entry? {
 
 fn Form.hint(self, board: Board) -> Text {
   match @question {
-    :passed_by(tunnel, began) => wording.pass_hint(board.air, tunnel, began)
+    :passed_by(tunnel, began) => refusal.pass_hint(board.air, tunnel, began)
     :tag_seen_at(_) if @entry() is some(:sighting(tag, _)) =>
       roll_call.name_and_tag(board.mine, tag)
     :tag_seen_at(_) => "A tag is one word."
