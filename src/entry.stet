@@ -2,6 +2,7 @@
 import ./air { State }
 import ./board { Board }
 import ./call { Call }
+import ./logbook
 import ./mine { Mine, Name, Word }
 import ./news { Happening }
 import ./roll_call { name_and_tag }
@@ -43,11 +44,15 @@ pub fn Entry.words(self, board: Board) -> Text {
 }
 
 // The logbook says the same, except that each of a crew gets the line that they would have alone.
-pub fn Entry.logbook_words(self, board: Board) -> List<Text> {
-  :crew_safe(call, speaker) = self else return [@words(board)]
-  call.covered(board).map(tag => found_safe_words(board.mine, tag, speaker))
+pub fn Entry.logbook_lines(self, board: Board) -> List<Text> {
+  :crew_safe(call, speaker) = self else return [logbook.line(board.now(), @words(board))]
+  call.covered(board).map(tag => found_safe_line(board, tag, speaker))
 }
 
-pub fn found_safe_words(mine: Mine, tag: Text, speaker: Name) -> Text {
+pub fn found_safe_line(board: Board, tag: Text, speaker: Name) -> Text {
+  logbook.line(board.now(), found_safe_words(board.mine, tag, speaker))
+}
+
+fn found_safe_words(mine: Mine, tag: Text, speaker: Name) -> Text {
   Happening.accounted(tag, :word_of(speaker)).words(mine)
 }

@@ -46,11 +46,11 @@ test "wherever a line has a long run of noise, the board keeps little of it" (
 
   expect io.read("pit/board.json").size < 10_000 and logbook_text().size < 10_000
   expect station.roll_call(Zone.new_utc()).size < 10_000
-  if station.warnings is some(pending) and pending.latest.contains(noise.shown) {
+  if station.logbook.warnings is some(pending) and pending.latest.contains(noise.shown) {
     expect pending.latest.count(noise.shown) <= 500 and pending.latest.contains("…")
   }
 
-  if station.warnings is some(pending) { expect logbook_text().contains(pending.latest) }
+  if station.logbook.warnings is some(pending) { expect logbook_text().contains(pending.latest) }
   for logged in logbook_text().lines() {
     if logged.contains("Report refused") or logged.contains("Garbled report") {
       expect logged.ends_with(report[cut..].trim_end())
@@ -58,7 +58,7 @@ test "wherever a line has a long run of noise, the board keeps little of it" (
   }
 
   // The log hasn't been replaced, so the next start has nothing to add.
-  expect started().warnings == station.warnings
+  expect started().logbook.warnings == station.logbook.warnings
 }
 
 test "bad news at the end of a long line counts" {
@@ -66,7 +66,7 @@ test "bad news at the end of a long line counts" {
   var station = station_with_one_below()
   send_line(concat([List.filled(30_000, copy noise.unit).join([]), "{Clock.now()} {words}"]))
   station.update()
-  expect station.board.muster.missing.has("3") and station.warnings?.count == 1
+  expect station.board.muster.missing.has("3") and station.logbook.warnings?.count == 1
 }
 
 test "a line of 500 characters is quoted whole, and one of 501 is cut" {
@@ -74,7 +74,7 @@ test "a line of 500 characters is quoted whole, and one of 501 is cut" {
   var station = station_with_one_below()
   send_line(letter.repeat(size))
   station.update()
-  warning = station.warnings?.latest else ""
+  warning = station.logbook.warnings?.latest else ""
   expect warning.ends_with(": {letter.repeat(size)}") == (size == 500)
   expect warning.contains("…") == (size == 501)
 }

@@ -37,15 +37,20 @@ fn step(edit app: App) {
   }
 
   sound(app.bell)
-  request = view.show(edit app.desk, station.board, app.bell, station.problems(), station.warnings)
-    else return
+  request = view.show(
+    edit app.desk,
+    station.board,
+    app.bell,
+    station.problems(),
+    station.logbook.warnings,
+  ) else return
   match request {
     :acknowledge => station.acknowledge()
     :enter(entry) => app.desk.notice = enter(edit station, entry)
     :save_roll_call => app.desk.notice = save_roll_call(edit station, app.desk.local)
     :hush(hush) => {
       app.bell.hush(hush)
-      station.note("The bell is hushed for {hush.names(station.board.mine)}.")
+      station.log_hush(hush.names(station.board.mine))
     }
   }
 

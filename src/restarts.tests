@@ -52,7 +52,9 @@ fn read_as(reading: Reading, take station: Station, lines: [Text]) -> (Station, 
 // How many warnings there are, apart from those for a refused report or a new log.
 fn doubts(station: Station) -> Int {
   logbook = logbook_text()
-  (station.warnings?.count else 0) - logbook.count("Report refused") - logbook.count("was cut")
+  (station.logbook.warnings?.count else 0)
+    - logbook.count("Report refused")
+    - logbook.count("was cut")
 }
 
 type FanNumber = Int where 0 <= it < 3
@@ -132,7 +134,7 @@ test "a stop that goes back is still recorded as a stop" {
   first = open_station()
   (station, _) = read_as(:waiting, first, ["{Clock.now() - 6s} fan east stopped"])
   expect station.board.muster.missing["3"].causes[0].words == "fan east stopped"
-  expect station.warnings?.latest
+  expect station.logbook.warnings?.latest
     == "Fan east counts as silent up to the restart, as its reports went back by 6s while the board was off."
 }
 

@@ -2,22 +2,20 @@
 import format { Flat }
 import io
 import json { Json }
-import printf
 import zone { Zone }
 import ./air { Air, State, Working, has_fresh_timers, is_carried_over }
 import ./board { Board, has_no_good_news, opens_nothing }
-import ./entry { Entry, found_safe_words }
+import ./entry { Entry, found_safe_line }
 import ./excerpt
 import ./feed { Position }
+import ./logbook { Logbook, Warnings }
 import ./mine { Mine }
 import ./muster { Muster, accounts_for_nobody, keeps_rows, overlooks_nobody }
+import ./news { Happening, News }
 import ./readings { is_adopted }
 import ./report { Refused, Report, clock_tolerance }
 import ./roll { Roll }
 import ./roll_call
-
-// What has gone wrong with the reports since the attendant last acknowledged it.
-pub data Warnings { count: Size, latest: Text }
 
 // The position is saved with what was learned up to it, so no report is missed or taken twice.
 data Saved {
@@ -38,10 +36,8 @@ pub type Station {
   folder: Path,
   pub readonly board: Board,
   position: Position = Position {},
-  pub readonly warnings: Warnings? = none,
+  pub readonly logbook: Logbook = Logbook.new(),
   pub readonly has_unsaved_changes: Bool = false,
-  // Lines that are waiting to be added to the logbook.
-  unlogged: Text = "",
   // Tunnels whose timers mustn't count any time before the next update.
   untimed: List<Text> = [],
   last_update: (Moment, MonotonicTime)? = none,
@@ -73,10 +69,9 @@ pub fn Station.open(take folder: Path) -> Station {
     folder,
     board,
     position: saved.position,
-    warnings: saved.warnings,
+    logbook: Logbook.new(saved.unlogged, saved.warnings),
     // Lines may be waiting for the logbook, and an edited map may have shut a tunnel.
     has_unsaved_changes: true,
-    unlogged: saved.unlogged,
     untimed,
   }
 }
@@ -176,12 +171,12 @@ pub fn Station.update(edit self) {
   if @read_problem is none { @board.start_running() }
   if has_jumped {
     @board.restart_timers(@board.air.workings.map(working => working.name))
-    @warn("The clock jumped forward, so any clearing timers start again.")
+    @log(:clock_jumped)
   }
 
   @board.restart_timers(untimed)
   if outline(@board) != before { @has_unsaved_changes = true }
-  @log_news()
+  @log_board_news()
   @save()
 }
 
@@ -207,9 +202,9 @@ pub fn Station.save(edit self) {
   // tunnel open. It holds the waiting lines, so it's saved again once they've been written.
   @save_problem = none
   store(@folder, @snapshot()) catch e { @save_problem = e.unquoted() }
-  if not @unlogged.is_empty() {
+  if not @logbook.unwritten.is_empty() {
     {
-      @write_logbook([])
+      @logbook.write(@folder, [])
       store(@folder, @snapshot())
     } catch e {
       @save_problem = e.unquoted()
@@ -225,21 +220,9 @@ fn Station.snapshot(self) -> Saved {
     air: @board.air,
     muster: SavedMuster { rows: Flat(@board.muster), is_new: @board.is_new() },
     position: @position,
-    warnings: @warnings,
-    unlogged: @unlogged,
+    warnings: @logbook.warnings,
+    unlogged: @logbook.unwritten,
   }
-}
-
-// Writes the lines that are waiting, and then these, which aren't kept if that fails.
-fn Station.write_logbook(edit self, lines: [Text]) {
-  claim if succeeds {
-    any io.append_lines(_, written, _, _) returned _ {
-      written == (old @unlogged + lines.join("")).bytes
-    }
-  }
-
-  io.append_lines("{@folder}/logbook.txt", @unlogged + lines.join(""), wait: 1s)
-  @unlogged.clear()
 }
 
 fn Station.read_reports(edit self, clock: Moment) {
@@ -260,7 +243,7 @@ fn Station.read_reports(edit self, clock: Moment) {
   if end < @position.offset or not @position.is_in(file) {
     @position = Position {}
     @board.forget_backlog()
-    @warn("reports.log was cut or replaced, so reports may be lost. Check the underground list.")
+    @log(:reports_replaced)
   }
 
   var reader = file.reader(@position.offset, end - @position.offset)
@@ -299,16 +282,16 @@ fn Station.take_line(edit self, line: [u8], clock: Moment) {
   }
 
   // A line that's refused or garbled never makes the mine look safer, whatever it holds.
-  claim if Station.warn called { has_no_good_news(old @board, @board) }
-  claim if Station.warn called { accounts_for_nobody(old @board.muster, @board.muster) }
+  claim if Station.log called { has_no_good_news(old @board, @board) }
+  claim if Station.log called { accounts_for_nobody(old @board.muster, @board.muster) }
 
   {
     report = Report.parse(line).shortened(@board.mine)
     @board.apply(report, clock)
     if not report.is_garbled { return }
-    @warn("Garbled report, taken as bad news: {excerpt.of_line(line)}")
+    @log(:garbled_report(excerpt.of_line(line)))
   } catch e {
-    @warn("Report refused, as {e.reason}: {excerpt.of_line(line)}")
+    @log(:refused_report(excerpt.of_line(line), e.reason))
   }
 
   // A line that was cut short may have run into the next one.
@@ -319,45 +302,36 @@ fn Station.take_line(edit self, line: [u8], clock: Moment) {
   }
 }
 
-fn Station.warn(edit self, warning: Str) {
-  @log_news()
-  @show_warning(warning)
-  @log(@board.now(), warning)
-}
-
-fn Station.show_warning(edit self, warning: Str) {
-  count = (@warnings?.count else 0) + 1
-  @warnings = Warnings { count, latest: printf.replace_control_chars(warning) }
-}
-
-fn Station.log_news(edit self) {
+// Moves what the board has seen happen into the logbook, which is written at the next save.
+fn Station.log_board_news(edit self) {
   claim @has_unsaved_changes == (old @has_unsaved_changes or not old @board.news.is_empty())
   claim identical(@board.roll, old @board.roll) and identical(@board.air, old @board.air)
   claim identical(@board.muster, old @board.muster) and identical(@board.mine, old @board.mine)
   claim @board.is_new() == old @board.is_new()
 
-  for item in @board.take_news() {
-    words = item.happening.words(@board.mine)
-    if item.happening.is_warning() { @show_warning(words) }
-    @log(item.at, words)
+  for news in @board.take_news() {
+    @logbook.add(news, @board.mine)
+    @has_unsaved_changes = true
   }
 }
 
-// The line is written at the next save that works.
-fn Station.log(edit self, at: Moment, words: Str) {
-  @unlogged += logbook_line(at, words)
+// Logs something that the board doesn't know of. The board's own news came first, so it goes first.
+fn Station.log(edit self, take happening: Happening) {
+  @log_board_news()
+  @logbook.add(News { at: @board.now(), happening }, @board.mine)
   @has_unsaved_changes = true
 }
 
-fn logbook_line(at: Moment, words: Str) -> Text { "{at} {printf.replace_control_chars(words)}\n" }
-
-// Adds a line to the logbook, now or once the disk works.
-pub fn Station.note(edit self, words: Str) {
-  @log(@board.now(), words)
+// The line is written now, or once the disk works.
+pub fn Station.log_hush(edit self, take names: Text) {
+  @log(:hush(names))
   @save()
 }
 
-pub fn Station.acknowledge(edit self) { (@warnings, @has_unsaved_changes) = (none, true) }
+pub fn Station.acknowledge(edit self) {
+  @logbook.mark_warnings_seen()
+  @has_unsaved_changes = true
+}
 
 // Records what the attendant has entered, and returns the words that confirm it.
 pub fn Station.enter(edit self, entry: Entry) -> Text {
@@ -398,43 +372,37 @@ fn Station.record(edit self, entry: Entry) {
         | :found_safe(_, _)
         | :crew_safe(_, _)
         | :close_muster(_) {
-    Station.write_logbook(_, logbook_lines(entry, old @board)) returned _
+    Logbook.write(_, _, entry.logbook_lines(old @board)) returned _
   }
 
   // Nobody is accounted for with their crew unless their own line was written.
   claim if entry is :crew_safe(_, speaker) {
     every tag, _ in old @board.muster.missing {
       @board.muster.missing.has(tag)
-        or any Station.write_logbook(_, written) returned _ {
-          written.has(
-            logbook_line(old @board.now(), found_safe_words(old @board.mine, tag, speaker))
-          )
+        or any Logbook.write(_, _, written) returned _ {
+          written.has(found_safe_line(old @board, tag, speaker))
         }
     }
   }
 
-  lines = logbook_lines(entry, @board)
+  lines = entry.logbook_lines(@board)
   var changed = copy @board
   changed.enter(entry)
   if entry.is_good_news() {
-    @write_logbook(lines) catch e { fail Refused { reason: e.unquoted() } }
+    @logbook.write(@folder, lines) catch e { fail Refused { reason: e.unquoted() } }
   } else {
-    @unlogged += lines.join("")
+    @logbook.add_lines(lines)
   }
 
   (@board, @has_unsaved_changes) = (changed, true)
-  @log_news()
-}
-
-fn logbook_lines(entry: Entry, board: Board) -> List<Text> {
-  entry.logbook_words(board).map(words => logbook_line(board.now(), words))
+  @log_board_news()
 }
 
 // Whoever is handed the page can't see the screen, so it says if reports may be missing.
 pub fn Station.roll_call(self, local: Zone) -> Text {
   var page = roll_call.page(@board, local)
   if @read_problem is some(problem) { page += "\nMAY BE OUT OF DATE: {problem}\n" }
-  if @warnings is some(pending) {
+  if @logbook.warnings is some(pending) {
     page += "\nMAY BE INCOMPLETE: see {pending.count.with_noun("new warning", "new warnings")} in logbook.txt\n"
   }
 

@@ -142,7 +142,7 @@ test "a refused report is logged once, and its warning outlasts a restart" {
   var station = ready_station()
   send("tag 3 out window")
   station.update()
-  expect started().warnings?.count == 1
+  expect started().logbook.warnings?.count == 1
   expect logbook_words().size == 1 and logbook_words()[0].ends_with("tag 3 out window")
 }
 
@@ -154,7 +154,7 @@ test "bad news in too many or too few words closes the tunnel, and is warned of"
   send(words)
   station.update()
   expect state_of(station.board, "east") is :closed
-  expect station.warnings?.count == 1 and logbook_words()[1..2] == closings()
+  expect station.logbook.warnings?.count == 1 and logbook_words()[1..2] == closings()
   expect logbook_words()[3].ends_with(words)
 }
 
@@ -163,7 +163,7 @@ test "a report from the file is judged by its own date, however late or early it
   date = Clock.now() + each(-1h, 1h)
   send_line("{date} tag 3 out portal\n{date} air east co 99")
   station.update()
-  expect station.board.roll.below.has("3") and station.warnings?.count == 1
+  expect station.board.roll.below.has("3") and station.logbook.warnings?.count == 1
   expect state_of(station.board, "east") is :closed
 }
 
@@ -173,7 +173,7 @@ test "a warning stays seen after a restart" {
   station.update()
   station.acknowledge()
   station.update()
-  expect started().warnings is none
+  expect started().logbook.warnings is none
 }
 
 test "the logbook says at once that the reports were emptied" {
@@ -225,7 +225,7 @@ test "after a power cut at any point, the board and the logbook have the same ba
   logged = logbook_text()
   expect logged.contains("east failed inspection") == not after.is_east_open()
   expect logged.contains("Rosa (tag 1) is below") == after.board.roll.below.has("1")
-  expect logged.contains("tag 3 out window") and after.warnings?.count == 1
+  expect logged.contains("tag 3 out window") and after.logbook.warnings?.count == 1
 }
 
 test "a closing for a silent fan outlasts a power cut, even if the fan's reports turn up later" {
@@ -304,7 +304,7 @@ test "an exit by hand still parts two shifts after a restart, when the reports a
   _ = station.enter(:sighting("3", "adit"))
   io.save("pit/reports.log", "\n" + io.read_text("pit/reports.log"))
   after = started()
-  expect after.warnings?.count == 1 and after.board.roll == station.board.roll
+  expect after.logbook.warnings?.count == 1 and after.board.roll == station.board.roll
 }
 
 test "each closing is logged once, with its time and cause, even if it was over by the restart" {

@@ -56,7 +56,8 @@ test "setting the clock forward doesn't shorten a period" {
 
   Clock.jump_after(0s, 55s)
   expect station.enter(pass(station.board, "east")) fails _
-  expect station.warnings is some(pending) and pending.latest.contains("clock jumped forward")
+  expect station.logbook.warnings is some(pending)
+    and pending.latest.contains("clock jumped forward")
 
   wait(3s)
   station.update()
@@ -69,7 +70,7 @@ test "a nudge of the clock restarts no timer" {
   nudge = each(-4, 4)
   Clock.jump_after(0s, 1s * nudge)
   station.update()
-  expect timed(station, "adit").seconds() == 30 + nudge and station.warnings is none
+  expect timed(station, "adit").seconds() == 30 + nudge and station.logbook.warnings is none
 }
 
 type Seconds = Int where 0 <= it <= 40

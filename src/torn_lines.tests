@@ -60,7 +60,7 @@ test "a torn line does what it would alone, and then just the bad news at its en
   send_line(line)
   station.update()
   expect station.board.roll == expected.roll and station.board.air == expected.air
-  expect station.warnings?.count == 1
+  expect station.logbook.warnings?.count == 1
 
   // Whatever the rule says, nobody has left the list, and no tunnel has its air back.
   expect station.board.roll.below.has("3")

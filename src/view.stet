@@ -10,10 +10,10 @@ import ./cause
 import ./confirm { Proposal }
 import ./entry { Entry }
 import ./form { Form, Question }
+import ./logbook { Warnings }
 import ./messages { Message }
 import ./readings { FanStatus }
 import ./roll_call { MusterRow, Person }
-import ./station { Warnings }
 import ./wording { Stage }
 
 // What came of the attendant's last request.
