@@ -1,7 +1,7 @@
 // Shortens what the equipment sends. A line may be of any length, and whatever the board keeps of
 // it is drawn and saved again and again.
 
-pub const max_chars = 500
+const max_chars = 500
 
 // A warning may quote a name as well as the line that it's from. Of a line that's cut, this many
 // characters are spare for that.
@@ -9,6 +9,10 @@ const max_name_chars = 100
 
 pub fn of_line(line: [u8]) -> Text { shorten(line, max_chars) }
 pub fn of_name(name: Str) -> Text { shorten(name, max_name_chars) }
+
+// False if `of_line` would keep the word whole. No word has more characters than bytes, so this
+// rules out nearly all of them without counting. One that gets past it may still be kept whole.
+pub fn may_be_cut(word: Str) -> Bool { word.size > max_chars }
 
 // Over the limit, it keeps two fifths of that at each end, with an ellipsis between them.
 fn shorten(text: [u8], limit: Size) -> Text {

@@ -71,20 +71,20 @@ pub fn Report.shortened(take self, mine: Mine) -> Report {
 
   match edit @event {
     :sighting(tag, place) => {
-      if is_long(tag) and not mine.crews.any(crew => crew.has_tag(tag)) {
+      if excerpt.may_be_cut(tag) and not mine.crews.any(crew => crew.has_tag(tag)) {
         tag = excerpt.of_line(tag)
       }
 
-      if is_long(place) and not mine.places().has(place) { place = excerpt.of_line(place) }
+      if excerpt.may_be_cut(place) and not mine.places().has(place) {
+        place = excerpt.of_line(place)
+      }
     }
-    :gas(_, _, value) => if is_long(value) { value = excerpt.of_line(value) }
+    :gas(_, _, value) => if excerpt.may_be_cut(value) { value = excerpt.of_line(value) }
     :exit(_, _) | :fan(_, _) => {}
   }
 
   self
 }
-
-fn is_long(word: Str) -> Bool { word.size > excerpt.max_chars }
 
 // The whole report that a line ends in, if one was added onto a line that had been cut short. The
 // cut may be inside a word, or even a character.
