@@ -35,18 +35,24 @@ pub spec fn is_new_cause(air: Air, place: Text, source: Source, change: Change) 
 pub fn sources(air: Air, working: Working) -> List<Source> {
   claim every source: Source { result.has(source) == is_fault_of(source, air, working) }
 
-  var found = List<Source>()
-  for sensor, reading in air.readings.gases {
-    if not reading.is_safe and working.upstream.tunnels.has(sensor.tunnel) {
-      found.push(:gas(sensor))
-    }
+  gases = air.readings.gases.filter_map((sensor, reading) => {
+    is_bad = not reading.is_safe and working.upstream.tunnels.has(sensor.tunnel)
+    if is_bad { Source.gas(sensor) } else { none }
+  })
+
+  fans = working.upstream.fans.filter_map(fan => {
+    if air.readings.fan_status(fan, air.now) is :running { none } else { Source.fan(fan) }
+  })
+
+  prove every fan in working.upstream.fans {
+    fans.has(:fan(fan)) == air.readings.is_faulty(:fan(fan), air.now)
   }
 
-  for fan in working.upstream.fans {
-    if air.readings.fan_status(fan, air.now) is not :running { found.push(:fan(fan)) }
+  prove every sensor, reading in air.readings.gases {
+    gases.has(:gas(sensor)) == (not reading.is_safe and working.upstream.tunnels.has(sensor.tunnel))
   }
 
-  found
+  gases + fans
 }
 
 // Puts a faulty source into words, as it is now.

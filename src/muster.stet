@@ -64,8 +64,6 @@ pub type Muster {
   claim every pub method except [close] { keeps_rows(old self, self) }
   claim every pub method except [account_for] { accounts_for_nobody(old self, self) }
 
-pub Muster is Json
-
 // It's the same row, with the causes that it had and a latest catch that's no earlier.
 pub spec fn is_same_row(before: Caught, after: Caught) -> Bool {
   after.number == before.number
@@ -112,6 +110,16 @@ pub spec fn overlooks_nobody(muster: Muster, roll: Roll, air: Air) -> Bool {
 }
 
 pub fn Muster.new() -> Muster { Muster {} }
+
+pub fn Muster.resume(
+  take missing: Map<Text, Caught>,
+  take accounted: List<Accounted>,
+  catches: Size,
+) -> Muster {
+  proved require every _, caught in missing { caught.latest.number < catches }
+
+  Muster { missing, accounted, catches }
+}
 
 // Catches this person if their last place is a closed tunnel. If they're missing already, that
 // takes a cause which the change has brought, or which their row lacks.

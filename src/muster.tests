@@ -1,6 +1,7 @@
 import ./air { State }
 import ./bell { Bell }
 import ./board { Board }
+import ./board_file { SavedMuster }
 import ./call { Call }
 import ./entry { Entry }
 import ./report { Report }
@@ -330,8 +331,8 @@ fn Model.play(edit self, edit board: Board, step: Step) {
       @rows.clear()
     }
     :restart => {
-      saved = json.decode<Muster>(json.encode(board.muster))
-      board = Board.resume(sample_mine(), board.roll, board.air, saved)
+      saved = json.decode<SavedMuster>(json.encode(SavedMuster.new(board.muster, is_new: false)))
+      board = Board.resume(sample_mine(), board.roll, board.air, saved.restored())
     }
   }
 }

@@ -2,7 +2,6 @@
 // its other jobs is a part in station/.
 part station/reading, station/entries, station/saving, station/roll_calls
 
-import format { Flat }
 import io
 import zone { Zone }
 import ./air { State, Working, has_fresh_timers, is_carried_over }
@@ -47,7 +46,7 @@ pub fn Station.open(take folder: Path) -> Station {
   contents = io.read("{folder}/mine.json") catch e { fail CannotStart { reason: e.unquoted() } }
   mine = Mine.parse(contents) catch e { fail CannotStart { reason: "mine.json: {e.reason}" } }
   saved = load(folder) else return Station { folder, board: Board.new(mine, Clock.now()) }
-  board = Board.resume(mine, saved.roll, saved.air, saved.muster.rows.value, saved.muster.is_new)
+  board = Board.resume(mine, saved.roll, saved.air, saved.muster.restored(), saved.muster.is_new)
 
   // The map doesn't say when an airway was changed, so the waiting reports can't vouch for it.
   untimed = board.air.edited_since(saved.air)
@@ -64,8 +63,8 @@ pub fn Station.open(take folder: Path) -> Station {
 
 spec fn Station.carries_on_from(self, saved: Saved) -> Bool {
   identical(@board.roll, saved.roll)
-    and keeps_rows(saved.muster.rows.value, @board.muster)
-    and accounts_for_nobody(saved.muster.rows.value, @board.muster)
+    and keeps_rows(saved.muster.restored(), @board.muster)
+    and accounts_for_nobody(saved.muster.restored(), @board.muster)
     and @board.is_new() == saved.muster.is_new
     and @position == saved.position
     and is_adopted(@board.air.readings, saved.air.readings, @board.mine)

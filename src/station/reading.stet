@@ -79,6 +79,9 @@ fn Station.take_line(edit self, line: [u8], clock: Moment) {
     @log(:refused_report(excerpt.of_line(line), e.reason))
   }
 
+  prove has_no_good_news(old @board, @board)
+  prove accounts_for_nobody(old @board.muster, @board.muster)
+
   // A line that was cut short may have run into the next one.
   found = Report.at_end_of(line) else return
   next = found.shortened(@board.mine)

@@ -6,11 +6,19 @@ spec fn is_saved(board: Board) -> Bool {
   last store(_, saved) returned _
     and identical(saved.roll, board.roll)
     and identical(saved.air, board.air)
-    and identical(saved.muster.rows.value, board.muster)
+    and identical(saved.muster.restored(), board.muster)
     and saved.muster.is_new == board.is_new()
 }
 
 spec fn Station.is_save_failing(self) -> Bool { @has_unsaved_changes and @save_problem is not none }
+
+spec fn keeps_all_but_news(before: Board, after: Board) -> Bool {
+  identical(after.roll, before.roll)
+    and identical(after.air, before.air)
+    and identical(after.muster, before.muster)
+    and identical(after.mine, before.mine)
+    and after.is_new() == before.is_new()
+}
 
 // People are still below when the disk is full, so the board carries on, and tries again later.
 pub fn Station.save(edit self) {
@@ -39,7 +47,7 @@ fn Station.snapshot(self) -> Saved {
   Saved {
     roll: @board.roll,
     air: @board.air,
-    muster: SavedMuster { rows: Flat(@board.muster), is_new: @board.is_new() },
+    muster: SavedMuster.new(@board.muster, @board.is_new()),
     position: @position,
     warnings: @logbook.warnings,
     unlogged: @logbook.unwritten,
@@ -49,9 +57,7 @@ fn Station.snapshot(self) -> Saved {
 // Moves what the board has seen happen into the logbook, which is written at the next save.
 fn Station.log_board_news(edit self) {
   claim @has_unsaved_changes == (old @has_unsaved_changes or not old @board.news.is_empty())
-  claim identical(@board.roll, old @board.roll) and identical(@board.air, old @board.air)
-  claim identical(@board.muster, old @board.muster) and identical(@board.mine, old @board.mine)
-  claim @board.is_new() == old @board.is_new()
+  claim keeps_all_but_news(old @board, @board)
 
   for news in @board.take_news() {
     @logbook.add(news, @board.mine)
@@ -61,6 +67,8 @@ fn Station.log_board_news(edit self) {
 
 // Logs something that the board doesn't know of. The board's own news came first, so it goes first.
 fn Station.log(edit self, take happening: Happening) {
+  claim @has_unsaved_changes and keeps_all_but_news(old @board, @board)
+
   @log_board_news()
   @logbook.add(News { at: @board.now(), happening }, @board.mine)
   @has_unsaved_changes = true
