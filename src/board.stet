@@ -71,6 +71,11 @@ pub fn Board.is_new(self) -> Bool { @phase is :new }
 pub fn Board.start_running(edit self) {
   claim identical(@roll, old @roll) and @now() == old @now() and @phase is :running
 
+  // It changes no report or reading, and no tunnel unless a fan was in doubt.
+  claim identical(@air.readings.fans, old @air.readings.fans)
+  claim identical(@air.readings.gases, old @air.readings.gases)
+  claim if old @air.readings.doubted.is_empty() { identical(@air.workings, old @air.workings) }
+
   closed = @air.end_doubts()
   note_break(closed, :nothing, @phase, @air, @roll, edit @muster, edit @news)
   if @phase is :new { @muster.check_everyone(@roll, :nothing, @air, edit @news) }

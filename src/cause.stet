@@ -35,34 +35,51 @@ pub spec fn is_new_cause(air: Air, place: Text, source: Source, change: Change) 
 pub fn sources(air: Air, working: Working) -> List<Source> {
   claim every source: Source { result.has(source) == is_fault_of(source, air, working) }
 
-  gases = air.readings.gases.filter_map((sensor, reading) => {
-    is_bad = not reading.is_safe and working.upstream.tunnels.has(sensor.tunnel)
-    if is_bad { Source.gas(sensor) } else { none }
-  })
+  var found = List<Source>()
+  for sensor, reading in air.readings.gases {
+    invariant every source in found { is_fault_of(source, air, working) }
 
-  fans = working.upstream.fans.filter_map(fan => {
-    if air.readings.fan_status(fan, air.now) is :running { none } else { Source.fan(fan) }
-  })
-
-  prove every fan in working.upstream.fans {
-    fans.has(:fan(fan)) == air.readings.is_faulty(:fan(fan), air.now)
+    if not reading.is_safe and working.upstream.tunnels.has(sensor.tunnel) {
+      found.push(:gas(sensor))
+    }
   }
 
   prove every sensor, reading in air.readings.gases {
-    gases.has(:gas(sensor)) == (not reading.is_safe and working.upstream.tunnels.has(sensor.tunnel))
+    if not reading.is_safe and working.upstream.tunnels.has(sensor.tunnel) {
+      found.has(:gas(sensor))
+    }
   }
 
-  gases + fans
+  spec gases = found
+  for fan in working.upstream.fans {
+    invariant every source in found { is_fault_of(source, air, working) }
+    invariant every source in gases { found.has(source) }
+    invariant every done in working.upstream.fans {
+      _rest.has(done) or not air.readings.is_faulty(:fan(done), air.now) or found.has(:fan(done))
+    }
+
+    if air.readings.fan_status(fan, air.now) is not :running { found.push(:fan(fan)) }
+  }
+
+  found
 }
 
-// Puts a faulty source into words, as it is now.
-pub fn Cause.new(air: Air, take source: Source) -> Cause {
-  words = match source {
-    :fan(fan) => "fan {fan} {air.readings.fan_status(fan, air.now).name}"
-    :gas(sensor) => "{sensor.gas} {air.readings.gases[sensor].value} at {sensor.tunnel}"
+// Puts faulty sources into words, as they are now.
+pub fn described(air: Air, take faulty: List<Source>) -> List<Cause> {
+  claim every source in old faulty { result.any(cause => cause.source == source) }
+
+  var causes = List<Cause>()
+  causes.reserve(faulty.size)
+  for source in take faulty {
+    words = match source {
+      :fan(fan) => "fan {fan} {air.readings.fan_status(fan, air.now).name}"
+      :gas(sensor) => "{sensor.gas} {air.readings.gases[sensor].value} at {sensor.tunnel}"
+    }
+
+    causes.push(Cause { source, words })
   }
 
-  Cause { source, words }
+  causes
 }
 
 pub fn all_of(air: Air, working: Working) -> List<Cause> {
@@ -70,7 +87,7 @@ pub fn all_of(air: Air, working: Working) -> List<Cause> {
     if is_fault_of(source, air, working) { result.any(cause => cause.source == source) }
   }
 
-  sources(air, working).map(source => Cause.new(air, source))
+  described(air, sources(air, working))
 }
 
 // Call this before the air takes the bad news. More of it from a faulty source changes nothing.
@@ -89,28 +106,26 @@ pub fn Change.of_clock(air: Air, moved: Moment) -> Change {
   if silenced.is_empty() { :nothing } else { :failure(silenced) }
 }
 
-// Whichever of the place's `present` sources are new to someone who's there.
-pub fn Change.new_sources(self, air: Air, place: Text, present: [Source]) -> List<Source> {
+// The sources that someone's last place had a moment before. `present` are those that it has now.
+pub fn Change.sources_before(self, air: Air, place: Text, present: [Source]) -> List<Source> {
   claim every source in present {
     if has_cause(air, place, source) {
-      result.has(source) == is_new_cause(air, place, source, self)
+      result.has(source) == not is_new_cause(air, place, source, self)
     }
   }
 
   match self {
-    :nothing => []
-    :failure(failed) => present.filter(source => failed.has(source))
-    :move(none) => copy present
-    :move(some(left)) => absent_from(present, air, left)
-    :restart(saved) => absent_from(present, saved, place)
+    :nothing => copy present
+    :failure(failed) => present.filter(source => not failed.has(source))
+    :move(none) => []
+    :move(some(left)) => sources_at(air, left)
+    :restart(saved) => sources_at(saved, place)
   }
 }
 
-// Those that aren't causes at this place, in this air.
-fn absent_from(present: [Source], air: Air, place: Text) -> List<Source> {
-  working = air.closed_working(place) else return copy present
-  had = sources(air, working)
-  present.filter(source => not had.has(source))
+fn sources_at(air: Air, place: Text) -> List<Source> {
+  working = air.closed_working(place) else return []
+  sources(air, working)
 }
 
 pub fn listed(causes: [Cause]) -> Text { causes.map(cause => cause.words).join(", ") }

@@ -154,12 +154,12 @@ pub fn Muster.check(
   working = air.closed_working(place) else return
   (number, at) = (@catches, air.now)
   if edit @missing.get(tag) is some(caught) {
-    present = cause.sources(air, working)
-    brought = change.new_sources(air, place, present)
-    fresh = present.filter(source => brought.has(source) or not caught.lists(source))
+    var fresh = cause.sources(air, working)
+    before = change.sources_before(air, place, fresh)
+    fresh.retain(source => not before.has(source) or not caught.lists(source))
     if fresh.is_empty() { return }
 
-    causes = fresh.map(source => Cause.new(air, source))
+    causes = cause.described(air, fresh)
     unlisted = causes.filter(cause => not caught.lists(cause.source))
     caught.causes.append(unlisted)
 
