@@ -17,30 +17,28 @@
 ## Other rules
 ### The map
 - It's refused if it has an unknown field, a repeated or unlisted name, no exit, or a tunnel that no fan's air reaches.
-- A roll call's order is the map's: exits, then tunnels, then places that aren't on it. Names within a place are in byte order, so Álvaro follows Zenón.
-- On a new board, every tunnel needs its period and an inspection. So does one whose period, `fans` or `air_from` has been edited, or that has gained or lost a fan or a tunnel upstream. Its period counts from no earlier than the board's start on that map. A board.json that doesn't record a tunnel's own airways counts as such an edit.
+- The map's order of places is exits, then tunnels, then places that aren't on it. Names within a place are in byte order, so Álvaro follows Zenón.
+- A tunnel needs its period and an inspection again if its period, `fans` or `air_from` has been edited, or it has gained or lost a fan or a tunnel upstream. Its period counts from no earlier than the board's start on that map. A board.json that doesn't record a tunnel's own airways counts as such an edit.
 - A reading is forgotten when its tunnel or its gas is taken off the map.
 
 ### People
-- Any sighting puts a tag on the list, even if the tag or the place isn't on the map. An unknown tag gets the mine's shift.
+- A tag goes on the list even if it or its place isn't on the map. An unknown tag gets the mine's shift.
 - A shift is counted from the sighting that put the tag on the list. One that's dated earlier moves the start back to its own date, unless that's at or before the tag's latest accepted exit. That changes neither the last place nor the Seen time, and a start never moves later.
 - An exit by hand is dated when it's confirmed, or at the last sighting if that's up to 5 seconds ahead. A board.json that records no exits opens with none known.
 - A crew is overdue when any member is.
 - A sighting that arrives after the same tag's exit lists them again, whatever its date, until another exit is recorded.
-- A tag's exit counts only at one of the map's exits, and only if it's no earlier than the tag's last sighting. `at` an exit is just a sighting.
+- A tag's exit counts only at one of the map's exits. `at` an exit is just a sighting.
 - While the selected person is out, nobody is selected, and `x` records nothing. They're selected again if they go back in before another is chosen.
 - An alarm names each tunnel that isn't open and has someone in it, even if that's the inspector.
 
 ### Air
 - A tunnel closes when any fan upstream of it stops, even if it has another.
-- A silent gas sensor closes nothing. A reading stands until the next one for that gas in that tunnel.
-- Anyone whose name the attendant types may inspect.
+- A gas sensor that has never reported closes nothing.
 - A fan that reports any word but `running` is stopped. One that has never reported is silent.
 - A reading that isn't a number is bad. A gas with no `min` has a `min` of 0. A value right on a limit is safe.
 - A report that names a fan, or a tunnel and a gas, and then has too many words or too few, is a stop or bad air. It raises a warning too.
-- A stop or a bad reading counts however late it arrives, and lasts until another report arrives that's good and is dated after it.
 - Once a fan has been found silent, reports that turn up later don't mend the break.
-- A timer or an open tunnel outlasts a restart only if the reports from the meantime show no break.
+- A timer or an open tunnel outlasts a restart only if the waiting reports show no break.
 - A pass is judged when it's confirmed, so its period may end after `i` is pressed. It's refused if the tunnel was closed at that key, or its timer has restarted since.
 
 ### The muster
@@ -49,7 +47,7 @@
 - Someone who's missing and moves is caught again by any cause that the place they left doesn't have. A new cause counts even if it's on their row already, as with a second stop of the same fan. The logbook's line names just the new causes.
 - An older board.json may have a row that lacks a cause of that person's last place. They're caught again by it when the board starts.
 - A catch has the board's time, and every cause that the tunnel had then. A silence among the waiting reports is found, and dated, at the next report of any kind.
-- Once a new board has read reports.log, it catches whoever is in a CLOSED tunnel. A board.json with no muster opens with an empty one, and does the same at once. So does a map edit that closes a tunnel. A tag that's entered by `t` in a CLOSED tunnel is caught even on a new board that can't read reports.log.
+- A board.json with no muster opens with an empty one, and at once catches whoever is in a CLOSED tunnel. So does a map edit that closes a tunnel. A tag that's entered by `t` in a CLOSED tunnel is caught even on a new board that can't read reports.log.
 - To account for someone, a sighting has to give their last place, and be dated after every catch on their row, even if the clock has been set back since.
 - `c` is accepted on an empty muster too.
 - A row that a reader accounted for shows the report's date. So a late exit may be earlier than the catch.

@@ -1,13 +1,59 @@
 # Mine Tag and Air Board
 
-A full-screen board for a mine's attendant. It follows checkpoint tags, fan reports and gas readings, and shows who is below, who is overdue, and which tunnels lie downstream of a stopped fan or bad air. It musters everyone who is caught there, and rings the bell.
+This is a full-screen terminal board for the attendant of a small mine. It reads reports from the mine's tag readers, fans and gas sensors, and shows who is below, who is overdue, and which tunnels lie downstream of a stopped fan or bad air. When a tunnel loses its air, the board rings the bell, and lists everyone who was in it on a *muster* until each of them is accounted for.
 
-    stet build
-    demo/run.sh tmp/main
+## Running it
+Build the board with `stet build`, which writes tmp/main. Then put your mine's map in a folder, have the equipment add its reports there, and run `tmp/main FOLDER`.
 
-The demo plays a short shift. Inspect the tunnels as their timers end, and over the next two minutes a fan stops, the air goes bad, a miner is overdue and a fan goes silent. Press `m` to watch the muster fill. Pedro needs an `s` or a `w` once the booster is back, and when everyone has come out, `c` closes it.
+In this example, the main fan blows through an adit and on into a stope, where the air has gone bad. Run it from the top of the project.
 
-For a real mine, put its map in a folder, and run `tmp/main FOLDER`.
+```sh
+stet build
+mkdir -p tmp/pit
+cat > tmp/pit/mine.json <<END
+{
+  "name": "Santa Rita", "fan_silence": "10m", "shift": "8h",
+  "fans": ["main"], "exits": ["portal"],
+  "tunnels": [
+    {"name": "adit", "clearing": "5m", "fans": ["main"]},
+    {"name": "stope", "clearing": "10m", "air_from": ["adit"]}
+  ],
+  "gases": [{"name": "co", "max": 30}],
+  "crews": [{"name": "Puma", "members": [
+    {"tag": "101", "name": "Rosa"}, {"tag": "102", "name": "Juan"}
+  ]}]
+}
+END
+now=$(date -u +%Y-%m-%dT%H:%M:%SZ)
+cat > tmp/pit/reports.log <<END
+$now fan main running
+$now tag 101 at adit
+$now tag 102 at stope
+$now air stope co 85
+END
+tmp/main tmp/pit
+```
+
+The stope is CLOSED, so the bell rings and the screen says `MISSING (1): Juan`. The adit is CLEARING, since every tunnel on a new board needs its period and an inspection. Press `m` to see the muster, `r` to save a roll call, and `q` and then `!` to quit. `cat tmp/pit/roll-call-*.txt` prints the roll call, with your own times:
+
+```text
+Roll call for Santa Rita, 2027-01-08 15:16:49 UTC
+2 below, 0 overdue
+
+Last place  Name  Tag  Crew  Seen          Due out
+adit        Rosa  101  Puma  08 Jan 15:16  08 Jan 23:16
+stope       Juan  102  Puma  08 Jan 15:16  08 Jan 23:16  MISSING
+
+Muster: 1 missing
+Name  Tag  Caught at  When          Cause           Status
+Juan  102  stope      08 Jan 15:16  co 85 at stope  MISSING, last place stope
+
+Tunnel  State     Detail
+adit    CLEARING  5:00 to go
+stope   CLOSED    co 85 at stope
+```
+
+For a longer tour, `demo/run.sh tmp/main` plays a short shift. Inspect the tunnels as their timers end, and over the next two minutes a fan stops, the air goes bad, a miner is overdue and a fan goes silent. Pedro needs an `s` or a `w` once the booster is back, and when everyone has come out, `c` closes the muster.
 
 ## The screen
 A tunnel is **CLOSED** while its air is cut off or bad, **CLEARING** while its timer runs, marked **INSPECT** once that ends, and **open** only after it passes an inspection. Any break in its air starts this again, and spoils a pass that has been begun and not yet confirmed.
@@ -46,19 +92,6 @@ The terminal's bell rings every 5 seconds while anyone is missing or overdue. `h
 
 **The board goes by what it knew as each report was read.** A late report doesn't rewrite the muster. So someone is missed if the sighting that puts them in a tunnel arrives after its air is back, or if a stop or bad air is reported only after they've been seen elsewhere. A new board catches nobody until it has read the waiting reports, so it knows of no earlier catch.
 
-## Wrong clocks while the board is off
-A restarted board didn't see the clocks as the waiting reports came, so it goes by their order. None of this applies to a running board, or to a log that's read from the top, as it is on a new board or once it's cut or replaced.
-
-If a fan's waiting report is dated over 5 seconds before that fan's latest, the fan counts as silent from there until the board starts, and raises one warning.
-- **It misses** a clock that's set back during a silence, if the fan's next report is then no more than 5 seconds before its latest. The silence looks that much shorter, and so may not count.
-- **It's a false alarm** if the report was only late or repeated, or the one before it was from a fast clock.
-
-If a waiting sighting is over 5 seconds older than that tag's last, and names another place, a warning names the person and both places. **The list and the muster still go by the later date,** so find out where they are, and enter it by `t`.
-- **It misses** a sighting that's older by 5 seconds or less. So a reader that's fast, by up to 5 seconds more than the walk to the next one, still hides that next sighting.
-- **It's a false alarm** if the sighting was only late.
-
-Any waiting report from a fast clock also moves the board's time ahead, once its date has passed. If that's further than `fan_silence`, the fans seem silent, which closes their tunnels and musters the people there, with no warning to say why.
-
 ## The folder
 | File | Written by | What it holds |
 |-|-|-|
@@ -74,7 +107,7 @@ Start your map from [demo/mine.json](demo/mine.json). **Its times and gas limits
 - `shift`: how long someone may stay below. A crew can have its own.
 - `gases`: the `min` and `max` that are safe, in the sensors' units.
 
-There are five kinds of report. The equipment's clocks have to be in step with the board's. A report that's over 5 seconds ahead is refused if it's good news, and is otherwise taken as of now, so **an older report that arrives afterwards can undo it.**
+There are five kinds of report. The equipment's clocks have to be in step with the board's. A report that's over 5 seconds ahead is refused if it's good news: an exit, a running fan or a safe reading. Any other is taken as of now, so **an older report that arrives afterwards can undo it.**
 
     2027-01-08T06:00:00Z tag 101 at north-drive
     2027-01-08T06:00:05Z fan main running
@@ -86,29 +119,92 @@ A line that's cut short may have the next report added straight onto it. If a re
 
 **Any other line that can't be read, or that names a fan or a gas that isn't on the map, only raises a warning,** since needless evacuations teach people to ignore the board. It may have been a stop, bad air or a sighting, so read each warning. A warning quotes at most 500 characters of a line, including its end, and has … where it was cut.
 
-NOTES.md has the finer rules, and the questions that the spec leaves open.
+## Limits
+- The map has no walking routes, so someone whose only way out is shut raises no alarm.
+- A dead gas sensor's last reading stands.
+- Any typed name passes an inspection, even while the tunnel upstream awaits its own.
+- Someone who's seen at a place that isn't on the map is never caught there, and names must match the map's capitals.
+- Reports that are lost while the board is off may hide a break, and trimming reports.log replays old stops.
+- The reports that wait while the board is off are judged by the map that it's restarted with. If a gas has been renamed or taken off the map, a timer may count time when that gas was bad.
+- `x` and `t` outlast a newer sighting that arrives while their form is open.
+- The screen may cut long tunnel names, and a pass's green line lasts 10 seconds even if the tunnel closes.
+- An exit that's read twice raises a warning, and Esc may be lost while another program locks the logbook.
 
-## What's proved
-The board knows only what it's told, so all of this rests on a true map, working equipment and a right clock. Times are by the computer's clock. "In the future" means over 5 seconds ahead of it.
+## Wrong clocks while the board is off
+A restarted board didn't see the clocks as the waiting reports came, so it goes by their order. None of this applies to a running board, or to a log that's read from the top, as it is on a new board or once it's cut or replaced.
 
-- **The list** (src/roll.stet, src/board.stet, src/station.stet). Only a person's own exit takes them off a running board's underground list. A reader's exit doesn't count if it's dated before their last sighting, and that sighting's date never moves back unless it's in the future. Every sighting puts its tag on the list, and gives their place unless it's older than the last one.
-- **Shifts** (src/roll.stet, src/board.stet). A shift starts no later than any sighting that's dated after the person's latest exit and isn't in the future. Its start never moves later, or back as far as that exit. No report or entry delays the moment when someone who's still below becomes overdue.
-- **Closing** (src/readings.stet, src/air.stet, src/board.stet). A tunnel is CLOSED exactly when a fan upstream is stopped or silent, or a reading upstream is bad. For the fans, tunnels and gases on the map, a stop or a reading that isn't a number within the limits closes everything downstream, whatever its date. Only a fan's own report keeps it from being silent. On a running board, a stop or bad air ends only with later good news from the same fan or sensor. Bad news that's dated ahead of the clock may count as of now. A waiting report that's over 5 seconds before the latest date on record for its fan closes everything downstream. That each restart keeps that record, and that the fan stays silent until the start, is only tested.
-- **The map** (src/mine.stet, src/board.stet). The board always uses the limit on silence, the periods and the airflow of the map that it was started with. No tunnel or fan upstream is missed. That nothing extra is found is only tested.
-- **Reopening** (src/air.stet, src/board.stet, src/station.stet). Only a named person's inspection opens a tunnel. It counts only if the full period has run by the time it's confirmed, and the timer hasn't restarted since the entry began. A failed one shuts the tunnel and restarts its timer. A timer never starts before the air is back, and neither a timer nor an inspection outlasts a break, however brief, even among the reports that were waiting at a restart. **Those reports are judged by the new map,** so if a gas is renamed or taken off it, a timer may count time when that gas was bad. That setting the clock forward restarts the timers is only tested.
-- **The muster** (src/muster.stet, src/board.stet, src/station.stet, src/roll_call.stet). Anyone whose last place is CLOSED is missing. That holds after every entry and every single report, once a new board has read the waiting ones. They stay missing until their own exit, a named person's word, or a reader's sighting that's dated after their latest catch and isn't in the future. The sighting has to put them at an exit, or in a tunnel that's open when the report is read. A line that's refused or garbled accounts for nobody. `s` counts only for someone who's missing, whose latest catch came before the entry began, and whose last place isn't CLOSED. A cause that's found to be new gives them a new latest catch. No row loses a cause, or changes its first time and place. No row is lost until the muster is closed, and that needs nobody to be missing. Finding which causes are new is only tested. So is that nobody else is caught, that a silence catches people even when the next report ends it, and which causes a row lists.
-- **A crew's word** (src/crew.stet, src/board.stet, src/station.stet). `w` accounts for nobody outside the crew of the person that it was entered for, for nobody whose latest catch came after the entry began, and for nobody whose last place is CLOSED. That it finds the whole crew is only tested.
-- **The logbook** (src/station.stet). An exit by hand, a passed inspection, `s`, `w` and `c` count only after a write to the logbook has succeeded. For `w`, that write has a line for each person.
-- **Who is overdue, and the roll call** (src/roll_call.stet). The lists that the screen and the roll call are drawn from have every row of the muster, and everyone below, once each, in the map's order of places. Someone is overdue exactly when they're past the shift that the map gives them, or the clock has been set back to before the start that was recorded for them.
-- **Reports** (src/report.stet, src/station.stet). A line that's accepted reaches the board with just its own date and words, except that a garbled one becomes a stop or a bad reading, and a sighting or a reading may be cut if it has a word of over 500 bytes. So does any bad news that's found at the end of a torn line. A line that's refused or garbled never takes anyone off the list, ends a stop or bad air, or counts as a fan's report that it's running. Finding the bad news in a torn line is only tested.
-- **Saving and restarts** (src/station.stet, src/board.stet). Any change to the list, a tunnel's state or the muster is saved at once, or else a fault is recorded for the screen. Loading a saved board keeps its list, its muster and each fan's last report, and accounts for nobody. It keeps any bad air whose tunnel and gas are still on the map. It keeps a timer or an inspection only if the tunnel's period and airflow are unchanged. The board starts afresh only if board.json is missing. That it loads what was last saved, even after a power cut or a full disk, is only tested.
-- **Confirming** (src/view.stet). No key but `!` enters a passed inspection, an exit by hand, `s`, `w` or `c`, hushes the bell, clears the warnings, or quits with anyone below. What Ctrl-C and Ctrl-Z do is only tested.
+If a fan's waiting report is dated over 5 seconds before that fan's latest, the fan counts as silent from there until the board starts, and raises one warning.
+- **It misses** a clock that's set back during a silence, if the fan's next report is then no more than 5 seconds before its latest. The silence looks that much shorter, and so may not count.
+- **It's a false alarm** if the report was only late or repeated, or the one before it was from a fast clock.
 
-The rest is only tested:
-- That each line of reports.log is read whole and once, that good news in it is accepted and acted on, and that good news from the future is refused.
-- That an entry is for the row that was selected, begins when its key is pressed, and is what the box showed.
-- The warnings for waiting reports that go back, and that a long line is cut short and dealt with quickly.
-- Reading the map, and refusing one with a slip in it.
-- The bell, the other keys, what the screen shows, that the selected rows stay in sight, and the words of the logbook and the roll call.
+If a waiting sighting is over 5 seconds older than that tag's last, and names another place, a warning names the person and both places. **The list and the muster still go by the later date,** so find out where they are, and enter it by `t`.
+- **It misses** a sighting that's older by 5 seconds or less. So a reader that's fast, by up to 5 seconds more than the walk to the next one, still hides that next sighting.
+- **It's a false alarm** if the sighting was only late.
 
-One test plays generated shifts with power cuts, and compares the board with one that never stopped. Another compares the muster with a simple model. Others generate wrong dates among the waiting reports, emergencies on screens of many sizes, and long lines. The rule for when a tunnel is CLOSED is also checked on board.json each time it's read.
+Any waiting report from a fast clock also moves the board's time ahead, once its date has passed. If that's further than `fan_silence`, the fans seem silent, which closes their tunnels and musters the people there, with no warning to say why.
+
+## What's proved, and what's only tested
+`stet prove` checks the proved rules for every possible input, and `stet test --scripts` tries the rest on examples and generated cases. The board knows only what it's told, so all of this rests on a true map, working equipment and a right clock.
+
+### Who is below
+These rules are proved:
+- Only a person's own exit takes them off a running board's underground list, and a reader's exit doesn't count if it's dated before their last sighting.
+- Every sighting puts its tag on the list, and gives their place unless it's older than the last one.
+- A shift starts no later than any sighting since the person's latest exit, unless that sighting is over 5 seconds ahead of the clock. No report or entry delays the moment when someone becomes overdue.
+- Someone is overdue exactly when they're past their shift, or the clock has been set back to before it began.
+- The lists behind the screen and the roll call have everyone below once, in the map's order of places, and every row of the muster.
+
+### Closing and reopening a tunnel
+These rules are proved:
+- A tunnel is CLOSED exactly when a fan upstream is stopped or silent, or a reading upstream is bad.
+- The board uses the periods, the airflow and the limit on silence of the map that it was started with, and misses no fan or tunnel upstream.
+- A stop or a bad reading from equipment on the map closes everything downstream, whatever its date. On a running board, only later good news from the same fan or sensor ends it.
+- Only a fan's own report keeps it from being silent.
+- Only a named person's inspection opens a tunnel, and only once its full period has run. A failed inspection restarts the timer.
+- No timer, inspection or pass that's being entered outlasts a break in the air, however brief.
+
+It's only tested that nothing extra counts as upstream, and that setting the clock forward restarts the timers.
+
+### The muster
+These rules are proved:
+- Anyone whose last place is CLOSED is missing, once a new board has read reports.log.
+- They stay missing until their own exit, a named person's word, or a reader's sighting in safety that's dated after their latest catch.
+- `s` and `w` account for nobody who has been caught since the entry began, or whose last place is CLOSED. `w` accounts for nobody outside the crew.
+- A cause that's found to be new gives someone who's missing a new latest catch.
+- No row loses a cause or changes its first time and place, and none is lost until the muster is closed with nobody missing.
+
+It's only tested that every new cause is found, that nobody else is caught, and that a silence catches people even when the next report ends it. So is which causes a row lists, and that `w` finds the whole crew.
+
+### Reports
+These rules are proved:
+- An accepted line reaches the board with its own date and words, except that a garbled one becomes a stop or a bad reading, and a word of over 500 bytes may be cut.
+- A refused or garbled line never takes anyone off the list, accounts for anyone, ends a stop or bad air, or counts as a running fan.
+
+It's only tested that each line is read whole and once, that good news is acted on unless it's from the future, and that the bad news in a torn line is found. So is dealing quickly with a long line.
+
+### Saving and restarting
+These rules are proved:
+- Any change to the list, a tunnel's state or the muster is saved at once, or else a fault is recorded for the screen.
+- An exit by hand, a passed inspection, `s`, `w` and `c` count only after they've been written to the logbook. For `w`, each person has a line.
+- The board starts afresh only if board.json is missing. Loading it keeps the list, the muster, each fan's last report, and any bad air whose tunnel and gas are still on the map.
+- A timer or an inspection outlasts a restart only if the tunnel's period and airflow are unchanged on the map.
+- A fan's waiting report that's over 5 seconds before the latest date on record for it closes everything downstream.
+
+It's only tested that the board loads what was last saved, even after a power cut or a full disk. So is that a restart keeps each fan's latest date, that a fan whose reports went back stays silent until the start, and that this raises a warning.
+
+### The keys and the screen
+It's proved that no key but `!` enters a passed inspection, an exit by hand, `s`, `w` or `c`, hushes the bell, clears the warnings, or quits with anyone below.
+
+Everything else is only tested. That includes Ctrl-C and Ctrl-Z, the bell, what the screen shows, the words of the logbook and the roll call, and refusing a map with a slip in it. It also includes that an entry is for the selected row, begins when its key is pressed, and is what the box showed.
+
+## Where things are
+NOTES.md has the rules that must always hold, and the finer ones that this page leaves out. The code is in src/, and each claim is at the top of the function that it's about, or below its type.
+
+| Where | What's there |
+|-|-|
+| board.stet and board/ | What the board knows, and how each report and entry changes it |
+| roll.stet, air.stet, muster.stet | The underground list, the tunnels and the muster |
+| cause.stet, call.stet | Which causes catch someone, and whom `s` and `w` account for |
+| station.stet and station/ | The folder: reading reports, saving, the logbook and roll calls |
+| view.stet and view/ | The screen, the keys and the dialogs |
+| scenes/ | Tests that run the whole program on a simulated machine |
