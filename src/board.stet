@@ -12,8 +12,7 @@ import ./cause { Change }
 import ./entry { Entry }
 import ./mine { Mine, Name }
 import ./muster {
-  Account, Muster, accounts_for_nobody, is_closed, is_still_missing, keeps_rows, keeps_rows_twice,
-  overlooks_nobody,
+  Account, Muster, accounts_for_nobody, is_closed, is_still_missing, keeps_rows, overlooks_nobody,
 }
 import ./news { News }
 import ./readings { FanReport, GasReading, Sensor, is_adopted }

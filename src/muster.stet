@@ -89,10 +89,6 @@ pub spec fn keeps_rows(before: Muster, after: Muster) -> Bool {
     })
 }
 
-pub proof fn keeps_rows_twice(first: Muster, second: Muster, third: Muster) {
-  claim if keeps_rows(first, second) and keeps_rows(second, third) { keeps_rows(first, third) }
-}
-
 // Whoever was missing still is, on the same row.
 pub spec fn accounts_for_nobody(before: Muster, after: Muster) -> Bool {
   every tag, caught in before.missing { is_still_missing(after, tag, caught) }

@@ -141,7 +141,6 @@ pub fn Board.apply(edit self, report: Report, clock: Moment, is_torn: Bool = fal
   if board_time != @now() { @set_clock(board_time) }
 
   prove changes_only_air(old self, self)
-  spec on_time = @muster
   match report.event {
     :sighting(tag, place) => {
       @check_sighting_date(tag, place, report.at)
@@ -183,7 +182,6 @@ pub fn Board.apply(edit self, report: Report, clock: Moment, is_torn: Bool = fal
   }
 
   prove report.event is :sighting(_, _) | :exit(_, _) or accounts_for_nobody(old @muster, @muster)
-  proof keeps_rows_twice(old @muster, on_time, @muster)
 }
 
 // A sighting, or a stop or bad air that the map can place. `apply` refuses none of them.
